@@ -1,0 +1,15 @@
+# Notes
+
+## Open questions
+- **Does the cap cover values that the sample didn't have?** The spec measures error on the sample, so by default it doesn't. A caller can name a span of values that it has to cover as well.
+- **When does data "no longer suit" a table?** Taken to mean that the table does worse than it was designed to: a value misses the cap, or the mean squared error has grown by more than a tolerance. Data that a new table would serve better, but that this one serves as well as ever, still suits it.
+- **Are the values signed?** Taken as unsigned. Signed ones are shifted by 32,768, which keeps their order and their errors.
+- **How small is a "small bit width"?** Every width from 1 to 16 works.
+
+## Rules that must always hold
+1. No other division of my sample into as many consecutive ranges has less squared error under the same constraints.
+2. A value that I reserved comes back exactly.
+3. No value that my cap covers comes back further off than the cap, and I'm refused only if no table could do that.
+4. A larger input never decodes to a smaller output.
+5. Packing decoded values again gives the same codes.
+6. A table that I saved loads as the same table, and a damaged one is refused.
