@@ -42,3 +42,45 @@ pub fn least_range_error(points: [Point]) -> i128? {
 
   errors.min()
 }
+
+// Item k is the least squared error of any division into k ranges, or none if there's no such
+// division. This is the textbook dynamic program.
+pub fn least_errors(points: [Point]) -> List<i128?> {
+  var least = List.filled(points.size + 1, List<i128?>.filled(points.size + 1, none))
+  least[0][0] = 0
+  for end in 1..=points.size {
+    for start in 0..end {
+      last = least_range_error(points[start..end]) else continue
+      for count in 0..=start {
+        before = least[start][count] else continue
+        keep_least(edit least[end][count + 1], before + last)
+      }
+    }
+  }
+
+  least[points.size]
+}
+
+// The same as `least_errors`, by trying every division.
+pub fn least_errors_by_brute_force(points: [Point]) -> List<i128?> {
+  var least = List<i128?>.filled(points.size + 1, none)
+  for choice in 0..1 << (points.size - 1) {
+    var cuts: List<Int> = [0]
+    for cut in 1..points.size {
+      if (choice >> (cut - 1)) & 1 == 1 { cuts.push(cut) }
+    }
+
+    cuts.push(points.size)
+    if division_error(points, cuts) is some(error) { keep_least(edit least[cuts.size - 1], error) }
+  }
+
+  least
+}
+
+pub fn division_error(points: [Point], cuts: [Int]) -> i128? {
+  var total = i128(0)
+  for i in 1..cuts.size { total += try least_range_error(points[cuts[i - 1]..cuts[i]]) }
+  total
+}
+
+fn keep_least(edit least: i128?, error: i128) { least = min(least else error, error) }
