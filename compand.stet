@@ -2,9 +2,25 @@
 
 pub module
 
+import ./src/designer
 import ./src/histogram
-
-pub type Count = histogram.Count
+import ./src/tables
 
 pub type Histogram = histogram.Histogram
 pub type HistogramFull = histogram.HistogramFull
+pub type Count = histogram.Count
+
+pub type Cap = designer.Cap
+pub type Span = designer.Span
+pub type DesignError = designer.DesignError
+
+pub type Table = tables.Table
+pub type Bits = tables.Bits
+pub type Fit = tables.Fit
+
+// Returns the table of at most 2^bits levels that rounds the sample with the least squared error,
+// of those that keep each reserved value exact and stay within the cap.
+pub fn design(sample: Histogram, bits: Bits, reserved: [u16] = [], cap: Cap? = none) -> Table
+    fails DesignError {
+  designer.design(sample, bits, reserved, cap)
+}
