@@ -22,5 +22,12 @@ pub type Fit = tables.Fit
 // of those that keep each reserved value exact and stay within the cap.
 pub fn design(sample: Histogram, bits: Bits, reserved: [u16] = [], cap: Cap? = none) -> Table
     fails DesignError {
+  claim if succeeds { result.bits == bits }
+  claim if succeeds {
+    every value in reserved { result.round(value) == value }
+  }
+
+  claim if succeeds and cap is some(limit) { designer.meets_cap(result, sample, limit) }
+
   designer.design(sample, bits, reserved, cap)
 }

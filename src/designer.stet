@@ -13,6 +13,10 @@ pub data Cap { max_error: u16, covering: Span? = none }
 // The values from `low` to `high`, including both.
 pub data Span { low: u16, high: u16 } where low <= high
 
+fn Cap.spans(self, value: u16) -> Bool {
+  @covering is some(span) and span.low <= value <= span.high
+}
+
 // `too_few_bits` has the fewest levels that could meet the constraints.
 pub type DesignError = empty_sample | too_few_bits(Int)
 
@@ -35,7 +39,31 @@ pub fn design(sample: Histogram, bits: Bits, reserved: [u16], cap: Cap?) -> Tabl
   // The table rounds each value to its nearest level, which is never further than its range's.
   levels = List.filled_by(best.range_count(), i => ranges.level(best.cuts[i], best.cuts[i + 1]))
   codebook = Codebook.of(levels) else panic("each level lies within its own range")
-  Table.new(bits, codebook, cap?.max_error, measure(codebook, sample))
+  table = Table.new(bits, codebook, cap?.max_error, measure(codebook, sample))
+
+  // The search isn't proved, so its answer is checked against what the caller asked for.
+  if reserved.any(value => table.round(value) != value) { panic("a reserved value was lost") }
+  if cap is some(limit) { check_cap(table, sample, limit) }
+  table
+}
+
+fn check_cap(table: Table, sample: Histogram, cap: Cap) {
+  claim meets_cap(table, sample, cap)
+
+  for number in 0..value_count {
+    value = u16(number)
+    if sample.count(value) > 0 or cap.spans(value) {
+      if (number - table.round(value)).abs() > cap.max_error { panic("a value missed the cap") }
+    }
+  }
+}
+
+pub spec fn meets_cap(table: Table, sample: Histogram, cap: Cap) -> Bool {
+  every value: u16 {
+    if sample.count(value) > 0 or (cap.covering is some(span) and span.low <= value <= span.high) {
+      (Int(table.round(value)) - value).abs() <= cap.max_error
+    }
+  }
 }
 
 // Lists the values that are in the sample, or that a constraint applies to.
@@ -50,7 +78,7 @@ fn points_of(sample: Histogram, reserved: [u16], cap: Cap?) -> List<Point> {
     count = sample.count(value)
     if is_reserved[value] {
       points.push(Point { value, count, max_error: 0 })
-    } else if count > 0 or (cap?.covering is some(span) and span.low <= value <= span.high) {
+    } else if count > 0 or (cap is some(limit) and limit.spans(value)) {
       points.push(Point { value, count, max_error })
     }
   }
