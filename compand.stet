@@ -4,6 +4,7 @@ pub module
 
 import ./src/designer
 import ./src/histogram
+import ./src/packing
 import ./src/tables
 
 pub type Histogram = histogram.Histogram
@@ -15,8 +16,9 @@ pub type Span = designer.Span
 pub type DesignError = designer.DesignError
 
 pub type Table = tables.Table
-pub type Bits = tables.Bits
+pub type Bits = packing.Bits
 pub type Fit = tables.Fit
+pub type UnpackError = tables.UnpackError
 
 // Returns the table of at most 2^bits levels that rounds the sample with the least squared error,
 // of those that keep each reserved value exact and stay within the cap.

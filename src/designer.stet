@@ -3,8 +3,9 @@
 import ./codebook { Codebook }
 import ./division { divide }
 import ./histogram { Histogram, value_count }
+import ./packing { Bits }
 import ./ranges { Point, Ranges }
-import ./tables { Bits, Table, measure }
+import ./tables { Table, measure }
 
 // A limit on the error of each value in the sample. Fresh data will have other values too, so the
 // limit can also cover a whole span.

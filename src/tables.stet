@@ -2,8 +2,7 @@
 
 import ./codebook { Codebook }
 import ./histogram { Count, Histogram, value_count }
-
-pub type Bits = Int where 1 <= it <= 16
+import ./packing { Bits }
 
 pub type Table {
   pub readonly bits: Bits,
@@ -63,4 +62,55 @@ internal fn measure(codebook: Codebook, histogram: Histogram) -> Fit {
   }
 
   fit
+}
+
+// `unused_code` has the index of the first value whose code isn't in the table.
+pub type UnpackError = wrong_size | unused_code(Int)
+
+pub UnpackError is Shown {
+  fn text(self) -> Text {
+    match self {
+      :wrong_size => "the packed data is the wrong size for the values that were asked for"
+      :unused_code(index) => "value {index} has a code that isn't in the table"
+    }
+  }
+}
+
+// Returns how many bytes `count` values take when they're packed.
+pub fn Table.packed_size(self, count: Size) -> Int { packing.packed_size(count, @bits) }
+
+pub fn Table.pack(self, values: [u16]) -> List<u8> {
+  var packed = List.filled(@packed_size(values.size), u8(0))
+  @pack_into(values, edit packed)
+  packed
+}
+
+// Like `pack`, but overwrites a buffer of the caller's.
+pub fn Table.pack_into(self, values: [u16], edit packed: [u8]) {
+  require packed.size == @packed_size(values.size)
+
+  packing.pack(@codebook.codes, @bits, values, edit packed)
+}
+
+// Packed data doesn't say how many values it holds, so the caller has to.
+pub fn Table.unpack(self, packed: [u8], count: Size) -> List<u16> fails UnpackError {
+  // This comes first, so that a wrong count can't fill the caller's memory.
+  if packed.size != @packed_size(count) { fail :wrong_size }
+  var values = List.filled(count, u16(0))
+  @unpack_into(packed, edit values)
+  values
+}
+
+// Like `unpack`, but overwrites a buffer of the caller's. After `unused_code`, it's partly written.
+pub fn Table.unpack_into(self, packed: [u8], edit values: [u16]) fails UnpackError {
+  if packed.size != @packed_size(values.size) { fail :wrong_size }
+  if packing.unpack(@levels(), @bits, packed, edit values) is some(index) {
+    fail :unused_code(index)
+  }
+}
+
+// Decodes one value, without unpacking the rest.
+pub fn Table.value_at(self, packed: [u8], index: Size) -> u16 fails UnpackError {
+  if index >= packed.size * 8 / @bits { fail :wrong_size }
+  @decode(packing.code_at(packed, @bits, index)) else fail :unused_code(index)
 }
