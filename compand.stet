@@ -3,6 +3,7 @@
 pub module
 
 import ./src/designer
+import ./src/drift
 import ./src/histogram
 import ./src/packing
 import ./src/tables
@@ -19,6 +20,7 @@ pub type Table = tables.Table
 pub type Bits = packing.Bits
 pub type Fit = tables.Fit
 pub type UnpackError = tables.UnpackError
+pub type Drift = drift.Drift
 
 // Returns the table of at most 2^bits levels that rounds the sample with the least squared error,
 // of those that keep each reserved value exact and stay within the cap.

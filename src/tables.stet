@@ -1,6 +1,7 @@
 // A finished table, and how well it fits a sample.
 
 import ./codebook { Codebook }
+import ./drift { Drift }
 import ./histogram { Count, Histogram, value_count }
 import ./packing { Bits }
 
@@ -50,6 +51,13 @@ pub fn Table.round(self, value: u16) -> u16 { @codebook.round(value) }
 
 // Measures the errors from rounding all that a histogram has counted.
 pub fn Table.fit(self, histogram: Histogram) -> Fit { measure(@codebook, histogram) }
+
+// Says whether fresh data still suits the table. It doesn't if a value misses the cap, or if its
+// mean squared error is more than `tolerance_percent` above the design sample's. The default lets
+// that double, which is about what half a bit is worth.
+pub fn Table.check_drift(self, fresh: Histogram, tolerance_percent: u32 = 100) -> Drift {
+  drift.judge(@sample_fit, @fit(fresh), @max_error, tolerance_percent)
+}
 
 internal fn measure(codebook: Codebook, histogram: Histogram) -> Fit {
   var fit = Fit { count: histogram.total, squared_error: 0, worst_error: 0 }

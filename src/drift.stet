@@ -1,0 +1,41 @@
+// Decides whether a table still does as well as it was designed to.
+
+import ./tables { Fit }
+
+// `over_cap` has the fresh data's worst error, and `error_grew` its mean squared error.
+pub type Drift = suits | over_cap(u16) | error_grew(F64)
+
+pub Drift is Shown {
+  fn text(self) -> Text {
+    match self {
+      :suits => "the data still suits the table"
+      :over_cap(worst) => "a value is off by {worst}, which is over the cap"
+      :error_grew(mean) => "the mean squared error has grown to {mean.to_fixed(2)}"
+    }
+  }
+}
+
+pub fn judge(designed: Fit, fresh: Fit, max_error: u16?, tolerance_percent: u32) -> Drift {
+  claim (result is :over_cap(_)) == (max_error is some(cap) and fresh.worst_error > cap)
+
+  if max_error is some(cap) and fresh.worst_error > cap { return :over_cap(fresh.worst_error) }
+  if has_grown(designed, fresh, tolerance_percent) {
+    return :error_grew(fresh.mean_squared_error())
+  }
+
+  :suits
+}
+
+// Compares the two mean squared errors exactly.
+fn has_grown(designed: Fit, fresh: Fit, tolerance_percent: u32) -> Bool {
+  require designed.count > 0
+
+  claim result
+    == (100 * fresh.squared_error * designed.count
+      > (100 + tolerance_percent) * designed.squared_error * fresh.count)
+
+  scale = i128(fresh.count) * (100 + Int(tolerance_percent))
+  allowed = designed.squared_error.mul_div(scale, designed.count, :floor)
+    else panic("a mean squared error fits in 32 bits")
+  100 * fresh.squared_error > allowed
+}

@@ -1,0 +1,44 @@
+import compand { Cap, Histogram, design }
+import random
+
+fn waits(seed: Int, mean: F64) -> Histogram {
+  var rng = random.new(seed)
+  Histogram.of(
+    List.filled_by(20_000, _ => u16((-mean * (1.0 - rng.float()).ln()).to_int_clamped(0, 65_535)))
+  )
+}
+
+test "more data from the same source suits, and a wider spread doesn't" {
+  table = design(waits(0, 1000.0), 4)
+  seed = each(1..=5)
+  expect table.check_drift(waits(seed, 1000.0)) is :suits
+  expect table.check_drift(waits(seed, 2000.0)) is :error_grew(_)
+}
+
+test "the tolerance is exact, however large the samples are" {
+  count = each(1, 1 << 45)
+  var sample = Histogram.new(), fresh = Histogram.new()
+  sample.add_count(1001, count)
+  table = design(sample, 1, reserved: [0, 1000])
+  expect table.check_drift(sample, 0) is :suits
+
+  // Each error was 1, and is now 2.
+  fresh.add_count(1002, count)
+  expect table.check_drift(fresh, 299) == :error_grew(4.0)
+  expect table.check_drift(fresh, 300) is :suits
+  fresh.add([1003])
+  expect table.check_drift(fresh, 300) is :error_grew(_)
+  expect table.check_drift(fresh, u32.max_value()) is :suits
+}
+
+test "one value over the cap is drift, whatever the tolerance" {
+  table = design(Histogram.of([0, 10, 100]), 1, cap: Cap { max_error: 5 })
+  expect table.check_drift(Histogram.of([100, 105])) is :suits
+  expect table.check_drift(Histogram.of([100, 106]), u32.max_value()) == :over_cap(6)
+}
+
+test "any error is drift for an exact table, and no data is none" {
+  table = design(Histogram.of([0, 10]), 1)
+  expect table.check_drift(Histogram.of([0, 11])) == :error_grew(0.5)
+  expect table.check_drift(Histogram.new()) is :suits
+}
