@@ -6,6 +6,7 @@ import ./src/designer
 import ./src/drift
 import ./src/histogram
 import ./src/packing
+import ./src/portable
 import ./src/tables
 
 pub type Histogram = histogram.Histogram
@@ -21,6 +22,7 @@ pub type Bits = packing.Bits
 pub type Fit = tables.Fit
 pub type UnpackError = tables.UnpackError
 pub type Drift = drift.Drift
+pub type LoadError = portable.LoadError
 
 // Returns the table of at most 2^bits levels that rounds the sample with the least squared error,
 // of those that keep each reserved value exact and stay within the cap.

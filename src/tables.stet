@@ -4,6 +4,7 @@ import ./codebook { Codebook }
 import ./drift { Drift }
 import ./histogram { Count, Histogram, value_count }
 import ./packing { Bits }
+import ./portable { LoadError }
 
 pub type Table {
   pub readonly bits: Bits,
@@ -36,6 +37,11 @@ internal fn Table.new(
 
   Table { bits, codebook, max_error, sample_fit }
 }
+
+// The bytes are the same on every machine, and include what the drift check needs.
+pub fn Table.to_bytes(self) -> List<u8> { portable.save(self) }
+
+pub fn Table.from_bytes(bytes: [u8]) -> Table fails LoadError { portable.load(bytes) }
 
 // The values that the codes stand for, in rising order.
 pub fn Table.levels(self) -> [u16] { @codebook.levels }
