@@ -37,3 +37,12 @@ pub fn design(sample: Histogram, bits: Bits, reserved: [u16] = [], cap: Cap? = n
 
   designer.design(sample, bits, reserved, cap)
 }
+
+// Shifts a signed value into the unsigned range, which keeps order and distances.
+pub fn from_signed(value: i16) -> u16 {
+  claim result == value + 32_768 and to_signed(result) == value
+
+  u16(Int(value) + 32_768)
+}
+
+pub fn to_signed(value: u16) -> i16 { i16(Int(value) - 32_768) }

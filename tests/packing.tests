@@ -81,3 +81,11 @@ test "packed data of the wrong size is refused" {
   expect table.unpack_into([1], edit values) fails :wrong_size
   expect table.value_at([1], 2) fails :wrong_size
 }
+
+test "signed audio keeps its silence and its peaks" {
+  audio: List<i16> = [-32_768, -3, 0, 1, 900, 902, 32_767]
+  values = audio.map(compand.from_signed)
+  table = design(Histogram.of(values), 2, reserved: [compand.from_signed(0)])
+  decoded = table.unpack(table.pack(values), values.size).map(compand.to_signed)
+  expect decoded == [-32_768, 0, 0, 0, 901, 901, 32_767]
+}
