@@ -120,9 +120,10 @@ inline fn beats(ranges: Ranges, totals: [i128], later: Int, earlier: Int, end: I
 }
 
 // Returns the first number in from..to that passes a test, or `to` if none does. All that follow it
-// have to pass too. It's quickest when the answer is near `from`.
+// have to pass too. It's quickest when the answer is `to`, or is near `from`.
 inline fn gallop(from: Int, to: Int, passes: fn(Int) -> Bool) -> Int {
-  var low = from, high = to
+  if from >= to or not passes(to - 1) { return to }
+  var low = from, high = to - 1
   while low < high {
     probe = low + min(low - from, high - low) / 2
     if passes(probe) { high = probe } else { low = probe + 1 }
