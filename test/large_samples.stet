@@ -1,0 +1,106 @@
+// Checks designs for samples that are too large for the other tests.
+import compand { Cap, Histogram, Span, Table, design }
+import random
+
+data Entry { value: u16, count: Size }
+
+fn histogram_of(entries: [Entry]) -> Histogram {
+  var histogram = Histogram.new()
+  for entry in entries { histogram.add_count(entry.value, entry.count) }
+  histogram
+}
+
+// The fullest histogram there can be. It's even, so its best ranges are equal, and their error has
+// a formula.
+fn check_fullest_sample() {
+  sample =
+    histogram_of(List.filled_by(1 << 16, value => Entry { value: u16(value), count: 1 << 30 }))
+  for bits in 1..=16 {
+    width = 1 << (16 - bits)
+    expected = i128(width * (width * width + 2) / 12) << (30 + bits)
+    table = design(sample, bits)
+    if table.sample_fit.squared_error != expected { panic("the even sample, at {bits} bits") }
+    if Table.from_bytes(table.to_bytes()) != table { panic("saving a table of {bits} bits") }
+  }
+}
+
+// The search runs from left to right, so a mirrored sample takes it another way to the same error.
+fn check_mirrored_sample() {
+  var rng = random.new(1)
+  entries = List.filled_by(1 << 16, value => Entry {
+    value: u16(value),
+    count: rng.below(1 << rng.below(32)),
+  })
+
+  sample = histogram_of(entries)
+  mirrored = histogram_of(entries.map(entry => Entry { ..entry, value: 65_535 - entry.value }))
+  for bits in 1..=16 {
+    cap = Cap { max_error: u16(50_000 >> bits), covering: Span { low: 0, high: 65_535 } }
+    error = design(sample, bits, [0], cap).sample_fit.squared_error
+    if design(mirrored, bits, [65_535], cap).sample_fit.squared_error != error {
+      panic("the mirrored sample, at {bits} bits")
+    }
+  }
+}
+
+const impossible = i128(1) << 100
+
+// Item i is the least error of the range that starts at entry i and takes in the last one.
+fn suffix_errors(entries: [Entry], reserved: u16, cap: u16) -> List<i128> {
+  var errors = List.filled(entries.size, impossible)
+  var count = i128(0), sum = i128(0), squares = i128(0), low = i128(0), high = i128(65_535)
+  for i, entry in reverse entries {
+    value = i128(entry.value)
+    count += entry.count
+    sum += value * entry.count
+    squares += value * value * entry.count
+    allowed = if value == reserved { 0 } else { cap }
+    (low, high) = (max(low, value - allowed), min(high, value + allowed))
+    for level in [low, sum / count, sum / count + 1, high] {
+      if low <= level <= high {
+        errors[i] = min(errors[i], squares - 2 * level * sum + level * level * count)
+      }
+    }
+  }
+
+  errors
+}
+
+// The textbook dynamic program tries every start for every range, and assumes nothing about costs.
+fn check_against_textbook(cap: u16) {
+  var rng = random.new(cap)
+  entries = List.filled_by(1000, i => Entry {
+    value: u16(65 * i + rng.below(65)),
+    count: 1 + rng.below(1 << rng.below(36)),
+  })
+
+  sample = histogram_of(entries)
+  reserved = entries[300].value
+  errors = List.filled_by(entries.size + 1, end => suffix_errors(entries[..end], reserved, cap))
+
+  // Item i is the least error of the first i entries, in at most `level_count` ranges.
+  var least = List.filled(entries.size + 1, impossible)
+  least[0] = 0
+  var bits = 1
+  for level_count in 1..=256 {
+    for end in reverse 1..least.size {
+      for start, error in errors[end] { least[end] = min(least[end], least[start] + error) }
+    }
+
+    if level_count < 1 << bits { continue }
+    found = (design(sample, bits, [reserved], Cap {
+      max_error: cap,
+    }).sample_fit.squared_error) catch :too_few_bits(_) {
+      impossible
+    }
+
+    if found != least[entries.size] { panic("the textbook differs at {bits} bits, with cap {cap}") }
+    bits += 1
+  }
+}
+
+fn main() {
+  check_fullest_sample()
+  check_mirrored_sample()
+  for cap in [u16(65_535), 5000, 300] { check_against_textbook(cap) }
+}
