@@ -10,6 +10,7 @@ pub const max_total = 1 << 46
 pub type Count = Int where 0 <= it <= max_total
 
 pub type Histogram { counts: List<Int>, pub readonly total: Count } where counts.size == value_count
+  claim every count in @counts { 0 <= count <= @total }
 
 pub Histogram is Equal
 
@@ -47,7 +48,11 @@ pub fn Histogram.merge(edit self, other: Histogram) fails HistogramFull {
   for value, count in other.counts { @counts[value] += count }
 }
 
-pub fn Histogram.count(self, value: u16) -> Count { @counts[value] }
+pub fn Histogram.count(self, value: u16) -> Count {
+  claim never panics
+
+  @counts[value]
+}
 
 fn Histogram.grow_total(edit self, more: Size) fails HistogramFull {
   @total = Count.of(@total + more) else fail HistogramFull {}
