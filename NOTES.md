@@ -13,3 +13,12 @@
 4. A larger input never decodes to a smaller output.
 5. Packing decoded values again gives the same codes.
 6. A table that I saved loads as the same table, and a damaged one is refused.
+
+## Other rules
+- Levels are whole numbers, and the least error is the least with whole levels.
+- A reserved value takes one level, whether or not it's in the sample, and its neighbors may round to it too.
+- If there are fewer values to keep than codes, each is kept exactly, and the spare codes are unused.
+- The same sample and constraints always give the same table, even where several are equally good.
+- An empty fresh sample suits any table. If a table kept its sample exactly, any error is drift.
+- The drift check holds every fresh value to the cap, even one that the cap didn't cover.
+- Unpacking ignores the padding bits, and `value_at` can't tell them from a code.
