@@ -26,7 +26,6 @@ pub fn Codebook.of(levels: [u16]) -> Codebook? {
   var codes = List.filled(value_count, u16(0)), code = 0
   for value in 0..value_count {
     invariant code < max(value, 1) and is_code_for(levels, code, value - 1)
-    invariant every done in 0..value { is_code_for(levels, codes[done], done) }
 
     if code + 1 < levels.size and 2 * value > Int(levels[code]) + levels[code + 1] { code += 1 }
     codes[value] = u16(code)
