@@ -12,7 +12,9 @@
 // could take the two nested ones' levels, in order, and no point would be further from its level.
 // It follows that each extra range saves no more error than the one before it did.
 
+import ./heavy
 import ./ranges { Ranges }
+import ./sweep { Sweep }
 
 // Range i runs from cuts[i] to cuts[i + 1].
 pub data Division { cuts: List<Int>, squared_error: i128 }
@@ -27,7 +29,8 @@ const prohibitive_price = i128(1) << 80
 pub fn divide(ranges: Ranges, wanted: Int) -> Division {
   var many = Division { cuts: List.filled_by(ranges.point_count() + 1, i => i), squared_error: 0 }
   if many.range_count() <= wanted { return many }
-  var few = cheapest_division(ranges, prohibitive_price)
+  var sweep = Sweep.new(ranges)
+  var few = cheapest_division(ranges, edit sweep, prohibitive_price)
 
   // Each of `few` and `many` is the best of its size, and they close in on `wanted`.
   while few.range_count() < wanted {
@@ -35,7 +38,7 @@ pub fn divide(ranges: Ranges, wanted: Int) -> Division {
 
     mean_saving =
       (few.squared_error - many.squared_error) / (many.range_count() - few.range_count())
-    found = cheapest_division(ranges, mean_saving)
+    found = cheapest_division(ranges, edit sweep, mean_saving)
 
     // No size between the two is cheaper, so every range between them saves just the same.
     if not (few.range_count() < found.range_count() < many.range_count()) {
@@ -64,70 +67,9 @@ fn splice(ranges: Ranges, few: Division, many: Division, wanted: Int) -> Divisio
   Division.at(ranges, many.cuts[..at + extra] + few.cuts[at..])
 }
 
-// A place for the last range to start, which is the best one known for each end from `first_end`
-// until the next leader's.
-data Leader { start: Int, first_end: Int }
-
 // Returns the division whose squared error, plus `price` for each range, is least. In a tie, it
-// has the fewest ranges.
-fn cheapest_division(ranges: Ranges, price: i128) -> Division {
-  size = ranges.point_count()
-
-  // For the cheapest division of the first i points: its total, and where its last range starts.
-  // Totals are doubled, and a range adds 1 more. That's a price halfway to the next whole one, at
-  // which divisions of different sizes can't tie for cheapest.
-  var totals = List.filled(size + 1, i128(0)), starts = List.filled(size + 1, 0)
-
-  // Those before `current` have been overtaken.
-  var leaders: List<Leader> = [Leader { start: 0, first_end: 1 }], current = 0
-  for end in 1..=size {
-    if current + 1 < leaders.size and leaders[current + 1].first_end == end { current += 1 }
-    start = leaders[current].start
-    totals[end] = totals[start] + 2 * (ranges.cost(start, end) + price) + 1
-    starts[end] = start
-    if end < size { challenge(ranges, totals, edit leaders, end) }
-  }
-
-  var cuts: List<Int> = [size], cut = size
-  while cut > 0 {
-    cut = starts[cut]
-    cuts.push(cut)
-  }
-
-  cuts.reverse()
-  Division.at(ranges, cuts)
-}
-
-// Makes `start` the leader for the ends at which it beats the earlier starts. Once a later start
-// beats an earlier one, it does at every later end too.
-fn challenge(ranges: Ranges, totals: [i128], edit leaders: List<Leader>, start: Int) {
-  past_last = ranges.point_count() + 1
-  var first_end = past_last
-  while leaders.last() is some(rival) {
-    from = max(rival.first_end, start + 1)
-    first_end = gallop(from, first_end, end => beats(ranges, totals, start, rival.start, end))
-    if first_end > rival.first_end { break }
-    leaders.pop()
-  }
-
-  if first_end < past_last { leaders.push(Leader { start, first_end }) }
-}
-
-inline fn beats(ranges: Ranges, totals: [i128], later: Int, earlier: Int, end: Int) -> Bool {
-  not ranges.has_level(earlier, end)
-    or totals[later] + 2 * ranges.cost(later, end)
-      <= totals[earlier] + 2 * ranges.cost(earlier, end)
-}
-
-// Returns the first number in from..to that passes a test, or `to` if none does. All that follow it
-// have to pass too. It's quickest when the answer is `to`, or is near `from`.
-inline fn gallop(from: Int, to: Int, passes: fn(Int) -> Bool) -> Int {
-  if from >= to or not passes(to - 1) { return to }
-  var low = from, high = to - 1
-  while low < high {
-    probe = low + min(low - from, high - low) / 2
-    if passes(probe) { high = probe } else { low = probe + 1 }
-  }
-
-  low
+// has the fewest ranges, and then the latest cuts.
+fn cheapest_division(ranges: Ranges, edit sweep: Sweep?, price: i128) -> Division {
+  quick_cuts = if edit sweep is some(quick) { quick.cheapest_cuts(price) } else { none }
+  Division.at(ranges, quick_cuts else heavy.cheapest_cuts(ranges, price))
 }

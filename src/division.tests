@@ -44,7 +44,3 @@ test "an even sample gets every size" {
   points = List.filled_by(30, i => Point { value: u16(i), count, max_error })
   expect_best(points, plain.least_errors(points))
 }
-
-test "galloping finds the first number that passes" {
-  for answer in 5..=100 { expect gallop(5, 100, number => number >= answer) == answer }
-}

@@ -1,6 +1,7 @@
 // Slow and obvious versions of the design, written from the spec's words. They share no code with
 // the package.
 
+import random
 import ./ranges { Point }
 
 pub type Small = u8 where it <= 5
@@ -16,6 +17,29 @@ pub fn points_from(steps: [Step]) -> List<Point> {
     max_error: u16 = if step.max_error is some(limit) { limit } else { 65_535 }
     points.push(Point { value: u16(value), count: step.count, max_error })
     next = value + 1
+  }
+
+  points
+}
+
+// Makes up to `most` points, in stretches that are each dense or sparse, and light, heavy or empty.
+pub fn random_points(edit rng: random.Rng, most: Int) -> List<Point> {
+  var points = List<Point>(), value = rng.below(1 << rng.below(16))
+  size = rng.between(1, most)
+  cap = if rng.chance(0.5) { 65_535 } else { rng.below(2 << rng.below(12)) }
+  reserved_share = [0.0, 0.002, 0.05][rng.below(3)]
+  weight = [1, 3, 12, 24][rng.below(4)]
+  while points.size < size {
+    widest_gap = 1 << rng.below(1 + rng.below(10))
+    most_count = rng.below(1 << rng.between(0, weight))
+    least_count = if rng.chance(0.3) { most_count } else { 0 }
+    for _ in 0..rng.between(1, size - points.size) {
+      if value > 65_535 { return points }
+      count = rng.between(least_count, most_count)
+      max_error = if rng.chance(reserved_share) { 0 } else { cap }
+      points.push(Point { value: u16(value), count, max_error: u16(max_error) })
+      value += rng.between(1, widest_gap)
+    }
   }
 
   points

@@ -9,7 +9,7 @@ import ./histogram { Count }
 pub data Point { value: u16, count: Count, max_error: u16 }
 
 // What's known at a place where the points could be cut.
-type Cut {
+pub data Cut {
   // The count and the sum of the values before the cut.
   count: Count,
   sum: Sum,
@@ -21,9 +21,13 @@ type Cut {
   highest_level: u16,
 }
 
-type Sum = Int where 0 <= it < 1 << 62
+pub type Sum = Int where 0 <= it < 1 << 62
 
-pub type Ranges { values: List<u16>, cuts: List<Cut>, pub readonly sum_of_squares: i128 }
+pub type Ranges {
+  values: List<u16>,
+  pub readonly cuts: List<Cut>,
+  pub readonly sum_of_squares: i128,
+}
 
 // The points have to be in rising order, with a total that's a Count.
 pub fn Ranges.new(points: [Point]) -> Ranges {

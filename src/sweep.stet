@@ -1,0 +1,267 @@
+// Finds the cheapest division at a price, with eight ranges' costs to a vector.
+//
+// It works in floats, since vectors can divide those, but it's still exact. Each total that's kept
+// is a multiple of a half below 2^52, and a sample that's too heavy for that is turned away. A
+// total that's too large to be exact is also too large to be the least.
+
+import cpu/simd512
+import ./ranges { Ranges }
+
+const exact_limit = 1 << 52
+
+// Up to here, a mean is near enough to round to the right level, and a count times a level is
+// exact.
+const max_count = 1 << 34
+
+const lanes = 8
+const infinity = F64.infinity()
+
+type Row = [F64; lanes]
+
+// The columns have an item for each cut, as in Ranges, and then repeat the last to fill a row.
+// Values are measured from the sample's mean, which keeps the totals small.
+pub type Sweep {
+  size: Size,
+  counts: List<F64>,
+  sums: List<F64>,
+  lowest_levels: List<F64>,
+  highest_levels: List<F64>,
+  sum_of_squares: F64,
+
+  // For the cheapest division of the first i points: its total, and where its last range starts.
+  totals: List<F64>,
+  starts: List<i32>,
+}
+
+// Returns none if the sample is too heavy.
+pub fn Sweep.new(ranges: Ranges) -> Sweep? {
+  size = ranges.point_count()
+  all = ranges.cuts[size]
+  center = all.sum / max(all.count, 1)
+  squares = ranges.sum_of_squares + i128(center) * (center * all.count - 2 * all.sum)
+  if all.count > max_count or squares >= exact_limit { return none }
+
+  padded = size + 2 * lanes
+  var counts = List.filled(padded, 0.0), sums = List.filled(padded, 0.0)
+  var lowest_levels = List.filled(padded, 0.0), highest_levels = List.filled(padded, 0.0)
+  for i in 0..padded {
+    cut = ranges.cuts[min(i, size)]
+    counts[i] = F64(cut.count)
+    sums[i] = F64(cut.sum - center * cut.count)
+    lowest_levels[i] = F64(Int(cut.lowest_level) - center)
+    highest_levels[i] = F64(Int(cut.highest_level) - center)
+  }
+
+  Sweep {
+    size,
+    counts,
+    sums,
+    lowest_levels,
+    highest_levels,
+    sum_of_squares: F64(squares),
+    totals: List.filled(padded, 0.0),
+    starts: List.filled(padded, i32(0)),
+  }
+}
+
+// Returns the cuts of the division whose squared error, plus `price` and a half for each range, is
+// least. Returns none if that total is too large to be exact.
+pub fn Sweep.cheapest_cuts(edit self, price: i128) -> List<Int>? {
+  if price >= exact_limit { return none }
+  columns = Columns { counts: @counts, sums: @sums, lows: @lowest_levels, highs: @highest_levels }
+  fill(columns, @size, F64(price) + 0.5, edit @totals, edit @starts)
+  if @totals[@size] + @sum_of_squares >= F64(exact_limit) { return none }
+
+  var cuts: List<Int> = [@size], cut: Int = @size
+  while cut > 0 {
+    cut = @starts[cut]
+    cuts.push(cut)
+  }
+
+  cuts.reverse()
+  cuts
+}
+
+type Columns { counts: [F64], sums: [F64], lows: [F64], highs: [F64] }
+  where sums.size == counts.size and lows.size == counts.size and highs.size == counts.size
+
+type Place = Int where 0 <= it <= 1 << 17
+
+// The best start for a range that ends at `end`, of those up to `checked`.
+data Probe { end: Place, checked: Place, start: Place, total: F64 }
+
+// With this many starts to choose from, or fewer, it's quicker to try them all than to narrow them.
+const few_starts = 16
+
+// Works out the totals and starts, a row of ends at a time.
+//
+// A later end never has an earlier best start. So a row's best starts are between that of the end
+// before it, and that of any end after it. Probes of the ends ahead narrow those down by halves.
+simd fn fill(columns: Columns, size: Place, price: F64, edit totals: [F64], edit starts: [i32]) {
+  require totals.size == columns.counts.size, starts.size == totals.size
+
+  simd512.enable()
+
+  // Each is at most half as far ahead as the one before.
+  var probes = [Probe { end: 0, checked: 0, start: 0, total: 0.0 }; 17], depth = 0
+  var at: Place = 0, first: Place = 0
+  while at < size {
+    var last = at, end = at + 2 * min(at - first, size - at + lanes - 1)
+    if depth > 0 {
+      edit probe = probes[depth - 1]
+      if probe.checked < at { probe.update(columns, totals, at) }
+      (last, end) = (probe.start, probe.end)
+    }
+
+    while last - first > few_starts and end - at >= 2 * lanes {
+      end = at + (end - at) / (2 * lanes) * lanes
+      (total, start) = best_start(columns, totals, end, first, last)
+      probes[depth] = Probe { end, checked: at, start, total }
+      depth += 1
+      last = start
+    }
+
+    if depth > 0 and end == at + lanes { depth -= 1 }
+    fill_row(columns, price, at, first, last, edit totals, edit starts)
+    at += lanes
+    first = starts[at]
+  }
+}
+
+inline fn Probe.update(edit self, columns: Columns, totals: [F64], at: Place) {
+  (total, start) = best_start(columns, totals, @end, @checked + 1, at)
+  if total <= @total { (@total, @start) = (total, start) }
+  @checked = at
+}
+
+// Returns the least total for one end, and the last start in first..=last that has it.
+inline fn best_start(
+  columns: Columns,
+  totals: [F64],
+  end: Place,
+  first: Place,
+  last: Place,
+) -> (F64, Place) {
+  require totals.size == columns.counts.size, last + lanes <= totals.size
+
+  count = columns.counts[end]
+  sum = columns.sums[end]
+  low = columns.lows[end]
+  var best = [infinity; lanes], best_starts = [0; lanes], starts = [0; lanes]
+  for k in 0..lanes { starts[k] = first + k }
+  var at = first
+  while at <= last {
+    for k in 0..lanes {
+      total = total_with(
+        totals[at + k],
+        count - columns.counts[at + k],
+        sum - columns.sums[at + k],
+        low,
+        columns.highs[at + k],
+      )
+
+      wins = (total <= best[k]) & (starts[k] <= last)
+      best[k] = if wins { total } else { best[k] }
+      best_starts[k] = if wins { starts[k] } else { best_starts[k] }
+      starts[k] +%= lanes
+    }
+
+    at += lanes
+  }
+
+  least = least_of(best)
+  var start = 0
+  for k in 0..lanes {
+    start = max(start, if best[k] == least { best_starts[k] } else { 0 })
+  }
+
+  (least, start)
+}
+
+// Works out the row of ends after `at`. Of the starts up to `at`, only first..=last can be best.
+inline fn fill_row(
+  columns: Columns,
+  price: F64,
+  at: Place,
+  first: Place,
+  last: Place,
+  edit totals: [F64],
+  edit starts: [i32],
+) {
+  require totals.size == columns.counts.size, starts.size == totals.size
+  require last <= at, at + lanes < totals.size
+
+  var counts = [0.0; lanes], sums = [0.0; lanes], lows = [0.0; lanes], highs = [0.0; lanes]
+  for k in 0..lanes {
+    counts[k] = columns.counts[at + 1 + k]
+    sums[k] = columns.sums[at + 1 + k]
+    lows[k] = columns.lows[at + 1 + k]
+    highs[k] = columns.highs[at + 1 + k]
+  }
+
+  var best = [infinity; lanes], best_starts = [0; lanes]
+  for start in first..last + 1 {
+    before = totals[start]
+    count = columns.counts[start]
+    sum = columns.sums[start]
+    high = columns.highs[start]
+    for k in 0..lanes {
+      total = total_with(before, counts[k] - count, sums[k] - sum, lows[k], high)
+      best_starts[k] = if total <= best[k] { start } else { best_starts[k] }
+      best[k] = lesser(total, best[k])
+    }
+  }
+
+  // A range may start within the row too. If that's best for any end, it is for the last.
+  top = lanes - 1
+  var rivals: u8 = 0
+  for k in 0..lanes {
+    total =
+      total_with(best[k] + price, counts[top] - counts[k], sums[top] - sums[k], lows[top], highs[k])
+    rivals |= if total <= best[top] { u8(1) << k } else { 0 }
+  }
+
+  if rivals & 127 != 0 {
+    for inner in 0..top {
+      before = best[inner]
+      for k in 0..lanes {
+        cost =
+          total_with(price, counts[k] - counts[inner], sums[k] - sums[inner], lows[k], highs[inner])
+        total = before + if k > inner { cost } else { infinity }
+        best_starts[k] = if (total <= best[k]) & (k > inner) {
+          at + 1 + inner
+        } else {
+          best_starts[k]
+        }
+
+        best[k] = lesser(total, best[k])
+      }
+    }
+  }
+
+  for k in 0..lanes { totals[at + 1 + k] = best[k] + price }
+  for k in 0..lanes { starts[at + 1 + k] = i32.wrap(best_starts[k]) }
+}
+
+// Adds a range's cost, as Ranges.cost has it, to the total before it. An empty range's mean is NaN,
+// which gives it the lowest level, and it costs nothing at any level.
+inline fn total_with(before: F64, count: F64, sum: F64, lowest: F64, highest: F64) -> F64 {
+  mean = (sum / count).round_half_even()
+  level = lesser(if mean > lowest { mean } else { lowest }, highest)
+  total = level.mul_add(level.mul_add(count, -(sum + sum)), before)
+  if lowest <= highest { total } else { infinity }
+}
+
+inline fn lesser(a: F64, b: F64) -> F64 {
+  if a < b { a } else { b }
+}
+
+inline fn least_of(row: Row) -> F64 {
+  var least = row, other = [0.0; lanes]
+  for round in 0..3 {
+    for k in 0..lanes { other[k] = least[k ^ (4 >> round)] }
+    for k in 0..lanes { least[k] = lesser(other[k], least[k]) }
+  }
+
+  least[0]
+}
