@@ -12,6 +12,7 @@
 // could take the two nested ones' levels, in order, and no point would be further from its level.
 // It follows that each extra range saves no more error than the one before it did.
 
+import ./estimates { Estimate, interpolate }
 import ./heavy
 import ./ranges { Ranges }
 import ./sweep { Sweep }
@@ -21,35 +22,91 @@ pub data Division { cuts: List<Int>, squared_error: i128 }
 
 pub fn Division.range_count(self) -> Int { @cuts.size - 1 }
 
-// More than any sample's squared error, so that the fewest ranges are the cheapest.
-const prohibitive_price = i128(1) << 80
-
 // Returns the best division into `wanted` ranges. If there's no division of that size, it returns
 // the best of the nearest size that there is.
 pub fn divide(ranges: Ranges, wanted: Int) -> Division {
-  var many = Division { cuts: List.filled_by(ranges.point_count() + 1, i => i), squared_error: 0 }
-  if many.range_count() <= wanted { return many }
-  var sweep = Sweep.new(ranges)
-  var few = cheapest_division(ranges, edit sweep, prohibitive_price)
-
-  // Each of `few` and `many` is the best of its size, and they close in on `wanted`.
-  while few.range_count() < wanted {
-    decreases many.range_count() - few.range_count()
-
-    mean_saving =
-      (few.squared_error - many.squared_error) / (many.range_count() - few.range_count())
-    found = cheapest_division(ranges, edit sweep, mean_saving)
-
-    // No size between the two is cheaper, so every range between them saves just the same.
-    if not (few.range_count() < found.range_count() < many.range_count()) {
-      return splice(ranges, few, many, wanted)
-    }
-
-    if found.range_count() <= wanted { few = found } else { many = found }
+  if ranges.point_count() <= wanted {
+    return Division { cuts: every_cut(ranges), squared_error: 0 }
   }
 
-  few
+  size = max(wanted, ranges.fewest())
+  var estimate = Estimate.new(ranges, size)
+
+  // Nearly the same price suits a small share of the cuts, and is much quicker to find there.
+  if ranges.thinned(size) is some(thin) and thin.fewest() <= size < thin.point_count() {
+    estimate.price = F64(search(thin, size, estimate).price)
+  }
+
+  search(ranges, size, estimate).division
 }
+
+// More than any sample's squared error, so that the fewest ranges are the cheapest.
+const prohibitive_price = i128(1) << 80
+
+// The cheapest division at a price. Each range that it has beyond the fewest saves more than that
+// price, and no further one would.
+data Trial { price: i128, division: Division }
+
+fn Trial.range_count(self) -> Int { @division.range_count() }
+
+// After this many trials, a search stops guessing, and takes only steps that are sure to gain.
+const max_guesses = 8
+
+// Tries prices until one gives `wanted` ranges, which has to be possible. The estimate decides how
+// long that takes, but not which division is found.
+fn search(ranges: Ranges, wanted: Int, estimate: Estimate) -> Trial {
+  var sweep = Sweep.new(ranges), price = price_near(estimate.price, 0, prohibitive_price)
+
+  // Each of `few` and `many` is the best of its size, and they close in on `wanted`.
+  var few: Trial? = none, many: Trial? = none, trials = 0
+  loop {
+    found = Trial { price, division: cheapest_division(ranges, edit sweep, price) }
+    (count, squared_error) = (found.range_count(), found.division.squared_error)
+    if count == wanted { return found }
+    is_new = few?.range_count() != count and many?.range_count() != count
+    if count < wanted { few = found } else { many = found }
+
+    // No range beyond these saves anything.
+    if count < wanted and price == 0 {
+      cuts = every_cut(ranges)
+      many = Trial { price: -1, division: Division { cuts, squared_error } }
+    }
+
+    if few is some(fewer) and many is some(more) {
+      extra = more.range_count() - fewer.range_count()
+      saving = fewer.division.squared_error - more.division.squared_error
+
+      // If the mean saving is at either limit, then every range between the two saves just that.
+      if saving == extra * fewer.price or saving == extra * (more.price + 1) {
+        return Trial { price, division: splice(ranges, fewer.division, more.division, wanted) }
+      }
+
+      price = saving / extra
+      if is_new and trials < max_guesses {
+        share = F64(wanted - fewer.range_count()) / F64(extra)
+        guess = interpolate(F64(fewer.price), F64(saving) / F64(extra), F64(more.price + 1), share)
+        price = price_near(guess, more.price + 1, fewer.price - 1)
+      }
+    } else {
+      guess = estimate.adjust(F64(price), wanted - count, trials)
+      price = if count < wanted {
+        price_near(guess, 0, price - 1)
+      } else {
+        price_near(guess, price + 1, prohibitive_price)
+      }
+    }
+
+    trials += 1
+  }
+}
+
+// Returns a whole price from `low` to `high`. A guess can be too large for an Int.
+fn price_near(guess: F64, low: i128, high: i128) -> i128 {
+  shift = if guess < 1e18 { 0 } else { 24 }
+  (i128((guess / F64(1 << shift)).to_int_clamped()) << shift).clamp(low, high)
+}
+
+fn every_cut(ranges: Ranges) -> List<Int> { List.filled_by(ranges.point_count() + 1, i => i) }
 
 fn Division.at(ranges: Ranges, take cuts: List<Int>) -> Division {
   var squared_error = ranges.sum_of_squares

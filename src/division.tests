@@ -44,3 +44,44 @@ test "an even sample gets every size" {
   points = List.filled_by(30, i => Point { value: u16(i), count, max_error })
   expect_best(points, plain.least_errors(points))
 }
+
+// The search as it first was, with no guesses and no floats. It decides which of several equally
+// good divisions is the answer.
+fn plain_divide(ranges: Ranges, wanted: Int) -> Division {
+  var many = Division { cuts: List.filled_by(ranges.point_count() + 1, i => i), squared_error: 0 }
+  if many.range_count() <= wanted { return many }
+  var few = Division.at(ranges, heavy.cheapest_cuts(ranges, prohibitive_price))
+  while few.range_count() < wanted {
+    mean_saving =
+      (few.squared_error - many.squared_error) / (many.range_count() - few.range_count())
+    found = Division.at(ranges, heavy.cheapest_cuts(ranges, mean_saving))
+    if not (few.range_count() < found.range_count() < many.range_count()) {
+      return splice(ranges, few, many, wanted)
+    }
+
+    if found.range_count() <= wanted { few = found } else { many = found }
+  }
+
+  few
+}
+
+test "guessing prices changes no cut" (seed: u32) {
+  var rng = random.new(seed)
+  points = plain.random_points(edit rng, [20, 150, 700][rng.below(3)])
+  ranges = Ranges.new(points)
+  for wanted in [rng.between(1, 8), ranges.fewest() + rng.below(3), rng.between(1, points.size)] {
+    expect divide(ranges, wanted) == plain_divide(ranges, wanted)
+  }
+}
+
+test "a thinned copy can run out of cuts that save anything" {
+  count = each(0, 1 << 44)
+  ranges = Ranges.new(List.filled_by(600, i => Point {
+    value: u16(i),
+    count: if i % 200 == 7 { count } else if i % 200 == 8 { 1 } else { 0 },
+    max_error: 150,
+  }))
+
+  expect ranges.thinned(8) is not none
+  expect divide(ranges, 8) == plain_divide(ranges, 8)
+}

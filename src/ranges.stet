@@ -2,7 +2,7 @@
 //
 // A range is given by the position of its first point, `start`, and the one after its last, `end`.
 
-import ./histogram { Count }
+import ./histogram { Count, value_count }
 
 // A value that occurs `count` times, and whose level may be at most `max_error` away from it. A
 // reserved value is one whose `max_error` is 0.
@@ -24,9 +24,12 @@ pub data Cut {
 pub type Sum = Int where 0 <= it < 1 << 62
 
 pub type Ranges {
-  values: List<u16>,
+  pub readonly values: List<u16>,
   pub readonly cuts: List<Cut>,
   pub readonly sum_of_squares: i128,
+
+  // No range can span more values than this.
+  pub readonly max_width: Int,
 }
 
 // The points have to be in rising order, with a total that's a Count.
@@ -47,7 +50,10 @@ pub fn Ranges.new(points: [Point]) -> Ranges {
     cuts[at].highest_level = u16(highest)
   }
 
-  Ranges { values: points.map(point => point.value), cuts, sum_of_squares }
+  var max_error: u16 = 0
+  for point in points { max_error = max(max_error, point.max_error) }
+  values = points.map(point => point.value)
+  Ranges { values, cuts, sum_of_squares, max_width: 2 * Int(max_error) + 1 }
 }
 
 pub fn Ranges.point_count(self) -> Size { @values.size }
@@ -80,4 +86,45 @@ pub inline fn Ranges.cost(self, start: Int, end: Int) -> i128 {
   count = @cuts[end].count - @cuts[start].count
   sum = @cuts[end].sum - @cuts[start].sum
   i128(level) * i128(level * count - 2 * sum)
+}
+
+// Returns the fewest ranges that the points can be divided into.
+pub fn Ranges.fewest(self) -> Int {
+  var count = 1, start = 0
+  for end in 1..@cuts.size {
+    if not @has_level(start, end) { (count, start) = (count + 1, end - 1) }
+  }
+
+  count
+}
+
+// How many cuts a thinned copy keeps for each range, by position and again by value.
+const cuts_per_range = 12
+
+// Keeps just enough of the cuts for a good division into `wanted` ranges. Returns none if that
+// would be too many of them to save time.
+pub fn Ranges.thinned(self, wanted: Int) -> Ranges? {
+  size = @point_count()
+  var counted = 0
+  for i in 0..size { counted += Int(@cuts[i + 1].count > @cuts[i].count) }
+  step = max(counted / (cuts_per_range * wanted), 1)
+  if 3 * counted > step * size { return none }
+
+  // Where the cap binds, ranges are as wide as it allows. So the marks repeat with that period.
+  marks = max(@max_width * cuts_per_range * wanted / value_count, 1)
+  var values: List<u16> = [@values[0]], cuts: List<Cut> = [@cuts[0]]
+  var last = 0, skipped = 0, next_mark = 0
+  for i in 1..size {
+    value = @values[i]
+    skipped += Int(@cuts[i].count > @cuts[i - 1].count)
+    if skipped >= step or value >= next_mark or not @has_level(last, i + 1) {
+      values.push(value)
+      cuts.push(@cuts[i])
+      (last, skipped) = (i, 0)
+      next_mark = ((value * marks / @max_width + 1) * @max_width).ceil_div(marks)
+    }
+  }
+
+  cuts.push(@cuts[size])
+  if 5 * cuts.size > 2 * size { none } else { Ranges { ..self, values, cuts } }
 }
