@@ -1,15 +1,25 @@
 // Rounds values to the nearest of a rising list of levels. A value's code is its level's position.
 
+import cpu/simd512
 import ./histogram { value_count }
+
+// The index has an entry for each block of this many values.
+const block_size = 16
+const block_count = value_count / block_size
 
 pub type Codebook {
   pub readonly levels: List<u16>,
 
-  // Every value's code, so that encoding is one lookup.
-  pub readonly codes: List<u16>,
-} where codes.size == value_count
-  claim rises(@levels)
-  claim every value in 0..value_count { is_code_for(@levels, @codes[value], value) }
+  // An entry's high half is the code of the block's first value. Its low half has a bit for each of
+  // the block's values, which is set if the next value has the next code.
+  index: List<u32>,
+} where index.size == block_count
+  tested claim rises(@levels)
+  tested claim every value in 0..value_count {
+    is_code_for(@levels, code_in(@index[value / block_size], value % block_size), value)
+  }
+
+pub Codebook is Equal
 
 // Returns none unless there's at least one level, and each is above the one before.
 pub fn Codebook.of(levels: [u16]) -> Codebook? {
@@ -23,18 +33,60 @@ pub fn Codebook.of(levels: [u16]) -> Codebook? {
     if levels[i - 1] >= levels[i] { return none }
   }
 
-  var codes = List.filled(value_count, u16(0)), code = 0
-  for value in 0..value_count {
-    invariant code < max(value, 1) and is_code_for(levels, code, value - 1)
-
-    if code + 1 < levels.size and 2 * value > Int(levels[code]) + levels[code + 1] { code += 1 }
-    codes[value] = u16(code)
+  var index = List.filled(block_count, u32(0))
+  for code in 0..levels.size - 1 {
+    last = (Int(levels[code]) + levels[code + 1]) / 2
+    index[last / block_size] |= u32(1) << (last % block_size)
   }
 
-  Codebook { levels, codes }
+  var first_code = 0
+  for edit entry in index {
+    steps = entry.count_ones()
+    entry |= u32(first_code) << 16
+    first_code += steps
+  }
+
+  Codebook { levels, index }
 }
 
-pub fn Codebook.encode(self, value: u16) -> u16 { @codes[value] }
+inline fn code_in(entry: u32, place: Int) -> u16 {
+  require 0 <= place < block_size
+
+  u16.wrap((entry >> 16) + u32((entry & ((u32(1) << place) - 1)).count_ones()))
+}
+
+pub fn Codebook.encode(self, value: u16) -> u16 {
+  code_in(@index[value / block_size], value % block_size)
+}
+
+pub fn Codebook.encode_all(self, values: [u16], edit codes: [u16]) {
+  require codes.size == values.size
+
+  look_up_codes(@index, values, edit codes)
+}
+
+const batch_size = 256
+
+// The entries are fetched first, so that vectors can do the rest.
+simd fn look_up_codes(index: [u32], values: [u16], edit codes: [u16]) {
+  require index.size == block_count, codes.size == values.size
+
+  simd512.enable()
+  var entries = [u32(0); batch_size]
+  for at in 0..values.size by batch_size {
+    size = min(batch_size, values.size - at)
+    from = values[at..][..size]
+    edit to = codes[at..][..size]
+    for k in 0..size { entries[k] = index[from[k] / block_size] }
+    for k in 0..size { to[k] = code_in(entries[k], from[k] % block_size) }
+  }
+}
+
+// Replaces each code with its level. Stops at a code that has no level, and returns its position.
+pub fn Codebook.decode_all(self, edit codes: [u16]) -> Int? {
+  for at, edit code in codes { code = @levels.get(code) else return at }
+  none
+}
 
 pub fn Codebook.decode(self, code: u16) -> u16? { @levels.get(code) }
 

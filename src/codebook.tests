@@ -8,7 +8,8 @@ test "values go to the nearest level, and ties go down" {
 
 test "every value can be a level" {
   levels = List.filled_by(value_count, value => u16(value))
-  expect Codebook.of(levels) is some(codebook) and codebook.codes == levels
+  expect Codebook.of(levels) is some(codebook)
+    and levels.map(level => codebook.encode(level)) == levels
 }
 
 test "levels have to rise" {

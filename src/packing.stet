@@ -1,45 +1,53 @@
-// Packs codes of any width into bytes, and back, looking each one up in a table on the way.
+// Packs codes of any width into bytes, and back, looking each one up in a codebook on the way.
 //
 // Code i takes the bits from i * bits on, lowest bit first. The last byte is padded with zeros.
 
-import ./histogram { value_count }
+import cpu/simd512
+import ./codebook { Codebook }
 
 pub type Bits = Int where 1 <= it <= 16
 
-// Eight codes always fill a whole number of bytes, which is their width in bits.
-const group_size = 8
+// Codes are moved a group at a time, which always fills a whole number of bytes.
+const group_size = 32
 
-// A group is loaded or stored as two 64-bit words, however narrow it is.
-const group_reach = 16
+// Values go through each stage a batch at a time, so that they stay in the fastest cache.
+const batch_size = 1024
 
 pub fn packed_size(count: Size, bits: Bits) -> Int { (count * bits + 7) / 8 }
 
-// Packs `codes[value]` for each value. Those have to fit the width.
-pub fn pack(codes: [u16], bits: Bits, values: [u16], edit packed: [u8]) {
-  require codes.size == value_count, packed.size == packed_size(values.size, bits)
+// Packs each value's code. Those have to fit the width.
+pub fn pack(codebook: Codebook, bits: Bits, values: [u16], edit packed: [u8]) {
+  require packed.size == packed_size(values.size, bits)
 
-  groups = quick_groups(values.size, bits)
-  with_constant(bits, width => pack_groups(codes, width, groups, values, edit packed))
+  grouped = values.size - values.size % group_size
+  if grouped > 0 {
+    var batch = [u16(0); batch_size]
+    for at in 0..grouped by batch_size {
+      edit codes = batch[..min(batch_size, grouped - at)]
+      codebook.encode_all(values[at..][..codes.size], edit codes)
+      put_groups(codes, bits, edit packed[at / 8 * bits..])
+    }
+  }
 
-  packed[groups * bits..].fill(0)
-  for index in groups * group_size..values.size {
-    put_code(edit packed, bits, index, codes[values[index]])
+  packed[grouped / 8 * bits..].fill(0)
+  for index in grouped..values.size {
+    put_code(edit packed, bits, index, codebook.encode(values[index]))
   }
 }
 
-// Fills `values` with `levels[code]` for each code. Stops at a code that has no level, and returns
-// its index.
-pub fn unpack(levels: [u16], bits: Bits, packed: [u8], edit values: [u16]) -> Int? {
+// Fills `values` with each code's level. Stops at a code that has no level, and returns its index.
+pub fn unpack(codebook: Codebook, bits: Bits, packed: [u8], edit values: [u16]) -> Int? {
   require packed.size == packed_size(values.size, bits)
 
-  groups = quick_groups(values.size, bits)
-  var done = 0
-  with_constant(bits, width => {
-    done = unpack_groups(levels, width, groups, packed, edit values)
-  })
+  grouped = values.size - values.size % group_size
+  for at in 0..grouped by batch_size {
+    edit codes = values[at..min(at + batch_size, grouped)]
+    get_groups(packed[at / 8 * bits..], bits, edit codes)
+    if codebook.decode_all(edit codes) is some(index) { return at + index }
+  }
 
-  for index in done * group_size..values.size {
-    values[index] = levels.get(code_at(packed, bits, index)) else return index
+  for index in grouped..values.size {
+    values[index] = codebook.decode(code_at(packed, bits, index)) else return index
   }
 
   none
@@ -62,50 +70,73 @@ fn put_code(edit packed: [u8], bits: Bits, index: Size, code: u16) {
   }
 }
 
-// How many groups are far enough from the end to be loaded or stored whole.
-fn quick_groups(count: Size, bits: Bits) -> Size { max(count * bits / 8 - group_reach, 0) / bits }
-
-inline fn pack_groups(codes: [u16], bits: Bits, groups: Size, values: [u16], edit packed: [u8]) {
-  require codes.size == value_count
-
-  half = 4 * bits
-  for group in 0..groups {
-    from = values[group * group_size..][..group_size]
-    var low = u64(0), high = u64(0)
-    for k in 0..4 {
-      low |= u64(codes[from[k]]) << (k * bits)
-      high |= u64(codes[from[k + 4]]) << (k * bits)
+simd fn put_groups(codes: [u16], bits: Bits, edit packed: [u8]) {
+  simd512.enable()
+  with_constant(bits, width => {
+    for group in 0..codes.size / group_size {
+      put_group(codes.chunk(group, group_size), width, edit packed.chunk(group, 4 * width))
     }
-
-    // What's stored beyond the group's own bytes is overwritten by the next.
-    edit to = packed[group * bits..][..group_reach]
-    to.store_le64(0, if half < 64 { low | (high <<% half) } else { low })
-    if bits > 8 { to.store_le64(8, high >> (64 - half)) }
-  }
+  })
 }
 
-// Returns how many groups it finished before any that has a code with no level.
-inline fn unpack_groups(
-  levels: [u16],
-  bits: Bits,
-  groups: Size,
-  packed: [u8],
-  edit values: [u16],
-) -> Size {
-  half = 4 * bits
-  for group in 0..groups {
-    from = packed[group * bits..][..group_reach]
-    low = from.load_le64(0)
-    high = from.load_le64(half / 8) >> (half % 8)
-
-    edit to = values[group * group_size..][..group_size]
-    for k in 0..4 {
-      to[k] = levels.get(Int((low >> (k * bits)) & mask(bits))) else return group
-      to[k + 4] = levels.get(Int((high >> (k * bits)) & mask(bits))) else return group
+simd fn get_groups(packed: [u8], bits: Bits, edit codes: [u16]) {
+  simd512.enable()
+  with_constant(bits, width => {
+    for group in 0..codes.size / group_size {
+      get_group(packed.chunk(group, 4 * width), width, edit codes.chunk(group, group_size))
     }
+  })
+}
+
+// Joins the codes in pairs, and then in fours. A four starts on a byte or halfway through one, so
+// each half of a packed byte comes from a single four.
+inline fn put_group(codes: [u16], bits: Bits, edit packed: [u8]) {
+  require codes.size == group_size, packed.size == 4 * bits
+
+  var pairs = [u32(0); 16], fours = [u64(0); 8], bytes = [u8(0); 64], joined = [u8(0); 64]
+  for k in 0..16 {
+    pairs[k] = u32(codes[2 * k]) | (u32(codes[2 * k + 1]) <<% bits)
   }
 
-  groups
+  for k in 0..8 {
+    four = u64(pairs[2 * k]) | (u64(pairs[2 * k + 1]) <<% (2 * bits))
+    fours[k] = four <<% (4 * k * bits % 8)
+  }
+
+  for k in 0..64 { bytes[k] = u8.wrap(fours[k / 8] >> (k % 8 * 8)) }
+  for k in 0..64 {
+    joined[k] = bytes[source_of(2 * k, bits)] | bytes[source_of(2 * k + 1, bits)]
+  }
+
+  for k in 0..4 * bits { packed[k] = joined[k] }
+}
+
+// Returns which byte of the fours has the given half of a packed byte.
+inline fn source_of(half: Int, bits: Bits) -> Int {
+  four = min(half / bits, 7)
+  min(8 * four + half / 2 - four * bits / 2, 63)
+}
+
+inline fn get_group(packed: [u8], bits: Bits, edit codes: [u16]) {
+  require codes.size == group_size, packed.size == 4 * bits
+
+  var bytes = [u8(0); 64], row = [u16(0); group_size]
+  for k in 0..4 * bits { bytes[k] = packed[k] }
+  for k in 0..group_size {
+    (at, shift) = (k * bits / 8, k * bits % 8)
+    low = (u16(bytes[at]) | (u16(bytes[at + 1]) << 8)) >> shift
+
+    // Only at these widths does a code ever reach a third byte.
+    high = if bits == 11 or 13 <= bits <= 15 {
+      (u16(bytes[at + 2]) << 8) <<% (8 - shift)
+    } else {
+      0
+    }
+
+    row[k] = (low | high) & u16(mask(bits))
+  }
+
+  for k in 0..group_size { codes[k] = row[k] }
 }
 
 inline fn mask(bits: Bits) -> u64 { (u64(1) << bits) - 1 }

@@ -103,7 +103,7 @@ pub fn Table.pack(self, values: [u16]) -> List<u8> {
 pub fn Table.pack_into(self, values: [u16], edit packed: [u8]) {
   require packed.size == @packed_size(values.size)
 
-  packing.pack(@codebook.codes, @bits, values, edit packed)
+  packing.pack(@codebook, @bits, values, edit packed)
 }
 
 // Packed data doesn't say how many values it holds, so the caller has to.
@@ -118,7 +118,7 @@ pub fn Table.unpack(self, packed: [u8], count: Size) -> List<u16> fails UnpackEr
 // Like `unpack`, but overwrites a buffer of the caller's. After `unused_code`, it's partly written.
 pub fn Table.unpack_into(self, packed: [u8], edit values: [u16]) fails UnpackError {
   if packed.size != @packed_size(values.size) { fail :wrong_size }
-  if packing.unpack(@levels(), @bits, packed, edit values) is some(index) {
+  if packing.unpack(@codebook, @bits, packed, edit values) is some(index) {
     fail :unused_code(index)
   }
 }
