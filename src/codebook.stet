@@ -2,6 +2,7 @@
 
 import cpu/simd512
 import ./histogram { value_count }
+import ./shuffles { Shuffles, row_size }
 
 // The index has an entry for each block of this many values.
 const block_size = 16
@@ -13,6 +14,9 @@ pub type Codebook {
   // An entry's high half is the code of the block's first value. Its low half has a bit for each of
   // the block's values, which is set if the next value has the next code.
   index: List<u32>,
+
+  // A quicker way to convert in bulk, if there are few enough levels.
+  shuffles: Box<Shuffles>?,
 } where index.size == block_count
   tested claim rises(@levels)
   tested claim every value in 0..value_count {
@@ -46,7 +50,7 @@ pub fn Codebook.of(levels: [u16]) -> Codebook? {
     first_code += steps
   }
 
-  Codebook { levels, index }
+  Codebook { levels, index, shuffles: Shuffles.of(levels).map(small => Box.of(small)) }
 }
 
 inline fn code_in(entry: u32, place: Int) -> u16 {
@@ -62,7 +66,13 @@ pub fn Codebook.encode(self, value: u16) -> u16 {
 pub fn Codebook.encode_all(self, values: [u16], edit codes: [u16]) {
   require codes.size == values.size
 
-  look_up_codes(@index, values, edit codes)
+  var done = 0
+  if @shuffles is some(small) {
+    done = values.size - values.size % row_size
+    small.encode(values[..done], edit codes[..done])
+  }
+
+  if done < values.size { look_up_codes(@index, values[done..], edit codes[done..]) }
 }
 
 const batch_size = 256
@@ -82,10 +92,31 @@ simd fn look_up_codes(index: [u32], values: [u16], edit codes: [u16]) {
   }
 }
 
-// Replaces each code with its level. Stops at a code that has no level, and returns its position.
-pub fn Codebook.decode_all(self, edit codes: [u16]) -> Int? {
-  for at, edit code in codes { code = @levels.get(code) else return at }
-  none
+// Replaces each code with its level, which it has to have.
+pub fn Codebook.decode_all(self, edit codes: [u16]) {
+  var done = codes.size - codes.size % row_size
+  if @shuffles is some(small) {
+    small.decode(edit codes[..done])
+  } else {
+    look_up_levels(@levels, edit codes[..done])
+  }
+
+  for edit code in codes[done..] { code = @levels[code] }
+}
+
+// Storing four levels at a time is quicker than storing each.
+simd fn look_up_levels(levels: [u16], edit codes: [u16]) {
+  var fours = [u64(0); row_size / 4]
+  for number in 0..codes.size / row_size {
+    edit row = codes.chunk(number, row_size)
+    for four in 0..row_size / 4 {
+      var word = u64(0)
+      for k in 0..4 { word |= u64(levels[row[4 * four + k]]) << (16 * k) }
+      fours[four] = word
+    }
+
+    for k in 0..row_size { row[k] = u16.wrap(fours[k / 4] >> (k % 4 * 16)) }
+  }
 }
 
 pub fn Codebook.decode(self, code: u16) -> u16? { @levels.get(code) }

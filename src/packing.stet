@@ -39,11 +39,14 @@ pub fn pack(codebook: Codebook, bits: Bits, values: [u16], edit packed: [u8]) {
 pub fn unpack(codebook: Codebook, bits: Bits, packed: [u8], edit values: [u16]) -> Int? {
   require packed.size == packed_size(values.size, bits)
 
+  level_count = codebook.levels.size
   grouped = values.size - values.size % group_size
   for at in 0..grouped by batch_size {
     edit codes = values[at..min(at + batch_size, grouped)]
     get_groups(packed[at / 8 * bits..], bits, edit codes)
-    if codebook.decode_all(edit codes) is some(index) { return at + index }
+    unused = if level_count < 1 << bits { find_unused(codes, level_count) } else { none }
+    codebook.decode_all(edit codes[..unused else codes.size])
+    if unused is some(index) { return at + index }
   }
 
   for index in grouped..values.size {
@@ -51,6 +54,12 @@ pub fn unpack(codebook: Codebook, bits: Bits, packed: [u8], edit values: [u16]) 
   }
 
   none
+}
+
+simd fn find_unused(codes: [u16], level_count: Int) -> Int? {
+  var highest: u16 = 0
+  for code in codes { highest = max(highest, code) }
+  if highest < level_count { none } else { codes.find_where(code => code >= level_count) }
 }
 
 pub fn code_at(packed: [u8], bits: Bits, index: Size) -> u16 {

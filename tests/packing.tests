@@ -22,12 +22,12 @@ test "the layout, worked by hand" {
   expect table.unpack([0b00_001_110, 0b1], 3) == [60, 10, 40]
 }
 
-// At one bit, the quick path starts at 136 values.
+// The lengths cover whole and partial groups, rows and batches.
 test "every width and length matches the plain packer, and packs again to the same bytes" {
   bits = each(1..=16)
   table = even_table(bits, 1 << bits)
   var rng = random.new(bits)
-  for count in 0..=170 {
+  for count in List.filled_by(171, i => i) + [1023, 1024, 1025, 2048 + 96 + 7] {
     values = List.filled_by(count, _ => u16.wrap(rng.next()))
     packed = table.pack(values)
     expect packed == plain_pack(values.map(value => table.encode(value)), bits)
@@ -70,6 +70,18 @@ test "the first unused code is reported, wherever it is" {
     expect table.unpack(packed, 170) fails :unused_code(found) and found == index
     expect table.value_at(packed, index) fails :unused_code(at) and at == index
   }
+}
+
+test "an unused code in a later batch is reported, after the values before it" {
+  bits = each(3, 8, 12)
+  index = each(1024, 2047, 2099)
+  unused = u16((1 << bits) - 1)
+  table = even_table(bits, unused)
+  var codes = List.filled(2100, unused - 1), values = List.filled(2100, u16(0))
+  codes[index] = unused
+  expect table.unpack_into(plain_pack(codes, bits), edit values) fails :unused_code(found)
+    and found == index
+  expect values[..index].all(value => table.decode(unused - 1) == value)
 }
 
 test "packed data of the wrong size is refused" {
