@@ -1,5 +1,8 @@
 // Counts how often each sixteen-bit value occurs in a sample.
 
+import masks
+import cpu/simd512
+
 // How many different sixteen-bit values there are.
 pub const value_count = 1 << 16
 
@@ -9,10 +12,19 @@ pub const max_total = 1 << 46
 
 pub type Count = Int where 0 <= it <= max_total
 
-pub type Histogram { counts: List<Int>, pub readonly total: Count } where counts.size == value_count
-  claim every count in @counts { 0 <= count <= @total }
+// A sample up to this size is just kept. That's smaller than a count for every value, and quicker
+// both to make and to measure against a table.
+const max_listed = 1 << 15
 
-pub Histogram is Equal
+// A value occurs as often as it's in `listed`, until `counts` takes over from that.
+pub type Histogram { listed: List<u16>, counts: List<Int>, pub readonly total: Count }
+  where counts.size == value_count or counts.size == 0
+  claim every count in @counts { 0 <= count <= @total }
+  claim @listed.size <= max_listed and @listed.size == if @counts.is_empty() { @total } else { 0 }
+
+pub Histogram is Equal {
+  fn equals(self, other: Histogram) -> Bool { @total == other.total and @tally() == other.tally() }
+}
 
 pub data HistogramFull {}
 
@@ -22,7 +34,7 @@ pub HistogramFull is Shown {
   }
 }
 
-pub fn Histogram.new() -> Histogram { Histogram { counts: List.filled(value_count, 0), total: 0 } }
+pub fn Histogram.new() -> Histogram { Histogram { listed: [], counts: [], total: 0 } }
 
 pub fn Histogram.of(values: [u16]) -> Histogram fails HistogramFull {
   var histogram = Histogram.new()
@@ -32,33 +44,103 @@ pub fn Histogram.of(values: [u16]) -> Histogram fails HistogramFull {
 
 // Counts each of the values. A long sample can be added a piece at a time.
 pub fn Histogram.add(edit self, values: [u16]) fails HistogramFull {
-  @grow_total(values.size)
-  tally(values, edit @counts)
+  total = @total_with(values.size)
+  if @counts.is_empty() and total <= max_listed {
+    @listed.extend(values)
+  } else {
+    @start_counts()
+    count_each(values, edit @counts)
+  }
+
+  @total = total
 }
 
 // Counts one value many times, for a caller whose data is a histogram already.
 pub fn Histogram.add_count(edit self, value: u16, count: Size) fails HistogramFull {
-  @grow_total(count)
+  total = @total_with(count)
+  @start_counts()
+  @total = total
   @counts[value] += count
 }
 
 // Adds all that another histogram has counted.
 pub fn Histogram.merge(edit self, other: Histogram) fails HistogramFull {
-  @grow_total(other.total)
+  if other.counts.is_empty() { return @add(other.listed) }
+  total = @total_with(other.total)
+  @start_counts()
+  @total = total
   for value, count in other.counts { @counts[value] += count }
 }
 
+// In a sample of up to 32,768 values, this looks through them all.
 pub fn Histogram.count(self, value: u16) -> Count {
   claim never panics
 
-  @counts[value]
+  if @counts.is_empty() { occurrences(@listed, value) } else { @counts[value] }
 }
 
-fn Histogram.grow_total(edit self, more: Size) fails HistogramFull {
-  @total = Count.of(@total + more) else fail HistogramFull {}
+// Returns the whole sample, if it's small enough to have been kept.
+internal fn Histogram.values(self) -> [u16]? {
+  if @counts.is_empty() { @listed[..] } else { none }
 }
 
-fn tally(values: [u16], edit counts: [Int]) {
+// The different values of a sample in rising order, and how often each occurs.
+pub data Tally { values: List<u16>, counts: List<Count> } where counts.size == values.size
+
+internal simd fn Histogram.tally(self) -> Tally {
+  simd512.enable()
+  if not @counts.is_empty() { return Tally.of(@counts, count => count) }
+  var counts = List.filled(value_count, u16(0))
+
+  // No count can wrap, since the whole sample is smaller than that.
+  for value in @listed { counts[value] +%= 1 }
+  Tally.of(counts, count => count)
+}
+
+inline fn Tally.of<T: Plain>(all: [T], count_in: fn(T) -> Int) -> Tally {
+  require all.size == value_count
+
+  var found = [u64(0); value_count / 64], size = 0
+  for block in 0..found.size {
+    part = all.chunk(block, 64)
+    found[block] = masks.bitmask_x64(k => count_in(part[k]) != 0)
+    size += found[block].count_ones()
+  }
+
+  var values = List.filled(size, u16(0)), counts = List<Count>.filled(size, 0), at = 0
+  for block in 0..found.size {
+    var mask = found[block]
+    while mask != 0 {
+      value = 64 * block + masks.first_set_bit(mask)
+      (values[at], counts[at]) = (u16(value), count_in(all[value]))
+      mask = masks.clear_first_set_bit(mask)
+      at += 1
+    }
+  }
+
+  Tally { values, counts }
+}
+
+fn Histogram.total_with(self, more: Size) -> Count fails HistogramFull {
+  Count.of(@total + more) else fail HistogramFull {}
+}
+
+fn Histogram.start_counts(edit self) {
+  if not @counts.is_empty() { return }
+  var counts = List.filled(value_count, 0)
+  count_each(@listed, edit counts)
+  (@counts, @listed) = (counts, [])
+}
+
+simd fn occurrences(values: [u16], wanted: u16) -> Count {
+  require values.size <= max_listed
+
+  var count: u16 = 0
+  for value in values { count += u16(Int(value == wanted)) }
+  count
+}
+
+fn count_each(values: [u16], edit counts: [Int]) {
   require counts.size == value_count
 
   for value in values { counts[value] += 1 }

@@ -1,3 +1,5 @@
+import random
+
 test "each value is counted as often as it occurs" (values: List<u16>, other: u16) {
   histogram = Histogram.of(values)
   expect histogram.total == values.size
@@ -24,4 +26,35 @@ test "a full histogram refuses more, and stays as it was" {
   one = Histogram.of([1])
   expect histogram.merge(one) fails HistogramFull {}
   expect histogram.total == max_total and histogram.count(1) == 0
+}
+
+test "a sample is the same whether it's kept or counted" {
+  size = each(max_listed - 1, max_listed, max_listed + 1)
+  var rng = random.new(size), plain = List.filled(value_count, 0), counted = Histogram.new()
+  values = List.filled_by(size, _ => u16((65_535 * rng.below(2)) ^ rng.below(1 << rng.below(17))))
+  for value in values {
+    plain[value] += 1
+    counted.add_count(value, 1)
+  }
+
+  var pieces = Histogram.of(values[..9]), merged = Histogram.of(values[9..])
+  pieces.add(values[9..])
+  merged.merge(Histogram.of(values[..9]))
+  expect pieces == counted and merged == counted and Histogram.of(values.reversed()) == counted
+
+  tally = pieces.tally()
+  expect tally.values == List.filled_by(value_count, v => u16(v)).filter(v => plain[v] > 0)
+  expect tally.counts == tally.values.map(value => plain[value])
+  for value in [u16(0), 1, 40_000, 65_535] { expect pieces.count(value) == plain[value] }
+
+  var twice = copy counted
+  twice.merge(pieces)
+  pieces.merge(counted)
+  expect twice == pieces and twice.count(0) == 2 * plain[0] and twice != counted
+}
+
+test "the longest kept sample can be all one value" {
+  histogram = Histogram.of(List.filled(max_listed, u16(7)))
+  expect histogram.count(7) == max_listed and histogram.tally().counts == [max_listed]
+  expect histogram != Histogram.of(List.filled(max_listed, u16(8)))
 }

@@ -11,7 +11,7 @@ pub type Bits = Int where 1 <= it <= 16
 const group_size = 32
 
 // Values go through each stage a batch at a time, so that they stay in the fastest cache.
-const batch_size = 1024
+pub const batch_size = 1024
 
 pub fn packed_size(count: Size, bits: Bits) -> Int { (count * bits + 7) / 8 }
 

@@ -2,8 +2,8 @@
 
 import ./codebook { Codebook }
 import ./drift { Drift }
-import ./histogram { Count, Histogram, value_count }
-import ./packing { Bits }
+import ./histogram { Count, Histogram, Tally }
+import ./packing { Bits, batch_size }
 import ./portable { LoadError }
 
 pub type Table {
@@ -56,7 +56,18 @@ pub fn Table.decode(self, code: u16) -> u16? { @codebook.decode(code) }
 pub fn Table.round(self, value: u16) -> u16 { @codebook.round(value) }
 
 // Measures the errors from rounding all that a histogram has counted.
-pub fn Table.fit(self, histogram: Histogram) -> Fit { measure(@codebook, histogram) }
+pub fn Table.fit(self, histogram: Histogram) -> Fit {
+  values = histogram.values() else return measure(@codebook, histogram.tally())
+  var fit = Fit { count: histogram.total, squared_error: 0, worst_error: 0 }
+  var batch = [u16(0); batch_size]
+  for some_values in values.chunks(batch_size) {
+    edit errors = batch[..some_values.size]
+    fit.worst_error = max(fit.worst_error, find_errors(@codebook, some_values, edit errors))
+    fit.squared_error += sum_of_squares(errors)
+  }
+
+  fit
+}
 
 // Says whether fresh data still suits the table. It doesn't if a value misses the cap, or if its
 // mean squared error is more than `tolerance_percent` above the design sample's. The default lets
@@ -65,17 +76,39 @@ pub fn Table.check_drift(self, fresh: Histogram, tolerance_percent: u32 = 100) -
   drift.judge(@sample_fit, @fit(fresh), @max_error, tolerance_percent)
 }
 
-internal fn measure(codebook: Codebook, histogram: Histogram) -> Fit {
-  var fit = Fit { count: histogram.total, squared_error: 0, worst_error: 0 }
-  for value in 0..value_count {
-    count = histogram.count(u16(value))
-    if count == 0 { continue }
-    error = (value - codebook.round(u16(value))).abs()
-    fit.squared_error += i128(count) * (error * error)
-    fit.worst_error = max(fit.worst_error, u16(error))
+internal fn measure(codebook: Codebook, tally: Tally) -> Fit {
+  var errors = List.filled(tally.values.size, u16(0))
+  worst_error = find_errors(codebook, tally.values, edit errors)
+  var total = 0, squared_error = i128(0)
+  for i, count in tally.counts {
+    total += count
+    squared_error += i128(count) * (Int(errors[i]) * errors[i])
   }
 
-  fit
+  Fit { count: total, squared_error, worst_error }
+}
+
+// Sets each error to the distance from its value to the nearest level, and returns the worst.
+simd fn find_errors(codebook: Codebook, values: [u16], edit errors: [u16]) -> u16 {
+  require errors.size == values.size
+
+  codebook.encode_all(values, edit errors)
+  codebook.decode_all(edit errors)
+  var worst: u16 = 0
+  for i, value in values {
+    errors[i] = max(value, errors[i]) - min(value, errors[i])
+    worst = max(worst, errors[i])
+  }
+
+  worst
+}
+
+simd fn sum_of_squares(errors: [u16]) -> Int {
+  require errors.size <= batch_size
+
+  var sum = 0
+  for error in errors { sum += u32(error) * u32(error) }
+  sum
 }
 
 // `unused_code` has the index of the first value whose code isn't in the table.

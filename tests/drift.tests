@@ -42,3 +42,15 @@ test "any error is drift for an exact table, and no data is none" {
   expect table.check_drift(Histogram.of([0, 11])) == :error_grew(0.5)
   expect table.check_drift(Histogram.new()) is :suits
 }
+
+test "a fit is the sum of each value's error, for a small sample or a large one" {
+  bits = each(1, 5, 8, 11)
+  size = each(1, 63, 1100, 33_000)
+  table = design(waits(0, 1000.0), bits)
+  var rng = random.new(size)
+  values = List.filled_by(size, _ => u16(rng.below(2 << rng.below(16))))
+  errors = values.map(value => (Int(value) - table.round(value)).abs())
+  fit = table.fit(Histogram.of(values))
+  expect fit.count == size and fit.squared_error == errors.sum(error => error * error)
+  expect errors.max() == Int(fit.worst_error)
+}
