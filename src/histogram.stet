@@ -140,8 +140,42 @@ simd fn occurrences(values: [u16], wanted: u16) -> Count {
   count
 }
 
+// From this many values on, it pays to count them in scratch space first.
+const long_slice = 1 << 19
+
+const max_piece = 1 << 31
+
 fn count_each(values: [u16], edit counts: [Int]) {
   require counts.size == value_count
 
-  for value in values { counts[value] += 1 }
+  if values.size < long_slice {
+    for value in values { counts[value] += 1 }
+  } else {
+    for piece in values.chunks(max_piece) { add_pairs(count_in_pairs(piece), edit counts) }
+  }
+}
+
+// Each value has two counts, which take turns. Otherwise a common value would keep waiting for its
+// own last addition.
+fn count_in_pairs(values: [u16]) -> List<u32> {
+  require values.size <= max_piece
+
+  var pairs = List.filled(2 * value_count, u32(0))
+  whole = values.size - values.size % 8
+
+  // No count can wrap, since the whole piece is smaller than that.
+  for at in 0..whole by 8 {
+    for k in 0..8 { pairs[2 * Int(values[at + k]) + k % 2] +%= 1 }
+  }
+
+  for value in values[whole..] { pairs[2 * Int(value)] += 1 }
+  pairs
+}
+
+simd fn add_pairs(pairs: [u32], edit counts: [Int]) {
+  require counts.size == value_count, pairs.size == 2 * value_count
+
+  for value in 0..value_count {
+    counts[value] += Int(pairs[2 * value]) + pairs[2 * value + 1]
+  }
 }

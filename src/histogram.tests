@@ -58,3 +58,11 @@ test "the longest kept sample can be all one value" {
   expect histogram.count(7) == max_listed and histogram.tally().counts == [max_listed]
   expect histogram != Histogram.of(List.filled(max_listed, u16(8)))
 }
+
+test "a long slice is counted as its short pieces are" {
+  values = List.filled_by(long_slice + 5, i => u16.wrap(if i % 3 == 0 { i * i } else { -(i % 5) }))
+  var whole = Histogram.of([1]), pieces = Histogram.of([1])
+  whole.add(values)
+  for piece in values.chunks(100_000) { pieces.add(piece) }
+  expect whole == pieces
+}
