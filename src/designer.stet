@@ -2,9 +2,9 @@
 
 import ./codebook { Codebook }
 import ./division { divide }
-import ./histogram { Histogram, Tally }
+import ./histogram { Count, Histogram, Tally, value_count }
 import ./packing { Bits }
-import ./ranges { Point, Ranges }
+import ./ranges { Points, Ranges }
 import ./tables { Table, measure }
 
 // A limit on the error of each value in the sample. Fresh data will have other values too, so the
@@ -72,43 +72,57 @@ pub spec fn meets_cap(table: Table, sample: Histogram, cap: Cap) -> Bool {
 }
 
 // Lists the values that are in the sample, or that a constraint applies to.
-fn points_of(sample: Tally, reserved: [u16], cap: Cap?) -> List<Point> {
-  max_error = cap?.max_error else u16.max_value()
-  var points = List.filled_by(sample.values.size, i => Point {
-    value: sample.values[i],
-    count: sample.counts[i],
-    max_error,
-  })
-
-  if cap?.covering is some(span) {
-    var spanned = List.filled_by(Int(span.high) - span.low + 1, i => Point {
-      value: u16(span.low + i),
-      count: 0,
-      max_error,
-    })
-
-    start = points.partition_point(point => point.value < span.low)
-    end = points.partition_point(point => point.value <= span.high)
-    for point in points[start..end] { spanned[point.value - span.low] = point }
-    points.replace_range(start, end, spanned)
+fn points_of(sample: Tally, reserved: [u16], cap: Cap?) -> Points {
+  var tally = if cap?.covering is some(span) { with_span(sample, span) } else { copy sample }
+  var missing = reserved.filter(value => tally.values.get(position(tally.values, value)) != value)
+  if missing.size > 0 {
+    missing.sort()
+    missing.dedup()
+    tally = with_values(tally, missing)
   }
 
-  var missing = List<u16>()
-  for value in reserved {
-    at = points.partition_point(point => point.value < value)
-    if points.get(at)?.value == value { points[at].max_error = 0 } else { missing.push(value) }
-  }
-
-  if missing.is_empty() { return points }
-  missing.sort()
-  missing.dedup()
-  var merged = List<Point>(), done = 0
-  for value in missing {
-    at = points.partition_point(point => point.value < value)
-    merged.extend(points[done..at])
-    merged.push(Point { value, count: 0, max_error: 0 })
-    done = at
-  }
-
-  merged + points[done..]
+  Tally { values, counts } = take tally
+  var max_errors = List.filled(values.size, cap?.max_error else u16.max_value())
+  for value in reserved { max_errors[position(values, value)] = 0 }
+  Points { values, counts, max_errors }
 }
+
+// Adds the span's other values, each with a count of 0.
+fn with_span(tally: Tally, span: Span) -> Tally {
+  (start, end) = (position(tally.values, span.low), position(tally.values, Int(span.high) + 1))
+  width = Int(span.high) - span.low + 1
+  size = tally.values.size - (end - start) + width
+  var values = List.filled(size, u16(0)), counts = List<Count>.filled(size, 0)
+  for i, edit value in values[start..][..width] { value = u16(span.low + i) }
+  for i, value in tally.values {
+    at = if i < start {
+      i
+    } else if i < end {
+      start + value - span.low
+    } else {
+      i - end + start + width
+    }
+
+    (values[at], counts[at]) = (value, tally.counts[i])
+  }
+
+  Tally { values, counts }
+}
+
+// Adds some rising values that the tally doesn't have, each with a count of 0.
+fn with_values(tally: Tally, missing: [u16]) -> Tally {
+  size = tally.values.size + missing.size
+  var values = List.filled(size, u16(0)), counts = List<Count>.filled(size, 0), start = 0
+  for added in 0..=missing.size {
+    end = position(tally.values, missing.get(added) else value_count)
+    values[start + added..end + added].copy_from(tally.values[start..end])
+    counts[start + added..end + added].copy_from(tally.counts[start..end])
+    if added < missing.size { values[end + added] = missing[added] }
+    start = end
+  }
+
+  Tally { values, counts }
+}
+
+// Returns where a value is among the rising values, or where it would go.
+fn position(values: [u16], value: Int) -> Int { values.partition_point(other => other < value) }

@@ -1,10 +1,9 @@
 import random
-import ./plain { Steps }
-import ./ranges { Point }
+import ./plain { Point, Steps, ranges_of }
 
 // Asks for every size in turn, and compares each answer with the least error for its size.
 fn expect_best(points: [Point], least: [i128?]) {
-  ranges = Ranges.new(points)
+  ranges = ranges_of(points)
   fewest = least.find_where(error => error is not none) else panic("one point has a level")
   for wanted in 1..=points.size + 1 {
     division = divide(ranges, wanted)
@@ -68,7 +67,7 @@ fn plain_divide(ranges: Ranges, wanted: Int) -> Division {
 test "guessing prices changes no cut" (seed: u32) {
   var rng = random.new(seed)
   points = plain.random_points(edit rng, [20, 150, 700][rng.below(3)])
-  ranges = Ranges.new(points)
+  ranges = ranges_of(points)
   for wanted in [rng.between(1, 8), ranges.fewest() + rng.below(3), rng.between(1, points.size)] {
     expect divide(ranges, wanted) == plain_divide(ranges, wanted)
   }
@@ -76,7 +75,7 @@ test "guessing prices changes no cut" (seed: u32) {
 
 test "a thinned copy can run out of cuts that save anything" {
   count = each(0, 1 << 44)
-  ranges = Ranges.new(List.filled_by(600, i => Point {
+  ranges = ranges_of(List.filled_by(600, i => Point {
     value: u16(i),
     count: if i % 200 == 7 { count } else if i % 200 == 8 { 1 } else { 0 },
     max_error: 150,

@@ -46,7 +46,7 @@ pub fn Estimate.new(ranges: Ranges, wanted: Int) -> Estimate {
 
 fn Stretch.new(ranges: Ranges, start: Int, end: Int) -> Stretch {
   width = F64(ranges.values[min(end, ranges.point_count() - 1)] - ranges.values[start])
-  count = F64(ranges.cuts[end].count - ranges.cuts[start].count)
+  count = F64(ranges.counts[end] - ranges.counts[start])
   points = F64(end - start)
   Stretch {
     weight: (count * width * width / 6.0).cbrt(),

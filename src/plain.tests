@@ -2,7 +2,18 @@
 // the package.
 
 import random
-import ./ranges { Point }
+import ./histogram { Count }
+import ./ranges { Points, Ranges }
+
+pub data Point { value: u16, count: Count, max_error: u16 }
+
+pub fn ranges_of(points: [Point]) -> Ranges {
+  Ranges.new(Points {
+    values: points.map(point => point.value),
+    counts: points.map(point => point.count),
+    max_errors: points.map(point => point.max_error),
+  })
+}
 
 pub type Small = u8 where it <= 5
 

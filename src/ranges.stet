@@ -1,74 +1,82 @@
 // Finds the best level for any range of consecutive points in constant time, from running sums.
 //
 // A range is given by the position of its first point, `start`, and the one after its last, `end`.
+// Those are also the positions of the cuts on each side of it.
 
 import ./histogram { Count, value_count }
 
-// A value that occurs `count` times, and whose level may be at most `max_error` away from it. A
-// reserved value is one whose `max_error` is 0.
-pub data Point { value: u16, count: Count, max_error: u16 }
+// A point is a value that occurs so many times, and whose level may be at most so far away from it.
+// A reserved value is one whose `max_error` is 0.
+pub data Points { values: List<u16>, counts: List<Count>, max_errors: List<u16> }
+  where counts.size == values.size and max_errors.size == values.size
 
-// What's known at a place where the points could be cut.
-pub data Cut {
+// Apart from `values`, each list has an item for each cut.
+pub type Ranges {
+  pub readonly values: List<u16>,
+
   // The count and the sum of the values before the cut.
-  count: Count,
-  sum: Sum,
+  pub readonly counts: List<Count>,
+  pub readonly sums: List<Sum>,
 
   // A range that ends here can't have a lower level, and one that starts here can't have a higher.
   // Each is taken over all the points on its side. Those beyond the range do no harm, since they
   // only rule out levels that are beyond it too.
-  lowest_level: u16,
-  highest_level: u16,
-}
+  pub readonly lowest_levels: List<u16>,
+  pub readonly highest_levels: List<u16>,
 
-pub type Sum = Int where 0 <= it < 1 << 62
-
-pub type Ranges {
-  pub readonly values: List<u16>,
-  pub readonly cuts: List<Cut>,
   pub readonly sum_of_squares: i128,
 
   // No range can span more values than this.
   pub readonly max_width: Int,
 }
+  where counts.size == values.size + 1
+    and sums.size == counts.size
+    and lowest_levels.size == counts.size
+    and highest_levels.size == counts.size
+
+pub type Sum = Int where 0 <= it < 1 << 62
 
 // The points have to be in rising order, with a total that's a Count.
-pub fn Ranges.new(points: [Point]) -> Ranges {
-  var cut = Cut { count: 0, sum: 0, lowest_level: 0, highest_level: u16.max_value() }
-  var cuts: List<Cut> = [cut], sum_of_squares = i128(0)
-  for point in points {
-    value = Int(point.value)
-    cut.count += point.count
-    cut.sum += point.count * value
-    cut.lowest_level = u16(max(cut.lowest_level, value - point.max_error))
-    cuts.push(cut)
-    sum_of_squares += i128(point.count) * (value * value)
+pub fn Ranges.new(take points: Points) -> Ranges {
+  Points { values, counts: point_counts, max_errors } = take points
+  size = values.size
+  var counts = List<Count>.filled(size + 1, 0), sums = List<Sum>.filled(size + 1, 0)
+  var lowest_levels = List.filled(size + 1, u16(0))
+  var highest_levels = List.filled(size + 1, u16.max_value())
+  var count: Count = 0, sum: Sum = 0, sum_of_squares = i128(0), lowest = 0, highest = 65_535
+  for at, value in values {
+    weight = point_counts[at] * value
+    count += point_counts[at]
+    sum += weight
+    sum_of_squares += i128(weight) * value
+    lowest = max(lowest, Int(value) - max_errors[at])
+    (counts[at + 1], sums[at + 1], lowest_levels[at + 1]) = (count, sum, u16(lowest))
   }
 
-  for at, point in reverse points {
-    highest = min(cuts[at + 1].highest_level, Int(point.value) + point.max_error)
-    cuts[at].highest_level = u16(highest)
+  for at, value in reverse values {
+    highest = min(highest, Int(value) + max_errors[at])
+    highest_levels[at] = u16(highest)
   }
 
   var max_error: u16 = 0
-  for point in points { max_error = max(max_error, point.max_error) }
-  values = points.map(point => point.value)
-  Ranges { values, cuts, sum_of_squares, max_width: 2 * Int(max_error) + 1 }
+  for each in max_errors { max_error = max(max_error, each) }
+  max_width = 2 * Int(max_error) + 1
+  Ranges { values, counts, sums, lowest_levels, highest_levels, sum_of_squares, max_width }
 }
 
 pub fn Ranges.point_count(self) -> Size { @values.size }
 
 // Whether some level is near enough to every point of the range.
 pub inline fn Ranges.has_level(self, start: Int, end: Int) -> Bool {
-  @cuts[end].lowest_level <= @cuts[start].highest_level
+  @lowest_levels[end] <= @highest_levels[start]
 }
 
 // Returns the level with the least squared error, of those that are near enough to every point.
 pub inline fn Ranges.level(self, start: Int, end: Int) -> u16 {
   require start < end, @has_level(start, end)
 
-  count = @cuts[end].count - @cuts[start].count
-  sum = @cuts[end].sum - @cuts[start].sum
+  count = @counts[end] - @counts[start]
+  sum = @sums[end] - @sums[start]
   center = if count > 0 {
     (sum + count / 2) / count
   } else {
@@ -76,23 +84,23 @@ pub inline fn Ranges.level(self, start: Int, end: Int) -> u16 {
   }
 
   // The error grows on both sides of the mean, so the nearest level that's allowed is the best.
-  u16(center.clamp(@cuts[end].lowest_level, @cuts[start].highest_level))
+  u16(center.clamp(@lowest_levels[end], @highest_levels[start]))
 }
 
 // Returns the range's squared error at its best level, less the sum of its values' squares. Those
 // come to `sum_of_squares` however the points are divided, so a search can leave them out.
 pub inline fn Ranges.cost(self, start: Int, end: Int) -> i128 {
   level = Int(@level(start, end))
-  count = @cuts[end].count - @cuts[start].count
-  sum = @cuts[end].sum - @cuts[start].sum
+  count = @counts[end] - @counts[start]
+  sum = @sums[end] - @sums[start]
   i128(level) * i128(level * count - 2 * sum)
 }
 
 // Returns the fewest ranges that the points can be divided into.
 pub fn Ranges.fewest(self) -> Int {
-  var count = 1, start = 0
-  for end in 1..@cuts.size {
-    if not @has_level(start, end) { (count, start) = (count + 1, end - 1) }
+  var count = 1, highest = @highest_levels[0]
+  for at in 0..@values.size {
+    if @lowest_levels[at + 1] > highest { (count, highest) = (count + 1, @highest_levels[at]) }
   }
 
   count
@@ -106,25 +114,35 @@ const cuts_per_range = 12
 pub fn Ranges.thinned(self, wanted: Int) -> Ranges? {
   size = @point_count()
   var counted = 0
-  for i in 0..size { counted += Int(@cuts[i + 1].count > @cuts[i].count) }
+  for i in 0..size { counted += Int(@counts[i + 1] > @counts[i]) }
   step = max(counted / (cuts_per_range * wanted), 1)
   if 3 * counted > step * size { return none }
 
   // Where the cap binds, ranges are as wide as it allows. So the marks repeat with that period.
   marks = max(@max_width * cuts_per_range * wanted / value_count, 1)
-  var values: List<u16> = [@values[0]], cuts: List<Cut> = [@cuts[0]]
-  var last = 0, skipped = 0, next_mark = 0
+  var kept: List<Int> = [0], skipped = 0, next_mark = 0, highest = @highest_levels[0]
   for i in 1..size {
     value = @values[i]
-    skipped += Int(@cuts[i].count > @cuts[i - 1].count)
-    if skipped >= step or value >= next_mark or not @has_level(last, i + 1) {
-      values.push(value)
-      cuts.push(@cuts[i])
-      (last, skipped) = (i, 0)
-      next_mark = ((value * marks / @max_width + 1) * @max_width).ceil_div(marks)
+    skipped += Int(@counts[i] > @counts[i - 1])
+    if skipped >= step or value >= next_mark or @lowest_levels[i + 1] > highest {
+      if 5 * kept.size > 2 * size { return none }
+      kept.push(i)
+      (skipped, highest) = (0, @highest_levels[i])
+      if value >= next_mark {
+        next_mark = ((value * marks / @max_width + 1) * @max_width).ceil_div(marks)
+      }
     }
   }
 
-  cuts.push(@cuts[size])
-  if 5 * cuts.size > 2 * size { none } else { Ranges { ..self, values, cuts } }
+  values = kept.map(i => @values[i])
+  kept.push(size)
+  Ranges {
+    values,
+    counts: kept.map(i => @counts[i]),
+    sums: kept.map(i => @sums[i]),
+    lowest_levels: kept.map(i => @lowest_levels[i]),
+    highest_levels: kept.map(i => @highest_levels[i]),
+    sum_of_squares: @sum_of_squares,
+    max_width: @max_width,
+  }
 }

@@ -1,9 +1,9 @@
 import ./histogram { max_total }
-import ./plain { Steps }
+import ./plain { Point, Steps, ranges_of }
 
 test "every range gets the best level that a search of them all finds" (steps: Steps) {
   points = plain.points_from(steps)
-  ranges = Ranges.new(points)
+  ranges = ranges_of(points)
   for end in 1..=points.size {
     for start in 0..end {
       range = points[start..end]
@@ -19,7 +19,7 @@ test "every range gets the best level that a search of them all finds" (steps: S
 }
 
 test "the largest sample doesn't overflow" {
-  ranges = Ranges.new([
+  ranges = ranges_of([
     Point { value: 1, count: 0, max_error: 0 },
     Point { value: 65_535, count: max_total, max_error: 65_535 },
   ])

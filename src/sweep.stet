@@ -34,34 +34,36 @@ pub type Sweep {
 }
 
 // Returns none if the sample is too heavy.
-pub fn Sweep.new(ranges: Ranges) -> Sweep? {
+pub simd fn Sweep.new(ranges: Ranges) -> Sweep? {
+  simd512.enable()
   size = ranges.point_count()
-  all = ranges.cuts[size]
-  center = all.sum / max(all.count, 1)
-  squares = ranges.sum_of_squares + i128(center) * (center * all.count - 2 * all.sum)
-  if all.count > max_count or squares >= exact_limit { return none }
+  (count, sum) = (ranges.counts[size], ranges.sums[size])
+  center = u16(sum / max(count, 1))
+  squares = ranges.sum_of_squares + i128(center) * (center * count - 2 * sum)
+  if count > max_count or squares >= exact_limit { return none }
 
-  padded = size + 2 * lanes
-  var counts = List.filled(padded, 0.0), sums = List.filled(padded, 0.0)
-  var lowest_levels = List.filled(padded, 0.0), highest_levels = List.filled(padded, 0.0)
-  for i in 0..padded {
-    cut = ranges.cuts[min(i, size)]
-    counts[i] = F64(cut.count)
-    sums[i] = F64(cut.sum - center * cut.count)
-    lowest_levels[i] = F64(Int(cut.lowest_level) - center)
-    highest_levels[i] = F64(Int(cut.highest_level) - center)
-  }
-
+  middle = F64(center)
+  counts = column(size, i => F64(ranges.counts[i]))
   Sweep {
     size,
+    sums: column(size, i => F64(ranges.sums[i]) - middle * counts[i]),
     counts,
-    sums,
-    lowest_levels,
-    highest_levels,
+    lowest_levels: column(size, i => F64(ranges.lowest_levels[i]) - middle),
+    highest_levels: column(size, i => F64(ranges.highest_levels[i]) - middle),
     sum_of_squares: F64(squares),
-    totals: List.filled(padded, 0.0),
-    starts: List.filled(padded, i32(0)),
+    totals: List.filled(size + 1 + padding, 0.0),
+    starts: List.filled(size + 1 + padding, i32(0)),
   }
+}
+
+const padding = 2 * lanes
+
+inline fn column(size: Size, item: fn(Int) -> F64) -> List<F64> {
+  var items = List<F64>()
+  items.reserve_exact(size + 1 + padding)
+  for i in 0..size + 1 { items.push(item(i)) }
+  items.grow_by(padding, item(size))
+  items
 }
 
 // Returns the cuts of the division whose squared error, plus `price` and a half for each range, is

@@ -1,11 +1,10 @@
 import random
 import ./heavy
-import ./plain
-import ./ranges { Point }
+import ./plain { Point, ranges_of }
 
 test "floats find the same cuts as integers, at any price" (seed: u32) {
   var rng = random.new(seed)
-  ranges = Ranges.new(plain.random_points(edit rng, [20, 150, 900][rng.below(3)]))
+  ranges = ranges_of(plain.random_points(edit rng, [20, 150, 900][rng.below(3)]))
   var sweep = Sweep.new(ranges) else return
   for _ in 0..4 {
     price = i128(rng.below(1 << rng.below(40)))
@@ -15,7 +14,7 @@ test "floats find the same cuts as integers, at any price" (seed: u32) {
 
 fn far_apart(count: Int) -> Ranges {
   values: List<u16> = [0, 1, 2, 3, 65_532, 65_533, 65_534, 65_535]
-  Ranges.new(values.map(value => Point { value, count, max_error: 65_535 }))
+  ranges_of(values.map(value => Point { value, count, max_error: 65_535 }))
 }
 
 test "the heaviest sample that floats take is exact to the last unit of price" {
@@ -28,7 +27,7 @@ test "the heaviest sample that floats take is exact to the last unit of price" {
 
 test "a sample or a total that floats can't hold is turned away" {
   expect Sweep.new(far_apart(1 << 20)) is none
-  expect Sweep.new(Ranges.new([Point { value: 7, count: max_count + 1, max_error: 0 }])) is none
+  expect Sweep.new(ranges_of([Point { value: 7, count: max_count + 1, max_error: 0 }])) is none
 
   var sweep = Sweep.new(far_apart(1 << 18)) else panic("it's light enough")
   expect sweep.cheapest_cuts(exact_limit * 3 / 4) is none
