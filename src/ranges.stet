@@ -37,7 +37,7 @@ pub type Ranges {
 pub type Sum = Int where 0 <= it < 1 << 62
 
 // The points have to be in rising order, with a total that's a Count.
-pub fn Ranges.new(take points: Points) -> Ranges {
+pub simd fn Ranges.new(take points: Points) -> Ranges {
   Points { values, counts: point_counts, max_errors } = take points
   size = values.size
   var counts = List<Count>.filled(size + 1, 0), sums = List<Sum>.filled(size + 1, 0)
@@ -111,7 +111,7 @@ const cuts_per_range = 12
 
 // Keeps just enough of the cuts for a good division into `wanted` ranges. Returns none if that
 // would be too many of them to save time.
-pub fn Ranges.thinned(self, wanted: Int) -> Ranges? {
+pub simd fn Ranges.thinned(self, wanted: Int) -> Ranges? {
   size = @point_count()
   var counted = 0
   for i in 0..size { counted += Int(@counts[i + 1] > @counts[i]) }

@@ -93,7 +93,7 @@ type Place = Int where 0 <= it <= 1 << 17
 data Probe { end: Place, checked: Place, start: Place, total: F64 }
 
 // With this many starts to choose from, or fewer, it's quicker to try them all than to narrow them.
-const few_starts = 16
+const few_starts = 20
 
 // Works out the totals and starts, a row of ends at a time.
 //
@@ -108,7 +108,7 @@ simd fn fill(columns: Columns, size: Place, price: F64, edit totals: [F64], edit
   var probes = [Probe { end: 0, checked: 0, start: 0, total: 0.0 }; 17], depth = 0
   var at: Place = 0, first: Place = 0
   while at < size {
-    var last = at, end = at + 2 * min(at - first, size - at + lanes - 1)
+    var last = at, end = at + min(at - first, 2 * (size - at + lanes - 1))
     if depth > 0 {
       edit probe = probes[depth - 1]
       if probe.checked < at { probe.update(columns, totals, at) }
@@ -162,9 +162,9 @@ inline fn best_start(
         columns.highs[at + k],
       )
 
-      wins = (total <= best[k]) & (starts[k] <= last)
-      best[k] = if wins { total } else { best[k] }
-      best_starts[k] = if wins { starts[k] } else { best_starts[k] }
+      allowed = if starts[k] <= last { total } else { infinity }
+      best_starts[k] = if allowed <= best[k] { starts[k] } else { best_starts[k] }
+      best[k] = lesser(allowed, best[k])
       starts[k] +%= lanes
     }
 
@@ -177,7 +177,8 @@ inline fn best_start(
     start = max(start, if best[k] == least { best_starts[k] } else { 0 })
   }
 
-  (least, start)
+  // If no start gives a range with a level, then the lanes past `last` tie with the rest.
+  (least, min(start, last))
 }
 
 // Works out the row of ends after `at`. Of the starts up to `at`, only first..=last can be best.
