@@ -87,6 +87,7 @@ simd fn look_up_codes(index: [u32], values: [u16], edit codes: [u16]) {
     size = min(batch_size, values.size - at)
     from = values[at..][..size]
     edit to = codes[at..][..size]
+    for line in 0..batch_size by 32 { values.prefetch(at + line + 1024) }
     for k in 0..size { entries[k] = index[from[k] / block_size] }
     for k in 0..size { to[k] = code_in(entries[k], from[k] % block_size) }
   }

@@ -161,11 +161,12 @@ fn count_in_pairs(values: [u16]) -> List<u32> {
   require values.size <= max_piece
 
   var pairs = List.filled(2 * value_count, u32(0))
-  whole = values.size - values.size % 8
+  whole = values.size - values.size % 32
 
   // No count can wrap, since the whole piece is smaller than that.
-  for at in 0..whole by 8 {
-    for k in 0..8 { pairs[2 * Int(values[at + k]) + k % 2] +%= 1 }
+  for at in 0..whole by 32 {
+    values.prefetch(at + 2048)
+    for k in 0..32 { pairs[2 * Int(values[at + k]) + k % 2] +%= 1 }
   }
 
   for value in values[whole..] { pairs[2 * Int(value)] += 1 }

@@ -92,6 +92,7 @@ simd fn get_groups(packed: [u8], bits: Bits, edit codes: [u16]) {
   simd512.enable()
   with_constant(bits, width => {
     for group in 0..codes.size / group_size {
+      packed.prefetch(4 * width * group + 2048)
       get_group(packed.chunk(group, 4 * width), width, edit codes.chunk(group, group_size))
     }
   })

@@ -78,6 +78,8 @@ pub simd fn Shuffles.encode(self, values: [u16], edit codes: [u16]) {
     rows = min(batch_rows, (values.size - at) / row_size)
     for row in 0..rows {
       from = values[at + row * row_size..][..row_size]
+      values.prefetch(at + row * row_size + 1024)
+      values.prefetch(at + row * row_size + 1056)
       for k in 0..row_size {
         value = from[k] ^ signs
         (lows[row][k], highs[row][k], nodes[row][k]) = (u8.wrap(value), u8(value >> 8), 1)
