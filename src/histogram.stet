@@ -23,7 +23,10 @@ pub type Histogram { listed: List<u16>, counts: List<Int>, pub readonly total: C
   claim @listed.size <= max_listed and @listed.size == if @counts.is_empty() { @total } else { 0 }
 
 pub Histogram is Equal {
-  fn equals(self, other: Histogram) -> Bool { @total == other.total and @tally() == other.tally() }
+  fn equals(self, other: Histogram) -> Bool {
+    if @counts.size > 0 and other.counts.size > 0 { return @counts == other.counts }
+    @total == other.total and @tally() == other.tally()
+  }
 }
 
 pub data HistogramFull {}
@@ -135,8 +138,14 @@ fn Histogram.start_counts(edit self) {
 simd fn occurrences(values: [u16], wanted: u16) -> Count {
   require values.size <= max_listed
 
+  simd512.enable()
   var count: u16 = 0
-  for value in values { count += u16(Int(value == wanted)) }
+
+  // The count can't wrap, since the whole sample is smaller than that.
+  for value in values {
+    count +%= if value == wanted { 1 } else { 0 }
+  }
+
   count
 }
 

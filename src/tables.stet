@@ -158,6 +158,6 @@ pub fn Table.unpack_into(self, packed: [u8], edit values: [u16]) fails UnpackErr
 
 // Decodes one value, without unpacking the rest.
 pub fn Table.value_at(self, packed: [u8], index: Size) -> u16 fails UnpackError {
-  if index >= packed.size * 8 / @bits { fail :wrong_size }
+  if (index + 1) * @bits > packed.size * 8 { fail :wrong_size }
   @decode(packing.code_at(packed, @bits, index)) else fail :unused_code(index)
 }
