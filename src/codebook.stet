@@ -18,8 +18,8 @@ pub type Codebook {
   // A quicker way to convert in bulk, if there are few enough levels.
   shuffles: Box<Shuffles>?,
 } where index.size == block_count
-  tested claim rises(@levels)
-  tested claim every value in 0..value_count {
+  claim rises(@levels)
+  claim every value in 0..value_count {
     is_code_for(@levels, code_in(@index[value / block_size], value % block_size), value)
   }
 
@@ -37,26 +37,70 @@ pub fn Codebook.of(levels: [u16]) -> Codebook? {
     if levels[i - 1] >= levels[i] { return none }
   }
 
+  shuffles = Shuffles.of(levels).map(small => Box.of(small))
+  Codebook { levels, index: index_of(levels), shuffles }
+}
+
+fn index_of(levels: [u16]) -> List<u32> {
+  proved require levels.size > 0 and rises(levels)
+
+  claim result.size == block_count
+  claim every value in 0..value_count {
+    is_code_for(levels, code_in(result[value / block_size], value % block_size), value)
+  }
+
+  var index = steps_of(levels), first_code = 0
+  spec steps = index
+  for block in 0..block_count {
+    invariant index.size == block_count and first_code <= block * block_size
+    invariant is_code_for(levels, first_code, block * block_size)
+    invariant every later in block..block_count { index[later] == steps[later] }
+    invariant every value in 0..block * block_size {
+      is_code_for(levels, code_in(index[value / block_size], value % block_size), value)
+    }
+
+    entry = index[block]
+    proof steps_give_codes(levels, steps, block, first_code, block_size)
+    proof halves_are_apart(entry, u16(first_code))
+    index[block] = entry | (u32(first_code) << 16)
+    prove every place in 0..block_size {
+      is_code_for(levels, code_in(index[block], place), block * block_size + place)
+    }
+
+    first_code += steps_before(entry, block_size)
+  }
+
+  index
+}
+
+// Returns the low halves of the index.
+fn steps_of(levels: [u16]) -> List<u32> {
+  proved require levels.size > 0
+
+  claim has_steps(result, levels, levels.size - 1)
+
   var index = List.filled(block_count, u32(0))
   for code in 0..levels.size - 1 {
+    invariant has_steps(index, levels, code)
+
     last = (Int(levels[code]) + levels[code + 1]) / 2
+    proof setting_a_bit(index[last / block_size], last % block_size)
     index[last / block_size] |= u32(1) << (last % block_size)
   }
 
-  var first_code = 0
-  for edit entry in index {
-    steps = entry.count_ones()
-    entry |= u32(first_code) << 16
-    first_code += steps
-  }
-
-  Codebook { levels, index, shuffles: Shuffles.of(levels).map(small => Box.of(small)) }
+  index
 }
 
 inline fn code_in(entry: u32, place: Int) -> u16 {
   require 0 <= place < block_size
 
-  u16.wrap((entry >> 16) + u32((entry & ((u32(1) << place) - 1)).count_ones()))
+  u16.wrap((entry >> 16) + u32(steps_before(entry, place)))
+}
+
+inline fn steps_before(entry: u32, place: Int) -> Int {
+  require 0 <= place <= block_size
+
+  (entry & ((u32(1) << place) - 1)).count_ones()
 }
 
 pub fn Codebook.encode(self, value: u16) -> u16 {
@@ -142,4 +186,61 @@ pub spec fn is_code_for(levels: [u16], code: Int, value: Int) -> Bool {
   0 <= code < levels.size
     and (code == 0 or levels[code - 1] + levels[code] < 2 * value)
     and (code == levels.size - 1 or 2 * value <= levels[code] + levels[code + 1])
+}
+
+// Whether the index has just the bits for the last value of each code below `count`.
+spec fn has_steps(index: [u32], levels: [u16], count: Int) -> Bool {
+  index.size == block_count
+    and 0 <= count < levels.size
+    and (every entry in index { entry < 1 << 16 })
+    and every value in 0..value_count {
+      has_bit(index[value / block_size], value % block_size)
+        == any code in 0..count { (levels[code] + levels[code + 1]) / 2 == value }
+    }
+}
+
+proof fn steps_give_codes(levels: [u16], index: [u32], block: Int, first_code: Int, last: Int) {
+  require rises(levels), has_steps(index, levels, levels.size - 1)
+  require 0 <= block < block_count, 0 <= last <= block_size
+  require is_code_for(levels, first_code, block * block_size)
+
+  claim every place in 0..=last {
+    is_code_for(levels, first_code + steps_before(index[block], place), block * block_size + place)
+  }
+
+  if last > 0 {
+    steps_give_codes(levels, index, block, first_code, last - 1)
+    one_more_step(index[block], last - 1)
+    spec value = block * block_size + last - 1
+    spec code = first_code + steps_before(index[block], last - 1)
+    prove has_bit(index[value / block_size], value % block_size)
+      == (code + 1 < levels.size and (levels[code] + levels[code + 1]) / 2 == value)
+    prove is_code_for(levels, first_code + steps_before(index[block], last), value + 1)
+  }
+}
+
+proof fn one_more_step(entry: u32, place: Int) {
+  require 0 <= place < block_size
+
+  claim steps_before(entry, place + 1)
+    == steps_before(entry, place) + Int(has_bit(entry, place)) by bits
+}
+
+proof fn setting_a_bit(entry: u32, place: Int) {
+  require entry < 1 << 16, 0 <= place < block_size
+
+  claim entry | (u32(1) << place) < 1 << 16 by bits
+  claim every other in 0..16 {
+    has_bit(entry | (u32(1) << place), other) == (other == place or has_bit(entry, other))
+  } by bits
+}
+
+proof fn halves_are_apart(steps: u32, code: u16) {
+  require steps < 1 << 16
+
+  claim steps_before(steps, block_size) <= block_size by bits
+  claim (steps | (u32(code) << 16)) >> 16 == code by bits
+  claim every place in 0..16 {
+    steps_before(steps | (u32(code) << 16), place) == steps_before(steps, place)
+  } by bits
 }

@@ -41,13 +41,22 @@ pub fn design(sample: Histogram, bits: Bits, reserved: [u16], cap: Cap?) -> Tabl
 
   // The search isn't proved, so its answer is checked against what the caller asked for.
   if reserved.any(value => table.round(value) != value) { panic("a reserved value was lost") }
-  if cap is some(limit) { check_cap(table, limit) }
+  if cap is some(limit) { check_cap(table, tally.values, limit) }
   table
 }
 
-// The table's `sample_fit` has to be that of the sample.
-fn check_cap(table: Table, cap: Cap) {
-  if table.sample_fit.worst_error > cap.max_error { panic("a value missed the cap") }
+fn check_cap(table: Table, values: [u16], cap: Cap) {
+  claim every value in values { (Int(table.round(value)) - value).abs() <= cap.max_error }
+  claim if cap.covering is some(span) {
+    every value: u16 {
+      if span.low <= value <= span.high { (Int(table.round(value)) - value).abs() <= cap.max_error }
+    }
+  }
+
+  for value in values {
+    if (Int(table.round(value)) - value).abs() > cap.max_error { panic("a value missed the cap") }
+  }
+
   if cap.covering is some(span) and not covers(table.levels(), cap.max_error, span) {
     panic("a value in the span missed the cap")
   }
@@ -55,12 +64,22 @@ fn check_cap(table: Table, cap: Cap) {
 
 // Whether every value in the span is within `max_error` of one of the rising levels.
 fn covers(levels: [u16], max_error: u16, span: Span) -> Bool {
+  claim if result { are_near(levels, max_error, span.low, span.high + 1) }
+
   var next = Int(span.low)
   for level in levels {
+    invariant are_near(levels, max_error, span.low, next)
+
     if Int(level) - max_error <= next { next = max(next, Int(level) + max_error + 1) }
   }
 
   next > span.high
+}
+
+spec fn are_near(levels: [u16], max_error: Int, start: Int, end: Int) -> Bool {
+  every value in start..end {
+    any level in levels { (level - value).abs() <= max_error }
+  }
 }
 
 pub spec fn meets_cap(table: Table, sample: Histogram, cap: Cap) -> Bool {

@@ -91,20 +91,38 @@ internal fn Histogram.values(self) -> [u16]? {
 pub data Tally { values: List<u16>, counts: List<Count> } where counts.size == values.size
 
 internal simd fn Histogram.tally(self) -> Tally {
+  claim every value: u16 {
+    if @count(value) > 0 { result.values.has(value) }
+  }
+
   simd512.enable()
   if not @counts.is_empty() { return Tally.of(@counts, count => count) }
   var counts = List.filled(value_count, u16(0))
 
   // No count can wrap, since the whole sample is smaller than that.
-  for value in @listed { counts[value] +%= 1 }
+  for at, value in @listed {
+    invariant every count in counts { count <= at }
+    invariant every i in 0..at { counts[@listed[i]] > 0 }
+
+    counts[value] +%= 1
+  }
+
   Tally.of(counts, count => count)
 }
 
 inline fn Tally.of<T: Plain>(all: [T], count_in: fn(T) -> Int) -> Tally {
   require all.size == value_count
 
+  claim every value in 0..value_count {
+    if count_in(all[value]) != 0 { result.values.has(u16(value)) }
+  }
+
   var found = [u64(0); value_count / 64], size = 0
   for block in 0..found.size {
+    invariant every value in 0..64 * block {
+      has_bit(found[value / 64], value % 64) == (count_in(all[value]) != 0)
+    }
+
     part = all.chunk(block, 64)
     found[block] = masks.bitmask_x64(k => count_in(part[k]) != 0)
     size += found[block].count_ones()
@@ -112,9 +130,22 @@ inline fn Tally.of<T: Plain>(all: [T], count_in: fn(T) -> Int) -> Tally {
 
   var values = List.filled(size, u16(0)), counts = List<Count>.filled(size, 0), at = 0
   for block in 0..found.size {
+    invariant 0 <= at <= size
+    invariant every value in 0..64 * block {
+      if count_in(all[value]) != 0 { values[..at].has(u16(value)) }
+    }
+
     var mask = found[block]
+    spec var from = 0
     while mask != 0 {
+      invariant 0 <= at <= size and 0 <= from <= 64
+      invariant every k in 0..64 { has_bit(mask, k) == (k >= from and has_bit(found[block], k)) }
+      invariant every value in 0..64 * block + from {
+        if count_in(all[value]) != 0 { values[..at].has(u16(value)) }
+      }
+
       value = 64 * block + masks.first_set_bit(mask)
+      spec from = masks.first_set_bit(mask) + 1
       (values[at], counts[at]) = (u16(value), count_in(all[value]))
       mask = masks.clear_first_set_bit(mask)
       at += 1
@@ -138,6 +169,8 @@ fn Histogram.start_counts(edit self) {
 simd fn occurrences(values: [u16], wanted: u16) -> Count {
   require values.size <= max_listed
 
+  claim if result > 0 { values.has(wanted) }
+
   simd512.enable()
   var count: u16 = 0
 
@@ -157,11 +190,36 @@ const max_piece = 1 << 31
 fn count_each(values: [u16], edit counts: [Int]) {
   require counts.size == value_count
 
+  claim grew_by_at_most(old counts, counts, values.size)
+
   if values.size < long_slice {
-    for value in values { counts[value] += 1 }
-  } else {
-    for piece in values.chunks(max_piece) { add_pairs(count_in_pairs(piece), edit counts) }
+    for at, value in values {
+      invariant grew_by_at_most(old counts, counts, at)
+
+      counts[value] += 1
+    }
+
+    return
   }
+
+  var done = 0
+  while done < values.size {
+    invariant 0 <= done <= values.size and grew_by_at_most(old counts, counts, done)
+
+    piece = values[done..].first_items(max_piece)
+    add_pairs(count_in_pairs(piece), edit counts)
+    done += piece.size
+  }
+}
+
+spec fn grew_by_at_most(before: [Int], after: [Int], most: Int) -> Bool {
+  after.size == before.size
+    and every i in 0..before.size { before[i] <= after[i] <= before[i] + most }
+}
+
+spec fn pairs_are_at_most(pairs: [u32], most: Int) -> Bool {
+  pairs.size == 2 * value_count
+    and every value in 0..value_count { pairs[2 * value] + pairs[2 * value + 1] <= most }
 }
 
 // Each value has two counts, which take turns. Otherwise a common value would keep waiting for its
@@ -169,21 +227,38 @@ fn count_each(values: [u16], edit counts: [Int]) {
 fn count_in_pairs(values: [u16]) -> List<u32> {
   require values.size <= max_piece
 
+  claim pairs_are_at_most(result, values.size)
+
   var pairs = List.filled(2 * value_count, u32(0))
   whole = values.size - values.size % 32
 
   // No count can wrap, since the whole piece is smaller than that.
-  for at in 0..whole by 32 {
-    values.prefetch(at + 2048)
-    for k in 0..32 { pairs[2 * Int(values[at + k]) + k % 2] +%= 1 }
+  for line in 0..whole / 32 {
+    invariant pairs_are_at_most(pairs, 32 * line)
+
+    values.prefetch(32 * line + 2048)
+    for k in 0..32 {
+      invariant pairs_are_at_most(pairs, 32 * line + k)
+
+      pairs[2 * Int(values[32 * line + k]) + k % 2] +%= 1
+    }
   }
 
-  for value in values[whole..] { pairs[2 * Int(value)] += 1 }
+  for at in whole..values.size {
+    invariant pairs_are_at_most(pairs, at)
+
+    pairs[2 * Int(values[at])] += 1
+  }
+
   pairs
 }
 
 simd fn add_pairs(pairs: [u32], edit counts: [Int]) {
   require counts.size == value_count, pairs.size == 2 * value_count
+
+  claim every value in 0..value_count {
+    counts[value] == (old counts)[value] + pairs[2 * value] + pairs[2 * value + 1]
+  }
 
   for value in 0..value_count {
     counts[value] += Int(pairs[2 * value]) + pairs[2 * value + 1]
