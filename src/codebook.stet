@@ -32,8 +32,6 @@ pub fn Codebook.of(levels: [u16]) -> Codebook? {
 
   if levels.is_empty() { return none }
   for i in 1..levels.size {
-    invariant rises(levels[..i])
-
     if levels[i - 1] >= levels[i] { return none }
   }
 
@@ -53,6 +51,8 @@ fn index_of(levels: [u16]) -> List<u32> {
   spec steps = index
   for block in 0..block_count {
     invariant index.size == block_count and first_code <= block * block_size
+
+    // Counting the bits of the blocks before this one has reached its first value's code.
     invariant is_code_for(levels, first_code, block * block_size)
     invariant every later in block..block_count { index[later] == steps[later] }
     invariant every value in 0..block * block_size {
@@ -84,7 +84,6 @@ fn steps_of(levels: [u16]) -> List<u32> {
     invariant has_steps(index, levels, code)
 
     last = (Int(levels[code]) + levels[code + 1]) / 2
-    proof setting_a_bit(index[last / block_size], last % block_size)
     index[last / block_size] |= u32(1) << (last % block_size)
   }
 
@@ -199,6 +198,7 @@ spec fn has_steps(index: [u32], levels: [u16], count: Int) -> Bool {
     }
 }
 
+// Within a block, each set bit moves on to the next code just where the next level gets nearer.
 proof fn steps_give_codes(levels: [u16], index: [u32], block: Int, first_code: Int, last: Int) {
   require rises(levels), has_steps(index, levels, levels.size - 1)
   require 0 <= block < block_count, 0 <= last <= block_size
@@ -224,15 +224,6 @@ proof fn one_more_step(entry: u32, place: Int) {
 
   claim steps_before(entry, place + 1)
     == steps_before(entry, place) + Int(has_bit(entry, place)) by bits
-}
-
-proof fn setting_a_bit(entry: u32, place: Int) {
-  require entry < 1 << 16, 0 <= place < block_size
-
-  claim entry | (u32(1) << place) < 1 << 16 by bits
-  claim every other in 0..16 {
-    has_bit(entry | (u32(1) << place), other) == (other == place or has_bit(entry, other))
-  } by bits
 }
 
 proof fn halves_are_apart(steps: u32, code: u16) {

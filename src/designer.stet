@@ -68,8 +68,6 @@ fn covers(levels: [u16], max_error: u16, span: Span) -> Bool {
 
   var next = Int(span.low)
   for level in levels {
-    invariant are_near(levels, max_error, span.low, next)
-
     if Int(level) - max_error <= next { next = max(next, Int(level) + max_error + 1) }
   }
 

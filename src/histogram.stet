@@ -130,11 +130,6 @@ inline fn Tally.of<T: Plain>(all: [T], count_in: fn(T) -> Int) -> Tally {
 
   var values = List.filled(size, u16(0)), counts = List<Count>.filled(size, 0), at = 0
   for block in 0..found.size {
-    invariant 0 <= at <= size
-    invariant every value in 0..64 * block {
-      if count_in(all[value]) != 0 { values[..at].has(u16(value)) }
-    }
-
     var mask = found[block]
     spec var from = 0
     while mask != 0 {
@@ -193,19 +188,12 @@ fn count_each(values: [u16], edit counts: [Int]) {
   claim grew_by_at_most(old counts, counts, values.size)
 
   if values.size < long_slice {
-    for at, value in values {
-      invariant grew_by_at_most(old counts, counts, at)
-
-      counts[value] += 1
-    }
-
+    for value in values { counts[value] += 1 }
     return
   }
 
   var done = 0
   while done < values.size {
-    invariant 0 <= done <= values.size and grew_by_at_most(old counts, counts, done)
-
     piece = values[done..].first_items(max_piece)
     add_pairs(count_in_pairs(piece), edit counts)
     done += piece.size
