@@ -60,6 +60,9 @@ fn search(ranges: Ranges, wanted: Int, estimate: Estimate) -> Trial {
   // Each of `few` and `many` is the best of its size, and they close in on `wanted`.
   var few: Trial? = none, many: Trial? = none, trials = 0
   loop {
+    invariant (many?.price else -1) < price < (few?.price else prohibitive_price + 1)
+    decreases (few?.price else prohibitive_price + 1) - (many?.price else -1)
+
     found = Trial { price, division: cheapest_division(ranges, edit sweep, price) }
     (count, squared_error) = (found.range_count(), found.division.squared_error)
     if count == wanted { return found }
@@ -82,6 +85,7 @@ fn search(ranges: Ranges, wanted: Int, estimate: Estimate) -> Trial {
       }
 
       price = saving / extra
+      if not (more.price < price < fewer.price) { panic("each saving is between the two prices") }
       if is_new and trials < max_guesses {
         share = F64(wanted - fewer.range_count()) / F64(extra)
         guess = interpolate(F64(fewer.price), F64(saving) / F64(extra), F64(more.price + 1), share)
@@ -102,6 +106,8 @@ fn search(ranges: Ranges, wanted: Int, estimate: Estimate) -> Trial {
 
 // Returns a whole price from `low` to `high`. A guess can be too large for an Int.
 fn price_near(guess: F64, low: i128, high: i128) -> i128 {
+  claim low <= result <= high
+
   shift = if guess < 1e18 { 0 } else { 24 }
   (i128((guess / F64(1 << shift)).to_int_clamped()) << shift).clamp(low, high)
 }

@@ -3,7 +3,6 @@
 // A vector can look up each of its bytes in another vector. So codes are bytes here, and a
 // sixteen-bit number is looked up as two halves.
 
-import arrays
 import cpu/simd512
 
 pub const row_size = 64
@@ -32,7 +31,7 @@ pub type Shuffles {
   levels: Halves,
 
   // A binary search tree of the last value that has each code. Node n's children are 2n and 2n + 1,
-  // and the root is 1.
+  // and the root is 1. Each has its `signs` flipped.
   bounds: Halves,
 }
 
@@ -46,17 +45,16 @@ pub fn Shuffles.of(levels: [u16]) -> Shuffles? {
   depth = u64(levels.size - 1).bit_width()
   var padded = [u16(0); max_levels], bounds = [u16.max_value(); max_levels]
   padded[..levels.size].copy_from(levels)
+
+  // The bound below a code is at the node where that code's leaf parts from the one before.
   for code in 1..levels.size {
     place = u64(code + (1 << depth))
     node = Int(place >> (place.trailing_zeros() + 1))
     bounds[node] = u16((Int(levels[code - 1]) + levels[code]) / 2)
   }
 
-  Shuffles {
-    depth,
-    levels: Halves.of(padded),
-    bounds: Halves.of(arrays.map(bounds, bound => bound ^ signs)),
-  }
+  for edit bound in bounds { bound ^= signs }
+  Shuffles { depth, levels: Halves.of(padded), bounds: Halves.of(bounds) }
 }
 
 // Vectors compare signed bytes most quickly, so a search flips the top bit of each half.
