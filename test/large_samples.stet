@@ -10,14 +10,14 @@ fn histogram_of(entries: [Entry]) -> Histogram {
   histogram
 }
 
-// The fullest histogram there can be. It's even, so its best ranges are equal, and their error has
+// Each value occurs 2^weight times. That's even, so the best ranges are equal, and their error has
 // a formula.
-fn check_fullest_sample() {
+fn check_even_sample(weight: Int) {
   sample =
-    histogram_of(List.filled_by(1 << 16, value => Entry { value: u16(value), count: 1 << 30 }))
+    histogram_of(List.filled_by(1 << 16, value => Entry { value: u16(value), count: 1 << weight }))
   for bits in 1..=16 {
     width = 1 << (16 - bits)
-    expected = i128(width * (width * width + 2) / 12) << (30 + bits)
+    expected = i128(width * (width * width + 2) / 12) << (weight + bits)
     table = design(sample, bits)
     if table.sample_fit.squared_error != expected { panic("the even sample, at {bits} bits") }
     if Table.from_bytes(table.to_bytes()) != table { panic("saving a table of {bits} bits") }
@@ -25,11 +25,11 @@ fn check_fullest_sample() {
 }
 
 // The search runs from left to right, so a mirrored sample takes it another way to the same error.
-fn check_mirrored_sample() {
+fn check_mirrored_sample(weight: Int) {
   var rng = random.new(1)
   entries = List.filled_by(1 << 16, value => Entry {
     value: u16(value),
-    count: rng.below(1 << rng.below(32)),
+    count: rng.below(1 << rng.below(weight)),
   })
 
   sample = histogram_of(entries)
@@ -67,11 +67,11 @@ fn suffix_errors(entries: [Entry], reserved: u16, cap: u16) -> List<i128> {
 }
 
 // The textbook dynamic program tries every start for every range, and assumes nothing about costs.
-fn check_against_textbook(cap: u16) {
+fn check_against_textbook(cap: u16, weight: Int) {
   var rng = random.new(cap)
   entries = List.filled_by(1000, i => Entry {
     value: u16(65 * i + rng.below(65)),
-    count: 1 + rng.below(1 << rng.below(36)),
+    count: 1 + rng.below(1 << rng.below(weight)),
   })
 
   sample = histogram_of(entries)
@@ -99,8 +99,12 @@ fn check_against_textbook(cap: u16) {
   }
 }
 
+// Each check has a sample that's too heavy for floats, and one that they can take. A weight of 30
+// makes the fullest histogram there can be, and 7 nearly the fullest for floats.
 fn main() {
-  check_fullest_sample()
-  check_mirrored_sample()
-  for cap in [u16(65_535), 5000, 300] { check_against_textbook(cap) }
+  for weight in [30, 7] { check_even_sample(weight) }
+  for weight in [32, 6] { check_mirrored_sample(weight) }
+  for weight in [36, 12] {
+    for cap in [u16(65_535), 5000, 300] { check_against_textbook(cap, weight) }
+  }
 }
