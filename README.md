@@ -53,15 +53,28 @@ No bytes can make `from_bytes` panic, and the drift check's comparison of two me
 Before `design` returns, it checks that each reserved value comes back exactly, and that each value that the cap covers is within it. It would panic if one weren't.
 
 ## What's only tested
-- **That no other division has less error,** and that `design` refuses only constraints that can't be met. Small samples are compared with every division and every table, and samples of 1,000 different values with the textbook dynamic program. Those that span all 65,536 values are compared with a formula, or with their mirror image.
-- **That the bulk packers agree with `encode` and `decode`,** which is what carries the proved rules over to packed bytes. They're compared with a bit-by-bit packer at every width.
+- **That no other division has less error,** and that `design` refuses only constraints that can't be met. Small samples are compared with every division and every table, and samples of 1,000 different values with the textbook dynamic program. Those that span all 65,536 values are compared with a formula, or with their mirror image. The pass in floats is compared with the one in integers, and the search that guesses prices with one that doesn't, cut for cut.
+- **That the bulk packers agree with `encode` and `decode`,** which is what carries the proved rules over to packed bytes. They're compared with a bit-by-bit packer at every width, and their codes with a walk along the levels for every value.
 - That a saved table loads unchanged, and a damaged one is refused.
 - Counting a sample, and measuring the errors that the drift check compares.
 
 ## Speed
-The design is exact, and all in integers. It takes a few passes over the sample's different values, however many levels there are (src/division.stet).
+The design is exact. It takes a few passes over the sample's different values, however many levels there are (src/division.stet). A pass uses vectors of floats while those hold its totals exactly, and otherwise 128-bit integers, which are several times slower. The change comes when the sample's size times its variance nears 2^52, or its size passes 2^34.
 
-On one core of a recent Xeon, bench/main.stet designs a table for all 65,536 values in under 0.2 s at any width. With data that's in the cache, it counts about 2 billion values a second, packs 4 billion and unpacks 3 billion. Build it with `stet build bench/main.stet -o tmp/bench`.
+These times are for one core of a recent EPYC, with AVX-512. The package starts no threads, so run your channels in parallel if you want more.
+
+- bench/archive.stet takes an archive of 1,024 channels and 275 million values through its whole life in 0.9 s, or 1.3 s with only AVX2.
+- bench/main.stet designs a table for all 65,536 values in 1 to 6 ms, or up to about 0.1 s in integers. It counts 2.7 billion values a second, and converts this many billion:
+
+| Levels | Pack | Unpack | Pack, AVX2 | Unpack, AVX2 |
+|-|-|-|-|-|
+| Up to 16 | 6 to 10 | 20 | 3.5 to 4.5 | 10 |
+| Up to 256 | 4 to 5 | 18 to 22 | 1.5 to 3 | 2 to 8 |
+| More | 3 | 3.5 | 1.6 | 3 |
+
+Build either one as in `stet build bench/main.stet -o tmp/bench`.
+
+A table takes about 17 KB, and 2 bytes for each level. A histogram of up to 32,768 values just keeps them, so `count(value)` has to look through them all, in up to about 0.7 microseconds. A larger histogram, or one that's been given an `add_count`, has a count for every value, in 512 KB.
 
 ## Formats
 In packed data, code `i` starts at bit `i × bits`, lowest bit first, and the last byte is padded with zeros. A code is the position of the value's nearest level, or of the lower one in a tie.
