@@ -54,3 +54,16 @@ test "a fit is the sum of each value's error, for a small sample or a large one"
   expect fit.count == size and fit.squared_error == errors.sum(error => error * error)
   expect errors.max() == Int(fit.worst_error)
 }
+
+test "by default, the mean squared error may double and no more" {
+  var sample = Histogram.new(), fresh = Histogram.new()
+  sample.add_count(1001, 3_000_000)
+  table = design(sample, 1, reserved: [0, 1000])
+
+  // Each error was 1, and now a third of them are 2.
+  fresh.add_count(1001, 2_000_000)
+  fresh.add_count(1002, 1_000_000)
+  expect table.check_drift(fresh) is :suits
+  fresh.add([1002])
+  expect table.check_drift(fresh) is :error_grew(_)
+}
