@@ -1,7 +1,10 @@
 // Counts how often each sixteen-bit value occurs in a sample.
 
+part proofs/histogram
+
 import masks
 import cpu/simd512
+import ./codebook { rises }
 
 // How many different sixteen-bit values there are.
 pub const value_count = 1 << 16
@@ -20,6 +23,7 @@ const max_listed = 1 << 15
 pub type Histogram { listed: List<u16>, counts: List<Int>, pub readonly total: Count }
   where counts.size == value_count or counts.size == 0
   claim every count in @counts { 0 <= count <= @total }
+  claim @counts.is_empty() or @counts.sum() == @total
   claim @listed.size <= max_listed and @listed.size == if @counts.is_empty() { @total } else { 0 }
 
 pub Histogram is Equal {
@@ -37,9 +41,20 @@ pub HistogramFull is Shown {
   }
 }
 
-pub fn Histogram.new() -> Histogram { Histogram { listed: [], counts: [], total: 0 } }
+pub fn Histogram.new() -> Histogram {
+  claim result.total == 0 and every value: u16 { result.count(value) == 0 }
+
+  Histogram { listed: [], counts: [], total: 0 }
+}
 
 pub fn Histogram.of(values: [u16]) -> Histogram fails HistogramFull {
+  claim never panics
+  claim fails == (values.size > max_total)
+  claim if succeeds {
+    result.total == values.size
+      and every value: u16 { result.count(value) == values.count_of(value) }
+  }
+
   var histogram = Histogram.new()
   histogram.add(values)
   histogram
@@ -47,6 +62,16 @@ pub fn Histogram.of(values: [u16]) -> Histogram fails HistogramFull {
 
 // Counts each of the values. A long sample can be added a piece at a time.
 pub fn Histogram.add(edit self, values: [u16]) fails HistogramFull {
+  claim never panics
+  claim fails == (old @total + values.size > max_total)
+  claim if fails {
+    identical(self, old self)
+  } else {
+    @total == old @total + values.size and every value: u16 {
+      @count(value) == (old self).count(value) + values.count_of(value)
+    }
+  }
+
   total = @total_with(values.size)
   if @counts.is_empty() and total <= max_listed {
     @listed.extend(values)
@@ -60,6 +85,16 @@ pub fn Histogram.add(edit self, values: [u16]) fails HistogramFull {
 
 // Counts one value many times, for a caller whose data is a histogram already.
 pub fn Histogram.add_count(edit self, value: u16, count: Size) fails HistogramFull {
+  claim never panics
+  claim fails == (old @total + count > max_total)
+  claim if fails {
+    identical(self, old self)
+  } else {
+    @total == old @total + count and every each: u16 {
+      @count(each) == (old self).count(each) + if each == value { count } else { 0 }
+    }
+  }
+
   total = @total_with(count)
   @start_counts()
   @total = total
@@ -68,16 +103,36 @@ pub fn Histogram.add_count(edit self, value: u16, count: Size) fails HistogramFu
 
 // Adds all that another histogram has counted.
 pub fn Histogram.merge(edit self, other: Histogram) fails HistogramFull {
+  claim never panics
+  claim fails == (old @total + other.total > max_total)
+  claim if fails {
+    identical(self, old self)
+  } else {
+    @total == old @total + other.total and every value: u16 {
+      @count(value) == (old self).count(value) + other.count(value)
+    }
+  }
+
   if other.counts.is_empty() { return @add(other.listed) }
   total = @total_with(other.total)
   @start_counts()
   @total = total
-  for value, count in other.counts { @counts[value] += count }
+  spec before = @counts
+  for value, count in other.counts {
+    invariant @counts.size == value_count
+      and @counts.sum() == before.sum() + other.counts[..value].sum()
+    invariant every each in 0..value_count {
+      @counts[each] == before[each] + if each < value { other.counts[each] } else { 0 }
+    }
+
+    @counts[value] += count
+  }
 }
 
 // In a sample of up to 32,768 values, this looks through them all.
 pub fn Histogram.count(self, value: u16) -> Count {
   claim never panics
+  claim result == if @counts.is_empty() { @listed.count_of(value) } else { @counts[value] }
 
   if @counts.is_empty() { occurrences(@listed, value) } else { @counts[value] }
 }
@@ -90,10 +145,18 @@ internal fn Histogram.values(self) -> [u16]? {
 // The different values of a sample in rising order, and how often each occurs.
 pub data Tally { values: List<u16>, counts: List<Count> } where counts.size == values.size
 
+// Whether this has each of the sample's values, with its count. It may have other values too.
+pub spec fn Tally.is_of(self, sample: Histogram) -> Bool {
+  rises(@values)
+    and (every i, value in @values { @counts[i] == sample.count(value) })
+    and every value: u16 {
+      if sample.count(value) > 0 { @values.has(value) }
+    }
+}
+
 internal simd fn Histogram.tally(self) -> Tally {
-  claim every value: u16 {
-    if @count(value) > 0 { result.values.has(value) }
-  }
+  claim never panics
+  claim result.is_of(self) and every count in result.counts { count > 0 }
 
   simd512.enable()
   if not @counts.is_empty() { return Tally.of(@counts, count => count) }
@@ -101,8 +164,7 @@ internal simd fn Histogram.tally(self) -> Tally {
 
   // No count can wrap, since the whole sample is smaller than that.
   for at, value in @listed {
-    invariant every count in counts { count <= at }
-    invariant every i in 0..at { counts[@listed[i]] > 0 }
+    invariant every each: u16 { counts[each] == @listed[..at].count_of(each) }
 
     counts[value] +%= 1
   }
@@ -112,6 +174,14 @@ internal simd fn Histogram.tally(self) -> Tally {
 
 inline fn Tally.of<T: Plain>(all: [T], count_in: fn(T) -> Int) -> Tally {
   require all.size == value_count
+
+  proved require every item in all { 0 <= count_in(item) <= max_total }
+
+  claim never panics
+  claim rises(result.values)
+  claim every i, value in result.values {
+    result.counts[i] == count_in(all[value]) and result.counts[i] > 0
+  }
 
   claim every value in 0..value_count {
     if count_in(all[value]) != 0 { result.values.has(u16(value)) }
@@ -123,23 +193,45 @@ inline fn Tally.of<T: Plain>(all: [T], count_in: fn(T) -> Int) -> Tally {
       has_bit(found[value / 64], value % 64) == (count_in(all[value]) != 0)
     }
 
+    invariant size == ones_before(found, block) and 0 <= size <= 64 * block
+
+    spec before = found
     part = all.chunk(block, 64)
     found[block] = masks.bitmask_x64(k => count_in(part[k]) != 0)
+    prove found[..block] == before[..block]
     size += found[block].count_ones()
   }
 
   var values = List.filled(size, u16(0)), counts = List<Count>.filled(size, 0), at = 0
   for block in 0..found.size {
+    invariant at == ones_before(found, block) and values.size == size and counts.size == size
+    invariant 0 <= at <= size and rises(values[..at])
+    invariant every i in 0..at {
+      values[i] < 64 * block and counts[i] == count_in(all[values[i]]) and counts[i] > 0
+    }
+
+    invariant every value in 0..64 * block {
+      if count_in(all[value]) != 0 { values[..at].has(u16(value)) }
+    }
+
+    proof ones_add_up(found, block)
     var mask = found[block]
     spec var from = 0
     while mask != 0 {
       invariant 0 <= at <= size and 0 <= from <= 64
+      invariant at + mask.count_ones() == ones_before(found, block + 1)
+      invariant rises(values[..at])
+      invariant every i in 0..at {
+        values[i] < 64 * block + from and counts[i] == count_in(all[values[i]]) and counts[i] > 0
+      }
+
       invariant every k in 0..64 { has_bit(mask, k) == (k >= from and has_bit(found[block], k)) }
       invariant every value in 0..64 * block + from {
         if count_in(all[value]) != 0 { values[..at].has(u16(value)) }
       }
 
       value = 64 * block + masks.first_set_bit(mask)
+      proof clears_one_bit(mask)
       spec from = masks.first_set_bit(mask) + 1
       (values[at], counts[at]) = (u16(value), count_in(all[value]))
       mask = masks.clear_first_set_bit(mask)
@@ -155,6 +247,9 @@ fn Histogram.total_with(self, more: Size) -> Count fails HistogramFull {
 }
 
 fn Histogram.start_counts(edit self) {
+  claim not @counts.is_empty() and @total == old @total
+  claim every value: u16 { @counts[value] == (old self).count(value) }
+
   if not @counts.is_empty() { return }
   var counts = List.filled(value_count, 0)
   count_each(@listed, edit counts)
@@ -164,13 +259,15 @@ fn Histogram.start_counts(edit self) {
 simd fn occurrences(values: [u16], wanted: u16) -> Count {
   require values.size <= max_listed
 
-  claim if result > 0 { values.has(wanted) }
+  claim result == values.count_of(wanted)
 
   simd512.enable()
   var count: u16 = 0
 
   // The count can't wrap, since the whole sample is smaller than that.
-  for value in values {
+  for at, value in values {
+    invariant count == values[..at].count_of(wanted)
+
     count +%= if value == wanted { 1 } else { 0 }
   }
 
@@ -185,29 +282,45 @@ const max_piece = 1 << 31
 fn count_each(values: [u16], edit counts: [Int]) {
   require counts.size == value_count
 
-  claim grew_by_at_most(old counts, counts, values.size)
+  proved require every count in counts { 0 <= count <= max_total }
+
+  claim never panics
+  claim has_added(old counts, counts, values)
+  claim counts.sum() == (old counts).sum() + values.size by {
+    adds_its_size(old counts, counts, values)
+  }
 
   if values.size < long_slice {
-    for value in values { counts[value] += 1 }
+    for at, value in values {
+      invariant has_added(old counts, counts, values[..at])
+
+      counts[value] += 1
+    }
+
     return
   }
 
   var done = 0
   while done < values.size {
+    invariant 0 <= done <= values.size and has_added(old counts, counts, values[..done])
+
     piece = values[done..].first_items(max_piece)
     add_pairs(count_in_pairs(piece), edit counts)
+    prove values[..done + piece.size] == values[..done] + piece
     done += piece.size
   }
 }
 
-spec fn grew_by_at_most(before: [Int], after: [Int], most: Int) -> Bool {
-  after.size == before.size
-    and every i in 0..before.size { before[i] <= after[i] <= before[i] + most }
+spec fn has_added(before: [Int], after: [Int], values: [u16]) -> Bool {
+  before.size == value_count
+    and after.size == value_count
+    and every value: u16 { after[value] == before[value] + values.count_of(value) }
 }
 
-spec fn pairs_are_at_most(pairs: [u32], most: Int) -> Bool {
-  pairs.size == 2 * value_count
-    and every value in 0..value_count { pairs[2 * value] + pairs[2 * value + 1] <= most }
+spec fn are_pairs_for(pairs: [u32], values: [u16]) -> Bool {
+  pairs.size == 2 * value_count and every value: u16 {
+    pairs[2 * value] + pairs[2 * value + 1] == values.count_of(value)
+  }
 }
 
 // Each value has two counts, which take turns. Otherwise a common value would keep waiting for its
@@ -215,25 +328,25 @@ spec fn pairs_are_at_most(pairs: [u32], most: Int) -> Bool {
 fn count_in_pairs(values: [u16]) -> List<u32> {
   require values.size <= max_piece
 
-  claim pairs_are_at_most(result, values.size)
+  claim are_pairs_for(result, values)
 
   var pairs = List.filled(2 * value_count, u32(0))
   whole = values.size - values.size % 32
 
   // No count can wrap, since the whole piece is smaller than that.
   for line in 0..whole / 32 {
-    invariant pairs_are_at_most(pairs, 32 * line)
+    invariant are_pairs_for(pairs, values[..32 * line])
 
     values.prefetch(32 * line + 2048)
     for k in 0..32 {
-      invariant pairs_are_at_most(pairs, 32 * line + k)
+      invariant are_pairs_for(pairs, values[..32 * line + k])
 
       pairs[2 * Int(values[32 * line + k]) + k % 2] +%= 1
     }
   }
 
   for at in whole..values.size {
-    invariant pairs_are_at_most(pairs, at)
+    invariant are_pairs_for(pairs, values[..at])
 
     pairs[2 * Int(values[at])] += 1
   }
