@@ -22,6 +22,7 @@ pub type Codebook {
   claim every value in 0..value_count {
     is_code_for(@levels, code_in(@index[value / block_size], value % block_size), value)
   }
+  claim if @shuffles is some(small) { small.is_for(@levels) }
 
 pub Codebook is Equal
 
@@ -109,10 +110,16 @@ pub fn Codebook.encode(self, value: u16) -> u16 {
 pub fn Codebook.encode_all(self, values: [u16], edit codes: [u16]) {
   require codes.size == values.size
 
+  claim never panics
+  claim every i, value in values { codes[i] == @encode(value) }
+
   var done = 0
   if @shuffles is some(small) {
     done = values.size - values.size % row_size
     small.encode(values[..done], edit codes[..done])
+    prove every i in 0..done { codes[i] == @encode(values[i]) } by {
+      shuffles.search_finds_the_code(small, @levels, values[i], @encode(values[i]))
+    }
   }
 
   if done < values.size { look_up_codes(@index, values[done..], edit codes[done..]) }
@@ -124,9 +131,18 @@ const batch_size = 256
 simd fn look_up_codes(index: [u32], values: [u16], edit codes: [u16]) {
   require index.size == block_count, codes.size == values.size
 
+  claim never panics
+  claim every i, value in values {
+    codes[i] == code_in(index[value / block_size], value % block_size)
+  }
+
   simd512.enable()
   var entries = [u32(0); batch_size]
   for at in 0..values.size by batch_size {
+    invariant every i in 0..at {
+      codes[i] == code_in(index[values[i] / block_size], values[i] % block_size)
+    }
+
     size = min(batch_size, values.size - at)
     from = values[at..][..size]
     edit to = codes[at..][..size]
@@ -138,6 +154,11 @@ simd fn look_up_codes(index: [u32], values: [u16], edit codes: [u16]) {
 
 // Replaces each code with its level, which it has to have.
 pub fn Codebook.decode_all(self, edit codes: [u16]) {
+  proved require every code in codes { code < @levels.size }
+
+  claim never panics
+  claim every i, code in old codes { codes[i] == @levels[code] }
+
   var done = codes.size - codes.size % row_size
   if @shuffles is some(small) {
     small.decode(edit codes[..done])
@@ -150,10 +171,21 @@ pub fn Codebook.decode_all(self, edit codes: [u16]) {
 
 // Storing four levels at a time is quicker than storing each.
 simd fn look_up_levels(levels: [u16], edit codes: [u16]) {
+  proved require codes.size % row_size == 0 and every code in codes { code < levels.size }
+
+  claim never panics
+  claim every i, code in old codes { codes[i] == levels[code] }
+
   var fours = [u64(0); row_size / 4]
   for number in 0..codes.size / row_size {
+    invariant every i, code in old codes {
+      codes[i] == if i < number * row_size { levels[code] } else { code }
+    }
+
     edit row = codes.chunk(number, row_size)
     for four in 0..row_size / 4 {
+      invariant every k in 0..4 * four { u16.wrap(fours[k / 4] >> (k % 4 * 16)) == levels[row[k]] }
+
       var word = u64(0)
       for k in 0..4 { word |= u64(levels[row[4 * four + k]]) << (16 * k) }
       fours[four] = word

@@ -2,6 +2,8 @@
 //
 // Code i takes the bits from i * bits on, lowest bit first. The last byte is padded with zeros.
 
+part proofs/packing
+
 import cpu/simd512
 import ./codebook { Codebook }
 
@@ -14,6 +16,30 @@ const group_size = 32
 pub const batch_size = 1024
 
 pub fn packed_size(count: Size, bits: Bits) -> Int { (count * bits + 7) / 8 }
+
+// Past the end, every byte counts as 0.
+spec fn byte_at(packed: [u8], at: Int) -> u8 { packed.get(at) else 0 }
+
+spec fn field_of(low: u8, middle: u8, high: u8, shift: Int, bits: Bits) -> u16 {
+  require 0 <= shift < 8
+
+  word = u32(low) | (u32(middle) <<% 8) | (u32(high) <<% 16)
+  u16.wrap((word >> shift) & ((u32(1) <<% bits) -% 1))
+}
+
+// The layout: the code at an index, which is within the three bytes from its first bit's on.
+pub spec fn code_in(packed: [u8], bits: Bits, index: Int) -> u16 {
+  require index >= 0
+
+  at = index * bits / 8
+  field_of(
+    byte_at(packed, at),
+    byte_at(packed, at + 1),
+    byte_at(packed, at + 2),
+    index * bits % 8,
+    bits,
+  )
+}
 
 // Packs each value's code. Those have to fit the width.
 pub fn pack(codebook: Codebook, bits: Bits, values: [u16], edit packed: [u8]) {
@@ -39,17 +65,34 @@ pub fn pack(codebook: Codebook, bits: Bits, values: [u16], edit packed: [u8]) {
 pub fn unpack(codebook: Codebook, bits: Bits, packed: [u8], edit values: [u16]) -> Int? {
   require packed.size == packed_size(values.size, bits)
 
+  claim never panics
+  claim if result is some(index) {
+    0 <= index < values.size and code_in(packed, bits, index) >= codebook.levels.size
+  }
+
+  claim every i in 0..(result else values.size) {
+    codebook.decode(code_in(packed, bits, i)) == values[i]
+  }
+
   level_count = codebook.levels.size
   grouped = values.size - values.size % group_size
   for at in 0..grouped by batch_size {
+    invariant every i in 0..at { codebook.decode(code_in(packed, bits, i)) == values[i] }
+
     edit codes = values[at..min(at + batch_size, grouped)]
     get_groups(packed[at / 8 * bits..], bits, edit codes)
+    prove every i, code in codes { code == code_in(packed, bits, at + i) } by {
+      slice_has_the_code(packed, bits, at, packed.size, i)
+    }
+
     unused = if level_count < 1 << bits { find_unused(codes, level_count) } else { none }
     codebook.decode_all(edit codes[..unused else codes.size])
     if unused is some(index) { return at + index }
   }
 
   for index in grouped..values.size {
+    invariant every i in 0..index { codebook.decode(code_in(packed, bits, i)) == values[i] }
+
     values[index] = codebook.decode(code_at(packed, bits, index)) else return index
   }
 
@@ -57,6 +100,8 @@ pub fn unpack(codebook: Codebook, bits: Bits, packed: [u8], edit values: [u16]) 
 }
 
 simd fn find_unused(codes: [u16], level_count: Int) -> Int? {
+  claim result == codes.find_where(code => code >= level_count)
+
   var highest: u16 = 0
   for code in codes { highest = max(highest, code) }
   if highest < level_count { none } else { codes.find_where(code => code >= level_count) }
@@ -64,6 +109,9 @@ simd fn find_unused(codes: [u16], level_count: Int) -> Int? {
 
 pub fn code_at(packed: [u8], bits: Bits, index: Size) -> u16 {
   require (index + 1) * bits <= packed.size * 8
+
+  claim never panics
+  claim result == code_in(packed, bits, index)
 
   first_bit = index * bits
   word = packed[first_bit / 8..].load_le64_padded()
@@ -89,13 +137,38 @@ simd fn put_groups(codes: [u16], bits: Bits, edit packed: [u8]) {
 }
 
 simd fn get_groups(packed: [u8], bits: Bits, edit codes: [u16]) {
+  proved require codes.size % group_size == 0 and codes.size * bits <= 8 * packed.size
+
+  claim never panics
+  claim every i, code in codes { code == code_in(packed, bits, i) }
+
   simd512.enable()
-  with_constant(bits, width => {
-    for group in 0..codes.size / group_size {
-      packed.prefetch(4 * width * group + 2048)
-      get_group(packed.chunk(group, 4 * width), width, edit codes.chunk(group, group_size))
+  with_constant(bits, width => get_groups_of(packed, width, edit codes))
+}
+
+inline fn get_groups_of(packed: [u8], width: Bits, edit codes: [u16]) {
+  proved require codes.size % group_size == 0 and codes.size * width <= 8 * packed.size
+
+  claim never panics
+  claim every i, code in codes { code == code_in(packed, width, i) }
+
+  for group in 0..codes.size / group_size {
+    invariant every i in 0..group * group_size { codes[i] == code_in(packed, width, i) }
+
+    packed.prefetch(4 * width * group + 2048)
+    get_group(packed.chunk(group, 4 * width), width, edit codes.chunk(group, group_size))
+    prove every i in group * group_size..(group + 1) * group_size {
+      codes[i] == code_in(packed, width, i)
+    } by {
+      slice_has_the_code(
+        packed,
+        width,
+        group * group_size,
+        (group + 1) * 4 * width,
+        i - group * group_size,
+      )
     }
-  })
+  }
 }
 
 // Joins the codes in pairs, and then in fours. A four starts on a byte or halfway through one, so
@@ -130,9 +203,14 @@ inline fn source_of(half: Int, bits: Bits) -> Int {
 inline fn get_group(packed: [u8], bits: Bits, edit codes: [u16]) {
   require codes.size == group_size, packed.size == 4 * bits
 
+  claim never panics
+  claim every i, code in codes { code == code_in(packed, bits, i) }
+
   var bytes = [u8(0); 64], row = [u16(0); group_size]
   for k in 0..4 * bits { bytes[k] = packed[k] }
   for k in 0..group_size {
+    invariant every i in 0..k { row[i] == code_in(packed, bits, i) }
+
     (at, shift) = (k * bits / 8, k * bits % 8)
     low = (u16(bytes[at]) | (u16(bytes[at + 1]) << 8)) >> shift
 
@@ -144,6 +222,8 @@ inline fn get_group(packed: [u8], bits: Bits, edit codes: [u16]) {
     }
 
     row[k] = (low | high) & u16(mask(bits))
+    prove bits == 11 or 13 <= bits <= 15 or shift + bits <= 16 by { cases bits }
+    prove row[k] == field_of(bytes[at], bytes[at + 1], byte_at(bytes, at + 2), shift, bits) by bits
   }
 
   for k in 0..group_size { codes[k] = row[k] }

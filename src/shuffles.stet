@@ -3,7 +3,10 @@
 // A vector can look up each of its bytes in another vector. So codes are bytes here, and a
 // sixteen-bit number is looked up as two halves.
 
+part proofs/shuffles
+
 import cpu/simd512
+import ./codebook { is_code_for, rises }
 
 pub const row_size = 64
 const max_levels = 256
@@ -14,9 +17,15 @@ type Row = [u8; row_size]
 data Halves { low: [Row; 4], high: [Row; 4] }
 
 fn Halves.of(numbers: [u16; max_levels]) -> Halves {
+  claim every i in 0..max_levels { result.at(i) == numbers[i] }
+
   var halves = Halves { low: [[0; row_size]; 4], high: [[0; row_size]; 4] }
   for page in 0..4 {
+    invariant every i in 0..page * row_size { halves.at(i) == numbers[i] }
+
     for k in 0..row_size {
+      invariant every i in 0..page * row_size + k { halves.at(i) == numbers[i] }
+
       halves.low[page][k] = u8.wrap(numbers[page * row_size + k])
       halves.high[page][k] = u8(numbers[page * row_size + k] >> 8)
     }
@@ -41,20 +50,39 @@ pub Shuffles is Equal
 pub fn Shuffles.of(levels: [u16]) -> Shuffles? {
   require levels.size > 0
 
+  claim never panics
+  claim if result is some(shuffles) { shuffles.is_for(levels) }
+
   if levels.size > max_levels { return none }
   depth = u64(levels.size - 1).bit_width()
   var padded = [u16(0); max_levels], bounds = [u16.max_value(); max_levels]
   padded[..levels.size].copy_from(levels)
-
-  // The bound below a code is at the node where that code's leaf parts from the one before.
   for code in 1..levels.size {
-    place = u64(code + (1 << depth))
-    node = Int(place >> (place.trailing_zeros() + 1))
-    bounds[node] = u16((Int(levels[code - 1]) + levels[code]) / 2)
+    invariant every each in 1..1 << depth {
+      bounds[node_below(each, depth)] == bound_below(levels[..code], each)
+    }
+
+    prove every each in 1..1 << depth {
+      each == code or node_below(each, depth) != node_below(code, depth)
+    } by {
+      nodes_differ(each, code, depth)
+    }
+
+    bounds[node_below(code, depth)] = u16((Int(levels[code - 1]) + levels[code]) / 2)
   }
 
   for edit bound in bounds { bound ^= signs }
   Shuffles { depth, levels: Halves.of(padded), bounds: Halves.of(bounds) }
+}
+
+// The bound below a code is at the node where that code's leaf parts from the one before.
+inline fn node_below(code: Int, depth: Int) -> Int {
+  require 0 <= depth <= 8, 0 < code < 1 << depth
+
+  claim 0 < result < max_levels
+
+  place = u64(code + (1 << depth))
+  Int(place >> (place.trailing_zeros() + 1))
 }
 
 // Vectors compare signed bytes most quickly, so a search flips the top bit of each half.
@@ -68,13 +96,29 @@ const batch_rows = 8
 pub simd fn Shuffles.encode(self, values: [u16], edit codes: [u16]) {
   require codes.size == values.size, values.size % row_size == 0
 
+  claim never panics
+  claim every i in 0..values.size { codes[i] == @code_of(values[i]) }
+
   simd512.enable()
   var lows = [[u8(0); row_size]; batch_rows], highs = [[u8(0); row_size]; batch_rows]
   var nodes = [[u8(0); row_size]; batch_rows]
   leaves = u8((1 << @depth) - 1)
   for at in 0..values.size by batch_rows * row_size {
+    invariant every i in 0..at { codes[i] == @code_of(values[i]) }
+
     rows = min(batch_rows, (values.size - at) / row_size)
     for row in 0..rows {
+      invariant every done in 0..row {
+        every k in 0..row_size {
+          is_at_root(
+            values[at + done * row_size + k],
+            lows[done][k],
+            highs[done][k],
+            nodes[done][k],
+          )
+        }
+      }
+
       from = values[at + row * row_size..][..row_size]
       values.prefetch(at + row * row_size + 1024)
       values.prefetch(at + row * row_size + 1056)
@@ -84,12 +128,24 @@ pub simd fn Shuffles.encode(self, values: [u16], edit codes: [u16]) {
       }
     }
 
-    for _ in 0..min(@depth, 4) { descend(@bounds, 0, 16, rows, lows, highs, edit nodes) }
+    for _steps in 0..min(@depth, 4) {
+      invariant have_descended(@bounds, rows, lows, highs, nodes, _steps)
+
+      descend(@bounds, 0, 16, rows, lows, highs, edit nodes)
+    }
+
     if @depth > 4 { descend(@bounds, 16, 16, rows, lows, highs, edit nodes) }
     if @depth > 5 { descend(@bounds, 32, 32, rows, lows, highs, edit nodes) }
     if @depth > 6 { descend(@bounds, 64, 64, rows, lows, highs, edit nodes) }
     if @depth > 7 { descend(@bounds, 128, 128, rows, lows, highs, edit nodes) }
+    prove have_descended(@bounds, rows, lows, highs, nodes, @depth)
     for row in 0..rows {
+      invariant every i in 0..at + row * row_size { codes[i] == @code_of(values[i]) }
+
+      prove every k in 0..row_size {
+        nodes[row][k] & leaves == @code_of(values[at + row * row_size + k])
+      }
+
       edit to = codes[at + row * row_size..][..row_size]
       for k in 0..row_size { to[k] = nodes[row][k] & leaves }
     }
@@ -106,8 +162,28 @@ inline fn descend(
   highs: [Row; batch_rows],
   edit nodes: [Row; batch_rows],
 ) {
+  proved require is_part(first, count) and 0 <= rows <= batch_rows
+
+  claim never panics
+  claim every steps in 0..8 {
+    if have_descended(bounds, rows, lows, highs, old nodes, steps)
+        and first <= 1 << steps
+        and 2 << steps <= first + count {
+      have_descended(bounds, rows, lows, highs, nodes, steps + 1)
+    }
+  }
+
   var row = 0
   while row < rows {
+    invariant 0 <= row <= rows and every later in row..rows { nodes[later] == (old nodes)[later] }
+    invariant every done in 0..row {
+      every k in 0..row_size {
+        if first <= (old nodes)[done][k] < first + count {
+          nodes[done][k] == child_of(bounds, (old nodes)[done][k], lows[done][k], highs[done][k])
+        }
+      }
+    }
+
     var node = [u8(0); row_size]
     for k in 0..row_size { node[k] = nodes[row][k] }
     low = look_up(bounds.low, first, count, node)
@@ -128,6 +204,11 @@ inline fn descend(
 pub simd fn Shuffles.decode(self, edit codes: [u16]) {
   require codes.size % row_size == 0
 
+  claim never panics
+  claim every i, code in old codes {
+    if code < 1 << @depth { codes[i] == @levels.at(code) }
+  }
+
   simd512.enable()
   match @depth {
     0..=4 => decode_rows(@levels, 16, edit codes)
@@ -139,7 +220,21 @@ pub simd fn Shuffles.decode(self, edit codes: [u16]) {
 }
 
 inline fn decode_rows(levels: Halves, count: Int, edit codes: [u16]) {
+  proved require is_part(0, count) and codes.size % row_size == 0
+
+  claim every i, code in old codes {
+    if code < count { codes[i] == levels.at(code) }
+  }
+
   for number in 0..codes.size / row_size {
+    invariant every i, code in old codes {
+      if i >= number * row_size {
+        codes[i] == code
+      } else {
+        code >= count or codes[i] == levels.at(code)
+      }
+    }
+
     edit row = codes.chunk(number, row_size)
     var narrow = [u8(0); row_size]
     for k in 0..row_size { narrow[k] = u8.wrap(row[k]) }
@@ -152,6 +247,13 @@ inline fn decode_rows(levels: Halves, count: Int, edit codes: [u16]) {
 // Each place is one of `count` from `first` on. That's a constant, a power of two and at least 16,
 // and `first` is a multiple of it. A smaller table takes fewer instructions.
 inline fn look_up(table: [Row; 4], first: Int, count: Int, places: Row) -> Row {
+  proved require is_part(first, count)
+
+  claim never panics
+  claim every k in 0..row_size {
+    if first <= places[k] < first + count { result[k] == byte_at(table, places[k]) }
+  }
+
   (page, offset) = (first / row_size, first % row_size)
   var found = [u8(0); row_size]
   if count == 16 {
@@ -165,6 +267,10 @@ inline fn look_up(table: [Row; 4], first: Int, count: Int, places: Row) -> Row {
   } else {
     for k in 0..row_size { found[k] = table[page][places[k] & 63] }
     for next in page + 1..page + count / row_size {
+      invariant every k in 0..row_size {
+        if first <= places[k] < next * row_size { found[k] == byte_at(table, places[k]) }
+      }
+
       for k in 0..row_size {
         found[k] = if places[k] >= u8(next * row_size) {
           table[next][places[k] & 63]

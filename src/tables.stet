@@ -139,8 +139,34 @@ pub fn Table.pack_into(self, values: [u16], edit packed: [u8]) {
   packing.pack(@codebook, @bits, values, edit packed)
 }
 
+// The level of the code at an index of packed data, or none if the table doesn't use that code.
+pub spec fn Table.level_at(self, packed: [u8], index: Int) -> u16? {
+  require index >= 0
+
+  @decode(packing.code_in(packed, @bits, index))
+}
+
+// Whether this is the first thing that's wrong with data that should hold `count` values.
+pub spec fn Table.is_first_fault(self, problem: UnpackError, packed: [u8], count: Size) -> Bool {
+  match problem {
+    :wrong_size => packed.size != @packed_size(count)
+    :unused_code(index) => packed.size == @packed_size(count)
+      and 0 <= index < count
+      and @level_at(packed, index) is none
+      and every i in 0..index { @level_at(packed, i) is not none }
+  }
+}
+
 // Packed data doesn't say how many values it holds, so the caller has to.
 pub fn Table.unpack(self, packed: [u8], count: Size) -> List<u16> fails UnpackError {
+  claim if succeeds {
+    packed.size == @packed_size(count)
+      and result.size == count
+      and every i, value in result { @level_at(packed, i) == value }
+  }
+
+  claim if fails problem { @is_first_fault(problem, packed, count) }
+
   // This comes first, so that a wrong count can't fill the caller's memory.
   if packed.size != @packed_size(count) { fail :wrong_size }
   var values = List.filled(count, u16(0))
@@ -150,6 +176,14 @@ pub fn Table.unpack(self, packed: [u8], count: Size) -> List<u16> fails UnpackEr
 
 // Like `unpack`, but overwrites a buffer of the caller's. After `unused_code`, it's partly written.
 pub fn Table.unpack_into(self, packed: [u8], edit values: [u16]) fails UnpackError {
+  claim never panics
+  claim if succeeds {
+    packed.size == @packed_size(values.size)
+      and every i, value in values { @level_at(packed, i) == value }
+  }
+
+  claim if fails problem { @is_first_fault(problem, packed, values.size) }
+
   if packed.size != @packed_size(values.size) { fail :wrong_size }
   if packing.unpack(@codebook, @bits, packed, edit values) is some(index) {
     fail :unused_code(index)
@@ -158,6 +192,11 @@ pub fn Table.unpack_into(self, packed: [u8], edit values: [u16]) fails UnpackErr
 
 // Decodes one value, without unpacking the rest.
 pub fn Table.value_at(self, packed: [u8], index: Size) -> u16 fails UnpackError {
+  claim never panics
+  claim succeeds
+    == ((index + 1) * @bits <= packed.size * 8 and @level_at(packed, index) is not none)
+  claim if succeeds { @level_at(packed, index) == result }
+
   if (index + 1) * @bits > packed.size * 8 { fail :wrong_size }
   @decode(packing.code_at(packed, @bits, index)) else fail :unused_code(index)
 }
