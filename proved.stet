@@ -1,5 +1,6 @@
 // Laws that hold of every table. This file is only here for its proofs.
 import ./compand { Table }
+import ./src/packing
 
 pub proof fn larger_input_never_decodes_smaller(table: Table, smaller: u16, larger: u16) {
   require smaller <= larger
@@ -23,4 +24,39 @@ pub proof fn value_comes_back_as_its_nearest_level(table: Table, value: u16) {
   claim every level in table.levels() {
     (Int(table.round(value)) - value).abs() <= (Int(level) - value).abs()
   }
+}
+
+// This carries the laws above, and the claims of `design`, over to packed data.
+pub proof fn packed_values_come_back_rounded(table: Table, values: [u16]) {
+  spec packed = table.pack(values)
+  claim table.unpack(packed, values.size) == values.map(value => table.round(value))
+  claim every i, value in values { table.value_at(packed, i) == table.round(value) }
+
+  prove every i, value in values { table.level_at(packed, i) == table.round(value) } by {
+    packing.packed_code_reads_back(values.map(each => table.encode(each)), table.bits, packed, i)
+  }
+}
+
+pub proof fn larger_input_never_unpacks_smaller(table: Table, values: [u16], i: Size, j: Size) {
+  require i < values.size, j < values.size, values[i] <= values[j]
+
+  spec decoded = table.unpack(table.pack(values), values.size)
+  claim decoded[i] <= decoded[j]
+
+  packed_values_come_back_rounded(table, values)
+  larger_input_never_decodes_smaller(table, values[i], values[j])
+}
+
+pub proof fn decoded_values_pack_to_the_same_bytes(table: Table, values: [u16]) {
+  spec decoded = table.unpack(table.pack(values), values.size)
+  claim table.pack(decoded) == table.pack(values)
+
+  spec codes = values.map(value => table.encode(value))
+  packed_values_come_back_rounded(table, values)
+  prove every i, code in codes { table.encode(decoded[i]) == code } by {
+    decoded_value_gets_the_same_code(table, code)
+  }
+
+  prove decoded.map(value => table.encode(value)) == codes
+  packing.codes_decide_the_bytes(codes, table.bits, table.pack(decoded), table.pack(values))
 }

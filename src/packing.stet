@@ -41,22 +41,58 @@ pub spec fn code_in(packed: [u8], bits: Bits, index: Int) -> u16 {
   )
 }
 
-// Packs each value's code. Those have to fit the width.
+spec fn bit_at(packed: [u8], place: Int) -> Bool { has_bit(byte_at(packed, place / 8), place % 8) }
+
+spec fn bit_of_codes(codes: [u16], bits: Bits, place: Int) -> Bool {
+  codes.get(place / bits) is some(code) and has_bit(code, place % bits)
+}
+
+// Whether the bits before `end` are those of the codes, and then zeros.
+pub spec fn is_packed(codes: [u16], bits: Bits, packed: [u8], end: Int) -> Bool {
+  every place in 0..end { bit_at(packed, place) == bit_of_codes(codes, bits, place) }
+}
+
+// Packs each value's code.
 pub fn pack(codebook: Codebook, bits: Bits, values: [u16], edit packed: [u8]) {
   require packed.size == packed_size(values.size, bits)
+
+  proved require codebook.levels.size <= 1 << bits
+
+  spec all = values.map(value => codebook.encode(value))
+  claim never panics
+  claim is_packed(all, bits, packed, 8 * packed.size)
 
   grouped = values.size - values.size % group_size
   if grouped > 0 {
     var batch = [u16(0); batch_size]
-    for at in 0..grouped by batch_size {
+    var at = 0
+    while at < grouped {
+      invariant 0 <= at <= grouped
+        and at % group_size == 0
+        and is_packed(all, bits, packed, at * bits)
+
+      spec before = packed
       edit codes = batch[..min(batch_size, grouped - at)]
       codebook.encode_all(values[at..][..codes.size], edit codes)
       put_groups(codes, bits, edit packed[at / 8 * bits..])
+      prove codes == all[at..at + codes.size]
+      proof pieces_join(all, bits, before, packed, at, at + codes.size, packed.size)
+      at += codes.size
     }
   }
 
   packed[grouped / 8 * bits..].fill(0)
   for index in grouped..values.size {
+    invariant every place in 0..8 * packed.size {
+      bit_at(packed, place) == (place < index * bits and bit_of_codes(all, bits, place))
+    }
+
+    prove every place in index * bits..(index + 1) * bits {
+      bit_of_codes(all, bits, place) == has_bit(all[index], place - index * bits)
+    } by {
+      place_is_in_code(bits, index, place)
+    }
+
     put_code(edit packed, bits, index, codebook.encode(values[index]))
   }
 }
@@ -120,24 +156,79 @@ pub fn code_at(packed: [u8], bits: Bits, index: Size) -> u16 {
 
 // The code's bits have to be zero beforehand.
 fn put_code(edit packed: [u8], bits: Bits, index: Size, code: u16) {
+  proved require code < 1 << bits and (index + 1) * bits <= 8 * packed.size
+
+  claim never panics
+  claim every place in 0..8 * packed.size {
+    bit_at(packed, place)
+      == (bit_at(old packed, place)
+        or (place < (index + 1) * bits and has_bit(code, place - index * bits)))
+  } by {
+    bit_of_shifted_code(
+      byte_at(old packed, place / 8),
+      code,
+      bits,
+      index * bits % 8,
+      place / 8 - index * bits / 8,
+      place % 8,
+    )
+  }
+
   first_bit = index * bits
   shifted = u32(code) << (first_bit % 8)
   for byte in 0..(first_bit % 8 + bits).ceil_div(8) {
+    invariant every at, was in old packed {
+      packed[at]
+        == if 0 <= at - first_bit / 8 < byte {
+          was | u8.wrap(shifted >> (8 * (at - first_bit / 8)))
+        } else {
+          was
+        }
+    }
+
     packed[first_bit / 8 + byte] |= u8.wrap(shifted >> (8 * byte))
   }
 }
 
 simd fn put_groups(codes: [u16], bits: Bits, edit packed: [u8]) {
+  proved require groups_fit(codes, bits, packed) and every code in codes { code < 1 << bits }
+
+  claim never panics
+  claim is_packed(codes, bits, packed, codes.size * bits)
+
   simd512.enable()
-  with_constant(bits, width => {
-    for group in 0..codes.size / group_size {
-      put_group(codes.chunk(group, group_size), width, edit packed.chunk(group, 4 * width))
-    }
-  })
+  with_constant(bits, width => put_groups_of(codes, width, edit packed))
+}
+
+inline fn put_groups_of(codes: [u16], width: Bits, edit packed: [u8]) {
+  proved require groups_fit(codes, width, packed) and every code in codes { code < 1 << width }
+
+  claim never panics
+  claim is_packed(codes, width, packed, codes.size * width)
+
+  for group in 0..codes.size / group_size {
+    invariant is_packed(codes, width, packed, group * group_size * width)
+
+    spec before = packed
+    put_group(codes.chunk(group, group_size), width, edit packed.chunk(group, 4 * width))
+    proof pieces_join(
+      codes,
+      width,
+      before,
+      packed,
+      group * group_size,
+      (group + 1) * group_size,
+      (group + 1) * 4 * width,
+    )
+  }
+}
+
+spec fn groups_fit(codes: [u16], bits: Bits, packed: [u8]) -> Bool {
+  codes.size % group_size == 0 and codes.size * bits <= 8 * packed.size
 }
 
 simd fn get_groups(packed: [u8], bits: Bits, edit codes: [u16]) {
-  proved require codes.size % group_size == 0 and codes.size * bits <= 8 * packed.size
+  proved require groups_fit(codes, bits, packed)
 
   claim never panics
   claim every i, code in codes { code == code_in(packed, bits, i) }
@@ -147,7 +238,7 @@ simd fn get_groups(packed: [u8], bits: Bits, edit codes: [u16]) {
 }
 
 inline fn get_groups_of(packed: [u8], width: Bits, edit codes: [u16]) {
-  proved require codes.size % group_size == 0 and codes.size * width <= 8 * packed.size
+  proved require groups_fit(codes, width, packed)
 
   claim never panics
   claim every i, code in codes { code == code_in(packed, width, i) }
@@ -176,12 +267,19 @@ inline fn get_groups_of(packed: [u8], width: Bits, edit codes: [u16]) {
 inline fn put_group(codes: [u16], bits: Bits, edit packed: [u8]) {
   require codes.size == group_size, packed.size == 4 * bits
 
+  proved require every code in codes { code < 1 << bits }
+
+  claim never panics
+  claim is_packed(codes, bits, packed, group_size * bits)
+
   var pairs = [u32(0); 16], fours = [u64(0); 8], bytes = [u8(0); 64], joined = [u8(0); 64]
   for k in 0..16 {
     pairs[k] = u32(codes[2 * k]) | (u32(codes[2 * k + 1]) <<% bits)
   }
 
   for k in 0..8 {
+    invariant every done in 0..k { fours[done] == four_at(codes, bits, done) }
+
     four = u64(pairs[2 * k]) | (u64(pairs[2 * k + 1]) <<% (2 * bits))
     fours[k] = four <<% (4 * k * bits % 8)
   }
@@ -192,10 +290,18 @@ inline fn put_group(codes: [u16], bits: Bits, edit packed: [u8]) {
   }
 
   for k in 0..4 * bits { packed[k] = joined[k] }
+  prove every place in 0..group_size * bits {
+    bit_at(packed, place) == bit_of_codes(codes, bits, place)
+  } by {
+    source_has_the_bit(codes, bits, place / 8 * 2, place)
+    source_has_the_bit(codes, bits, place / 8 * 2 + 1, place)
+  }
 }
 
 // Returns which byte of the fours has the given half of a packed byte.
 inline fn source_of(half: Int, bits: Bits) -> Int {
+  claim if 0 <= half < 128 { 0 <= result < 64 } by { cases bits }
+
   four = min(half / bits, 7)
   min(8 * four + half / 2 - four * bits / 2, 63)
 }

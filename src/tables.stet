@@ -126,7 +126,15 @@ pub UnpackError is Shown {
 // Returns how many bytes `count` values take when they're packed.
 pub fn Table.packed_size(self, count: Size) -> Int { packing.packed_size(count, @bits) }
 
+// Whether `packed` is just the values' codes, laid out as README.md says.
+pub spec fn Table.packs_as(self, values: [u16], packed: [u8]) -> Bool {
+  packed.size == (values.size * @bits).ceil_div(8)
+    and packing.is_packed(values.map(value => @encode(value)), @bits, packed, 8 * packed.size)
+}
+
 pub fn Table.pack(self, values: [u16]) -> List<u8> {
+  claim @packs_as(values, result)
+
   var packed = List.filled(@packed_size(values.size), u8(0))
   @pack_into(values, edit packed)
   packed
@@ -135,6 +143,9 @@ pub fn Table.pack(self, values: [u16]) -> List<u8> {
 // Like `pack`, but overwrites a buffer of the caller's.
 pub fn Table.pack_into(self, values: [u16], edit packed: [u8]) {
   require packed.size == @packed_size(values.size)
+
+  claim never panics
+  claim @packs_as(values, packed)
 
   packing.pack(@codebook, @bits, values, edit packed)
 }
