@@ -206,6 +206,18 @@ pub fn Codebook.round(self, value: u16) -> u16 {
   @levels[@encode(value)]
 }
 
+pub spec fn Codebook.error(self, value: u16) -> Int {
+  claim 0 <= result < value_count
+
+  (Int(@round(value)) - value).abs()
+}
+
+pub spec fn Codebook.squared_error(self, value: u16) -> Int {
+  claim 0 <= result < 1 << 32
+
+  @error(value) * @error(value)
+}
+
 pub spec fn rises(levels: [u16]) -> Bool {
   every j in 0..levels.size {
     every i in 0..j { levels[i] < levels[j] }

@@ -37,27 +37,30 @@ pub fn design(sample: Histogram, bits: Bits, reserved: [u16], cap: Cap?) -> Tabl
   // The table rounds each value to its nearest level, which is never further than its range's.
   levels = List.filled_by(best.range_count(), i => ranges.level(best.cuts[i], best.cuts[i + 1]))
   codebook = Codebook.of(levels) else panic("each level lies within its own range")
-  table = Table.new(bits, codebook, cap?.max_error, measure(codebook, tally))
 
   // The search isn't proved, so its answer is checked against what the caller asked for.
-  if reserved.any(value => table.round(value) != value) { panic("a reserved value was lost") }
-  if cap is some(limit) { check_cap(table, tally.values, limit) }
-  table
+  if reserved.any(value => codebook.round(value) != value) { panic("a reserved value was lost") }
+  if cap is some(limit) { check_cap(codebook, tally.values, limit) }
+  Table.new(bits, codebook, cap?.max_error, measure(codebook, tally, proof_only(sample)))
 }
 
-fn check_cap(table: Table, values: [u16], cap: Cap) {
-  claim every value in values { (Int(table.round(value)) - value).abs() <= cap.max_error }
+fn check_cap(codebook: Codebook, values: [u16], cap: Cap) {
+  claim every value in values { (Int(codebook.round(value)) - value).abs() <= cap.max_error }
   claim if cap.covering is some(span) {
     every value: u16 {
-      if span.low <= value <= span.high { (Int(table.round(value)) - value).abs() <= cap.max_error }
+      if span.low <= value <= span.high {
+        (Int(codebook.round(value)) - value).abs() <= cap.max_error
+      }
     }
   }
 
   for value in values {
-    if (Int(table.round(value)) - value).abs() > cap.max_error { panic("a value missed the cap") }
+    if (Int(codebook.round(value)) - value).abs() > cap.max_error {
+      panic("a value missed the cap")
+    }
   }
 
-  if cap.covering is some(span) and not covers(table.levels(), cap.max_error, span) {
+  if cap.covering is some(span) and not covers(codebook.levels, cap.max_error, span) {
     panic("a value in the span missed the cap")
   }
 }

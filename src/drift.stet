@@ -16,6 +16,8 @@ pub Drift is Shown {
 }
 
 pub fn judge(designed: Fit, fresh: Fit, max_error: u16?, tolerance_percent: u32) -> Drift {
+  proved require designed.is_possible() and 0 <= fresh.squared_error <= 1 << 78
+
   claim (result is :over_cap(_)) == (max_error is some(cap) and fresh.worst_error > cap)
 
   if max_error is some(cap) and fresh.worst_error > cap { return :over_cap(fresh.worst_error) }
@@ -30,12 +32,19 @@ pub fn judge(designed: Fit, fresh: Fit, max_error: u16?, tolerance_percent: u32)
 fn has_grown(designed: Fit, fresh: Fit, tolerance_percent: u32) -> Bool {
   require designed.count > 0
 
+  proved require designed.is_possible() and 0 <= fresh.squared_error <= 1 << 78
+
+  claim never panics
   claim result
     == (100 * fresh.squared_error * designed.count
       > (100 + tolerance_percent) * designed.squared_error * fresh.count)
 
   scale = i128(fresh.count) * (100 + Int(tolerance_percent))
-  allowed = designed.squared_error.mul_div(scale, designed.count, :floor)
-    else panic("a mean squared error fits in 32 bits")
+
+  // The mean's whole part and its remainder are scaled separately, so that neither overflows.
+  (mean, rest) = (designed.squared_error / designed.count, designed.squared_error % designed.count)
+  prove 0 <= mean <= 1 << 32 and 0 <= scale <= 1 << 79
+  allowed = mean * scale + rest * scale / designed.count
+  prove allowed * designed.count <= designed.squared_error * scale < (allowed + 1) * designed.count
   100 * fresh.squared_error > allowed
 }

@@ -137,8 +137,19 @@ pub fn Histogram.count(self, value: u16) -> Count {
   if @counts.is_empty() { occurrences(@listed, value) } else { @counts[value] }
 }
 
+// Adds up something about each value, as many times as that occurs.
+pub spec fn Histogram.sum(self, amount: fn(u16) -> Int) -> Int { @sum_below(value_count, amount) }
+
+spec fn Histogram.sum_below(self, end: Int, amount: fn(u16) -> Int) -> Int {
+  range_list(0, end).sum(value => @count(u16.wrap(value)) * amount(u16.wrap(value)))
+}
+
 // Returns the whole sample, if it's small enough to have been kept.
 internal fn Histogram.values(self) -> [u16]? {
+  claim if result is some(values) {
+    values.size == @total and every value: u16 { @count(value) == values.count_of(value) }
+  }
+
   if @counts.is_empty() { @listed[..] } else { none }
 }
 

@@ -2,7 +2,9 @@
 
 import ./codebook { Codebook }
 import ./drift { Drift }
-import ./histogram { Count, Histogram, Tally }
+import ./histogram {
+  Count, Histogram, Tally, tally_has_the_sum, tally_has_the_total, values_have_the_sum,
+}
 import ./packing { Bits, batch_size }
 import ./portable { LoadError }
 
@@ -16,6 +18,9 @@ pub type Table {
   // How it does on the sample that it was designed for.
   pub readonly sample_fit: Fit,
 } where codebook.levels.size <= 1 << bits
+  // `from_bytes` refuses anything else.
+  claim @sample_fit.count > 0 and @sample_fit.is_possible()
+  claim if @max_error is some(cap) { @sample_fit.worst_error <= cap }
 
 pub Table is Equal
 
@@ -34,6 +39,9 @@ internal fn Table.new(
   sample_fit: Fit,
 ) -> Table {
   require codebook.levels.size <= 1 << bits
+
+  proved require sample_fit.count > 0 and sample_fit.is_possible()
+  proved require if max_error is some(cap) { sample_fit.worst_error <= cap }
 
   Table { bits, codebook, max_error, sample_fit }
 }
@@ -55,32 +63,85 @@ pub fn Table.decode(self, code: u16) -> u16? { @codebook.decode(code) }
 // Returns what a value comes back as, once it's been encoded and decoded.
 pub fn Table.round(self, value: u16) -> u16 { @codebook.round(value) }
 
+// Whether these are the errors from rounding the sample.
+internal spec fn Fit.is_of(self, codebook: Codebook, sample: Histogram) -> Bool {
+  @count == sample.total
+    and @squared_error == sample.sum(value => codebook.squared_error(value))
+    and (every value: u16 {
+      sample.count(value) == 0 or codebook.error(value) <= @worst_error
+    })
+    and (@worst_error == 0 or any value: u16 {
+      sample.count(value) > 0 and codebook.error(value) == @worst_error
+    })
+}
+
+// One value has the worst error, and the others have no more than that.
+internal spec fn Fit.is_possible(self) -> Bool {
+  @worst_error * @worst_error <= @squared_error <= @worst_error * @worst_error * @count
+}
+
 // Measures the errors from rounding all that a histogram has counted.
 pub fn Table.fit(self, histogram: Histogram) -> Fit {
-  values = histogram.values() else return measure(@codebook, histogram.tally())
-  var fit = Fit { count: histogram.total, squared_error: 0, worst_error: 0 }
-  var batch = [u16(0); batch_size]
-  for some_values in values.chunks(batch_size) {
+  claim never panics
+  claim result.is_of(@codebook, histogram) and 0 <= result.squared_error <= 1 << 78
+
+  values =
+    histogram.values() else return measure(@codebook, histogram.tally(), proof_only(histogram))
+  var squared_error = i128(0), worst_error: u16 = 0, batch = [u16(0); batch_size], at = 0
+  while at < values.size {
+    invariant 0 <= at <= values.size and is_worst(@codebook, values[..at], worst_error)
+    invariant squared_error == values[..at].sum(value => @codebook.squared_error(value))
+    invariant 0 <= squared_error <= at << 32
+
+    some_values = values[at..].first_items(batch_size)
     edit errors = batch[..some_values.size]
-    fit.worst_error = max(fit.worst_error, find_errors(@codebook, some_values, edit errors))
-    fit.squared_error += sum_of_squares(errors)
+    worst_error = max(worst_error, find_errors(@codebook, some_values, edit errors))
+    prove errors.sum(error => error * error)
+      == some_values.sum(value => @codebook.squared_error(value))
+    prove values[..at + some_values.size] == values[..at] + some_values
+    squared_error += sum_of_squares(errors)
+    at += some_values.size
   }
 
-  fit
+  proof values_have_the_sum(values, histogram, value => @codebook.squared_error(value))
+  Fit { count: histogram.total, squared_error, worst_error }
 }
 
 // Says whether fresh data still suits the table. It doesn't if a value misses the cap, or if its
 // mean squared error is more than `tolerance_percent` above the design sample's. The default lets
 // that double, which is about what half a bit is worth.
 pub fn Table.check_drift(self, fresh: Histogram, tolerance_percent: u32 = 100) -> Drift {
+  spec misses_cap = @max_error is some(cap)
+    and any value: u16 { fresh.count(value) > 0 and @codebook.error(value) > cap }
+  spec squared_error = fresh.sum(value => @codebook.squared_error(value))
+  spec has_grown = 100 * squared_error * @sample_fit.count
+    > (100 + tolerance_percent) * @sample_fit.squared_error * fresh.total
+
+  claim never panics
+  claim (result is :over_cap(_)) == misses_cap
+  claim (result is :suits) == not (misses_cap or has_grown)
+
   drift.judge(@sample_fit, @fit(fresh), @max_error, tolerance_percent)
 }
 
-internal fn measure(codebook: Codebook, tally: Tally) -> Fit {
+internal fn measure(codebook: Codebook, tally: Tally, sample: ProofOnly<Histogram>) -> Fit {
+  proved require tally.is_of(sample) and every count in tally.counts { count > 0 }
+
+  claim never panics
+  claim result.is_of(codebook, sample) and result.is_possible()
+
+  proof tally_has_the_total(tally, sample)
+  proof tally_has_the_sum(tally, sample, value => codebook.squared_error(value))
   var errors = List.filled(tally.values.size, u16(0))
   worst_error = find_errors(codebook, tally.values, edit errors)
   var total = 0, squared_error = i128(0)
   for i, count in tally.counts {
+    invariant total == tally.counts[..i].sum()
+    invariant squared_error == tally.sum_before(i, value => codebook.squared_error(value))
+    invariant 0 <= squared_error <= worst_error * worst_error * total
+    invariant if errors[..i].has(worst_error) { worst_error * worst_error <= squared_error }
+
+    prove errors[i] * errors[i] <= worst_error * worst_error
     total += count
     squared_error += i128(count) * (Int(errors[i]) * errors[i])
   }
@@ -88,14 +149,28 @@ internal fn measure(codebook: Codebook, tally: Tally) -> Fit {
   Fit { count: total, squared_error, worst_error }
 }
 
+spec fn is_worst(codebook: Codebook, values: [u16], worst: u16) -> Bool {
+  (every value in values { codebook.error(value) <= worst })
+    and (worst == 0 or any value in values { codebook.error(value) == worst })
+}
+
 // Sets each error to the distance from its value to the nearest level, and returns the worst.
 simd fn find_errors(codebook: Codebook, values: [u16], edit errors: [u16]) -> u16 {
   require errors.size == values.size
+
+  claim never panics
+  claim is_worst(codebook, values, result)
+  claim every i, value in values { errors[i] == codebook.error(value) }
 
   codebook.encode_all(values, edit errors)
   codebook.decode_all(edit errors)
   var worst: u16 = 0
   for i, value in values {
+    invariant is_worst(codebook, values[..i], worst)
+    invariant every k, each in values {
+      errors[k] == if k < i { codebook.error(each) } else { codebook.round(each) }
+    }
+
     errors[i] = max(value, errors[i]) - min(value, errors[i])
     worst = max(worst, errors[i])
   }
@@ -105,6 +180,9 @@ simd fn find_errors(codebook: Codebook, values: [u16], edit errors: [u16]) -> u1
 
 simd fn sum_of_squares(errors: [u16]) -> Int {
   require errors.size <= batch_size
+
+  claim never panics
+  claim result == errors.sum(error => error * error) and 0 <= result <= errors.size << 32
 
   var sum = 0
   for error in errors { sum += u32(error) * u32(error) }
