@@ -60,3 +60,14 @@ pub proof fn decoded_values_pack_to_the_same_bytes(table: Table, values: [u16]) 
   prove decoded.map(value => table.encode(value)) == codes
   packing.codes_decide_the_bytes(codes, table.bits, table.pack(decoded), table.pack(values))
 }
+
+pub proof fn saved_table_loads_as_the_same_table(table: Table) {
+  claim Table.from_bytes(table.to_bytes()) == table
+}
+
+pub proof fn equal_tables_work_alike(a: Table, b: Table, value: u16) {
+  require a == b
+
+  claim a.bits == b.bits and a.max_error == b.max_error and a.sample_fit == b.sample_fit
+  claim a.levels() == b.levels() and a.encode(value) == b.encode(value)
+}

@@ -24,7 +24,10 @@ pub type Codebook {
   }
   claim if @shuffles is some(small) { small.is_for(@levels) }
 
-pub Codebook is Equal
+// The levels decide all that a codebook does.
+pub Codebook is Equal {
+  fn equals(self, other: Codebook) -> Bool { @levels == other.levels }
+}
 
 // Returns none unless there's at least one level, and each is above the one before.
 pub fn Codebook.of(levels: [u16]) -> Codebook? {

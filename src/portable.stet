@@ -24,7 +24,31 @@ pub LoadError is Shown {
   }
 }
 
+// The layout in README.md.
+pub spec fn is_saved_as(table: Table, bytes: [u8]) -> Bool {
+  end = 40 + 2 * table.levels().size
+  bytes.size == end + 4
+    and has_header(table, bytes)
+    and (every i, level in table.levels() { bytes.load_le16(40 + 2 * i) == level })
+    and bytes.load_le32(end) == crc.crc32_of(0, bytes[..end])
+}
+
+spec fn has_header(table: Table, bytes: [u8]) -> Bool {
+  bytes.size >= 40
+    and bytes[..4] == "CMPD"
+    and bytes[4] == 1
+    and bytes[5] == table.bits
+    and bytes.load_le16(6) == table.sample_fit.worst_error
+    and bytes.load_le32(8) == table.levels().size
+    and bytes.load_le32(12) == (if table.max_error is some(cap) { Int(cap) } else { 0xffff_ffff })
+    and bytes.load_le64(16) == table.sample_fit.count
+    and bytes.load_le64(24) + (bytes.load_le64(32) << 64) == table.sample_fit.squared_error
+}
+
 pub fn save(table: Table) -> List<u8> {
+  claim never panics
+  claim is_saved_as(table, result)
+
   fit = table.sample_fit
   var bytes = copy magic.bytes
   bytes.extend([version, u8(table.bits)])
@@ -34,13 +58,20 @@ pub fn save(table: Table) -> List<u8> {
   bytes.put_le64(u64(fit.count))
   bytes.put_le64(u64.wrap(fit.squared_error))
   bytes.put_le64(u64(fit.squared_error >> 64))
+  prove bytes.size == header_size and has_header(table, bytes)
   bytes.put_le16s(table.levels(), level => level)
+  prove has_header(table, bytes)
+  prove every i, level in table.levels() { bytes.load_le16(40 + 2 * i) == level }
   bytes.put_le32(crc.crc32(0, bytes))
   bytes
 }
 
 pub fn load(bytes: [u8]) -> Table fails LoadError {
   claim never panics
+  claim if succeeds { is_saved_as(result, bytes) }
+  claim every table: Table {
+    if is_saved_as(table, bytes) { succeeds and result == table }
+  }
 
   if not bytes.starts_with(magic) { fail :not_a_table }
   if bytes.get(4) is some(found) and found != version { fail :unknown_version(found) }
@@ -63,11 +94,27 @@ pub fn load(bytes: [u8]) -> Table fails LoadError {
 fn load_fit(header: [u8]) -> Fit? {
   require header.size >= header_size
 
+  spec squared = header.load_le64(24) + (header.load_le64(32) << 64)
+  claim every fit: Fit {
+    (result == fit)
+      == (fit.count > 0
+        and fit.is_possible()
+        and fit.count == header.load_le64(16)
+        and fit.worst_error == header.load_le16(6)
+        and fit.squared_error == squared)
+  }
+
   worst_error = header.load_le16(6)
   count = header.load_le64(16)
   squared_error = (i128(header.load_le64(32)) <<% 64) | header.load_le64(24)
+  proof halves_join(header.load_le64(32), header.load_le64(24))
   if not (1 <= count <= max_total) { return none }
   worst_square = i128(worst_error) * worst_error
   if not (worst_square <= squared_error <= worst_square * count) { return none }
   Fit { count: Int(count), squared_error, worst_error }
+}
+
+proof fn halves_join(high: u64, low: u64) {
+  spec joined = (i128(high) <<% 64) | low
+  claim if high < 1 << 63 { joined == low + (high << 64) } else { joined < 0 } by bits
 }

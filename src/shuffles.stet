@@ -44,8 +44,6 @@ pub type Shuffles {
   bounds: Halves,
 }
 
-pub Shuffles is Equal
-
 // Returns none if there are too many levels.
 pub fn Shuffles.of(levels: [u16]) -> Shuffles? {
   require levels.size > 0
