@@ -227,6 +227,14 @@ pub spec fn rises(levels: [u16]) -> Bool {
   }
 }
 
+pub proof fn rising_values_are_few(values: [u16]) {
+  require rises(values)
+
+  claim values.size <= value_count and if values.last() is some(last) { values.size <= last + 1 }
+
+  if values.size > 0 { rising_values_are_few(values[..values.size - 1]) }
+}
+
 // Whether the value is past the midpoint below the code's level, and not past the one above it.
 pub spec fn is_code_for(levels: [u16], code: Int, value: Int) -> Bool {
   0 <= code < levels.size

@@ -1,8 +1,8 @@
 // Turns a sample and its constraints into points, and their best division into a table.
 
-import ./codebook { Codebook }
+import ./codebook { Codebook, rises, rising_values_are_few }
 import ./division { divide }
-import ./histogram { Count, Histogram, Tally, value_count }
+import ./histogram { Count, Histogram, Tally, tally_has_the_total, value_count }
 import ./packing { Bits }
 import ./ranges { Points, Ranges }
 import ./tables { Table, measure }
@@ -30,7 +30,7 @@ pub fn design(sample: Histogram, bits: Bits, reserved: [u16], cap: Cap?) -> Tabl
     fails DesignError {
   if sample.total == 0 { fail :empty_sample }
   tally = sample.tally()
-  ranges = Ranges.new(points_of(tally, reserved, cap))
+  ranges = Ranges.new(points_of(tally, reserved, cap, proof_only(sample)))
   best = divide(ranges, 1 << bits)
   if best.range_count() > 1 << bits { fail :too_few_bits(best.range_count()) }
 
@@ -91,58 +91,158 @@ pub spec fn meets_cap(table: Table, sample: Histogram, cap: Cap) -> Bool {
   }
 }
 
+// How far off the constraints let a value come back.
+spec fn allowed_error(sample: Histogram, reserved: [u16], cap: Cap?, value: u16) -> Int {
+  if reserved.has(value) { return 0 }
+  is_covered =
+    sample.count(value) > 0 or (cap?.covering is some(span) and span.low <= value <= span.high)
+  if cap is some(limit) and is_covered { limit.max_error } else { 65_535 }
+}
+
+spec fn are_points_for(points: Points, sample: Histogram, reserved: [u16], cap: Cap?) -> Bool {
+  Tally { values: points.values, counts: points.counts }.is_of(sample)
+    and (every i, value in points.values {
+      points.max_errors[i] == allowed_error(sample, reserved, cap, value)
+    })
+    and every value: u16 {
+      points.values.has(value) or allowed_error(sample, reserved, cap, value) == 65_535
+    }
+}
+
 // Lists the values that are in the sample, or that a constraint applies to.
-fn points_of(sample: Tally, reserved: [u16], cap: Cap?) -> Points {
-  var tally = if cap?.covering is some(span) { with_span(sample, span) } else { copy sample }
+fn points_of(counted: Tally, reserved: [u16], cap: Cap?, sample: ProofOnly<Histogram>) -> Points {
+  proved require sample.total > 0
+    and counted.is_of(sample)
+    and every count in counted.counts { count > 0 }
+
+  claim never panics
+  claim result.is_valid() and are_points_for(result, sample, reserved, cap)
+
+  var tally = if cap?.covering is some(span) {
+    with_span(counted, span, sample)
+  } else {
+    copy counted
+  }
+
+  spec covered = tally.values
   var missing = reserved.filter(value => tally.values.get(position(tally.values, value)) != value)
+  prove every value: u16 {
+    missing.has(value) == (reserved.has(value) and not covered.has(value))
+  }
+
   if missing.size > 0 {
     missing.sort()
     missing.dedup()
-    tally = with_values(tally, missing)
+    prove every value: u16 {
+      missing.has(value) == (reserved.has(value) and not covered.has(value))
+    }
+
+    tally = with_values(tally, missing, sample)
   }
 
+  prove every value: u16 {
+    tally.values.has(value) == (reserved.has(value) or covered.has(value))
+  }
+
+  proof tally_has_the_total(tally, sample)
   Tally { values, counts } = take tally
-  var max_errors = List.filled(values.size, cap?.max_error else u16.max_value())
-  for value in reserved { max_errors[position(values, value)] = 0 }
+  usual = cap?.max_error else u16.max_value()
+  var max_errors = List.filled(values.size, usual)
+  for at, value in reserved {
+    invariant every i, each in values {
+      max_errors[i] == if reserved[..at].has(each) { 0 } else { usual }
+    }
+
+    prove values.has(value)
+    max_errors[position(values, value)] = 0
+  }
+
   Points { values, counts, max_errors }
 }
 
 // Adds the span's other values, each with a count of 0.
-fn with_span(tally: Tally, span: Span) -> Tally {
-  (start, end) = (position(tally.values, span.low), position(tally.values, Int(span.high) + 1))
-  width = Int(span.high) - span.low + 1
-  size = tally.values.size - (end - start) + width
-  var values = List.filled(size, u16(0)), counts = List<Count>.filled(size, 0)
-  for i, edit value in values[start..][..width] { value = u16(span.low + i) }
-  for i, value in tally.values {
-    at = if i < start {
-      i
-    } else if i < end {
-      start + value - span.low
-    } else {
-      i - end + start + width
-    }
+fn with_span(tally: Tally, span: Span, sample: ProofOnly<Histogram>) -> Tally {
+  proved require tally.is_of(sample)
 
-    (values[at], counts[at]) = (value, tally.counts[i])
+  claim never panics
+  claim result.is_of(sample)
+  claim every value: u16 {
+    result.values.has(value) == (tally.values.has(value) or span.low <= value <= span.high)
   }
 
-  Tally { values, counts }
+  (start, end) = (position(tally.values, span.low), position(tally.values, Int(span.high) + 1))
+  values = List.filled_by(Int(span.high) - span.low + 1, i => u16(span.low + i))
+  var counts = List<Count>.filled(values.size, 0)
+  for at in start..end {
+    invariant every i, value in values {
+      counts[i] == if tally.values[..at].has(value) { sample.count(value) } else { 0 }
+    }
+
+    counts[tally.values[at] - span.low] = tally.counts[at]
+  }
+
+  proof rising_values_are_few(tally.values)
+  prove every value: u16 {
+    if span.low <= value <= span.high { values[value - span.low] == value and values.has(value) }
+  }
+
+  Tally {
+    values: tally.values[..start] + values + tally.values[end..],
+    counts: tally.counts[..start] + counts + tally.counts[end..],
+  }
 }
 
 // Adds some rising values that the tally doesn't have, each with a count of 0.
-fn with_values(tally: Tally, missing: [u16]) -> Tally {
-  size = tally.values.size + missing.size
-  var values = List.filled(size, u16(0)), counts = List<Count>.filled(size, 0), start = 0
-  for added in 0..=missing.size {
-    end = position(tally.values, missing.get(added) else value_count)
-    values[start + added..end + added].copy_from(tally.values[start..end])
-    counts[start + added..end + added].copy_from(tally.counts[start..end])
-    if added < missing.size { values[end + added] = missing[added] }
+fn with_values(tally: Tally, missing: [u16], sample: ProofOnly<Histogram>) -> Tally {
+  proved require tally.is_of(sample)
+    and rises(missing)
+    and every value in missing { not tally.values.has(value) }
+
+  claim never panics
+  claim result.is_of(sample)
+  claim every value: u16 {
+    result.values.has(value) == (tally.values.has(value) or missing.has(value))
+  }
+
+  proof rising_values_are_few(tally.values)
+  proof rising_values_are_few(missing)
+  var values = List<u16>(), counts = List<Count>(), start = 0
+  values.reserve(tally.values.size + missing.size)
+  counts.reserve(tally.values.size + missing.size)
+  for added, value in missing {
+    invariant 0 <= start <= tally.values.size
+      and values.size == start + added
+      and counts.size == values.size
+    invariant rises(values) and every i, each in values { counts[i] == sample.count(each) }
+    invariant every i, each in tally.values {
+      (i < start) == (added > 0 and each < missing[added - 1])
+    }
+
+    invariant every each in values { added > 0 and each <= missing[added - 1] }
+    invariant every each: u16 {
+      values.has(each) == (tally.values[..start].has(each) or missing[..added].has(each))
+    }
+
+    end = position(tally.values, value)
+    values.extend(tally.values[start..end])
+    counts.extend(tally.counts[start..end])
+    values.push(value)
+    counts.push(0)
     start = end
   }
 
+  values.extend(tally.values[start..])
+  counts.extend(tally.counts[start..])
   Tally { values, counts }
 }
 
 // Returns where a value is among the rising values, or where it would go.
-fn position(values: [u16], value: Int) -> Int { values.partition_point(other => other < value) }
+fn position(values: [u16], value: Int) -> Int {
+  claim never panics
+  claim 0 <= result <= values.size
+  claim if rises(values) {
+    every i, other in values { (i < result) == (other < value) }
+  }
+
+  values.partition_point(other => other < value)
+}

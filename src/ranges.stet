@@ -3,12 +3,19 @@
 // A range is given by the position of its first point, `start`, and the one after its last, `end`.
 // Those are also the positions of the cuts on each side of it.
 
-import ./histogram { Count, value_count }
+part proofs/ranges
+
+import ./codebook { rises, rising_values_are_few }
+import ./histogram { Count, max_total, value_count }
 
 // A point is a value that occurs so many times, and whose level may be at most so far away from it.
 // A reserved value is one whose `max_error` is 0.
 pub data Points { values: List<u16>, counts: List<Count>, max_errors: List<u16> }
   where counts.size == values.size and max_errors.size == values.size
+
+pub spec fn Points.is_valid(self) -> Bool {
+  @values.size > 0 and rises(@values) and @counts.sum() <= max_total
+}
 
 // Apart from `values`, each list has an item for each cut.
 pub type Ranges {
@@ -33,11 +40,27 @@ pub type Ranges {
     and sums.size == counts.size
     and lowest_levels.size == counts.size
     and highest_levels.size == counts.size
+  claim 0 < @values.size <= value_count and rises(@values) and @counts[0] == 0 and @sums[0] == 0
+  claim 0 <= @sum_of_squares <= 1 << 78 and 0 < @max_width < 2 * value_count
+  claim every at in 0..@values.size { @lowest_levels[at + 1] <= @highest_levels[at] }
+  claim every end in 1..=@values.size {
+    every start in 0..end { has_mean_inside(@values, @counts, @sums, start, end) }
+  }
+  claim every end in 1..=@values.size {
+    every start in 0..end {
+      has_limits_around(@values, @lowest_levels, @highest_levels, start, end)
+    }
+  }
 
 pub type Sum = Int where 0 <= it < 1 << 62
 
-// The points have to be in rising order, with a total that's a Count.
 pub simd fn Ranges.new(take points: Points) -> Ranges {
+  proved require points.is_valid()
+
+  claim never panics
+  claim result.is_of(old points)
+
+  spec given = points
   Points { values, counts: point_counts, max_errors } = take points
   size = values.size
   var counts = List<Count>.filled(size + 1, 0), sums = List<Sum>.filled(size + 1, 0)
@@ -45,6 +68,12 @@ pub simd fn Ranges.new(take points: Points) -> Ranges {
   var highest_levels = List.filled(size + 1, u16.max_value())
   var count: Count = 0, sum: Sum = 0, sum_of_squares = i128(0), lowest = 0, highest = 65_535
   for at, value in values {
+    invariant count == counts[at] and sum == sums[at] and lowest == lowest_levels[at]
+    invariant count == point_counts[..at].sum() and sum <= 65_535 * count
+    invariant sum_of_squares == given.squares_before(at) and 0 <= sum_of_squares <= count << 32
+    invariant runs_up_to(given, counts, sums, lowest_levels, at)
+
+    prove count + point_counts[at] <= max_total
     weight = point_counts[at] * value
     count += point_counts[at]
     sum += weight
@@ -54,6 +83,8 @@ pub simd fn Ranges.new(take points: Points) -> Ranges {
   }
 
   for at, value in reverse values {
+    invariant highest == highest_levels[at] and runs_down_to(given, highest_levels, at)
+
     highest = min(highest, Int(value) + max_errors[at])
     highest_levels[at] = u16(highest)
   }
@@ -61,6 +92,25 @@ pub simd fn Ranges.new(take points: Points) -> Ranges {
   var max_error: u16 = 0
   for each in max_errors { max_error = max(max_error, each) }
   max_width = 2 * Int(max_error) + 1
+  proof rising_values_are_few(values)
+  prove every end in 1..=size {
+    every start in 0..end { has_mean_inside(values, counts, sums, start, end) }
+  } by {
+    running_sums_have_the_mean(given, counts, sums, lowest_levels, start, end)
+  }
+
+  prove every end in 1..=size {
+    every start in 0..end {
+      has_limits_around(values, lowest_levels, highest_levels, start, end)
+    }
+  } by {
+    running_limits_are_around(given, counts, sums, lowest_levels, highest_levels, start, end)
+  }
+
+  prove every at in 0..size { lowest_levels[at + 1] <= highest_levels[at] } by {
+    running_limits_are_around(given, counts, sums, lowest_levels, highest_levels, at, at + 1)
+  }
+
   Ranges { values, counts, sums, lowest_levels, highest_levels, sum_of_squares, max_width }
 }
 
@@ -71,12 +121,36 @@ pub inline fn Ranges.has_level(self, start: Int, end: Int) -> Bool {
   @lowest_levels[end] <= @highest_levels[start]
 }
 
+pub spec fn Ranges.is_range(self, start: Int, end: Int) -> Bool {
+  0 <= start < end <= @values.size and @lowest_levels[end] <= @highest_levels[start]
+}
+
+pub spec fn Ranges.allows(self, start: Int, end: Int, level: Int) -> Bool {
+  @is_range(start, end) and @lowest_levels[end] <= level <= @highest_levels[start]
+}
+
+// The range's squared error at any level, less the sum of its values' squares.
+pub spec fn Ranges.cost_at(self, start: Int, end: Int, level: Int) -> Int {
+  require 0 <= start <= end <= @values.size
+
+  parabola(@counts[end] - @counts[start], @sums[end] - @sums[start], level)
+}
+
+spec fn parabola(count: Int, sum: Int, level: Int) -> Int { level * (level * count - 2 * sum) }
+
 // Returns the level with the least squared error, of those that are near enough to every point.
 pub inline fn Ranges.level(self, start: Int, end: Int) -> u16 {
-  require start < end, @has_level(start, end)
+  require 0 <= start < end <= @values.size, @has_level(start, end)
+
+  claim never panics
+  claim @allows(start, end, result) and @values[start] <= result <= last_before(@values, end)
+  claim every other: u16 {
+    if @allows(start, end, other) { @cost_at(start, end, result) <= @cost_at(start, end, other) }
+  }
 
   count = @counts[end] - @counts[start]
   sum = @sums[end] - @sums[start]
+  proof range_is_sound(self, start, end)
   center = if count > 0 {
     (sum + count / 2) / count
   } else {
@@ -84,7 +158,15 @@ pub inline fn Ranges.level(self, start: Int, end: Int) -> u16 {
   }
 
   // The error grows on both sides of the mean, so the nearest level that's allowed is the best.
-  u16(center.clamp(@lowest_levels[end], @highest_levels[start]))
+  level = center.clamp(@lowest_levels[end], @highest_levels[start])
+  prove @values[start] <= center <= last_before(@values, end)
+  prove every other: u16 {
+    if @allows(start, end, other) { parabola(count, sum, level) <= parabola(count, sum, other) }
+  } by {
+    nearer_the_mean_is_better(count, sum, center, level, other)
+  }
+
+  u16(level)
 }
 
 // Returns the range's squared error at its best level, less the sum of its values' squares. Those
@@ -122,6 +204,16 @@ pub simd fn Ranges.thinned(self, wanted: Int) -> Ranges? {
   marks = max(@max_width * cuts_per_range * wanted / value_count, 1)
   var kept: List<Int> = [0], skipped = 0, next_mark = 0, highest = @highest_levels[0]
   for i in 1..size {
+    spec last = kept[kept.size - 1]
+
+    invariant 0 < kept.size <= i and kept[0] == 0 and 0 <= last < i
+    invariant highest == @highest_levels[last] and @lowest_levels[i] <= highest
+    invariant every j in 0..kept.size {
+      every k in 0..j { kept[k] < kept[j] }
+    }
+
+    invariant every j in 1..kept.size { @is_range(kept[j - 1], kept[j]) }
+
     value = @values[i]
     skipped += Int(@counts[i] > @counts[i - 1])
     if skipped >= step or value >= next_mark or @lowest_levels[i + 1] > highest {
@@ -136,13 +228,23 @@ pub simd fn Ranges.thinned(self, wanted: Int) -> Ranges? {
 
   values = kept.map(i => @values[i])
   kept.push(size)
-  Ranges {
-    values,
-    counts: kept.map(i => @counts[i]),
-    sums: kept.map(i => @sums[i]),
-    lowest_levels: kept.map(i => @lowest_levels[i]),
-    highest_levels: kept.map(i => @highest_levels[i]),
-    sum_of_squares: @sum_of_squares,
-    max_width: @max_width,
+  counts = kept.map(i => @counts[i])
+  sums = kept.map(i => @sums[i])
+  lowest_levels = kept.map(i => @lowest_levels[i])
+  highest_levels = kept.map(i => @highest_levels[i])
+
+  // Each range of the copy is a range of the original.
+  prove every end in 1..kept.size {
+    every start in 0..end {
+      has_mean_inside(values, counts, sums, start, end)
+        and has_limits_around(values, lowest_levels, highest_levels, start, end)
+    }
+  } by {
+    range_is_sound(self, kept[start], kept[end])
+    prove last_before(values, end) == last_before(@values, kept[end])
+    unfold has_mean_inside(values, counts, sums, start, end)
+    unfold has_limits_around(values, lowest_levels, highest_levels, start, end)
   }
+
+  Ranges { ..self, values, counts, sums, lowest_levels, highest_levels }
 }
