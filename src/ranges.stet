@@ -172,10 +172,22 @@ pub inline fn Ranges.level(self, start: Int, end: Int) -> u16 {
 // Returns the range's squared error at its best level, less the sum of its values' squares. Those
 // come to `sum_of_squares` however the points are divided, so a search can leave them out.
 pub inline fn Ranges.cost(self, start: Int, end: Int) -> i128 {
+  require 0 <= start < end <= @values.size, @has_level(start, end)
+
+  claim never panics
+  claim result == @least_cost(start, end) by { unfold @least_cost(start, end) }
+
+  proof range_is_sound(self, start, end)
   level = Int(@level(start, end))
   count = @counts[end] - @counts[start]
   sum = @sums[end] - @sums[start]
   i128(level) * i128(level * count - 2 * sum)
+}
+
+pub spec fn Ranges.least_cost(self, start: Int, end: Int) -> Int {
+  opaque
+
+  if @is_range(start, end) { @cost_at(start, end, @level(start, end)) } else { 0 }
 }
 
 // Returns the fewest ranges that the points can be divided into.

@@ -152,3 +152,115 @@ proof fn midpoint_decides(count: Int, sum: Int, low: Int, high: Int) {
   prove parabola(count, sum, high) - parabola(count, sum, low)
     == (high - low) * ((low + high) * count - 2 * sum)
 }
+
+pub proof fn best_level_has_the_cost(ranges: Ranges, start: Int, end: Int) {
+  require ranges.is_range(start, end)
+
+  claim ranges.least_cost(start, end) == ranges.cost_at(start, end, ranges.level(start, end))
+
+  unfold ranges.least_cost(start, end)
+}
+
+pub proof fn no_level_costs_less(ranges: Ranges, start: Int, end: Int, level: u16) {
+  require ranges.allows(start, end, level)
+
+  claim ranges.least_cost(start, end) <= ranges.cost_at(start, end, level)
+
+  best_level_has_the_cost(ranges, start, end)
+}
+
+pub proof fn inner_range_allows_more(ranges: Ranges, a: Int, b: Int, c: Int, d: Int) {
+  require 0 <= a <= b < c <= d <= ranges.values.size
+
+  claim ranges.highest_levels[a] <= ranges.highest_levels[b]
+    and ranges.lowest_levels[c] <= ranges.lowest_levels[d]
+
+  if a < b { range_is_sound(ranges, a, b) }
+  if c < d { range_is_sound(ranges, c, d) }
+}
+
+pub proof fn cost_is_bounded(ranges: Ranges, start: Int, end: Int) {
+  require ranges.is_range(start, end)
+
+  spec count = ranges.counts[end] - ranges.counts[start]
+  claim -(count << 33) <= ranges.least_cost(start, end) <= count << 32
+
+  best_level_has_the_cost(ranges, start, end)
+  range_is_sound(ranges, start, end)
+  parabola_is_bounded(count, ranges.sums[end] - ranges.sums[start], ranges.level(start, end))
+}
+
+proof fn parabola_is_bounded(count: Int, sum: Int, level: u16) {
+  require 0 <= sum <= 65_535 * count
+
+  claim -(count << 33) <= parabola(count, sum, level) <= count << 32
+
+  prove 0 <= level * count <= 65_535 * count
+}
+
+// The two overlapping ranges can take the two nested ones' levels, and do no worse. The points
+// that change levels are all on one side of a cut, and so of the two levels' midpoint. If that's
+// the wrong side, then the outer level suits the inner range too.
+pub proof fn quadrangle_inequality(ranges: Ranges, a: Int, b: Int, c: Int, d: Int) {
+  require a <= b < c <= d, ranges.is_range(a, d)
+
+  claim ranges.is_range(a, c) and ranges.is_range(b, d) and ranges.is_range(b, c)
+  claim ranges.least_cost(a, c) + ranges.least_cost(b, d)
+    <= ranges.least_cost(a, d) + ranges.least_cost(b, c)
+
+  inner_range_allows_more(ranges, a, b, c, d)
+  if a == b or c == d { return }
+  spec (outer, inner) = (ranges.level(a, d), ranges.level(b, c))
+  best_level_has_the_cost(ranges, a, d)
+  best_level_has_the_cost(ranges, b, c)
+  no_level_costs_less(ranges, a, c, outer)
+  no_level_costs_less(ranges, b, d, outer)
+  no_level_costs_less(ranges, a, c, min(outer, inner))
+  no_level_costs_less(ranges, b, d, max(outer, inner))
+  costs_add_up(ranges, a, b, c, d, outer)
+  costs_add_up(ranges, a, b, c, d, inner)
+  if outer <= inner {
+    one_side_gains(ranges, b, c, d, outer, inner)
+  } else {
+    one_side_gains(ranges, a, b, c, inner, outer)
+  }
+}
+
+proof fn costs_add_up(ranges: Ranges, a: Int, b: Int, c: Int, d: Int, level: Int) {
+  require 0 <= a <= b <= c <= d <= ranges.values.size
+
+  claim ranges.cost_at(a, c, level) == ranges.cost_at(a, b, level) + ranges.cost_at(b, c, level)
+  claim ranges.cost_at(b, d, level) == ranges.cost_at(b, c, level) + ranges.cost_at(c, d, level)
+  claim ranges.cost_at(a, d, level) == ranges.cost_at(a, c, level) + ranges.cost_at(c, d, level)
+}
+
+proof fn one_side_gains(ranges: Ranges, start: Int, cut: Int, end: Int, low: Int, high: Int) {
+  require 0 <= start < cut < end <= ranges.values.size, low <= high
+
+  claim ranges.cost_at(start, cut, low) <= ranges.cost_at(start, cut, high)
+    or ranges.cost_at(cut, end, high) <= ranges.cost_at(cut, end, low)
+
+  spec (counts, sums) = (ranges.counts, ranges.sums)
+  if low + high < 2 * ranges.values[cut] {
+    range_is_sound(ranges, cut, end)
+    midpoint_decides(counts[end] - counts[cut], sums[end] - sums[cut], low, high)
+  } else {
+    range_is_sound(ranges, start, cut)
+    midpoint_decides(counts[cut] - counts[start], sums[cut] - sums[start], low, high)
+  }
+}
+
+pub proof fn cutting_costs_nothing(ranges: Ranges, start: Int, cut: Int, end: Int) {
+  require start < cut < end, ranges.is_range(start, end)
+
+  claim ranges.is_range(start, cut) and ranges.is_range(cut, end)
+  claim ranges.least_cost(start, cut) + ranges.least_cost(cut, end) <= ranges.least_cost(start, end)
+
+  spec level = ranges.level(start, end)
+  range_is_sound(ranges, start, cut)
+  range_is_sound(ranges, cut, end)
+  best_level_has_the_cost(ranges, start, end)
+  no_level_costs_less(ranges, start, cut, level)
+  no_level_costs_less(ranges, cut, end, level)
+  costs_add_up(ranges, start, cut, end, end, level)
+}
