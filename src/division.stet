@@ -60,7 +60,8 @@ fn search(ranges: Ranges, wanted: Int, estimate: Estimate) -> Trial {
   // Each of `few` and `many` is the best of its size, and they close in on `wanted`.
   var few: Trial? = none, many: Trial? = none, trials = 0
   loop {
-    invariant (many?.price else -1) < price < (few?.price else prohibitive_price + 1)
+    invariant -1 <= (many?.price else -1) < price
+    invariant price < (few?.price else prohibitive_price + 1) <= prohibitive_price + 1
     decreases (few?.price else prohibitive_price + 1) - (many?.price else -1)
 
     found = Trial { price, division: cheapest_division(ranges, edit sweep, price) }
@@ -133,6 +134,8 @@ fn splice(ranges: Ranges, few: Division, many: Division, wanted: Int) -> Divisio
 // Returns the division whose squared error, plus `price` for each range, is least. In a tie, it
 // has the fewest ranges, and then the latest cuts.
 fn cheapest_division(ranges: Ranges, edit sweep: Sweep?, price: i128) -> Division {
+  proved require 0 <= price <= prohibitive_price
+
   quick_cuts = if edit sweep is some(quick) { quick.cheapest_cuts(price) } else { none }
   Division.at(ranges, quick_cuts else heavy.cheapest_cuts(ranges, price))
 }
