@@ -7,6 +7,7 @@ part proofs/ranges
 
 import ./codebook { rises, rising_values_are_few }
 import ./histogram { Count, max_total, value_count }
+import ./proofs/prices { Rival, divides, is_division }
 
 // A point is a value that occurs so many times, and whose level may be at most so far away from it.
 // A reserved value is one whose `max_error` is 0.
@@ -190,13 +191,31 @@ pub spec fn Ranges.least_cost(self, start: Int, end: Int) -> Int {
   if @is_range(start, end) { @cost_at(start, end, @level(start, end)) } else { 0 }
 }
 
+pub spec fn Ranges.fit_in(self, most: Int) -> Bool {
+  any rival: Rival {
+    is_division(self, rival.cuts) and rival.cuts.size - 1 <= most
+  }
+}
+
 // Returns the fewest ranges that the points can be divided into.
 pub fn Ranges.fewest(self) -> Int {
+  claim never panics
+  claim 0 < result <= @values.size and @fit_in(result) and not @fit_in(result - 1)
+
   var count = 1, highest = @highest_levels[0]
+  spec var cuts: List<Int> = [0]
   for at in 0..@values.size {
-    if @lowest_levels[at + 1] > highest { (count, highest) = (count + 1, @highest_levels[at]) }
+    invariant count == cuts.size and 0 < count <= max(at, 1) and are_greedy(self, cuts)
+    invariant 0 <= cuts[count - 1] < max(at, 1) and highest == @highest_levels[cuts[count - 1]]
+    invariant at == 0 or @lowest_levels[at] <= highest
+
+    if @lowest_levels[at + 1] > highest {
+      (count, highest) = (count + 1, @highest_levels[at])
+      spec cuts = cuts + [at]
+    }
   }
 
+  proof greedy_cuts_are_fewest(self, cuts)
   count
 }
 

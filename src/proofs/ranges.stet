@@ -264,3 +264,41 @@ pub proof fn cutting_costs_nothing(ranges: Ranges, start: Int, cut: Int, end: In
   no_level_costs_less(ranges, cut, end, level)
   costs_add_up(ranges, start, cut, end, end, level)
 }
+
+// Whether each range would have no level if it took one more point.
+spec fn are_greedy(ranges: Ranges, cuts: [Int]) -> Bool {
+  cuts.size > 0 and divides(ranges, cuts, cuts[cuts.size - 1]) and every i in 1..cuts.size {
+    cuts[i] < ranges.values.size and not ranges.is_range(cuts[i - 1], cuts[i] + 1)
+  }
+}
+
+proof fn greedy_cuts_stay_ahead(ranges: Ranges, cuts: [Int], other: [Int], i: Int) {
+  require are_greedy(ranges, cuts), is_division(ranges, other), 0 <= i < min(cuts.size, other.size)
+
+  claim other[i] <= cuts[i]
+
+  if i == 0 { return }
+  greedy_cuts_stay_ahead(ranges, cuts, other, i - 1)
+  if other[i] > cuts[i] {
+    inner_range_allows_more(ranges, other[i - 1], cuts[i - 1], cuts[i] + 1, other[i])
+  }
+}
+
+proof fn greedy_cuts_are_fewest(ranges: Ranges, cuts: [Int]) {
+  require are_greedy(ranges, cuts), ranges.is_range(cuts[cuts.size - 1], ranges.values.size)
+
+  claim ranges.fit_in(cuts.size) and not ranges.fit_in(cuts.size - 1)
+
+  division_fits(ranges, Rival { cuts: cuts + [ranges.values.size] })
+  prove every rival: Rival {
+    if is_division(ranges, rival.cuts) { rival.cuts.size > cuts.size }
+  } by {
+    greedy_cuts_stay_ahead(ranges, cuts, rival.cuts, rival.cuts.size - 1)
+  }
+}
+
+pub proof fn division_fits(ranges: Ranges, rival: Rival) {
+  require is_division(ranges, rival.cuts)
+
+  claim ranges.fit_in(rival.cuts.size - 1)
+}
