@@ -119,6 +119,8 @@ pub fn Ranges.point_count(self) -> Size { @values.size }
 
 // Whether some level is near enough to every point of the range.
 pub inline fn Ranges.has_level(self, start: Int, end: Int) -> Bool {
+  require 0 <= start < end <= @values.size
+
   @lowest_levels[end] <= @highest_levels[start]
 }
 
