@@ -2,7 +2,8 @@
 
 pub module
 
-import ./src/designer
+import ./src/designer { meets_constraints }
+import ./src/division { floats_were_exact }
 import ./src/drift
 import ./src/histogram
 import ./src/packing
@@ -28,13 +29,34 @@ pub type LoadError = portable.LoadError
 // of those that keep each reserved value exact and stay within the cap.
 pub fn design(sample: Histogram, bits: Bits, reserved: [u16] = [], cap: Cap? = none) -> Table
     fails DesignError {
-  claim if succeeds { result.bits == bits }
   claim if succeeds {
-    every value in reserved { result.round(value) == value }
+    result.bits == bits
+      and result.max_error == cap?.max_error
+      and result.sample_fit == result.fit(sample)
   }
 
-  claim if succeeds and cap is some(limit) { designer.meets_cap(result, sample, limit) }
+  // Each reserved value comes back exactly, and none that the cap covers is further off than that.
+  claim if succeeds { meets_constraints(result, sample, reserved, cap) }
 
+  // No table with as many levels has less error under the same constraints.
+  // - That the pass in floats is exact is only tested.
+  claim if succeeds and floats_were_exact() {
+    every other: Table {
+      if other.levels().size <= 1 << bits and meets_constraints(other, sample, reserved, cap) {
+        result.fit(sample).squared_error <= other.fit(sample).squared_error
+      }
+    }
+  }
+
+  // A request is refused only if its sample is empty, or no table could meet it.
+  claim (fails :empty_sample) == (sample.total == 0)
+  claim if fails :too_few_bits(needed) {
+    needed > 1 << bits and every other: Table {
+      if meets_constraints(other, sample, reserved, cap) { other.levels().size >= needed }
+    }
+  }
+
+  proof designer.constraints_give_allowed_errors(sample, reserved, cap)
   designer.design(sample, bits, reserved, cap)
 }
 

@@ -1,7 +1,7 @@
 // Rounds values to the nearest of a rising list of levels. A value's code is its level's position.
 
 import cpu/simd512
-import ./histogram { value_count }
+import ./histogram { Histogram, value_count }
 import ./shuffles { Shuffles, row_size }
 
 // The index has an entry for each block of this many values.
@@ -219,6 +219,10 @@ pub spec fn Codebook.squared_error(self, value: u16) -> Int {
   claim 0 <= result < 1 << 32
 
   @error(value) * @error(value)
+}
+
+pub spec fn Codebook.total_error(self, sample: Histogram) -> Int {
+  sample.sum(value => @squared_error(value))
 }
 
 pub spec fn rises(levels: [u16]) -> Bool {

@@ -1,10 +1,16 @@
 // Turns a sample and its constraints into points, and their best division into a table.
 
+part proofs/designer
+
 import ./codebook { Codebook, rises, rising_values_are_few }
-import ./division { divide }
-import ./histogram { Count, Histogram, Tally, tally_has_the_total, value_count }
+import ./division { divide, floats_were_exact }
+import ./histogram { Count, Histogram, Tally, tally_has_the_sum, tally_has_the_total, value_count }
 import ./packing { Bits }
-import ./ranges { Points, Ranges }
+import ./proofs/prices { Rival, cost_of, divides, division_is_bounded, is_best, is_division }
+import ./ranges {
+  Points, Ranges, best_level_has_the_cost, division_fits, inner_range_allows_more,
+  no_level_costs_less,
+}
 import ./tables { Table, measure }
 
 // A limit on the error of each value in the sample. Fresh data will have other values too, so the
@@ -28,65 +34,94 @@ pub DesignError is Shown {
 
 pub fn design(sample: Histogram, bits: Bits, reserved: [u16], cap: Cap?) -> Table
     fails DesignError {
+  claim (fails :empty_sample) == (sample.total == 0)
+  claim if succeeds {
+    result.bits == bits
+      and result.max_error == cap?.max_error
+      and result.sample_fit.is_of(result.codebook, sample)
+      and meets(result.codebook, sample, reserved, cap)
+  }
+
+  claim if succeeds and floats_were_exact() {
+    is_unbeaten(result.codebook, sample, reserved, cap, 1 << bits)
+  }
+
+  claim if fails :too_few_bits(needed) {
+    needed > 1 << bits and needs_levels(sample, reserved, cap, needed)
+  }
+
   if sample.total == 0 { fail :empty_sample }
   tally = sample.tally()
-  ranges = Ranges.new(points_of(tally, reserved, cap, proof_only(sample)))
+  points = points_of(tally, reserved, cap, proof_only(sample))
+  spec given = points
+  ranges = Ranges.new(points)
   best = divide(ranges, 1 << bits)
-  if best.range_count() > 1 << bits { fail :too_few_bits(best.range_count()) }
+  if best.range_count() > 1 << bits {
+    proof no_codebook_has_fewer(sample, reserved, cap, given, ranges, best.range_count())
+    fail :too_few_bits(best.range_count())
+  }
 
   // The table rounds each value to its nearest level, which is never further than its range's.
-  levels = List.filled_by(best.range_count(), i => ranges.level(best.cuts[i], best.cuts[i + 1]))
-  codebook = Codebook.of(levels) else panic("each level lies within its own range")
-
-  // The search isn't proved, so its answer is checked against what the caller asked for.
-  if reserved.any(value => codebook.round(value) != value) { panic("a reserved value was lost") }
-  if cap is some(limit) { check_cap(codebook, tally.values, limit) }
+  codebook = codebook_of(ranges, best.cuts)
+  proof division_gives_the_best_codebook(
+    sample,
+    reserved,
+    cap,
+    given,
+    ranges,
+    best.cuts,
+    codebook,
+    1 << bits,
+  )
   Table.new(bits, codebook, cap?.max_error, measure(codebook, tally, proof_only(sample)))
 }
 
-fn check_cap(codebook: Codebook, values: [u16], cap: Cap) {
-  claim every value in values { (Int(codebook.round(value)) - value).abs() <= cap.max_error }
-  claim if cap.covering is some(span) {
-    every value: u16 {
-      if span.low <= value <= span.high {
-        (Int(codebook.round(value)) - value).abs() <= cap.max_error
-      }
-    }
-  }
+fn codebook_of(ranges: Ranges, cuts: [Int]) -> Codebook {
+  proved require is_division(ranges, cuts)
 
-  for value in values {
-    if (Int(codebook.round(value)) - value).abs() > cap.max_error {
-      panic("a value missed the cap")
-    }
-  }
+  claim never panics
+  claim has_levels_of(result, ranges, cuts)
 
-  if cap.covering is some(span) and not covers(codebook.levels, cap.max_error, span) {
-    panic("a value in the span missed the cap")
-  }
+  levels = List.filled_by(cuts.size - 1, i => ranges.level(cuts[i], cuts[i + 1]))
+  prove every i in 1..levels.size { levels[i - 1] < ranges.values[cuts[i]] <= levels[i] }
+  Codebook.of(levels) else panic("each level lies within its own range")
 }
 
-// Whether every value in the span is within `max_error` of one of the rising levels.
-fn covers(levels: [u16], max_error: u16, span: Span) -> Bool {
-  claim if result { are_near(levels, max_error, span.low, span.high + 1) }
-
-  var next = Int(span.low)
-  for level in levels {
-    if Int(level) - max_error <= next { next = max(next, Int(level) + max_error + 1) }
-  }
-
-  next > span.high
+pub spec fn meets_constraints(table: Table, sample: Histogram, reserved: [u16], cap: Cap?) -> Bool {
+  (every value in reserved { table.round(value) == value })
+    and if cap is some(limit) { meets_cap(table, sample, limit) }
 }
 
-spec fn are_near(levels: [u16], max_error: Int, start: Int, end: Int) -> Bool {
-  every value in start..end {
-    any level in levels { (level - value).abs() <= max_error }
-  }
-}
-
-pub spec fn meets_cap(table: Table, sample: Histogram, cap: Cap) -> Bool {
+spec fn meets_cap(table: Table, sample: Histogram, cap: Cap) -> Bool {
   every value: u16 {
     if sample.count(value) > 0 or (cap.covering is some(span) and span.low <= value <= span.high) {
       (Int(table.round(value)) - value).abs() <= cap.max_error
+    }
+  }
+}
+
+spec fn meets(codebook: Codebook, sample: Histogram, reserved: [u16], cap: Cap?) -> Bool {
+  every value: u16 {
+    codebook.error(value) <= allowed_error(sample, reserved, cap, value)
+  }
+}
+
+spec fn needs_levels(sample: Histogram, reserved: [u16], cap: Cap?, needed: Int) -> Bool {
+  every other: Codebook {
+    if meets(other, sample, reserved, cap) { other.levels.size >= needed }
+  }
+}
+
+spec fn is_unbeaten(
+  codebook: Codebook,
+  sample: Histogram,
+  reserved: [u16],
+  cap: Cap?,
+  most: Int,
+) -> Bool {
+  every other: Codebook {
+    if other.levels.size <= most and meets(other, sample, reserved, cap) {
+      codebook.total_error(sample) <= other.total_error(sample)
     }
   }
 }

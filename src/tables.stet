@@ -10,7 +10,7 @@ import ./portable { LoadError }
 
 pub type Table {
   pub readonly bits: Bits,
-  codebook: Codebook,
+  internal readonly codebook: Codebook,
 
   // The cap that it was designed under, if there was one.
   pub readonly max_error: u16?,
@@ -66,7 +66,7 @@ pub fn Table.round(self, value: u16) -> u16 { @codebook.round(value) }
 // Whether these are the errors from rounding the sample.
 internal spec fn Fit.is_of(self, codebook: Codebook, sample: Histogram) -> Bool {
   @count == sample.total
-    and @squared_error == sample.sum(value => codebook.squared_error(value))
+    and @squared_error == codebook.total_error(sample)
     and (every value: u16 {
       sample.count(value) == 0 or codebook.error(value) <= @worst_error
     })
@@ -83,6 +83,7 @@ internal spec fn Fit.is_possible(self) -> Bool {
 // Measures the errors from rounding all that a histogram has counted.
 pub fn Table.fit(self, histogram: Histogram) -> Fit {
   claim never panics
+  claim terminates
   claim result.is_of(@codebook, histogram) and 0 <= result.squared_error <= 1 << 78
 
   values =
@@ -113,7 +114,7 @@ pub fn Table.fit(self, histogram: Histogram) -> Fit {
 pub fn Table.check_drift(self, fresh: Histogram, tolerance_percent: u32 = 100) -> Drift {
   spec misses_cap = @max_error is some(cap)
     and any value: u16 { fresh.count(value) > 0 and @codebook.error(value) > cap }
-  spec squared_error = fresh.sum(value => @codebook.squared_error(value))
+  spec squared_error = @codebook.total_error(fresh)
   spec has_grown = 100 * squared_error * @sample_fit.count
     > (100 + tolerance_percent) * @sample_fit.squared_error * fresh.total
 
