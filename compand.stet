@@ -3,7 +3,7 @@
 pub module
 
 import ./src/designer { meets_constraints }
-import ./src/division { floats_were_exact }
+import ./src/division { floats_were_exact, floats_were_wrong }
 import ./src/drift
 import ./src/histogram
 import ./src/packing
@@ -55,6 +55,11 @@ pub fn design(sample: Histogram, bits: Bits, reserved: [u16] = [], cap: Cap? = n
       if meets_constraints(other, sample, reserved, cap) { other.levels().size >= needed }
     }
   }
+
+  // Every call ends, and it can only panic if the pass in floats has given a wrong answer.
+  claim never panics except [floats_were_wrong]
+  claim terminates
+  claim before floats_were_wrong() { not floats_were_exact() }
 
   proof designer.constraints_give_allowed_errors(sample, reserved, cap)
   designer.design(sample, bits, reserved, cap)

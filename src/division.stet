@@ -38,7 +38,10 @@ pub fn floats_were_wrong() -> never { panic("the pass in floats missed the cheap
 // Returns the best division into `wanted` ranges. If there's no division of that size, it returns
 // the best of the nearest size that there is.
 pub fn divide(ranges: Ranges, wanted: Int) -> Division {
-  proved require wanted > 0
+  proved require 0 < wanted <= 1 << 16
+
+  claim never panics except [floats_were_wrong]
+  claim terminates
 
   spec count = result.range_count()
   claim is_division(ranges, result.cuts) and (count <= wanted or not ranges.fit_in(count - 1))
@@ -79,6 +82,8 @@ fn search(ranges: Ranges, wanted: Int, estimate: Estimate) -> Trial {
   proved require wanted < ranges.values.size or not ranges.fit_in(wanted - 1)
 
   claim before floats_were_wrong() { not floats_were_exact() }
+  claim never panics except [floats_were_wrong]
+  claim terminates
   claim is_division(ranges, result.division.cuts) and result.range_count() == wanted
   claim if floats_were_exact() { is_best(ranges, result.division.cuts, wanted) }
 

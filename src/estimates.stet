@@ -20,6 +20,8 @@ const stretch_count = 128
 const lumpiness = 1.05
 
 pub fn Estimate.new(ranges: Ranges, wanted: Int) -> Estimate {
+  claim never panics
+
   size = ranges.point_count()
   step = max(size / stretch_count, 2)
   stretches = List.filled_by(size.ceil_div(step), i => {

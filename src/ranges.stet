@@ -227,6 +227,10 @@ const cuts_per_range = 12
 // Keeps just enough of the cuts for a good division into `wanted` ranges. Returns none if that
 // would be too many of them to save time.
 pub simd fn Ranges.thinned(self, wanted: Int) -> Ranges? {
+  proved require 0 < wanted <= value_count
+
+  claim never panics
+
   size = @point_count()
   var counted = 0
   for i in 0..size { counted += Int(@counts[i + 1] > @counts[i]) }

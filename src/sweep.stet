@@ -5,7 +5,7 @@
 // total that's too large to be exact is also too large to be the least.
 
 import cpu/simd512
-import ./ranges { Ranges }
+import ./ranges { Ranges, range_is_sound }
 
 const exact_limit = 1 << 52
 
@@ -32,12 +32,18 @@ pub type Sweep {
   totals: List<F64>,
   starts: List<i32>,
 }
+  claim @size <= 1 << 16 and @counts.size == @size + 1 + padding and @sums.size == @counts.size
+  claim @lowest_levels.size == @counts.size and @highest_levels.size == @counts.size
+  claim @totals.size == @counts.size and @starts.size == @counts.size
 
 // Returns none if the sample is too heavy.
 pub simd fn Sweep.new(ranges: Ranges) -> Sweep? {
+  claim never panics
+
   simd512.enable()
   size = ranges.point_count()
   (count, sum) = (ranges.counts[size], ranges.sums[size])
+  proof range_is_sound(ranges, 0, size)
   center = u16(sum / max(count, 1))
   squares = ranges.sum_of_squares + i128(center) * (center * count - 2 * sum)
   if count > max_count or squares >= exact_limit { return none }
@@ -69,6 +75,10 @@ inline fn column(size: Size, item: fn(Int) -> F64) -> List<F64> {
 // Returns the cuts of the division whose squared error, plus `price` and a half for each range, is
 // least. Returns none if that total is too large to be exact.
 pub fn Sweep.cheapest_cuts(edit self, price: i128) -> List<Int>? {
+  claim never panics
+  claim terminates
+  claim if price >= exact_limit { result is none }
+
   if price >= exact_limit { return none }
   columns = Columns { counts: @counts, sums: @sums, lows: @lowest_levels, highs: @highest_levels }
   fill(columns, @size, F64(price) + 0.5, edit @totals, edit @starts)
@@ -76,6 +86,9 @@ pub fn Sweep.cheapest_cuts(edit self, price: i128) -> List<Int>? {
 
   var cuts: List<Int> = [@size], cut: Int = @size
   while cut > 0 {
+    invariant 0 <= cut <= @size and cuts.size + cut <= @size + 1
+    decreases cut
+
     cut = @starts[cut]
     cuts.push(cut)
   }
@@ -102,12 +115,23 @@ const few_starts = 20
 simd fn fill(columns: Columns, size: Place, price: F64, edit totals: [F64], edit starts: [i32]) {
   require totals.size == columns.counts.size, starts.size == totals.size
 
+  proved require size <= 1 << 16 and totals.size == size + 1 + padding
+
+  claim never panics
+  claim terminates
+  claim every end in 1..=size { 0 <= starts[end] < end }
+
   simd512.enable()
 
   // Each is at most half as far ahead as the one before.
   var probes = [Probe { end: 0, checked: 0, start: 0, total: 0.0 }; 17], depth = 0
   var at: Place = 0, first: Place = 0
   while at < size {
+    invariant at % lanes == 0 and first <= at < size + lanes and 0 <= depth < probes.size
+    invariant every done in 1..=at { 0 <= starts[done] < done }
+    invariant are_ahead(probes, depth, at, size)
+    decreases size + lanes - at
+
     var last = at, end = at + min(at - first, 2 * (size - at + lanes - 1))
     if depth > 0 {
       edit probe = probes[depth - 1]
@@ -116,6 +140,15 @@ simd fn fill(columns: Columns, size: Place, price: F64, edit totals: [F64], edit
     }
 
     while last - first > few_starts and end - at >= 2 * lanes {
+      invariant are_ahead(probes, depth, at, size) and last <= at
+      invariant if depth > 0 {
+        end == probes[depth - 1].end
+      } else {
+        end - at <= min(at, 2 * (size - at + lanes - 1))
+      }
+
+      decreases end
+
       end = at + (end - at) / (2 * lanes) * lanes
       (total, start) = best_start(columns, totals, end, first, last)
       probes[depth] = Probe { end, checked: at, start, total }
@@ -127,6 +160,16 @@ simd fn fill(columns: Columns, size: Place, price: F64, edit totals: [F64], edit
     fill_row(columns, price, at, first, last, edit totals, edit starts)
     at += lanes
     first = starts[at]
+  }
+}
+
+spec fn are_ahead(probes: [Probe; 17], depth: Int, at: Int, size: Int) -> Bool {
+  0 <= depth <= 14 and every i in 0..depth {
+    probes[i].start <= at
+      and probes[i].end % lanes == 0
+      and at < probes[i].end < size + lanes
+      and probes[i].end - at <= 65_536 >> i
+      and every j in 0..i { probes[i].end < probes[j].end }
   }
 }
 
@@ -145,6 +188,12 @@ inline fn best_start(
   last: Place,
 ) -> (F64, Place) {
   require totals.size == columns.counts.size, last + lanes <= totals.size
+
+  proved require end < totals.size <= 1 << 17
+
+  claim never panics
+  claim terminates
+  claim result.1 <= last
 
   count = columns.counts[end]
   sum = columns.sums[end]
@@ -194,6 +243,10 @@ inline fn fill_row(
   require totals.size == columns.counts.size, starts.size == totals.size
   require last <= at, at + lanes < totals.size
 
+  claim never panics
+  claim every end in 0..=at { starts[end] == (old starts)[end] }
+  claim every end in at + 1..=at + lanes { 0 <= starts[end] < end }
+
   var counts = [0.0; lanes], sums = [0.0; lanes], lows = [0.0; lanes], highs = [0.0; lanes]
   for k in 0..lanes {
     counts[k] = columns.counts[at + 1 + k]
@@ -204,6 +257,8 @@ inline fn fill_row(
 
   var best = [infinity; lanes], best_starts = [0; lanes]
   for start in first..last + 1 {
+    invariant every each in best_starts { 0 <= each <= at }
+
     before = totals[start]
     count = columns.counts[start]
     sum = columns.sums[start]
@@ -226,6 +281,8 @@ inline fn fill_row(
 
   if rivals & 127 != 0 {
     for inner in 0..top {
+      invariant every k, each in best_starts { 0 <= each <= at + k }
+
       before = best[inner]
       for k in 0..lanes {
         cost =
