@@ -43,7 +43,7 @@ pub fn design(sample: Histogram, bits: Bits, reserved: [u16] = [], cap: Cap? = n
   claim if succeeds and floats_were_exact() {
     every other: Table {
       if other.levels().size <= 1 << bits and meets_constraints(other, sample, reserved, cap) {
-        result.fit(sample).squared_error <= other.fit(sample).squared_error
+        result.total_error(sample) <= other.total_error(sample)
       }
     }
   }

@@ -1,5 +1,6 @@
 // Laws that hold of every table. This file is only here for its proofs.
-import ./compand { Table }
+import ./compand { Cap, Histogram, Table }
+import ./src/designer { meets_constraints }
 import ./src/packing
 
 pub proof fn larger_input_never_decodes_smaller(table: Table, smaller: u16, larger: u16) {
@@ -59,6 +60,23 @@ pub proof fn decoded_values_pack_to_the_same_bytes(table: Table, values: [u16]) 
 
   prove decoded.map(value => table.encode(value)) == codes
   packing.codes_decide_the_bytes(codes, table.bits, table.pack(decoded), table.pack(values))
+}
+
+pub proof fn packed_reserved_value_comes_back_exactly(
+  table: Table,
+  sample: Histogram,
+  reserved: [u16],
+  cap: Cap?,
+  values: [u16],
+) {
+  require meets_constraints(table, sample, reserved, cap)
+
+  spec decoded = table.unpack(table.pack(values), values.size)
+  claim every i, value in values {
+    if reserved.has(value) { decoded[i] == value }
+  }
+
+  packed_values_come_back_rounded(table, values)
 }
 
 pub proof fn saved_table_loads_as_the_same_table(table: Table) {

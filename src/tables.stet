@@ -49,7 +49,12 @@ internal fn Table.new(
 // The bytes are the same on every machine, and include what the drift check needs.
 pub fn Table.to_bytes(self) -> List<u8> { portable.save(self) }
 
-pub fn Table.from_bytes(bytes: [u8]) -> Table fails LoadError { portable.load(bytes) }
+pub fn Table.from_bytes(bytes: [u8]) -> Table fails LoadError {
+  claim never panics
+  claim if succeeds { portable.is_saved_as(result, bytes) }
+
+  portable.load(bytes)
+}
 
 // The values that the codes stand for, in rising order.
 pub fn Table.levels(self) -> [u16] { @codebook.levels }
@@ -62,6 +67,9 @@ pub fn Table.decode(self, code: u16) -> u16? { @codebook.decode(code) }
 
 // Returns what a value comes back as, once it's been encoded and decoded.
 pub fn Table.round(self, value: u16) -> u16 { @codebook.round(value) }
+
+// The squared error from rounding the whole sample.
+pub spec fn Table.total_error(self, sample: Histogram) -> Int { @codebook.total_error(sample) }
 
 // Whether these are the errors from rounding the sample.
 internal spec fn Fit.is_of(self, codebook: Codebook, sample: Histogram) -> Bool {
@@ -212,6 +220,7 @@ pub spec fn Table.packs_as(self, values: [u16], packed: [u8]) -> Bool {
 }
 
 pub fn Table.pack(self, values: [u16]) -> List<u8> {
+  claim never panics
   claim @packs_as(values, result)
 
   var packed = List.filled(@packed_size(values.size), u8(0))
@@ -249,6 +258,7 @@ pub spec fn Table.is_first_fault(self, problem: UnpackError, packed: [u8], count
 
 // Packed data doesn't say how many values it holds, so the caller has to.
 pub fn Table.unpack(self, packed: [u8], count: Size) -> List<u16> fails UnpackError {
+  claim never panics
   claim if succeeds {
     packed.size == @packed_size(count)
       and result.size == count
