@@ -102,3 +102,24 @@ test "any sample is exact when it's scaled up to the most that floats take" (see
     expect_exact_or_turned_away(ranges_of(points), rng.below(1 << weight))
   }
 }
+
+// The proof of least error assumes that floats are exact on these too.
+test "floats find the same cuts as integers on a thinned copy" (seed: u32) {
+  var rng = random.new(seed)
+  ranges = ranges_of(plain.random_points(edit rng, 3000))
+  thin = ranges.thinned(rng.between(1, 8)) else return
+  for _ in 0..4 {
+    expect_exact_or_turned_away(thin, rng.below(1 << rng.below(45)))
+  }
+}
+
+// Only long ranges stack up many probes.
+test "floats find the same cuts as integers among all 65,536 values" {
+  price = i128(1) << each(0, 12, 24, 36, 44, 48)
+  max_error: u16 = each(9000, 65_535)
+  var rng = random.new(max_error)
+  ranges =
+    ranges_of(List.filled_by(1 << 16, i => Point { value: u16(i), count: rng.below(8), max_error }))
+  var sweep = Sweep.new(ranges) else panic("it's light enough")
+  expect sweep.cheapest_cuts(price) == heavy.cheapest_cuts(ranges, price)
+}
