@@ -54,11 +54,8 @@ pub proof fn decoded_values_pack_to_the_same_bytes(table: Table, values: [u16]) 
 
   spec codes = values.map(value => table.encode(value))
   packed_values_come_back_rounded(table, values)
-  prove every i, code in codes { table.encode(decoded[i]) == code } by {
-    decoded_value_gets_the_same_code(table, code)
-  }
+  prove every i, code in codes { table.encode(decoded[i]) == code }
 
-  prove decoded.map(value => table.encode(value)) == codes
   packing.codes_decide_the_bytes(codes, table.bits, table.pack(decoded), table.pack(values))
 }
 

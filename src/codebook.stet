@@ -142,10 +142,6 @@ simd fn look_up_codes(index: [u32], values: [u16], edit codes: [u16]) {
   simd512.enable()
   var entries = [u32(0); batch_size]
   for at in 0..values.size by batch_size {
-    invariant every i in 0..at {
-      codes[i] == code_in(index[values[i] / block_size], values[i] % block_size)
-    }
-
     size = min(batch_size, values.size - at)
     from = values[at..][..size]
     edit to = codes[at..][..size]

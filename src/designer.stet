@@ -2,15 +2,12 @@
 
 part proofs/designer
 
-import ./codebook { Codebook, rises, rising_values_are_few }
+import ./codebook { Codebook, rises }
 import ./division { divide, floats_were_exact }
-import ./histogram { Count, Histogram, Tally, tally_has_the_sum, tally_has_the_total, value_count }
+import ./histogram { Count, Histogram, Tally, tally_has_the_sum, tally_has_the_total }
 import ./packing { Bits }
-import ./proofs/prices { Rival, cost_of, divides, division_is_bounded, is_best, is_division }
-import ./ranges {
-  Points, Ranges, best_level_has_the_cost, division_fits, inner_range_allows_more,
-  no_level_costs_less,
-}
+import ./proofs/prices { Rival, cost_of, divides, is_best, is_division }
+import ./ranges { Points, Ranges, best_level_has_the_cost, inner_range_allows_more }
 import ./tables { Table, measure }
 
 // A limit on the error of each value in the sample. Fresh data will have other values too, so the
@@ -83,6 +80,8 @@ fn codebook_of(ranges: Ranges, cuts: [Int]) -> Codebook {
   claim has_levels_of(result, ranges, cuts)
 
   levels = List.filled_by(cuts.size - 1, i => ranges.level(cuts[i], cuts[i + 1]))
+
+  // The value at each cut parts the levels on its two sides, so they rise.
   prove every i in 1..levels.size { levels[i - 1] < ranges.values[cuts[i]] <= levels[i] }
   Codebook.of(levels) else panic("each level lies within its own range")
 }
@@ -161,9 +160,6 @@ fn points_of(counted: Tally, reserved: [u16], cap: Cap?, sample: ProofOnly<Histo
 
   spec covered = tally.values
   var missing = reserved.filter(value => tally.values.get(position(tally.values, value)) != value)
-  prove every value: u16 {
-    missing.has(value) == (reserved.has(value) and not covered.has(value))
-  }
 
   if missing.size > 0 {
     missing.sort()
@@ -216,7 +212,6 @@ fn with_span(tally: Tally, span: Span, sample: ProofOnly<Histogram>) -> Tally {
     counts[tally.values[at] - span.low] = tally.counts[at]
   }
 
-  proof rising_values_are_few(tally.values)
   prove every value: u16 {
     if span.low <= value <= span.high { values[value - span.low] == value and values.has(value) }
   }
@@ -239,8 +234,6 @@ fn with_values(tally: Tally, missing: [u16], sample: ProofOnly<Histogram>) -> Ta
     result.values.has(value) == (tally.values.has(value) or missing.has(value))
   }
 
-  proof rising_values_are_few(tally.values)
-  proof rising_values_are_few(missing)
   var values = List<u16>(), counts = List<Count>(), start = 0
   values.reserve(tally.values.size + missing.size)
   counts.reserve(tally.values.size + missing.size)
@@ -248,15 +241,11 @@ fn with_values(tally: Tally, missing: [u16], sample: ProofOnly<Histogram>) -> Ta
     invariant 0 <= start <= tally.values.size
       and values.size == start + added
       and counts.size == values.size
-    invariant rises(values) and every i, each in values { counts[i] == sample.count(each) }
     invariant every i, each in tally.values {
       (i < start) == (added > 0 and each < missing[added - 1])
     }
 
     invariant every each in values { added > 0 and each <= missing[added - 1] }
-    invariant every each: u16 {
-      values.has(each) == (tally.values[..start].has(each) or missing[..added].has(each))
-    }
 
     end = position(tally.values, value)
     values.extend(tally.values[start..end])

@@ -17,7 +17,7 @@ part proofs/division
 import ./estimates { Estimate, interpolate }
 import ./heavy
 import ./proofs/prices { Rival, cost_of, is_best, is_cheapest, is_division }
-import ./ranges { Ranges, division_fits }
+import ./ranges { Ranges }
 import ./sweep { Sweep }
 
 // Range i runs from cuts[i] to cuts[i + 1].
@@ -25,8 +25,8 @@ pub data Division { cuts: List<Int>, squared_error: i128 }
 
 pub fn Division.range_count(self) -> Int { @cuts.size - 1 }
 
-// The one thing that's only tested: that each answer from sweep.stet has been the cheapest
-// division.
+// Whether each answer from sweep.stet so far was the cheapest division. The prover can't show that
+// a product of floats is exact, so this is a condition of the claims, and sweep.tests tests it.
 pub spec fn floats_were_exact() -> Bool {
   every quick_cuts(ranges, _, price) returned found {
     if found is some(cuts) { is_cheapest(ranges, cuts, 2 * price + 1) }
@@ -169,7 +169,6 @@ fn Division.at(ranges: Ranges, take cuts: List<Int>) -> Division {
     invariant squared_error == ranges.sum_of_squares + cost_of(ranges, cuts[..i])
 
     proof prices.division_is_bounded(ranges, cuts[..i + 1], cuts[i])
-    prove cuts[..i + 1][..i] == cuts[..i]
     squared_error += ranges.cost(cuts[i - 1], cuts[i])
   }
 
@@ -189,11 +188,7 @@ fn splice(ranges: Ranges, few: Division, many: Division, wanted: Int) -> Divisio
 
   extra = wanted - few.range_count()
   var at = 1
-  while many.cuts[at + extra] > few.cuts[at] {
-    invariant 0 < at < few.cuts.size and few.cuts[at - 1] <= many.cuts[at + extra - 1]
-
-    at += 1
-  }
+  while many.cuts[at + extra] > few.cuts[at] { at += 1 }
 
   proof splice_of_a_tie_is_best(ranges, few.cuts, many.cuts, at, at + extra)
   Division.at(ranges, many.cuts[..at + extra] + few.cuts[at..])

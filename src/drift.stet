@@ -45,6 +45,5 @@ fn has_grown(designed: Fit, fresh: Fit, tolerance_percent: u32) -> Bool {
   (mean, rest) = (designed.squared_error / designed.count, designed.squared_error % designed.count)
   prove 0 <= mean <= 1 << 32 and 0 <= scale <= 1 << 79
   allowed = mean * scale + rest * scale / designed.count
-  prove allowed * designed.count <= designed.squared_error * scale < (allowed + 1) * designed.count
   100 * fresh.squared_error > allowed
 }

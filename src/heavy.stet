@@ -3,8 +3,8 @@
 
 part proofs/heavy
 
-import ./proofs/prices { Rival, divides, is_cheapest, is_division, is_lower_bound, total_of }
-import ./ranges { Ranges, cost_is_bounded, inner_range_allows_more, quadrangle_inequality }
+import ./proofs/prices { Rival, divides, is_cheapest, is_division, total_of }
+import ./ranges { Ranges, cost_is_bounded, quadrangle_inequality }
 
 // A place for the last range to start, which is the best one known for each end from `first_end`
 // until the next leader's.
@@ -36,18 +36,14 @@ pub fn cheapest_cuts(ranges: Ranges, price: i128) -> List<Int> {
 
     if current + 1 < leaders.size and leaders[current + 1].first_end == end { current += 1 }
     start = leaders[current].start
-    prove is_best_start(ranges, totals, start, end - 1, end) and ranges.is_range(end - 1, end)
-    prove ranges.is_range(start, end) by { prove is_no_worse(ranges, totals, start, end - 1, end) }
     proof cost_is_bounded(ranges, start, end)
     totals[end] = totals[start] + 2 * (ranges.cost(start, end) + price) + 1
     starts[end] = start
-    prove are_least(ranges, 2 * price + 1, totals, starts, end + 1)
     if end < size { challenge(ranges, totals, edit leaders, end) }
   }
 
   var cuts: List<Int> = [size], cut = size
   while cut > 0 {
-    invariant 0 <= cut <= size and cuts.size + cut <= size + 1
     invariant cuts_before(starts, cut) + cuts.reversed() == cuts_before(starts, size) + [size]
     decreases cut
 
@@ -57,7 +53,6 @@ pub fn cheapest_cuts(ranges: Ranges, price: i128) -> List<Int> {
 
   cuts.reverse()
   proof least_totals_give_the_cheapest(ranges, 2 * price + 1, totals, starts)
-  prove cuts == cuts_before(starts, size) + [size]
   cuts
 }
 
@@ -112,12 +107,6 @@ inline fn beats(ranges: Ranges, totals: [i128], later: Int, earlier: Int, end: I
 
   claim never panics
   claim result == is_no_worse(ranges, totals, later, earlier, end)
-
-  proof if ranges.is_range(earlier, end) {
-    inner_range_allows_more(ranges, earlier, later, end, end)
-    cost_is_bounded(ranges, earlier, end)
-    cost_is_bounded(ranges, later, end)
-  }
 
   not ranges.has_level(earlier, end)
     or totals[later] + 2 * ranges.cost(later, end)

@@ -117,16 +117,7 @@ pub fn Histogram.merge(edit self, other: Histogram) fails HistogramFull {
   total = @total_with(other.total)
   @start_counts()
   @total = total
-  spec before = @counts
-  for value, count in other.counts {
-    invariant @counts.size == value_count
-      and @counts.sum() == before.sum() + other.counts[..value].sum()
-    invariant every each in 0..value_count {
-      @counts[each] == before[each] + if each < value { other.counts[each] } else { 0 }
-    }
-
-    @counts[value] += count
-  }
+  for value, count in other.counts { @counts[value] += count }
 }
 
 // In a sample of up to 32,768 values, this looks through them all.
@@ -206,10 +197,8 @@ inline fn Tally.of<T: Plain>(all: [T], count_in: fn(T) -> Int) -> Tally {
 
     invariant size == ones_before(found, block) and 0 <= size <= 64 * block
 
-    spec before = found
     part = all.chunk(block, 64)
     found[block] = masks.bitmask_x64(k => count_in(part[k]) != 0)
-    prove found[..block] == before[..block]
     size += found[block].count_ones()
   }
 
@@ -217,9 +206,6 @@ inline fn Tally.of<T: Plain>(all: [T], count_in: fn(T) -> Int) -> Tally {
   for block in 0..found.size {
     invariant at == ones_before(found, block) and values.size == size and counts.size == size
     invariant 0 <= at <= size and rises(values[..at])
-    invariant every i in 0..at {
-      values[i] < 64 * block and counts[i] == count_in(all[values[i]]) and counts[i] > 0
-    }
 
     invariant every value in 0..64 * block {
       if count_in(all[value]) != 0 { values[..at].has(u16(value)) }
@@ -276,9 +262,7 @@ simd fn occurrences(values: [u16], wanted: u16) -> Count {
   var count: u16 = 0
 
   // The count can't wrap, since the whole sample is smaller than that.
-  for at, value in values {
-    invariant count == values[..at].count_of(wanted)
-
+  for value in values {
     count +%= if value == wanted { 1 } else { 0 }
   }
 
@@ -317,7 +301,6 @@ fn count_each(values: [u16], edit counts: [Int]) {
 
     piece = values[done..].first_items(max_piece)
     add_pairs(count_in_pairs(piece), edit counts)
-    prove values[..done + piece.size] == values[..done] + piece
     done += piece.size
   }
 }
@@ -346,8 +329,6 @@ fn count_in_pairs(values: [u16]) -> List<u32> {
 
   // No count can wrap, since the whole piece is smaller than that.
   for line in 0..whole / 32 {
-    invariant are_pairs_for(pairs, values[..32 * line])
-
     values.prefetch(32 * line + 2048)
     for k in 0..32 {
       invariant are_pairs_for(pairs, values[..32 * line + k])

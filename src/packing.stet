@@ -75,7 +75,6 @@ pub fn pack(codebook: Codebook, bits: Bits, values: [u16], edit packed: [u8]) {
       edit codes = batch[..min(batch_size, grouped - at)]
       codebook.encode_all(values[at..][..codes.size], edit codes)
       put_groups(codes, bits, edit packed[at / 8 * bits..])
-      prove codes == all[at..at + codes.size]
       proof pieces_join(all, bits, before, packed, at, at + codes.size, packed.size)
       at += codes.size
     }
@@ -85,12 +84,6 @@ pub fn pack(codebook: Codebook, bits: Bits, values: [u16], edit packed: [u8]) {
   for index in grouped..values.size {
     invariant every place in 0..8 * packed.size {
       bit_at(packed, place) == (place < index * bits and bit_of_codes(all, bits, place))
-    }
-
-    prove every place in index * bits..(index + 1) * bits {
-      bit_of_codes(all, bits, place) == has_bit(all[index], place - index * bits)
-    } by {
-      place_is_in_code(bits, index, place)
     }
 
     put_code(edit packed, bits, index, codebook.encode(values[index]))
@@ -127,8 +120,6 @@ pub fn unpack(codebook: Codebook, bits: Bits, packed: [u8], edit values: [u16]) 
   }
 
   for index in grouped..values.size {
-    invariant every i in 0..index { codebook.decode(code_in(packed, bits, i)) == values[i] }
-
     values[index] = codebook.decode(code_at(packed, bits, index)) else return index
   }
 
@@ -207,8 +198,6 @@ inline fn put_groups_of(codes: [u16], width: Bits, edit packed: [u8]) {
   claim is_packed(codes, width, packed, codes.size * width)
 
   for group in 0..codes.size / group_size {
-    invariant is_packed(codes, width, packed, group * group_size * width)
-
     spec before = packed
     put_group(codes.chunk(group, group_size), width, edit packed.chunk(group, 4 * width))
     proof pieces_join(
@@ -244,8 +233,6 @@ inline fn get_groups_of(packed: [u8], width: Bits, edit codes: [u16]) {
   claim every i, code in codes { code == code_in(packed, width, i) }
 
   for group in 0..codes.size / group_size {
-    invariant every i in 0..group * group_size { codes[i] == code_in(packed, width, i) }
-
     packed.prefetch(4 * width * group + 2048)
     get_group(packed.chunk(group, 4 * width), width, edit codes.chunk(group, group_size))
     prove every i in group * group_size..(group + 1) * group_size {
@@ -300,7 +287,7 @@ inline fn put_group(codes: [u16], bits: Bits, edit packed: [u8]) {
 
 // Returns which byte of the fours has the given half of a packed byte.
 inline fn source_of(half: Int, bits: Bits) -> Int {
-  claim if 0 <= half < 128 { 0 <= result < 64 } by { cases bits }
+  claim if 0 <= half < 128 { 0 <= result < 64 }
 
   four = min(half / bits, 7)
   min(8 * four + half / 2 - four * bits / 2, 63)
@@ -328,7 +315,6 @@ inline fn get_group(packed: [u8], bits: Bits, edit codes: [u16]) {
     }
 
     row[k] = (low | high) & u16(mask(bits))
-    prove bits == 11 or 13 <= bits <= 15 or shift + bits <= 16 by { cases bits }
     prove row[k] == field_of(bytes[at], bytes[at + 1], byte_at(bytes, at + 2), shift, bits) by bits
   }
 

@@ -72,9 +72,7 @@ pub simd fn Ranges.new(take points: Points) -> Ranges {
     invariant count == counts[at] and sum == sums[at] and lowest == lowest_levels[at]
     invariant count == point_counts[..at].sum() and sum <= 65_535 * count
     invariant sum_of_squares == given.squares_before(at) and 0 <= sum_of_squares <= count << 32
-    invariant runs_up_to(given, counts, sums, lowest_levels, at)
 
-    prove count + point_counts[at] <= max_total
     weight = point_counts[at] * value
     count += point_counts[at]
     sum += weight
@@ -106,10 +104,6 @@ pub simd fn Ranges.new(take points: Points) -> Ranges {
     }
   } by {
     running_limits_are_around(given, counts, sums, lowest_levels, highest_levels, start, end)
-  }
-
-  prove every at in 0..size { lowest_levels[at + 1] <= highest_levels[at] } by {
-    running_limits_are_around(given, counts, sums, lowest_levels, highest_levels, at, at + 1)
   }
 
   Ranges { values, counts, sums, lowest_levels, highest_levels, sum_of_squares, max_width }
@@ -162,7 +156,6 @@ pub inline fn Ranges.level(self, start: Int, end: Int) -> u16 {
 
   // The error grows on both sides of the mean, so the nearest level that's allowed is the best.
   level = center.clamp(@lowest_levels[end], @highest_levels[start])
-  prove @values[start] <= center <= last_before(@values, end)
   prove every other: u16 {
     if @allows(start, end, other) { parabola(count, sum, level) <= parabola(count, sum, other) }
   } by {
@@ -178,7 +171,7 @@ pub inline fn Ranges.cost(self, start: Int, end: Int) -> i128 {
   require 0 <= start < end <= @values.size, @has_level(start, end)
 
   claim never panics
-  claim result == @least_cost(start, end) by { unfold @least_cost(start, end) }
+  claim result == @least_cost(start, end)
 
   proof range_is_sound(self, start, end)
   level = Int(@level(start, end))

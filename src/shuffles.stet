@@ -21,11 +21,7 @@ fn Halves.of(numbers: [u16; max_levels]) -> Halves {
 
   var halves = Halves { low: [[0; row_size]; 4], high: [[0; row_size]; 4] }
   for page in 0..4 {
-    invariant every i in 0..page * row_size { halves.at(i) == numbers[i] }
-
     for k in 0..row_size {
-      invariant every i in 0..page * row_size + k { halves.at(i) == numbers[i] }
-
       halves.low[page][k] = u8.wrap(numbers[page * row_size + k])
       halves.high[page][k] = u8(numbers[page * row_size + k] >> 8)
     }
@@ -174,13 +170,6 @@ inline fn descend(
   var row = 0
   while row < rows {
     invariant 0 <= row <= rows and every later in row..rows { nodes[later] == (old nodes)[later] }
-    invariant every done in 0..row {
-      every k in 0..row_size {
-        if first <= (old nodes)[done][k] < first + count {
-          nodes[done][k] == child_of(bounds, (old nodes)[done][k], lows[done][k], highs[done][k])
-        }
-      }
-    }
 
     var node = [u8(0); row_size]
     for k in 0..row_size { node[k] = nodes[row][k] }

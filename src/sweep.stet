@@ -5,7 +5,7 @@
 // total that's too large to be exact is also too large to be the least.
 
 import cpu/simd512
-import ./ranges { Ranges, range_is_sound }
+import ./ranges { Ranges }
 
 const exact_limit = 1 << 52
 
@@ -43,7 +43,6 @@ pub simd fn Sweep.new(ranges: Ranges) -> Sweep? {
   simd512.enable()
   size = ranges.point_count()
   (count, sum) = (ranges.counts[size], ranges.sums[size])
-  proof range_is_sound(ranges, 0, size)
   center = u16(sum / max(count, 1))
   squares = ranges.sum_of_squares + i128(center) * (center * count - 2 * sum)
   if count > max_count or squares >= exact_limit { return none }
@@ -86,7 +85,6 @@ pub fn Sweep.cheapest_cuts(edit self, price: i128) -> List<Int>? {
 
   var cuts: List<Int> = [@size], cut: Int = @size
   while cut > 0 {
-    invariant 0 <= cut <= @size and cuts.size + cut <= @size + 1
     decreases cut
 
     cut = @starts[cut]
@@ -128,8 +126,6 @@ simd fn fill(columns: Columns, size: Place, price: F64, edit totals: [F64], edit
   var at: Place = 0, first: Place = 0
   while at < size {
     invariant at % lanes == 0 and first <= at < size + lanes and 0 <= depth < probes.size
-    invariant every done in 1..=at { 0 <= starts[done] < done }
-    invariant are_ahead(probes, depth, at, size)
     decreases size + lanes - at
 
     var last = at, end = at + min(at - first, 2 * (size - at + lanes - 1))
@@ -163,6 +159,7 @@ simd fn fill(columns: Columns, size: Place, price: F64, edit totals: [F64], edit
   }
 }
 
+// Each probe is at the end of a later row, and they can only halve the distance so many times.
 spec fn are_ahead(probes: [Probe; 17], depth: Int, at: Int, size: Int) -> Bool {
   0 <= depth <= 14 and every i in 0..depth {
     probes[i].start <= at
@@ -257,8 +254,6 @@ inline fn fill_row(
 
   var best = [infinity; lanes], best_starts = [0; lanes]
   for start in first..last + 1 {
-    invariant every each in best_starts { 0 <= each <= at }
-
     before = totals[start]
     count = columns.counts[start]
     sum = columns.sums[start]

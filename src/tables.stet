@@ -175,11 +175,6 @@ simd fn find_errors(codebook: Codebook, values: [u16], edit errors: [u16]) -> u1
   codebook.decode_all(edit errors)
   var worst: u16 = 0
   for i, value in values {
-    invariant is_worst(codebook, values[..i], worst)
-    invariant every k, each in values {
-      errors[k] == if k < i { codebook.error(each) } else { codebook.round(each) }
-    }
-
     errors[i] = max(value, errors[i]) - min(value, errors[i])
     worst = max(worst, errors[i])
   }

@@ -46,8 +46,6 @@ proof fn one_point_compares(
   claim if codebook.error(value) >= distance { cost >= ranges.cost_at(at, at + 1, level) }
 
   spec count = points.counts[at]
-  unfold cost_before(codebook, points, at + 1)
-  unfold cost_before(codebook, points, at)
   prove cost == count * codebook.squared_error(value) - count * value * value
   prove ranges.cost_at(at, at + 1, level) == count * distance * distance - count * value * value
   squares_keep_order(count, codebook.error(value), distance)
@@ -82,8 +80,6 @@ proof fn nearer_levels_cost_less(
   if start == end { return }
   nearer_levels_cost_less(codebook, points, ranges, start, end - 1, level)
   one_point_compares(codebook, points, ranges, end - 1, level)
-  prove ranges.cost_at(start, end, level)
-    == ranges.cost_at(start, end - 1, level) + ranges.cost_at(end - 1, end, level)
 }
 
 proof fn codebook_is_no_worse(
@@ -99,10 +95,7 @@ proof fn codebook_is_no_worse(
     and suits(codebook, points, cuts[count])
     and cost_before(codebook, points, cuts[count]) <= cost_of(ranges, cuts[..count + 1])
 
-  if count == 0 {
-    unfold cost_before(codebook, points, 0)
-    return
-  }
+  if count == 0 { return }
 
   spec (start, end, level) = (cuts[count - 1], cuts[count], codebook.levels[count - 1])
   codebook_is_no_worse(codebook, points, ranges, cuts, count - 1)
@@ -113,13 +106,8 @@ proof fn codebook_is_no_worse(
     inner_range_allows_more(ranges, start, i, i + 1, end)
   }
 
-  prove every i in start..end {
-    codebook.error(points.values[i]) <= (Int(level) - points.values[i]).abs()
-  }
-
   nearer_levels_cost_less(codebook, points, ranges, start, end, level)
   best_level_has_the_cost(ranges, start, end)
-  prove cuts[..count + 1][..count] == cuts[..count]
 }
 
 // The points beyond a range rule out no level that's within it.
@@ -129,8 +117,6 @@ proof fn near_level_is_allowed(points: Points, ranges: Ranges, start: Int, end: 
 
   claim ranges.allows(start, end, level)
 
-  prove every i in 0..end { points.values[i] - points.max_errors[i] <= level }
-  prove every i in start..points.values.size { points.values[i] + points.max_errors[i] >= level }
   prove every cut in 0..=end { ranges.lowest_levels[cut] <= level }
   prove every left in 0..=points.values.size - start {
     ranges.highest_levels[points.values.size - left] >= level
@@ -165,12 +151,6 @@ spec fn cuts_of(codebook: Codebook, values: [u16], end: Int) -> [Int] {
   }
 }
 
-proof fn codes_rise(codebook: Codebook, low: u16, high: u16) {
-  require low <= high
-
-  claim codebook.encode(low) <= codebook.encode(high) < codebook.levels.size
-}
-
 proof fn run_is_a_range(
   codebook: Codebook,
   points: Points,
@@ -189,10 +169,7 @@ proof fn run_is_a_range(
   // A level that's beyond the run does no better than the run's nearer end.
   spec values = points.values
   spec inside = min(max(level, values[start]), values[end - 1])
-  prove every i in start..end { values[start] <= values[i] <= values[end - 1] }
-  prove every i in start..end { codebook.error(values[i]) >= (Int(inside) - values[i]).abs() }
   near_level_is_allowed(points, ranges, start, end, inside)
-  no_level_costs_less(ranges, start, end, inside)
   nearer_levels_cost_less(codebook, points, ranges, start, end, inside)
 }
 
@@ -205,16 +182,11 @@ proof fn division_is_no_worse(codebook: Codebook, points: Points, ranges: Ranges
   claim divides(ranges, cuts, end) and cost_of(ranges, cuts) <= cost_before(codebook, points, end)
   claim end == 0 or cuts.size - 2 <= codebook.encode(values[end - 1])
 
-  if end == 0 {
-    unfold cost_before(codebook, points, 0)
-    return
-  }
+  if end == 0 { return }
 
   spec start = run_start(codebook, values, end)
   division_is_no_worse(codebook, points, ranges, start)
   run_is_a_range(codebook, points, ranges, start, end, codebook.round(values[end - 1]))
-  if start > 0 { codes_rise(codebook, values[start - 1], values[end - 1]) }
-  prove cuts[..cuts.size - 1] == cuts_of(codebook, values, start)
 }
 
 proof fn points_stand_for_the_sample(
@@ -231,7 +203,6 @@ proof fn points_stand_for_the_sample(
   claim codebook.total_error(sample)
     == cost_before(codebook, points, size) + points.squares_before(size)
 
-  unfold cost_before(codebook, points, size)
   tally_has_the_sum(
     Tally { values: points.values, counts: points.counts },
     sample,
@@ -260,9 +231,6 @@ proof fn codebook_has_a_division(
   spec values = points.values
   points_stand_for_the_sample(sample, reserved, cap, points, codebook)
   division_is_no_worse(codebook, points, ranges, values.size)
-  codes_rise(codebook, 0, values[values.size - 1])
-  spec found = Rival { cuts: cuts_of(codebook, values, values.size) }
-  division_fits(ranges, found)
 }
 
 proof fn no_codebook_has_fewer(
@@ -305,7 +273,6 @@ proof fn division_gives_the_best_codebook(
 
   points_stand_for_the_sample(sample, reserved, cap, points, codebook)
   codebook_is_no_worse(codebook, points, ranges, cuts, cuts.size - 1)
-  prove codebook.total_error(sample) <= cost_of(ranges, cuts) + ranges.sum_of_squares
   if not is_best(ranges, cuts, most) { return }
   prove every other: Codebook {
     if other.levels.size <= most and meets(other, sample, reserved, cap) {

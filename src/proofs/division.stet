@@ -33,11 +33,6 @@ proof fn every_cut_is_best(ranges: Ranges, wanted: Int) {
   claim is_division(ranges, cuts) and is_best(ranges, cuts, wanted)
 
   prices.every_cut_is_cheapest_when_free(ranges, 0)
-  prove every rival: Rival {
-    if is_division(ranges, rival.cuts) { cost_of(ranges, cuts) <= cost_of(ranges, rival.cuts) }
-  } by {
-    prices.is_no_dearer(ranges, cuts, rival.cuts, 0)
-  }
 }
 
 proof fn cheapest_trial_is_right(ranges: Ranges, trial: Trial, wanted: Int) {
@@ -57,16 +52,13 @@ proof fn cheapest_trial_is_right(ranges: Ranges, trial: Trial, wanted: Int) {
   }
 
   prices.division_is_bounded(ranges, cuts, ranges.values.size)
-  division_fits(ranges, Rival { cuts })
   if not is_cheapest(ranges, cuts, halves) { return }
   prices.cheapest_at_both_whole_prices(ranges, cuts, trial.price)
-  prices.cheapest_is_best_of_its_size(ranges, cuts, halves)
   prove every rival: Rival {
     if trial.price == prohibitive_price and is_division(ranges, rival.cuts) {
       cuts.size <= rival.cuts.size
     }
   } by {
-    prices.is_no_dearer(ranges, cuts, rival.cuts, halves)
     prices.division_is_bounded(ranges, rival.cuts, ranges.values.size)
   }
 }
@@ -81,10 +73,7 @@ proof fn free_ranges_save_nothing(ranges: Ranges, trial: Trial) {
   }
 
   prices.every_cut_is_cheapest_when_free(ranges, -2)
-  prices.every_cut_is_cheapest_when_free(ranges, 0)
   if not trial.is_right(ranges) { return }
-  prices.is_no_dearer(ranges, cuts, trial.division.cuts, 0)
-  prices.is_no_dearer(ranges, trial.division.cuts, cuts, 0)
 }
 
 proof fn savings_are_between_the_prices(ranges: Ranges, fewer: Trial, more: Trial) {
@@ -104,11 +93,9 @@ proof fn savings_are_between_the_prices(ranges: Ranges, fewer: Trial, more: Tria
   }
 
   if not (fewer.is_right(ranges) and more.is_right(ranges)) { return }
-  prices.is_no_dearer(ranges, few, many, 2 * fewer.price)
   prices.is_no_dearer(ranges, many, few, 2 * more.price + 2)
   prove extra * (more.price + 1) <= saving <= extra * fewer.price
   prove if saving == extra * fewer.price { are_tied_at(ranges, few, many, fewer.price) }
-  prove if saving == extra * (more.price + 1) { are_tied_at(ranges, few, many, more.price + 1) }
 }
 
 proof fn splice_of_a_tie_is_best(ranges: Ranges, few: [Int], many: [Int], i: Int, j: Int) {
@@ -120,14 +107,10 @@ proof fn splice_of_a_tie_is_best(ranges: Ranges, few: [Int], many: [Int], i: Int
   claim if are_tied(ranges, few, many) { is_best(ranges, cuts, cuts.size - 1) }
 
   prices.tails_can_swap(ranges, few, many, i, j)
-  prices.division_is_bounded(ranges, cuts, ranges.values.size)
   prove every price: i128 {
     if are_tied_at(ranges, few, many, price) { is_best(ranges, cuts, cuts.size - 1) }
   } by {
-    unfold are_tied_at(ranges, few, many, price)
-    prices.is_no_dearer(ranges, few, cuts, 2 * price)
     prices.is_no_dearer(ranges, many, few[..i] + many[j..], 2 * price)
-    prove prices.total_of(ranges, cuts, 2 * price) == prices.total_of(ranges, few, 2 * price)
     prices.cheapest_is_best_of_its_size(ranges, cuts, 2 * price)
   }
 }

@@ -105,7 +105,6 @@ proof fn starts_give_the_total(
 
   if end > 0 {
     starts_give_the_total(ranges, halves, totals, starts, starts[end])
-    prove cuts[..cuts.size - 1] == cuts_before(starts, starts[end]) + [starts[end]]
   }
 }
 
@@ -126,7 +125,6 @@ proof fn no_division_has_less(
 
   if cuts.size > 1 {
     spec start = cuts[cuts.size - 2]
-    prove ranges.is_range(start, end) and is_no_worse(ranges, totals, starts[end], start, end)
     no_division_has_less(ranges, halves, totals, starts, cuts[..cuts.size - 1], start)
   }
 }
@@ -148,6 +146,4 @@ proof fn least_totals_give_the_cheapest(
   } by {
     no_division_has_less(ranges, halves, totals, starts, rival.cuts, size)
   }
-
-  unfold is_lower_bound(ranges, totals[size], halves)
 }

@@ -8,9 +8,6 @@ proof fn adds_its_size(before: [Int], after: [Int], values: [u16]) {
 
   if values.last() is some(last) {
     adds_its_size(before, after.with_item_at(last, after[last] - 1), values[..values.size - 1])
-  } else {
-    prove every i in 0..value_count { after[u16(i)] == before[u16(i)] }
-    prove after == before
   }
 }
 
@@ -112,5 +109,4 @@ pub proof fn tally_has_the_total(tally: Tally, sample: Histogram) {
   tally_has_the_sum(tally, sample, _ => 1)
   prove tally.counts.sum() == tally.sum_before(tally.values.size, _ => 1)
   if sample.counts.is_empty() { values_have_the_sum(sample.listed, sample, _ => 1) }
-  prove sample.sum(_ => 1) == sample.total
 }

@@ -1,36 +1,12 @@
 part of packing
 
-proof fn bits_of_field(low: u8, middle: u8, high: u8, shift: Int, bits: Bits, bit: Int) {
-  require 0 <= shift < 8, 0 <= bit < 16
-
-  spec byte = if shift + bit < 8 { low } else if shift + bit < 16 { middle } else { high }
-  claim has_bit(field_of(low, middle, high, shift, bits), bit)
-    == (bit < bits and has_bit(byte, (shift + bit) % 8)) by bits
-}
-
 proof fn bits_of_code(packed: [u8], bits: Bits, index: Int) {
   require index >= 0
 
-  spec at = index * bits / 8
   claim every bit in 0..16 {
     has_bit(code_in(packed, bits, index), bit)
       == (bit < bits and bit_at(packed, index * bits + bit))
-  } by {
-    bits_of_field(
-      byte_at(packed, at),
-      byte_at(packed, at + 1),
-      byte_at(packed, at + 2),
-      index * bits % 8,
-      bits,
-      bit,
-    )
   }
-}
-
-proof fn same_bits_are_equal(a: u16, b: u16) {
-  require every bit in 0..16 { has_bit(a, bit) == has_bit(b, bit) }
-
-  claim a == b by bits
 }
 
 // Every eighth code starts on a byte, so packed data can be cut there.
@@ -42,13 +18,6 @@ proof fn slice_has_the_code(packed: [u8], bits: Bits, skipped: Int, end: Int, in
   claim code_in(slice, bits, index) == code_in(packed, bits, skipped + index)
 
   bits_of_code(slice, bits, index)
-  bits_of_code(packed, bits, skipped + index)
-  prove (skipped + index) * bits == 8 * (skipped / 8 * bits) + index * bits
-  prove every bit in 0..bits {
-    bit_at(slice, index * bits + bit) == bit_at(packed, (skipped + index) * bits + bit)
-  }
-
-  same_bits_are_equal(code_in(slice, bits, index), code_in(packed, bits, skipped + index))
 }
 
 proof fn place_is_in_code(bits: Bits, index: Int, place: Int) {
@@ -78,13 +47,11 @@ proof fn pieces_join(
 
   claim is_packed(codes, bits, after, end * bits)
 
-  prove start * bits == 8 * start_byte
   prove every place in start * bits..end * bits {
     bit_at(after, place) == bit_of_codes(codes, bits, place)
   } by {
     spec inner = place - start * bits
     place_is_in_code(bits, start + inner / bits, place)
-    prove bit_at(after[start_byte..end_byte], inner) == bit_of_codes(codes[start..end], bits, inner)
   }
 }
 
@@ -127,9 +94,8 @@ proof fn source_has_the_bit(codes: [u16], bits: Bits, half: Int, place: Int) {
 
   spec k = half / bits
   spec byte = half / 2 - k * bits / 2
-  prove 0 <= k < 8 and 0 <= byte < 8 and source == 8 * k + byte by { cases bits }
+  prove 0 <= k < 8 and 0 <= byte < 8 and source == 8 * k + byte
   bit_of_byte(four_at(codes, bits, k), byte, place % 8)
-  prove 8 * byte + place % 8 - 4 * k * bits % 8 == place - 4 * k * bits
   bit_of_four(codes, bits, k, 8 * byte + place % 8, place)
 }
 
@@ -148,13 +114,6 @@ proof fn bit_of_four(codes: [u16], bits: Bits, k: Int, bit: Int, place: Int) {
 
   spec (a, b, c, d) = (codes[4 * k], codes[4 * k + 1], codes[4 * k + 2], codes[4 * k + 3])
   bit_of_joined_four(a, b, c, d, bits, 4 * k * bits % 8, bit)
-  prove every index in 4 * k..4 * k + 4 {
-    if index * bits <= place < (index + 1) * bits {
-      bit_of_codes(codes, bits, place) == has_bit(codes[index], place - index * bits)
-    }
-  } by {
-    place_is_in_code(bits, index, place)
-  }
 }
 
 pub proof fn packed_code_reads_back(codes: [u16], bits: Bits, packed: [u8], index: Int) {
@@ -166,11 +125,7 @@ pub proof fn packed_code_reads_back(codes: [u16], bits: Bits, packed: [u8], inde
   bits_of_code(packed, bits, index)
   prove every bit in 0..bits {
     bit_at(packed, index * bits + bit) == has_bit(codes[index], bit)
-  } by {
-    place_is_in_code(bits, index, index * bits + bit)
   }
-
-  same_bits_are_equal(code_in(packed, bits, index), codes[index])
 }
 
 pub proof fn codes_decide_the_bytes(codes: [u16], bits: Bits, a: [u8], b: [u8]) {
@@ -184,8 +139,6 @@ pub proof fn codes_decide_the_bytes(codes: [u16], bits: Bits, a: [u8], b: [u8]) 
     prove every bit in 0..8 { has_bit(a[at], bit) == has_bit(b[at], bit) } by {
       prove bit_at(a, 8 * at + bit) == bit_at(b, 8 * at + bit)
     }
-
-    same_bits_are_equal(a[at], b[at])
   }
 }
 

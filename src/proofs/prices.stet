@@ -54,23 +54,12 @@ pub proof fn is_no_dearer(ranges: Ranges, cuts: [Int], other: [Int], halves: Int
   require is_cheapest(ranges, cuts, halves), is_division(ranges, other)
 
   claim total_of(ranges, cuts, halves) <= total_of(ranges, other, halves)
-
-  unfold is_lower_bound(ranges, total_of(ranges, cuts, halves), halves)
-  prove is_division(ranges, Rival { cuts: other }.cuts)
 }
 
 pub proof fn cheapest_is_best_of_its_size(ranges: Ranges, cuts: [Int], halves: Int) {
   require is_cheapest(ranges, cuts, halves), halves >= 0
 
   claim is_best(ranges, cuts, cuts.size - 1)
-
-  prove every rival: Rival {
-    if is_division(ranges, rival.cuts) and rival.cuts.size <= cuts.size {
-      cost_of(ranges, cuts) <= cost_of(ranges, rival.cuts)
-    }
-  } by {
-    is_no_dearer(ranges, cuts, rival.cuts, halves)
-  }
 }
 
 pub proof fn division_is_bounded(ranges: Ranges, cuts: [Int], end: Int) {
@@ -95,8 +84,6 @@ proof fn costs_join(ranges: Ranges, front: [Int], back: [Int]) {
       + ranges.least_cost(front[front.size - 1], back[0])
       + cost_of(ranges, back)
 
-  prove (front + back)[..front.size + back.size - 1] == front + back[..back.size - 1]
-
   if back.size > 1 { costs_join(ranges, front, back[..back.size - 1]) }
 }
 
@@ -112,11 +99,12 @@ pub proof fn tails_can_swap(ranges: Ranges, few: [Int], many: [Int], i: Int, j: 
     <= cost_of(ranges, few) + cost_of(ranges, many)
 
   quadrangle_inequality(ranges, few[i - 1], many[j - 1], many[j], few[i])
-  costs_join(ranges, many[..j], few[i..])
-  costs_join(ranges, few[..i], many[j..])
+
+  // Every range but the two at the crossing is in both pairs of divisions.
   costs_join(ranges, few[..i], few[i..])
   costs_join(ranges, many[..j], many[j..])
-  prove few[..i] + few[i..] == few and many[..j] + many[j..] == many
+  costs_join(ranges, many[..j], few[i..])
+  costs_join(ranges, few[..i], many[j..])
 }
 
 // Finds a place to swap tails, from `at` on, that gives `few` one more range.
@@ -142,14 +130,12 @@ proof fn no_rival_gains_by_rounding(ranges: Ranges, cuts: [Int], other: [Int], p
   spec extra = other.size - cuts.size
   claim cost_of(ranges, cuts) <= cost_of(ranges, other) + price * extra + min(extra, 0)
 
-  is_no_dearer(ranges, cuts, other, 2 * price + 1)
   if extra.abs() <= 1 { return }
   spec (few, many) = if extra > 0 { (cuts, other) } else { (other, cuts) }
   spec at = crossing(few, many, 1)
   tails_can_swap(ranges, few, many, at, at + 1)
   spec (first, second) = (many[..at + 1] + few[at..], few[..at] + many[at + 1..])
   spec (near, far) = if extra > 0 { (first, second) } else { (second, first) }
-  prove near.size == cuts.size + extra.sign() and far.size == other.size - extra.sign()
   no_rival_gains_by_rounding(ranges, cuts, near, price)
   no_rival_gains_by_rounding(ranges, cuts, far, price)
 }
@@ -167,9 +153,6 @@ pub proof fn cheapest_at_both_whole_prices(ranges: Ranges, cuts: [Int], price: I
   } by {
     no_rival_gains_by_rounding(ranges, cuts, rival.cuts, price)
   }
-
-  unfold is_lower_bound(ranges, total_of(ranges, cuts, 2 * price), 2 * price)
-  unfold is_lower_bound(ranges, total_of(ranges, cuts, 2 * price + 2), 2 * price + 2)
 }
 
 proof fn every_cut_costs_least(ranges: Ranges, cuts: [Int], end: Int) {
@@ -180,12 +163,10 @@ proof fn every_cut_costs_least(ranges: Ranges, cuts: [Int], end: Int) {
 
   if cuts.size < 2 { return }
   spec (front, start) = (cuts[..cuts.size - 1], cuts[cuts.size - 2])
-  prove ranges.is_range(start, end) and range_list(0, end + 1)[..end] == range_list(0, end)
   if start == end - 1 {
     every_cut_costs_least(ranges, front, start)
   } else {
     cutting_costs_nothing(ranges, start, end - 1, end)
-    costs_join(ranges, front, [end - 1])
     every_cut_costs_least(ranges, front + [end - 1], end - 1)
   }
 }
@@ -203,8 +184,5 @@ pub proof fn every_cut_is_cheapest_when_free(ranges: Ranges, halves: Int) {
     }
   } by {
     every_cut_costs_least(ranges, rival.cuts, size)
-    division_is_bounded(ranges, rival.cuts, size)
   }
-
-  unfold is_lower_bound(ranges, total_of(ranges, cuts, halves), halves)
 }

@@ -40,9 +40,6 @@ pub proof fn range_is_sound(ranges: Ranges, start: Int, end: Int) {
   claim 0 <= ranges.sums[end] - ranges.sums[start] <= 65_535 * count
   claim ranges.lowest_levels[start] <= ranges.lowest_levels[end] <= last
   claim first <= ranges.highest_levels[start] <= ranges.highest_levels[end]
-
-  unfold has_mean_inside(ranges.values, ranges.counts, ranges.sums, start, end)
-  unfold has_limits_around(ranges.values, ranges.lowest_levels, ranges.highest_levels, start, end)
 }
 
 pub spec fn Ranges.is_of(self, points: Points) -> Bool {
@@ -99,11 +96,8 @@ proof fn running_sums_have_the_mean(
 
   claim has_mean_inside(points.values, counts, sums, start, end)
 
-  unfold has_mean_inside(points.values, counts, sums, start, end)
-  prove points.values[start] <= points.values[end - 1] <= last_before(points.values, end)
   if start < end - 1 {
     running_sums_have_the_mean(points, counts, sums, lowest, start, end - 1)
-    unfold has_mean_inside(points.values, counts, sums, start, end - 1)
   }
 }
 
@@ -121,10 +115,8 @@ proof fn running_limits_are_around(
 
   claim has_limits_around(points.values, lowest, highest, start, end)
 
-  unfold has_limits_around(points.values, lowest, highest, start, end)
   if start < end - 1 {
     running_limits_are_around(points, counts, sums, lowest, highest, start, end - 1)
-    unfold has_limits_around(points.values, lowest, highest, start, end - 1)
   }
 }
 
@@ -149,6 +141,7 @@ proof fn midpoint_decides(count: Int, sum: Int, low: Int, high: Int) {
     parabola(count, sum, low) >= parabola(count, sum, high)
   }
 
+  // The difference has two factors, and the second gives its sign.
   prove parabola(count, sum, high) - parabola(count, sum, low)
     == (high - low) * ((low + high) * count - 2 * sum)
 }
@@ -157,16 +150,12 @@ pub proof fn best_level_has_the_cost(ranges: Ranges, start: Int, end: Int) {
   require ranges.is_range(start, end)
 
   claim ranges.least_cost(start, end) == ranges.cost_at(start, end, ranges.level(start, end))
-
-  unfold ranges.least_cost(start, end)
 }
 
 pub proof fn no_level_costs_less(ranges: Ranges, start: Int, end: Int, level: u16) {
   require ranges.allows(start, end, level)
 
   claim ranges.least_cost(start, end) <= ranges.cost_at(start, end, level)
-
-  best_level_has_the_cost(ranges, start, end)
 }
 
 pub proof fn inner_range_allows_more(ranges: Ranges, a: Int, b: Int, c: Int, d: Int) {
@@ -174,9 +163,6 @@ pub proof fn inner_range_allows_more(ranges: Ranges, a: Int, b: Int, c: Int, d: 
 
   claim ranges.highest_levels[a] <= ranges.highest_levels[b]
     and ranges.lowest_levels[c] <= ranges.lowest_levels[d]
-
-  if a < b { range_is_sound(ranges, a, b) }
-  if c < d { range_is_sound(ranges, c, d) }
 }
 
 pub proof fn cost_is_bounded(ranges: Ranges, start: Int, end: Int) {
@@ -185,17 +171,7 @@ pub proof fn cost_is_bounded(ranges: Ranges, start: Int, end: Int) {
   spec count = ranges.counts[end] - ranges.counts[start]
   claim -(count << 33) <= ranges.least_cost(start, end) <= count << 32
 
-  best_level_has_the_cost(ranges, start, end)
   range_is_sound(ranges, start, end)
-  parabola_is_bounded(count, ranges.sums[end] - ranges.sums[start], ranges.level(start, end))
-}
-
-proof fn parabola_is_bounded(count: Int, sum: Int, level: u16) {
-  require 0 <= sum <= 65_535 * count
-
-  claim -(count << 33) <= parabola(count, sum, level) <= count << 32
-
-  prove 0 <= level * count <= 65_535 * count
 }
 
 // The two overlapping ranges can take the two nested ones' levels, and do no worse. The points
@@ -211,27 +187,16 @@ pub proof fn quadrangle_inequality(ranges: Ranges, a: Int, b: Int, c: Int, d: In
   inner_range_allows_more(ranges, a, b, c, d)
   if a == b or c == d { return }
   spec (outer, inner) = (ranges.level(a, d), ranges.level(b, c))
-  best_level_has_the_cost(ranges, a, d)
   best_level_has_the_cost(ranges, b, c)
   no_level_costs_less(ranges, a, c, outer)
   no_level_costs_less(ranges, b, d, outer)
   no_level_costs_less(ranges, a, c, min(outer, inner))
   no_level_costs_less(ranges, b, d, max(outer, inner))
-  costs_add_up(ranges, a, b, c, d, outer)
-  costs_add_up(ranges, a, b, c, d, inner)
   if outer <= inner {
     one_side_gains(ranges, b, c, d, outer, inner)
   } else {
     one_side_gains(ranges, a, b, c, inner, outer)
   }
-}
-
-proof fn costs_add_up(ranges: Ranges, a: Int, b: Int, c: Int, d: Int, level: Int) {
-  require 0 <= a <= b <= c <= d <= ranges.values.size
-
-  claim ranges.cost_at(a, c, level) == ranges.cost_at(a, b, level) + ranges.cost_at(b, c, level)
-  claim ranges.cost_at(b, d, level) == ranges.cost_at(b, c, level) + ranges.cost_at(c, d, level)
-  claim ranges.cost_at(a, d, level) == ranges.cost_at(a, c, level) + ranges.cost_at(c, d, level)
 }
 
 proof fn one_side_gains(ranges: Ranges, start: Int, cut: Int, end: Int, low: Int, high: Int) {
@@ -242,7 +207,6 @@ proof fn one_side_gains(ranges: Ranges, start: Int, cut: Int, end: Int, low: Int
 
   spec (counts, sums) = (ranges.counts, ranges.sums)
   if low + high < 2 * ranges.values[cut] {
-    range_is_sound(ranges, cut, end)
     midpoint_decides(counts[end] - counts[cut], sums[end] - sums[cut], low, high)
   } else {
     range_is_sound(ranges, start, cut)
@@ -259,10 +223,7 @@ pub proof fn cutting_costs_nothing(ranges: Ranges, start: Int, cut: Int, end: In
   spec level = ranges.level(start, end)
   range_is_sound(ranges, start, cut)
   range_is_sound(ranges, cut, end)
-  best_level_has_the_cost(ranges, start, end)
-  no_level_costs_less(ranges, start, cut, level)
   no_level_costs_less(ranges, cut, end, level)
-  costs_add_up(ranges, start, cut, end, end, level)
 }
 
 // Whether each range would have no level if it took one more point.

@@ -79,7 +79,7 @@ pub spec fn Shuffles.code_of(self, value: u16) -> u8 {
 pub proof fn search_finds_the_code(shuffles: Shuffles, levels: [u16], value: u16, code: Int) {
   require shuffles.is_for(levels), rises(levels), is_code_for(levels, code, value)
 
-  claim shuffles.code_of(value) == code by { cases shuffles.depth }
+  claim shuffles.code_of(value) == code
 
   search_stays_above_the_leaf(shuffles, levels, value, code, shuffles.depth)
 }
@@ -100,16 +100,12 @@ proof fn search_stays_above_the_leaf(
   if steps > 0 {
     search_stays_above_the_leaf(shuffles, levels, value, code, steps - 1)
     spec node = shuffles.node_of(value, steps - 1)
-    spec split = split_under(code, depth, steps - 1)
     split_picks_the_child(code, depth, steps - 1)
-    prove node == node_below(split, depth)
-    prove (value > bound_below(levels, split)) == (code >= split)
     halves_compare_as_wholes(
       value,
       byte_at(shuffles.bounds.low, node),
       byte_at(shuffles.bounds.high, node),
     )
-    prove shuffles.node_of(value, steps) == u8.wrap(2 * node + Int(code >= split))
   }
 }
 
@@ -131,12 +127,9 @@ proof fn split_picks_the_child(code: Int, depth: Int, steps: Int) {
   require 0 <= steps < depth <= 8, 0 <= code < 1 << depth
 
   spec split = split_under(code, depth, steps)
-  claim 0 < split < 1 << depth by { cases depth, steps }
+  claim 0 < split < 1 << depth
   claim node_below(split, depth) == ancestor(code, depth, steps) by bits
-  claim ancestor(code, depth, steps + 1)
-      == 2 * ancestor(code, depth, steps) + Int(code >= split) by {
-    cases depth, steps
-  }
+  claim ancestor(code, depth, steps + 1) == 2 * ancestor(code, depth, steps) + Int(code >= split)
 }
 
 proof fn nodes_differ(a: Int, b: Int, depth: Int) {
