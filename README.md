@@ -42,21 +42,38 @@ demo/main.stet is a fuller example. Build and run it with `stet run demo/main.st
 **Design from a large sample,** with a few thousand values for each level. A table fits a small sample's accidents, so it does worse on more data from the same source, and the drift check will say so.
 
 ## What's proved
-For every table, designed or loaded (proved.stet):
-- Encoding and then decoding a value gives its nearest level, and the code fits the width.
-- A larger input never decodes to a smaller output.
-- Encoding a decoded value gives the same code again.
+**Designing** (compand.stet):
+- Each reserved value comes back exactly, and each value that the cap covers comes back within it.
+- A request is refused only if its sample is empty, or no table of that width could meet its constraints. No table could meet them with fewer levels than `:too_few_bits` gives.
+- Every call ends.
+- *If the pass in floats gave exact answers,* then no table of that width has less squared error under the same constraints, and the call doesn't panic. That condition is only tested. The rest of the design is proved, including the pass in integers that takes over for a heavy sample.
 
-No bytes can make `from_bytes` panic, and the drift check's comparison of two mean errors is exact.
+**Packing,** for every table, designed or loaded, at every width and length (proved.stet, src/tables.stet):
+- A value comes back as its nearest level, whether by `encode` and `decode`, or by `pack` and then `unpack` or `value_at`.
+- A larger input never decodes to a smaller output.
+- Packing decoded values again gives the same bytes.
+- Packed data has the layout under Formats. `unpack` refuses just the wrong size or an unused code, and names the first such code. No data can make it or `value_at` panic.
+- `pack_into` and `unpack_into` give the same answers, whatever their buffers held.
+
+**Saving** (proved.stet, src/portable.stet):
+- A saved table has the layout under Formats, and loads as the same table.
+- `from_bytes` accepts only that layout, with the right checksum, and no bytes can make it panic.
+
+**Counting and drift** (src/histogram.stet, src/tables.stet):
+- A histogram's counts and total are exact, however it's built. It refuses only what would take it past its limit, and then stays as it was.
+- A fit has the data's exact size, squared error and worst error.
+- The drift check says `:over_cap` just when a fresh value misses the cap, and `:suits` just when none does and the mean squared error is within the tolerance.
+
+The lemmas are in src/proofs/. For why the design has the least error, start with prices.stet there.
 
 ## What's checked on every call
-Before `design` returns, it checks that each reserved value comes back exactly, and that each value that the cap covers is within it. It would panic if one weren't.
+`design` checks that the cuts from each pass divide the sample into ranges that can meet the constraints, and that the passes' errors are consistent with their prices. It's proved that either check can fail only after a wrong answer from the pass in floats, and `design` then panics. They wouldn't notice every division that's allowed but isn't the best.
 
 ## What's only tested
-- **That no other division has less error,** and that `design` refuses only constraints that can't be met. Small samples are compared with every division and every table, and samples of 1,000 different values with the textbook dynamic program. Those that span all 65,536 values are compared with a formula, or with their mirror image. The pass in floats is compared with the one in integers, and the search that guesses prices with one that doesn't, cut for cut.
-- **That the bulk packers agree with `encode` and `decode`,** which is what carries the proved rules over to packed bytes. They're compared with a bit-by-bit packer at every width, and their codes with a walk along the levels for every value.
-- That a saved table loads unchanged, and a damaged one is refused.
-- Counting a sample, and measuring the errors that the drift check compares.
+- **That the pass in floats is exact** (src/sweep.stet). It's compared with the proved pass in integers, cut for cut: on random samples and their thinned copies, on all 65,536 values, and on both sides of its limits on size, variance and price. Whole designs are also compared with every division, every table, the textbook dynamic program, a formula and their mirror image.
+- That the number of levels in `:too_few_bits` is enough, and that guessing prices doesn't change which of several equally good tables is chosen.
+- That the checksum notices damage. The tests flip each bit of a saved table.
+- The drift check's default tolerance, the numbers in its answers, and `==` on histograms.
 
 ## Speed
 The design is exact. It takes a few passes over the sample's different values, however many levels there are (src/division.stet). A pass uses vectors of floats while those hold its totals exactly, and otherwise 128-bit integers, which are several times slower. The change comes when the sample's size times its variance nears 2^52, or its size passes 2^34.
