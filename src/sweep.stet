@@ -2,7 +2,7 @@
 //
 // It works in floats, since vectors can divide those, but it's still exact. Each total that's kept
 // is a multiple of a half below 2^52, and a sample that's too heavy for that is turned away. A
-// total that's too large to be exact is also too large to be the least.
+// total that's too large to be exact is also too large to be the least, except in a Probe.
 
 import cpu/simd512
 import ./ranges { Ranges }
@@ -101,6 +101,10 @@ type Columns { counts: [F64], sums: [F64], lows: [F64], highs: [F64] }
 type Place = Int where 0 <= it <= 1 << 17
 
 // The best start for a range that ends at `end`, of those up to `checked`.
+//
+// All of those can have totals that are too large to be exact. But each is rounded just once, which
+// can only turn a loss into a tie, and a tie goes to the later start. So `start` is never too
+// early.
 data Probe { end: Place, checked: Place, start: Place, total: F64 }
 
 // With this many starts to choose from, or fewer, it's quicker to try them all than to narrow them.

@@ -103,6 +103,43 @@ test "any sample is exact when it's scaled up to the most that floats take" (see
   }
 }
 
+// A probe's range takes in both the reserved value and the huge count, so its totals are rounded by
+// far more than they differ.
+test "a probe that's too heavy to be exact doesn't rule out the best start" (seed: u32) {
+  var rng = random.new(seed)
+  size = rng.between(60, 200)
+  reserved = size - rng.between(1, 40)
+  light = List.filled_by(size, i => Point {
+    value: u16(i),
+    count: rng.below(4),
+    max_error: if i == reserved { 0 } else { 65_535 },
+  })
+
+  huge = Point { value: 65_535, count: rng.between(1 << 32, 1 << 33), max_error: 65_535 }
+  ranges = ranges_of(light + [huge])
+  var sweep = Sweep.new(ranges) else panic("it's light enough")
+  for weight in 8..18 {
+    price = i128(rng.below(1 << weight))
+    expect sweep.cheapest_cuts(price) == heavy.cheapest_cuts(ranges, price)
+  }
+}
+
+// The mean is within 2^-34 of a half. One range's error is `count` at the nearer level, and 1 more
+// at the other.
+test "the largest sample's mean rounds to the right side of a half" {
+  count = (1 << 33) - 1
+  heavier = each(0, 1)
+  ranges = ranges_of(List.filled_by(2, i => Point {
+    value: u16(i),
+    count: count + Int(i == heavier),
+    max_error: 65_535,
+  }))
+
+  var sweep = Sweep.new(ranges) else panic("it's light enough")
+  expect sweep.cheapest_cuts(count - 1) == [0, 1, 2]
+  expect sweep.cheapest_cuts(count) == [0, 2]
+}
+
 // The proof of least error assumes that floats are exact on these too.
 test "floats find the same cuts as integers on a thinned copy" (seed: u32) {
   var rng = random.new(seed)
