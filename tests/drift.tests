@@ -67,3 +67,10 @@ test "by default, the mean squared error may double and no more" {
   fresh.add([1002])
   expect table.check_drift(fresh) is :error_grew(_)
 }
+
+test "a small error isn't reported as none" {
+  table = design(Histogram.of([0, 10]), 1)
+  var fresh = Histogram.of([11])
+  fresh.add_count(0, 999)
+  expect "{table.check_drift(fresh)}" == "the mean squared error has grown to 0.001"
+}
