@@ -74,3 +74,16 @@ test "a small error isn't reported as none" {
   fresh.add_count(0, 999)
   expect "{table.check_drift(fresh)}" == "the mean squared error has grown to 0.001"
 }
+
+type Scale = Int where 0 <= it <= 46
+type Miss = u16 where it > 0
+
+test "a report gives the error to within 1%, however large or small" (scale: Scale, miss: Miss) {
+  var fresh = Histogram.of([miss])
+  fresh.add_count(0, (1 << scale) - 1)
+  mean = F64(Int(miss) * miss) / F64(1 << scale)
+  report = "{design(Histogram.of([0]), 1).check_drift(fresh)}"
+  expect report.words().last() is some(word)
+    and word.to_float() is some(shown)
+    and (shown - mean).abs() <= mean / 100.0
+}
