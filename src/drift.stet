@@ -10,7 +10,11 @@ pub Drift is Shown {
     match self {
       :suits => "the data still suits the table"
       :over_cap(worst) => "a value is off by {worst}, which is over the cap"
-      :error_grew(mean) => "the mean squared error has grown to {mean.to_fixed(2)}"
+      :error_grew(mean) => {
+        // Two places could hide all of a small error.
+        shown = if mean < 1.0 { mean.without_exponent() } else { mean.to_fixed(2) }
+        "the mean squared error has grown to {shown}"
+      }
     }
   }
 }
