@@ -58,6 +58,7 @@ demo/main.stet is a fuller example. Build and run it with `stet run demo/main.st
 **Saving** (proved.stet, src/portable.stet):
 - A saved table has the layout under Formats, and loads as the same table.
 - `from_bytes` accepts only that layout, with the right checksum, and no bytes can make it panic.
+- A saved table with any one byte changed is refused.
 
 **Counting and drift** (src/histogram.stet, src/tables.stet):
 - A histogram's counts and total are exact, however it's built. It refuses only what would take it past its limit, and then stays as it was.
@@ -72,7 +73,7 @@ The lemmas are in src/proofs/. For why the design has the least error, start wit
 ## What's only tested
 - **That the pass in floats is exact** (src/sweep.stet). It's compared with the proved pass in integers, cut for cut: on random samples and their thinned copies, on all 65,536 values, and on both sides of its limits on size, variance and price. Whole designs are also compared with every division, every table, the textbook dynamic program, a formula and their mirror image.
 - That the number of levels in `:too_few_bits` is enough, and that guessing prices doesn't change which of several equally good tables is chosen.
-- That the checksum notices damage. The tests flip each bit of a saved table.
+- Which reason `from_bytes` gives for a refusal.
 - The drift check's default tolerance, the numbers in its answers, and `==` on histograms.
 
 ## Speed

@@ -2,6 +2,7 @@
 import ./compand { Cap, Histogram, Table }
 import ./src/designer { meets_constraints }
 import ./src/packing
+import ./src/portable
 
 pub proof fn larger_input_never_decodes_smaller(table: Table, smaller: u16, larger: u16) {
   require smaller <= larger
@@ -78,6 +79,18 @@ pub proof fn packed_reserved_value_comes_back_exactly(
 
 pub proof fn saved_table_loads_as_the_same_table(table: Table) {
   claim Table.from_bytes(table.to_bytes()) == table
+}
+
+pub fn changed_byte_is_refused(table: Table, at: Size, byte: u8) -> Bool {
+  require table.to_bytes().get(at) is some(saved) and byte != saved
+
+  claim result
+
+  var bytes = table.to_bytes()
+  proof portable.changed_byte_is_no_table(table, bytes, at, byte)
+  bytes[at] = byte
+  _ = Table.from_bytes(bytes) catch _ { return true }
+  false
 }
 
 pub proof fn equal_tables_work_alike(a: Table, b: Table, value: u16) {

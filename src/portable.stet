@@ -114,6 +114,21 @@ fn load_fit(header: [u8]) -> Fit? {
   Fit { count: Int(count), squared_error, worst_error }
 }
 
+pub proof fn changed_byte_is_no_table(table: Table, bytes: [u8], at: Int, byte: u8) {
+  require is_saved_as(table, bytes), 0 <= at < bytes.size, byte != bytes[at]
+
+  spec changed = bytes.with_item_at(at, byte)
+  claim every other: Table { not is_saved_as(other, changed) }
+
+  spec end = bytes.size - checksum_size
+  if at < end {
+    prove changed[..end] == bytes[..end].with_item_at(at, byte)
+    crc.crc32_shows_change(0, bytes[..end], at, byte)
+  } else {
+    prove changed[..end] == bytes[..end]
+  }
+}
+
 proof fn halves_join(high: u64, low: u64) {
   spec joined = (i128(high) <<% 64) | low
   claim if high < 1 << 63 { joined == low + (high << 64) } else { joined < 0 } by bits
