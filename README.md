@@ -61,7 +61,7 @@ demo/main.stet is a fuller example. Build and run it with `stet run demo/main.st
 - A saved table with any one byte changed is refused.
 
 **Counting and drift** (src/histogram.stet, src/tables.stet):
-- A histogram's counts and total are exact, however it's built. It refuses only what would take it past its limit, and then stays as it was.
+- A histogram's counts and total are exact, however it's built. It refuses only what would take it past its limit, and then stays as it was. Two are equal just when their counts are.
 - A fit has the data's exact size, squared error and worst error.
 - The drift check says `:over_cap` just when a fresh value misses the cap, and `:suits` just when none does and the mean squared error is within the tolerance.
 
@@ -74,7 +74,7 @@ The lemmas are in src/proofs/. For why the design has the least error, start wit
 - **That the pass in floats is exact** (src/sweep.stet). It's compared with the proved pass in integers, cut for cut: on random samples and their thinned copies, on all 65,536 values, and on both sides of its limits on size, variance and price. Whole designs are also compared with every division, every table, the textbook dynamic program, a formula and their mirror image.
 - That the number of levels in `:too_few_bits` is enough, and that guessing prices doesn't change which of several equally good tables is chosen.
 - Which reason `from_bytes` gives for a refusal.
-- The drift check's default tolerance, the numbers in its answers, and `==` on histograms.
+- The drift check's default tolerance, and the numbers in its answers.
 
 ## Speed
 The design is exact. It takes a few passes over the sample's different values, however many levels there are (src/division.stet). A pass uses vectors of floats while those hold its totals exactly, and otherwise 128-bit integers, which are several times slower. The change comes when the sample's size times its variance nears 2^52, or its size passes 2^34.

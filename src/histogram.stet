@@ -28,6 +28,10 @@ pub type Histogram { listed: List<u16>, counts: List<Int>, pub readonly total: C
 
 pub Histogram is Equal {
   fn equals(self, other: Histogram) -> Bool {
+    claim never panics
+    claim result == every value: u16 { @count(value) == other.count(value) }
+
+    proof counts_decide_the_tally(@tally(), self, other.tally(), other)
     if @counts.size > 0 and other.counts.size > 0 { return @counts == other.counts }
     @total == other.total and @tally() == other.tally()
   }

@@ -18,6 +18,13 @@ test "pieces, counts and merges all add up to the whole" (first: List<u16>, seco
   expect pieces == whole and counted == whole and merged == whole
 }
 
+test "histograms of the same size are equal just if their values are" (a: [u16; 3], b: [u16; 3]) {
+  var first = Histogram.of(a), second = Histogram.of(b)
+  if each(false, true) { first.start_counts() }
+  if each(false, true) { second.start_counts() }
+  expect (first == second) == (a.sorted() == b.sorted())
+}
+
 test "a full histogram refuses more, and stays as it was" {
   var histogram = Histogram.new()
   histogram.add_count(7, max_total)

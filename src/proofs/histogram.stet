@@ -110,3 +110,15 @@ pub proof fn tally_has_the_total(tally: Tally, sample: Histogram) {
   prove tally.counts.sum() == tally.sum_before(tally.values.size, _ => 1)
   if sample.counts.is_empty() { values_have_the_sum(sample.listed, sample, _ => 1) }
 }
+
+proof fn counts_decide_the_tally(a: Tally, first: Histogram, b: Tally, second: Histogram) {
+  require a.is_of(first), every count in a.counts { count > 0 }
+  require b.is_of(second), every count in b.counts { count > 0 }
+
+  spec are_alike = every value: u16 { first.count(value) == second.count(value) }
+  claim are_alike == (first.total == second.total and a == b)
+
+  tally_has_the_total(a, first)
+  tally_has_the_total(b, second)
+  if are_alike { same_members_sorted(a.values, b.values, (x, y) => x < y) }
+}
