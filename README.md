@@ -44,7 +44,7 @@ demo/main.stet is a fuller example. Build and run it with `stet run demo/main.st
 ## What's proved
 **Designing** (compand.stet):
 - Each reserved value comes back exactly, and each value that the cap covers comes back within it.
-- A request is refused only if its sample is empty, or no table of that width could meet its constraints. No table could meet them with fewer levels than `:too_few_bits` gives.
+- A request is refused only if its sample is empty, or no table of that width could meet its constraints. The number of levels in `:too_few_bits` is enough for a table to meet them, and no fewer would be.
 - Every call ends.
 - *If the pass in floats gave exact answers,* then no table of that width has less squared error under the same constraints, and the call doesn't panic. That condition is only tested. The rest of the design is proved, including the pass in integers that takes over for a heavy sample.
 
@@ -72,7 +72,7 @@ The lemmas are in src/proofs/. For why the design has the least error, start wit
 
 ## What's only tested
 - **That the pass in floats is exact** (src/sweep.stet). It's compared with the proved pass in integers, cut for cut: on random samples and their thinned copies, on all 65,536 values, and on both sides of its limits on size, variance and price. Whole designs are also compared with every division, every table, the textbook dynamic program, a formula and their mirror image.
-- That the number of levels in `:too_few_bits` is enough, and that guessing prices doesn't change which of several equally good tables is chosen.
+- That guessing prices doesn't change which of several equally good tables is chosen.
 - Which reason `from_bytes` gives for a refusal.
 - The drift check's default tolerance, and the numbers in its answers.
 

@@ -56,6 +56,13 @@ pub fn design(sample: Histogram, bits: Bits, reserved: [u16] = [], cap: Cap? = n
     }
   }
 
+  // That many levels are enough.
+  claim if fails :too_few_bits(needed) {
+    any other: Table {
+      meets_constraints(other, sample, reserved, cap) and other.levels().size == needed
+    }
+  }
+
   // Every call ends, and it can only panic if the pass in floats has given a wrong answer.
   claim never panics except [floats_were_wrong]
   claim terminates

@@ -44,7 +44,9 @@ pub fn design(sample: Histogram, bits: Bits, reserved: [u16], cap: Cap?) -> Tabl
   }
 
   claim if fails :too_few_bits(needed) {
-    needed > 1 << bits and needs_levels(sample, reserved, cap, needed)
+    needed > 1 << bits
+      and needs_levels(sample, reserved, cap, needed)
+      and are_enough_levels(sample, reserved, cap, needed)
   }
 
   if sample.total == 0 { fail :empty_sample }
@@ -55,6 +57,7 @@ pub fn design(sample: Histogram, bits: Bits, reserved: [u16], cap: Cap?) -> Tabl
   best = divide(ranges, 1 << bits)
   if best.range_count() > 1 << bits {
     proof no_codebook_has_fewer(sample, reserved, cap, given, ranges, best.range_count())
+    proof division_gives_a_table(sample, reserved, cap, given, ranges, best.cuts)
     fail :too_few_bits(best.range_count())
   }
 
@@ -108,6 +111,12 @@ spec fn meets(codebook: Codebook, sample: Histogram, reserved: [u16], cap: Cap?)
 spec fn needs_levels(sample: Histogram, reserved: [u16], cap: Cap?, needed: Int) -> Bool {
   every other: Codebook {
     if meets(other, sample, reserved, cap) { other.levels.size >= needed }
+  }
+}
+
+spec fn are_enough_levels(sample: Histogram, reserved: [u16], cap: Cap?, count: Int) -> Bool {
+  any table: Table {
+    meets(table.codebook, sample, reserved, cap) and table.levels().size == count
   }
 }
 

@@ -283,6 +283,30 @@ proof fn division_gives_the_best_codebook(
   }
 }
 
+proof fn division_gives_a_table(
+  sample: Histogram,
+  reserved: [u16],
+  cap: Cap?,
+  points: Points,
+  ranges: Ranges,
+  cuts: [Int],
+) {
+  require are_points_for(points, sample, reserved, cap),
+    ranges.is_of(points),
+    is_division(ranges, cuts)
+
+  claim are_enough_levels(sample, reserved, cap, cuts.size - 1)
+
+  prices.division_is_bounded(ranges, cuts, ranges.values.size)
+  spec codebook = codebook_of(ranges, cuts)
+  division_gives_the_best_codebook(sample, reserved, cap, points, ranges, cuts, codebook, 0)
+
+  // Only its levels matter here.
+  spec table =
+    Table.new(16, codebook, none, tables.Fit { count: 1, squared_error: 0, worst_error: 0 })
+  prove meets(table.codebook, sample, reserved, cap) and table.levels().size == cuts.size - 1
+}
+
 pub proof fn constraints_give_allowed_errors(sample: Histogram, reserved: [u16], cap: Cap?) {
   claim every table: Table {
     meets_constraints(table, sample, reserved, cap) == meets(table.codebook, sample, reserved, cap)
