@@ -63,7 +63,7 @@ demo/main.stet is a fuller example. Build and run it with `stet run demo/main.st
 **Counting and drift** (src/histogram.stet, src/tables.stet):
 - A histogram's counts and total are exact, however it's built. It refuses only what would take it past its limit, and then stays as it was. Two are equal just when their counts are.
 - A fit has the data's exact size, squared error and worst error.
-- The drift check says `:over_cap` just when a fresh value misses the cap, and `:suits` just when none does and the mean squared error is within the tolerance.
+- The drift check says `:over_cap` just when a fresh value misses the cap, and `:suits` just when none does and the mean squared error is within the tolerance, which by default lets it double. The number in its answer is that of the fresh data's fit.
 
 The lemmas are in src/proofs/. For why the design has the least error, start with prices.stet there.
 
@@ -74,7 +74,7 @@ The lemmas are in src/proofs/. For why the design has the least error, start wit
 - **That the pass in floats is exact** (src/sweep.stet). It's compared with the proved pass in integers, cut for cut: on random samples and their thinned copies, on all 65,536 values, and on both sides of its limits on size, variance and price. Whole designs are also compared with every division, every table, the textbook dynamic program, a formula and their mirror image.
 - That guessing prices doesn't change which of several equally good tables is chosen.
 - Which reason `from_bytes` gives for a refusal.
-- The drift check's default tolerance, and the numbers in its answers.
+- A fit's mean squared error as a float, and how the drift check prints it.
 
 ## Speed
 The design is exact. It takes a few passes over the sample's different values, however many levels there are (src/division.stet). A pass uses vectors of floats while those hold its totals exactly, and otherwise 128-bit integers, which are several times slower. The change comes when the sample's size times its variance nears 2^52, or its size passes 2^34.

@@ -129,6 +129,8 @@ pub fn Table.check_drift(self, fresh: Histogram, tolerance_percent: u32 = 100) -
   claim never panics
   claim (result is :over_cap(_)) == misses_cap
   claim (result is :suits) == not (misses_cap or has_grown)
+  claim if result is :over_cap(worst) { worst == @fit(fresh).worst_error }
+  claim if result is :error_grew(mean) { identical(mean, @fit(fresh).mean_squared_error()) }
 
   drift.judge(@sample_fit, @fit(fresh), @max_error, tolerance_percent)
 }

@@ -41,6 +41,7 @@ test "any error is drift for an exact table, and no data is none" {
   table = design(Histogram.of([0, 10]), 1)
   expect table.check_drift(Histogram.of([0, 11])) == :error_grew(0.5)
   expect table.check_drift(Histogram.new()) is :suits
+  expect table.fit(Histogram.new()).mean_squared_error() == 0.0
 }
 
 test "a fit is the sum of each value's error, for a small sample or a large one" {
