@@ -51,8 +51,8 @@ demo/main.stet is a fuller example. Build and run it with `stet run demo/main.st
 **Packing,** for every table, designed or loaded, at every width and length (proved.stet, src/tables.stet):
 - A value comes back as its nearest level, whether by `encode` and `decode`, or by `pack` and then `unpack` or `value_at`.
 - A larger input never decodes to a smaller output.
-- Packing decoded values again gives the same bytes.
-- Packed data has the layout under Formats. `unpack` refuses just the wrong size or an unused code, and names the first such code. No data can make it or `value_at` panic.
+- Packing decoded values again gives the same codes, and the same bytes if they came from `pack`.
+- Packed data has the layout under Formats. `unpack` refuses just the wrong size or an unused code, and names the first such code. `value_at` refuses just an unused code or one that's past the last byte, and says which. No data can make either panic.
 - `pack_into` and `unpack_into` give the same answers, whatever their buffers held.
 
 **Saving** (proved.stet, src/portable.stet):

@@ -28,6 +28,15 @@ pub proof fn value_comes_back_as_its_nearest_level(table: Table, value: u16) {
   }
 }
 
+pub proof fn code_is_the_position_of_the_first_nearest_level(table: Table, value: u16) {
+  claim table.levels()[table.encode(value)] == table.round(value)
+  claim every level in table.levels() {
+    if level < table.round(value) {
+      (Int(table.round(value)) - value).abs() < (Int(level) - value).abs()
+    }
+  }
+}
+
 // This carries the laws above, and the claims of `design`, over to packed data.
 pub proof fn packed_values_come_back_rounded(table: Table, values: [u16]) {
   spec packed = table.pack(values)
@@ -58,6 +67,18 @@ pub proof fn decoded_values_pack_to_the_same_bytes(table: Table, values: [u16]) 
   prove every i, code in codes { table.encode(decoded[i]) == code }
 
   packing.codes_decide_the_bytes(codes, table.bits, table.pack(decoded), table.pack(values))
+}
+
+// Another program may have packed this, and left anything in the padding.
+pub proof fn any_decoded_data_packs_to_the_same_codes(table: Table, packed: [u8], decoded: [u16]) {
+  require table.unpack(packed, decoded.size) returns values and values == decoded
+
+  spec again = table.pack(decoded)
+  claim every i in 0..decoded.size {
+    packing.code_in(again, table.bits, i) == packing.code_in(packed, table.bits, i)
+  } by {
+    packing.packed_code_reads_back(decoded.map(value => table.encode(value)), table.bits, again, i)
+  }
 }
 
 pub proof fn packed_reserved_value_comes_back_exactly(

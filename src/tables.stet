@@ -293,6 +293,8 @@ pub fn Table.value_at(self, packed: [u8], index: Size) -> u16 fails UnpackError 
   claim succeeds
     == ((index + 1) * @bits <= packed.size * 8 and @level_at(packed, index) is not none)
   claim if succeeds { @level_at(packed, index) == result }
+  claim (fails :wrong_size) == ((index + 1) * @bits > packed.size * 8)
+  claim if fails :unused_code(at) { at == index }
 
   if (index + 1) * @bits > packed.size * 8 { fail :wrong_size }
   @decode(packing.code_at(packed, @bits, index)) else fail :unused_code(index)
