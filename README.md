@@ -57,7 +57,7 @@ demo/main.stet is a fuller example. Build and run it with `stet run demo/main.st
 
 **Saving** (proved.stet, src/portable.stet):
 - A saved table has the layout under Formats, and loads as the same table.
-- `from_bytes` accepts only that layout, with the right checksum, and no bytes can make it panic.
+- `from_bytes` accepts only that layout, with the right checksum, and no bytes can make it panic. It says `:not_a_table` just when they don't begin with `CMPD`, `:unknown_version` just when another version follows that, and `:damaged` for the rest that it refuses.
 - A saved table with any one byte changed is refused.
 
 **Counting and drift** (src/histogram.stet, src/tables.stet):
@@ -73,7 +73,6 @@ The lemmas are in src/proofs/. For why the design has the least error, start wit
 ## What's only tested
 - **That the pass in floats is exact** (src/sweep.stet). It's compared with the proved pass in integers, cut for cut: on random samples and their thinned copies, on all 65,536 values, and on both sides of its limits on size, variance and price. Whole designs are also compared with every division, every table, the textbook dynamic program, a formula and their mirror image.
 - That guessing prices doesn't change which of several equally good tables is chosen.
-- Which reason `from_bytes` gives for a refusal.
 - A fit's mean squared error as a float, and how the drift check prints it.
 
 ## Speed

@@ -52,6 +52,12 @@ pub fn Table.to_bytes(self) -> List<u8> { portable.save(self) }
 pub fn Table.from_bytes(bytes: [u8]) -> Table fails LoadError {
   claim never panics
   claim if succeeds { portable.is_saved_as(result, bytes) }
+  claim (fails :not_a_table) == not bytes.starts_with("CMPD")
+
+  // A newer program's table is never taken for a damaged one.
+  claim (fails :unknown_version(_))
+    == (bytes.starts_with("CMPD") and bytes.size > 4 and bytes[4] != 1)
+  claim if fails :unknown_version(found) { bytes.get(4) == found }
 
   portable.load(bytes)
 }
