@@ -61,7 +61,7 @@ demo/main.stet is a fuller example. Build and run it with `stet run demo/main.st
 - A saved table with any one byte changed is refused.
 
 **Counting and drift** (src/histogram.stet, src/tables.stet):
-- A histogram's counts and total are exact, however it's built. It refuses only what would take it past its limit, and then stays as it was. Two are equal just when their counts are.
+- A histogram's counts and total are exact, however it's built. It refuses only what would take it past 2^46 values, and then stays as it was. Two are equal just when their counts are.
 - A fit has the data's exact size, squared error and worst error.
 - The drift check says `:over_cap` just when a fresh value misses the cap, and `:suits` just when none does and the mean squared error is within the tolerance, which by default lets it double. The number in its answer is that of the fresh data's fit.
 

@@ -90,7 +90,9 @@ pub fn Histogram.add(edit self, values: [u16]) fails HistogramFull {
 // Counts one value many times, for a caller whose data is a histogram already.
 pub fn Histogram.add_count(edit self, value: u16, count: Size) fails HistogramFull {
   claim never panics
-  claim fails == (old @total + count > max_total)
+
+  // The limit is written out here, so that it doesn't move with the code's.
+  claim fails == (old @total + count > 1 << 46)
   claim if fails {
     identical(self, old self)
   } else {
