@@ -30,7 +30,6 @@ pub fn cheapest_cuts(ranges: Ranges, price: i128) -> List<Int> {
   var leaders: List<Leader> = [Leader { start: 0, first_end: 1 }], current = 0
   for end in 1..size + 1 {
     invariant are_least(ranges, 2 * price + 1, totals, starts, end) and are_bounded(totals)
-    invariant 0 <= current < leaders.size <= end
     invariant every i, leader in leaders { (i <= current) == (leader.first_end < max(end, 2)) }
     invariant end > size or are_leaders(ranges, totals, leaders, end - 1, end)
 

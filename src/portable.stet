@@ -121,12 +121,7 @@ pub proof fn changed_byte_is_no_table(table: Table, bytes: [u8], at: Int, byte: 
   claim every other: Table { not is_saved_as(other, changed) }
 
   spec end = bytes.size - checksum_size
-  if at < end {
-    prove changed[..end] == bytes[..end].with_item_at(at, byte)
-    crc.crc32_shows_change(0, bytes[..end], at, byte)
-  } else {
-    prove changed[..end] == bytes[..end]
-  }
+  if at < end { crc.crc32_shows_change(0, bytes[..end], at, byte) }
 }
 
 proof fn halves_join(high: u64, low: u64) {

@@ -49,7 +49,6 @@ proof fn one_point_compares(
   prove cost == count * codebook.squared_error(value) - count * value * value
   prove ranges.cost_at(at, at + 1, level) == count * distance * distance - count * value * value
   squares_keep_order(count, codebook.error(value), distance)
-  squares_keep_order(count, distance, codebook.error(value))
 }
 
 proof fn squares_keep_order(count: Int, a: Int, b: Int) {
@@ -99,7 +98,6 @@ proof fn codebook_is_no_worse(
 
   spec (start, end, level) = (cuts[count - 1], cuts[count], codebook.levels[count - 1])
   codebook_is_no_worse(codebook, points, ranges, cuts, count - 1)
-  prove ranges.allows(start, end, level)
   prove every i in start..end {
     (Int(level) - points.values[i]).abs() <= points.max_errors[i]
   } by {
@@ -107,7 +105,6 @@ proof fn codebook_is_no_worse(
   }
 
   nearer_levels_cost_less(codebook, points, ranges, start, end, level)
-  best_level_has_the_cost(ranges, start, end)
 }
 
 // The points beyond a range rule out no level that's within it.

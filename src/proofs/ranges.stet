@@ -187,7 +187,6 @@ pub proof fn quadrangle_inequality(ranges: Ranges, a: Int, b: Int, c: Int, d: In
   inner_range_allows_more(ranges, a, b, c, d)
   if a == b or c == d { return }
   spec (outer, inner) = (ranges.level(a, d), ranges.level(b, c))
-  best_level_has_the_cost(ranges, b, c)
   no_level_costs_less(ranges, a, c, outer)
   no_level_costs_less(ranges, b, d, outer)
   no_level_costs_less(ranges, a, c, min(outer, inner))
