@@ -29,17 +29,19 @@ demo/main.stet is a fuller example. Build and run it with `stet run demo/main.st
 | `Histogram.of(values)`, `Histogram.new()` | Starts a histogram. `add(values)`, `add_count(value, count)` and `merge(other)` add to it, up to 2^46 values in all. |
 | `design(sample, bits, reserved: [], cap: none)` | Returns the best `Table` of at most 2^bits levels. It fails with `:empty_sample`, or with `:too_few_bits(levels)`, which says how many levels the constraints need. |
 | `table.pack(values)`, `table.unpack(packed, count)` | Convert in bulk. Packed data has no header or checksum, so keep the count yourself. `unpack` fails with `:wrong_size` or `:unused_code(index)`. |
-| `table.pack_into(values, edit packed)`, `table.unpack_into(packed, edit values)` | Do the same in your own buffers. `table.packed_size(count)` gives the bytes needed. |
-| `table.value_at(packed, index)` | Decodes one value of packed data. |
+| `table.pack_into(values, edit packed)`, `table.unpack_into(packed, edit values)` | Do the same in your own buffers. `packed` has to be exactly `table.packed_size(count)` bytes, so slice a longer one. Otherwise `pack_into` panics, and `unpack_into` fails with `:wrong_size`. |
+| `table.value_at(packed, index)` | Decodes one value of packed data. Keep the index below your count, since padding reads as a code. |
 | `table.encode(value)`, `table.decode(code)`, `table.round(value)` | Convert one value. `table.levels()` lists what the codes stand for. |
 | `table.to_bytes()`, `Table.from_bytes(bytes)` | Save and load a table. |
 | `table.fit(histogram)`, `table.sample_fit` | Give the count, squared error and worst error of any data, or of the design sample. |
 | `table.check_drift(fresh, tolerance_percent: 100)` | Returns `:over_cap(worst)` if a value misses the cap, `:error_grew(mean)` if the mean squared error is more than that much above the design sample's, and otherwise `:suits`. |
 | `from_signed(value)`, `to_signed(value)` | Convert i16 data such as audio, as in `audio.map(compand.from_signed)`. |
 
-**A cap covers the values in the sample.** To cover others too, name a span: `Cap { max_error: 500, covering: Span { low: 0, high: 4095 } }`.
+**A cap covers the values in the sample.** Fresh data with a long tail will usually have a value that misses it, however large the sample was, and the drift check then says `:over_cap`. To cover others too, name a span: `Cap { max_error: 500, covering: Span { low: 0, high: 4095 } }`.
 
-**Design from a large sample,** with a few thousand values for each level. A table fits a small sample's accidents, so it does worse on more data from the same source, and the drift check will say so.
+**Design from a large sample,** with a few thousand values for each level, or tens of thousands if its tail is very long. A table fits a small sample's accidents, so it does worse on more data from the same source, and the drift check will say so.
+
+**The drift check only notices errors that grow.** Data that shrinks until it all rounds to one level can still get `:suits`. To notice that, compare `table.fit(fresh)` with the `sample_fit` of a new design.
 
 ## What's proved
 **Designing** (compand.stet):
@@ -71,7 +73,7 @@ The lemmas are in src/proofs/. For why the design has the least error, start wit
 `design` checks that the cuts from each pass divide the sample into ranges that can meet the constraints, and that the passes' errors are consistent with their prices. It's proved that either check can fail only after a wrong answer from the pass in floats, and `design` then panics. They wouldn't notice every division that's allowed but isn't the best.
 
 ## What's only tested
-- **That the pass in floats is exact** (src/sweep.stet). It's compared with the proved pass in integers, cut for cut: on random samples and their thinned copies, on all 65,536 values, and on both sides of its limits on size, variance and price. Whole designs are also compared with every division, every table, the textbook dynamic program, a formula and their mirror image.
+- **That the pass in floats is exact** (src/sweep.stet). It's compared with the proved pass in integers, cut for cut: on random samples and their thinned copies, on all 65,536 values, where a total is too large to be exact, and on both sides of its limits on size, variance and price. Whole designs are also compared with every division, every table, the textbook dynamic program, a formula and their mirror image.
 - That guessing prices doesn't change which of several equally good tables is chosen.
 - A fit's mean squared error as a float, and how the drift check prints it.
 
