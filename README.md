@@ -60,7 +60,7 @@ demo/main.stet is a fuller example. Build and run it with `stet run demo/main.st
 **Saving** (proved.stet, src/portable.stet):
 - A saved table has the layout under Formats, and loads as the same table.
 - `from_bytes` accepts only that layout, with the right checksum, and no bytes can make it panic. It says `:not_a_table` just when they don't begin with `CMPD`, `:unknown_version` just when another version follows that, and `:damaged` for the rest that it refuses.
-- A saved table with any one byte changed is refused.
+- A saved table with any one byte changed is refused. Wider damage is left to the checksum, which misses about one random change in 2^32.
 
 **Counting and drift** (src/histogram.stet, src/tables.stet):
 - A histogram's counts and total are exact, however it's built. It refuses only what would take it past 2^46 values, and then stays as it was. Two are equal just when their counts are.
