@@ -2,6 +2,7 @@
 
 pub module
 
+import ./src/constraints { Constraints }
 import ./src/designer { meets_constraints }
 import ./src/division { floats_were_exact, floats_were_wrong }
 import ./src/drift
@@ -14,8 +15,8 @@ pub type Histogram = histogram.Histogram
 pub type HistogramFull = histogram.HistogramFull
 pub type Count = histogram.Count
 
-pub type Cap = designer.Cap
-pub type Span = designer.Span
+pub type Cap = constraints.Cap
+pub type Span = constraints.Span
 pub type DesignError = designer.DesignError
 
 pub type Table = tables.Table
@@ -69,7 +70,7 @@ pub fn design(sample: Histogram, bits: Bits, reserved: [u16] = [], cap: Cap? = n
   claim before floats_were_wrong() { not floats_were_exact() }
 
   proof designer.constraints_give_allowed_errors(sample, reserved, cap)
-  designer.design(sample, bits, reserved, cap)
+  designer.design(sample, bits, Constraints.new(reserved, cap))
 }
 
 // Shifts a signed value into the unsigned range, which keeps order and distances.

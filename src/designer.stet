@@ -3,19 +3,13 @@
 part proofs/designer
 
 import ./codebook { Codebook, rises }
+import ./constraints { Cap, Constraints, Span }
 import ./division { divide, floats_were_exact }
 import ./histogram { Count, Histogram, Tally, tally_has_the_sum, tally_has_the_total }
 import ./packing { Bits }
 import ./proofs/prices { Rival, cost_of, divides, is_best, is_division }
 import ./ranges { Points, Ranges, best_level_has_the_cost, inner_range_allows_more }
 import ./tables { Table, measure }
-
-// A limit on the error of each value in the sample. Fresh data will have other values too, so the
-// limit can also cover a whole span.
-pub data Cap { max_error: u16, covering: Span? = none }
-
-// The values from `low` to `high`, including both.
-pub data Span { low: u16, high: u16 } where low <= high
 
 // `too_few_bits` has the fewest levels that could meet the constraints.
 pub type DesignError = empty_sample | too_few_bits(Int)
@@ -29,8 +23,10 @@ pub DesignError is Shown {
   }
 }
 
-pub fn design(sample: Histogram, bits: Bits, reserved: [u16], cap: Cap?) -> Table
-    fails DesignError {
+pub fn design(sample: Histogram, bits: Bits, constraints: Constraints) -> Table fails DesignError {
+  spec reserved = constraints.reserved
+  spec cap = constraints.cap
+
   claim (fails :empty_sample) == (sample.total == 0)
   claim if succeeds {
     result.bits == bits
@@ -51,7 +47,7 @@ pub fn design(sample: Histogram, bits: Bits, reserved: [u16], cap: Cap?) -> Tabl
 
   if sample.total == 0 { fail :empty_sample }
   tally = sample.tally()
-  points = points_of(tally, reserved, cap, proof_only(sample))
+  points = points_of(tally, constraints.reserved, constraints.cap, proof_only(sample))
   spec given = points
   ranges = Ranges.new(points)
   best = divide(ranges, 1 << bits)
@@ -73,7 +69,12 @@ pub fn design(sample: Histogram, bits: Bits, reserved: [u16], cap: Cap?) -> Tabl
     codebook,
     1 << bits,
   )
-  Table.new(bits, codebook, cap?.max_error, measure(codebook, tally, proof_only(sample)))
+  Table.new(
+    bits,
+    codebook,
+    constraints.cap?.max_error,
+    measure(codebook, tally, proof_only(sample)),
+  )
 }
 
 fn codebook_of(ranges: Ranges, cuts: [Int]) -> Codebook {
@@ -155,6 +156,7 @@ spec fn are_points_for(points: Points, sample: Histogram, reserved: [u16], cap: 
 // Lists the values that are in the sample, or that a constraint applies to.
 fn points_of(counted: Tally, reserved: [u16], cap: Cap?, sample: ProofOnly<Histogram>) -> Points {
   proved require sample.total > 0
+    and rises(reserved)
     and counted.is_of(sample)
     and every count in counted.counts { count > 0 }
 
@@ -168,11 +170,9 @@ fn points_of(counted: Tally, reserved: [u16], cap: Cap?, sample: ProofOnly<Histo
   }
 
   spec covered = tally.values
-  var missing = reserved.filter(value => tally.values.get(position(tally.values, value)) != value)
+  missing = reserved.filter(value => tally.values.get(position(tally.values, value)) != value)
 
   if missing.size > 0 {
-    missing.sort()
-    missing.dedup()
     prove every value: u16 {
       missing.has(value) == (reserved.has(value) and not covered.has(value))
     }
