@@ -20,5 +20,6 @@
 - If there are fewer values to keep than codes, each is kept exactly, and the spare codes are unused.
 - Levels that neither the sample nor the cap needs aren't spread over a span, and may be bunched at its low end.
 - The same sample and constraints always give the same table, even where several are equally good.
+- Tables are equal only if their reserved values and spans are too, whatever the order and repeats of those values. So one that was saved as version 1 never equals a new design.
 - An empty fresh sample suits any table. If a table kept its sample exactly, any error is drift.
 - The drift check holds every fresh value to the cap, even one that the cap didn't cover.

@@ -32,7 +32,7 @@ demo/main.stet is a fuller example. Build and run it with `stet run demo/main.st
 | `table.pack_into(values, edit packed)`, `table.unpack_into(packed, edit values)` | Do the same in your own buffers. `packed` has to be exactly `table.packed_size(count)` bytes, so slice a longer one. Otherwise `pack_into` panics, and `unpack_into` fails with `:wrong_size`. |
 | `table.value_at(packed, index)` | Decodes one value of packed data. Keep the index below your count, since padding reads as a code. |
 | `table.encode(value)`, `table.decode(code)`, `table.round(value)` | Convert one value. `table.levels()` lists what the codes stand for. |
-| `table.to_bytes()`, `Table.from_bytes(bytes)` | Save and load a table. |
+| `table.to_bytes()`, `Table.from_bytes(bytes)` | Save and load a table, with its reserved values, cap and span. |
 | `table.fit(histogram)`, `table.sample_fit` | Give the count, squared error and worst error of any data, or of the design sample. |
 | `table.check_drift(fresh, tolerance_percent: 100)` | Returns `:over_cap(worst)` if a value misses the cap, `:error_grew(mean)` if the mean squared error is more than that much above the design sample's, and otherwise `:suits`. |
 | `from_signed(value)`, `to_signed(value)` | Convert i16 data such as audio, as in `audio.map(compand.from_signed)`. |
@@ -93,7 +93,7 @@ These times are for one core of a recent EPYC, with AVX-512. The package starts 
 
 Build either one as in `stet build bench/main.stet -o tmp/bench`.
 
-A table takes about 17 KB, and 2 bytes for each level. A histogram of up to 32,768 values just keeps them, so `count(value)` has to look through them all, in up to about 0.7 microseconds. A larger histogram, or one that's been given an `add_count`, has a count for every value, in 512 KB.
+A table takes about 17 KB, and 2 bytes for each level and each reserved value. A histogram of up to 32,768 values just keeps them, so `count(value)` has to look through them all, in up to about 0.7 microseconds. A larger histogram, or one that's been given an `add_count`, has a count for every value, in 512 KB.
 
 ## Formats
 In packed data, code `i` starts at bit `i × bits`, lowest bit first, and the last byte is padded with zeros. A code is the position of the value's nearest level, or of the lower one in a tie.
@@ -103,7 +103,7 @@ A saved table's numbers are unsigned and little-endian.
 | Offset | Bytes | Field |
 |-|-|-|
 | 0 | 4 | `CMPD` |
-| 4 | 1 | The format's version, 1 |
+| 4 | 1 | The format's version, 2 |
 | 5 | 1 | The bits in a code |
 | 6 | 2 | The design sample's worst error |
 | 8 | 4 | The number of levels, n |
@@ -111,4 +111,12 @@ A saved table's numbers are unsigned and little-endian.
 | 16 | 8 | The design sample's size |
 | 24 | 16 | The design sample's total squared error |
 | 40 | 2n | The levels, in rising order |
-| 40 + 2n | 4 | The CRC-32, as in zlib, of all that's before it |
+| 40 + 2n | 4 | The number of reserved values, r |
+| 44 + 2n | 2 | The low end of the cap's span, or 0xffff for no span |
+| 46 + 2n | 2 | The high end of the cap's span, or 0 for no span |
+| 48 + 2n | 2r | The reserved values, in rising order, each once |
+| 48 + 2n + 2r | 4 | The CRC-32, as in zlib, of all that's before it |
+
+Bytes are `:damaged` if a reserved value isn't a level, if a value in the span misses the cap, or if there's a span and no cap.
+
+Version 1 has a 1 at offset 4, and its checksum straight after the levels. Such a table still loads, and saves as the same bytes.

@@ -31,6 +31,7 @@ pub fn design(sample: Histogram, bits: Bits, constraints: Constraints) -> Table 
   claim if succeeds {
     result.bits == bits
       and result.max_error == cap?.max_error
+      and result.constraints == constraints
       and result.sample_fit.is_of(result.codebook, sample)
       and meets(result.codebook, sample, reserved, cap)
   }
@@ -69,12 +70,8 @@ pub fn design(sample: Histogram, bits: Bits, constraints: Constraints) -> Table 
     codebook,
     1 << bits,
   )
-  Table.new(
-    bits,
-    codebook,
-    constraints.cap?.max_error,
-    measure(codebook, tally, proof_only(sample)),
-  )
+  fit = measure(codebook, tally, proof_only(sample))
+  Table.new(bits, codebook, constraints.cap?.max_error, fit, constraints)
 }
 
 fn codebook_of(ranges: Ranges, cuts: [Int]) -> Codebook {

@@ -1,6 +1,7 @@
 // A finished table, and how well it fits a sample.
 
 import ./codebook { Codebook }
+import ./constraints { Constraints }
 import ./drift { Drift }
 import ./histogram {
   Count, Histogram, Tally, tally_has_the_sum, tally_has_the_total, values_have_the_sum,
@@ -17,10 +18,16 @@ pub type Table {
 
   // How it does on the sample that it was designed for.
   pub readonly sample_fit: Fit,
+
+  // All that it was designed under. A table that was saved as version 1 doesn't know that.
+  internal readonly constraints: Constraints?,
 } where codebook.levels.size <= 1 << bits
   // `from_bytes` refuses anything else.
   claim @sample_fit.count > 0 and @sample_fit.is_possible()
   claim if @max_error is some(cap) { @sample_fit.worst_error <= cap }
+  claim if @constraints is some(known) {
+    known.cap?.max_error == @max_error and known.hold_for(@codebook)
+  }
 
 pub Table is Equal
 
@@ -37,13 +44,17 @@ internal fn Table.new(
   take codebook: Codebook,
   max_error: u16?,
   sample_fit: Fit,
+  take constraints: Constraints?,
 ) -> Table {
   require codebook.levels.size <= 1 << bits
 
   proved require sample_fit.count > 0 and sample_fit.is_possible()
   proved require if max_error is some(cap) { sample_fit.worst_error <= cap }
+  proved require if constraints is some(known) {
+    known.cap?.max_error == max_error and known.hold_for(codebook)
+  }
 
-  Table { bits, codebook, max_error, sample_fit }
+  Table { bits, codebook, max_error, sample_fit, constraints }
 }
 
 // The bytes are the same on every machine, and include what the drift check needs.
@@ -56,7 +67,7 @@ pub fn Table.from_bytes(bytes: [u8]) -> Table fails LoadError {
 
   // A newer program's table is never taken for a damaged one.
   claim (fails :unknown_version(_))
-    == (bytes.starts_with("CMPD") and bytes.size > 4 and bytes[4] != 1)
+    == (bytes.starts_with("CMPD") and bytes.size > 4 and bytes[4] != 1 and bytes[4] != 2)
   claim if fails :unknown_version(found) { bytes.get(4) == found }
 
   portable.load(bytes)

@@ -1,26 +1,86 @@
 import codec
-import compand { Bits, Cap, Histogram, Table, design }
+import compand { Bits, Cap, Histogram, Span, Table, design }
 import crc
 
-fn example() -> List<u8> {
-  design(Histogram.of([0, 1, 2, 2, 100, 104]), 1, cap: Cap { max_error: 300 }).to_bytes()
+fn example() -> Table {
+  design(Histogram.of([0, 1, 2, 2, 100, 104]), 1, cap: Cap { max_error: 300 })
+}
+
+fn constrained_example() -> Table {
+  cap = Cap { max_error: 300, covering: Span { low: 3, high: 260 } }
+  design(Histogram.of([0, 1, 2, 2, 100, 104]), 1, [100, 0], cap)
+}
+
+fn bytes_of(fields: [Str]) -> List<u8> { codec.from_hex(fields.join("")) else panic("it's hex") }
+
+fn with_checksum(take bytes: List<u8>) -> List<u8> {
+  bytes.put_le32(crc.crc32(0, bytes))
+  bytes
+}
+
+// Overwrites some of a saved table, and mends its checksum.
+fn forged(saved: [u8], offset: Size, patch: [u8]) -> List<u8> {
+  with_checksum(saved[..offset] + patch + saved[offset + patch.size..saved.size - 4])
+}
+
+// Version 1 ends at the levels.
+fn as_version_1(table: Table) -> List<u8> {
+  var bytes = copy table.to_bytes()[..40 + 2 * table.levels().size]
+  bytes[4] = 1
+  with_checksum(bytes)
 }
 
 // These bytes were made from the documented layout, by Python's struct and zlib.
 test "the format doesn't change" {
-  fields = [
-    "434d5044", "01", "01", "0200", "02000000", "2c010000", "0600000000000000",
-    "0b000000000000000000000000000000", "01006600", "1cefee54",
-  ]
-  expect codec.hex(example()) == fields.join("")
-  expect Table.from_bytes(example()).levels() == [1, 102]
+  plain = bytes_of([
+    "434d5044", "02", "01", "0200", "02000000", "2c010000", "0600000000000000",
+    "0b000000000000000000000000000000", "01006600", "00000000", "ffff0000", "72394c7c",
+  ])
+  constrained = bytes_of([
+    "434d5044", "02", "01", "0400", "02000000", "2c010000", "0600000000000000",
+    "19000000000000000000000000000000", "00006400", "02000000", "03000401", "00006400", "c12ac07b",
+  ])
+  expect example().to_bytes() == plain and Table.from_bytes(plain).levels() == [1, 102]
+  expect constrained_example().to_bytes() == constrained
+  expect Table.from_bytes(constrained) == constrained_example()
 }
 
-test "a saved table loads as the same table" (values: List<u16>, bits: Bits, max_error: u16?) {
+test "a version 1 table still loads, and saves as the same bytes" {
+  saved = bytes_of([
+    "434d5044", "01", "01", "0200", "02000000", "2c010000", "0600000000000000",
+    "0b000000000000000000000000000000", "01006600", "1cefee54",
+  ])
+  table = Table.from_bytes(saved)
+  expect table.levels() == [1, 102] and table.max_error == 300
+  expect table.sample_fit == example().sample_fit
+  expect table.to_bytes() == saved and as_version_1(example()) == saved
+}
+
+test "a saved table loads as the same table" (
+  values: List<u16>,
+  bits: Bits,
+  reserved: List<u16>,
+  cap: Cap?,
+) {
   sample = Histogram.of(values + [7])
-  cap = max_error.map(limit => Cap { max_error: limit })
-  table = design(sample, bits, cap: cap) catch :too_few_bits(_) { design(sample, 16, cap: cap) }
+  table = design(sample, bits, reserved, cap) catch :too_few_bits(_) {
+    design(sample, 16, reserved, cap)
+  }
+
   expect Table.from_bytes(table.to_bytes()) == table
+  expect Table.from_bytes(as_version_1(table)).to_bytes() == as_version_1(table)
+}
+
+test "tables with the same levels are equal just when their constraints are" {
+  sample = Histogram.of([u16(90), 110, 990, 1010].repeat(1000))
+  table = design(sample, 1, reserved: [100, 1000])
+  repeated = design(sample, 1, reserved: [1000, 100, 1000])
+  expect repeated == table and repeated.to_bytes() == table.to_bytes()
+  expect design(sample, 1, reserved: [1000]) != table
+
+  spanned = design(sample, 1, cap: Cap { max_error: 10, covering: Span { low: 990, high: 1010 } })
+  expect design(sample, 1, cap: Cap { max_error: 10 }) != spanned
+  expect Table.from_bytes(as_version_1(table)) != table
 }
 
 test "an error of more than 64 bits is saved whole" {
@@ -32,7 +92,7 @@ test "an error of more than 64 bits is saved whole" {
 }
 
 test "a flipped bit, a missing byte or an extra one is refused" {
-  saved = example()
+  saved = each(example().to_bytes(), constrained_example().to_bytes(), as_version_1(example()))
   for bit in 0..saved.size * 8 {
     var bytes = copy saved
     bytes[bit / 8] ^= u8(1) << (bit % 8)
@@ -63,9 +123,37 @@ test "an impossible table is refused, even with the right checksum" {
     (42, 1),    // a level that doesn't rise
   )
 
-  var bytes = design(Histogram.of([0, 1, 50, 100, 150]), 2, cap: Cap { max_error: 9 }).to_bytes()
-  bytes.truncate(bytes.size - 4)
-  bytes[offset] = u8(byte)
-  bytes.put_le32(crc.crc32(0, bytes))
-  expect Table.from_bytes(bytes) fails :damaged
+  table = design(Histogram.of([0, 1, 50, 100, 150]), 2, cap: Cap { max_error: 9 })
+  saved = each(table.to_bytes(), as_version_1(table))
+  expect Table.from_bytes(forged(saved, offset, [u8(byte)])) fails :damaged
+}
+
+test "impossible constraints are refused, even with the right checksum" {
+  saved = constrained_example().to_bytes()
+  (offset, hex) = each(
+    (4, "01"),         // constraints in version 1
+    (12, "ffffffff"),  // a span with no cap
+    (12, "9f00"),      // a cap that the end of the span misses
+    (42, "6500"),      // a level that has moved off a reserved value
+    (44, "01"),        // fewer reserved values than there are
+    (44, "03"),        // more reserved values than there are
+    (48, "0501"),      // a span that ends before it starts
+    (50, "9101"),      // a span that's too long for the cap
+    (52, "0100"),      // a reserved value that isn't a level
+    (52, "6400"),      // a reserved value that's repeated
+    (52, "64000000"),  // reserved values that fall
+  )
+
+  expect Table.from_bytes(forged(saved, offset, bytes_of([hex]))) fails :damaged
+
+  // These are the least cap and the longest span that the levels meet.
+  expect Table.from_bytes(forged(saved, 12, bytes_of(["a000"]))).max_error == 160
+  expect Table.from_bytes(forged(saved, 50, bytes_of(["9001"]))).levels() == [0, 100]
+}
+
+test "version 2 needs its constraints, and a later version isn't called damaged" {
+  saved = as_version_1(example())
+  expect Table.from_bytes(forged(saved, 4, [2])) fails :damaged
+  expect Table.from_bytes(forged(saved, 4, [3])) fails problem
+    and "{problem}" == "the table's format is version 3, and not 1 or 2"
 }
