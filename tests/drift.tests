@@ -88,3 +88,16 @@ test "a report gives the error to within 1%, however large or small" (scale: Sca
     and word.to_float() is some(shown)
     and (shown - mean).abs() <= mean / 100.0
 }
+
+// Has `count` each of the values from `low` to `high`.
+fn evenly(low: u16, high: u16, count: Size) -> Histogram {
+  Histogram.of(List.filled_by(high - low + 1, i => u16(low + i)).repeat(count))
+}
+
+test "data that all comes back as one number doesn't suit" {
+  table = design(evenly(0, 4095, 1), 4)
+  shrunk = evenly(96, 159, 100)
+  expect table.round(96) == 128 and table.round(159) == 128
+  expect table.fit(shrunk).mean_squared_error() == 341.5
+  expect "{table.check_drift(shrunk)}" == "a new table would cut the mean squared error to 1.50"
+}
