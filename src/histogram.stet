@@ -134,6 +134,11 @@ pub fn Histogram.count(self, value: u16) -> Count {
   if @counts.is_empty() { occurrences(@listed, value) } else { @counts[value] }
 }
 
+// How many different values there are.
+pub spec fn Histogram.different_values(self) -> Int {
+  range_list(0, value_count).count(value => @count(u16.wrap(value)) > 0)
+}
+
 // Adds up something about each value, as many times as that occurs.
 pub spec fn Histogram.sum(self, amount: fn(u16) -> Int) -> Int { @sum_below(value_count, amount) }
 

@@ -2,6 +2,8 @@
 
 import ./codebook { Codebook }
 import ./constraints { Constraints }
+import ./designer { meets_constraints }
+import ./division { floats_were_exact }
 import ./drift { Drift }
 import ./histogram {
   Count, Histogram, Tally, tally_has_the_sum, tally_has_the_total, values_have_the_sum,
@@ -142,12 +144,29 @@ pub fn Table.check_drift(self, fresh: Histogram, tolerance_percent: u32 = 100) -
   spec squared_error = @codebook.total_error(fresh)
   spec has_grown = 100 * squared_error * @sample_fit.count
     > (100 + tolerance_percent) * @sample_fit.squared_error * fresh.total
+  spec is_compared = fresh.total >= 1000
+    and fresh.total >= 30 * min(1 << @bits, fresh.different_values())
+    and squared_error > fresh.total
 
   claim never panics
   claim (result is :over_cap(_)) == misses_cap
   claim (result is :suits) == not (misses_cap or has_grown)
   claim if result is :over_cap(worst) { worst == @fit(fresh).worst_error }
   claim if result is :error_grew(mean) { identical(mean, @fit(fresh).mean_squared_error()) }
+
+  // Data is never passed when the same bits could store it far better.
+  // - That the pass in floats is exact is only tested.
+  claim if result is :suits
+      and is_compared
+      and floats_were_exact()
+      and @constraints is some(known) {
+    every other: Table {
+      if other.levels().size <= 1 << @bits
+          and meets_constraints(other, fresh, known.reserved, known.cap) {
+        squared_error <= 16 * other.total_error(fresh)
+      }
+    }
+  }
 
   drift.judge(@sample_fit, @fit(fresh), @max_error, tolerance_percent)
 }

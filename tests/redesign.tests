@@ -1,0 +1,77 @@
+// Checks the drift check against the rule's own words, on data that has shrunk by any amount.
+import compand { Bits, Cap, Histogram, Span, Table, design }
+import random
+
+data Case {
+  sample: List<u16>,
+  bits: Bits,
+  reserved: List<u16>,
+  cap: Cap?,
+  fresh: List<u16>,
+  tolerance_percent: u32,
+}
+
+// The cap is loose enough for any sample, and the batch's size is often at one of the limits.
+fn Case.draw(edit rng: random.Rng) -> Case {
+  bits = rng.between(1, 8)
+  width = 1 << rng.between(bits + 1, 16)
+  sample = List.filled_by(8 << bits, _ => u16(rng.below(width)))
+  reserved = List.filled_by(rng.below(min(bits, 4)), _ => u16(rng.below(width)))
+  span = Span { low: u16(rng.below(width / 2)), high: u16(width - 1 - rng.below(width / 2)) }
+  max_error = u16(min((width << rng.below(3)) >> bits, 65_535))
+  cap = if rng.chance(0.4) {
+    none
+  } else {
+    Cap { max_error, covering: if rng.chance(0.5) { span } else { none } }
+  }
+
+  spread = max(width >> rng.below(8), 1)
+  low = rng.below(min(width + width / 8, 65_536) - spread + 1)
+  values = List.filled_by(1 + rng.below(2 << bits), _ => u16(low + rng.below(spread)))
+  limit = [1000, 30 << bits, 30 * Set.of(values).size, rng.below(40_000)][rng.below(4)]
+  fresh = List.filled_by(max(limit - rng.below(2), 0), i => values[i % values.size])
+  tolerance_percent = [0, 100, u32.max_value()][rng.below(3)]
+  Case { sample, bits, reserved: reserved + reserved, cap, fresh, tolerance_percent }
+}
+
+fn Case.table_for(self, values: [u16]) -> Table {
+  design(Histogram.of(values), @bits, @reserved, @cap)
+}
+
+fn errors(table: Table, values: [u16]) -> List<Int> {
+  values.map(value => (Int(table.round(value)) - value).abs())
+}
+
+fn squared_error(table: Table, values: [u16]) -> i128 {
+  errors(table, values).sum(error => error * error)
+}
+
+fn Case.has_worsened(self, table: Table) -> Bool {
+  (@cap is some(cap) and errors(table, @fresh).any(error => error > cap.max_error))
+    or 100 * squared_error(table, @fresh) * @sample.size
+      > (100 + i128(@tolerance_percent)) * squared_error(table, @sample) * @fresh.size
+}
+
+// Returns the new design's mean squared error, if the rule says to report it.
+fn Case.better_mean(self, table: Table) -> F64? {
+  size = @fresh.size
+  if @has_worsened(table) or size < 1000 { return none }
+  if size < 30 << @bits and size < 30 * Set.of(@fresh).size { return none }
+  (error, least) = (squared_error(table, @fresh), squared_error(@table_for(@fresh), @fresh))
+  if error > size and error > 16 * least { F64(least) / F64(size) } else { none }
+}
+
+test "data suits just when it hasn't got worse, and no new design is far better" {
+  var rng = random.new(each(0..4)), suited = 0, bettered = 0
+  for _ in 0..100 {
+    case = Case.draw(edit rng)
+    table = case.table_for(case.sample)
+    drift = table.check_drift(Histogram.of(case.fresh), case.tolerance_percent)
+    better_mean = case.better_mean(table)
+    expect (drift is :suits) == (not case.has_worsened(table) and better_mean is none)
+    suited += Int(drift is :suits)
+    bettered += Int(better_mean is not none)
+  }
+
+  expect suited >= 10 and bettered >= 10
+}
