@@ -1,7 +1,7 @@
 # Notes
 
 ## Open questions
-- **When does data "no longer suit" a table?** Taken to mean that the table does worse than it was designed to: a value misses the cap, or the mean squared error has grown by more than a tolerance. Data that a new table would serve better, but that this one serves as well as ever, still suits it, even if it has shrunk until it all rounds to one level. The alternative is to compare with a new design, which costs a design for each check, and needs the reserved values and the span to be saved with the table.
+None.
 
 ## Rules that must always hold
 1. No other division of my sample into as many consecutive ranges has less squared error under the same constraints.
@@ -9,7 +9,9 @@
 3. No value that my cap covers comes back further off than the cap, and I'm refused only if no table could do that.
 4. A larger input never decodes to a smaller output.
 5. Packing decoded values again gives the same codes.
-6. A table that I saved loads as the same table, and a damaged one is refused.
+6. A table that I saved loads as the same table, with the same answers about drift, and a damaged one is refused.
+7. A table's own design sample always suits it.
+8. When I'm told that a new table would do better, designing one under the same constraints succeeds, and has just the error that I was told.
 
 ## Other rules
 - Values are unsigned, and widths run from 1 to 16.
@@ -23,3 +25,4 @@
 - Tables are equal only if their reserved values and spans are too, whatever the order and repeats of those values. So one that was saved as version 1 never equals a new design.
 - An empty fresh sample suits any table. If a table kept its sample exactly, any error is drift.
 - The drift check holds every fresh value to the cap, even one that the cap didn't cover.
+- `:could_be_better` prints as "a new table would cut the mean squared error to 1.50". There and in `:error_grew`, a mean has two places, or is given in full if it's below 1.

@@ -34,14 +34,22 @@ demo/main.stet is a fuller example. Build and run it with `stet run demo/main.st
 | `table.encode(value)`, `table.decode(code)`, `table.round(value)` | Convert one value. `table.levels()` lists what the codes stand for. |
 | `table.to_bytes()`, `Table.from_bytes(bytes)` | Save and load a table, with its reserved values, cap and span. |
 | `table.fit(histogram)`, `table.sample_fit` | Give the count, squared error and worst error of any data, or of the design sample. |
-| `table.check_drift(fresh, tolerance_percent: 100)` | Returns `:over_cap(worst)` if a value misses the cap, `:error_grew(mean)` if the mean squared error is more than that much above the design sample's, and otherwise `:suits`. |
+| `table.check_drift(fresh, tolerance_percent: 100, compare: true)` | Returns `:over_cap(worst)` if a value misses the cap, `:error_grew(mean)` if the mean squared error is more than that much above the design sample's, `:could_be_better(mean)` if a new design would do far better, and otherwise `:suits`. |
 | `from_signed(value)`, `to_signed(value)` | Convert i16 data such as audio, as in `audio.map(compand.from_signed)`. |
 
 **A cap covers the values in the sample.** Fresh data with a long tail will usually have a value that misses it, however large the sample was, and the drift check then says `:over_cap`. To cover others too, name a span: `Cap { max_error: 500, covering: Span { low: 0, high: 4095 } }`.
 
 **Design from a large sample,** with a few thousand values for each level, or tens of thousands if its tail is very long. A table fits a small sample's accidents, so it does worse on more data from the same source, and the drift check will say so.
 
-**The drift check only notices errors that grow.** Data that shrinks until it all rounds to one level can still get `:suits`. To notice that, compare `table.fit(fresh)` with the `sample_fit` of a new design.
+**The drift check also compares the table with a new design** for the fresh data, at the same width and with the same reserved values, cap and span. That notices data that has shrunk onto a few levels. Where the answer would be `:suits`, it's `:could_be_better(mean)`, with the new design's mean squared error, just when all of these hold:
+1. The fresh data has at least 1,000 values.
+2. It has at least 30 values for each of the 2^bits codes, or for each different value in it, whichever asks for fewer.
+3. The table's mean squared error on it is more than 1.
+4. The table's squared error on it is more than 16 times the new design's.
+
+**A smaller batch is never judged this way,** even if it all comes back as one number, so `merge` small batches first. The tolerance has no bearing on the comparison. A table that was saved as version 1 is never compared, since its constraints aren't known.
+
+**Comparing costs up to one design for each check.** For 10,000 values at 2 to 8 bits, that takes a check from about 5 microseconds to between 0.1 and 0.3 ms, or up to 2 ms if the cap's span has all 65,536 values. Speed has the times for the largest samples. `compare: false` leaves the comparison out.
 
 ## What's proved
 **Designing** (compand.stet):
@@ -82,7 +90,7 @@ The design is exact. It takes a few passes over the sample's different values, h
 
 These times are for one core of a recent EPYC, with AVX-512. The package starts no threads, so run your channels in parallel if you want more.
 
-- bench/archive.stet takes an archive of 1,024 channels and 275 million values through its whole life in 0.9 s, or 1.3 s with only AVX2.
+- bench/archive.stet takes an archive of 1,024 channels and 275 million values through its whole life in 0.9 s, or 1.3 s with only AVX2. Its drift checks use `compare: false`.
 - bench/main.stet designs a table for all 65,536 values in 1 to 6 ms, or up to about 0.1 s in integers. It counts 2.7 billion values a second, and converts this many billion:
 
 | Levels | Pack | Unpack | Pack, AVX2 | Unpack, AVX2 |

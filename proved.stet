@@ -101,8 +101,8 @@ pub proof fn packed_reserved_value_comes_back_exactly(
 pub proof fn error_may_double_by_default(table: Table, fresh: Histogram) {
   spec designed = table.sample_fit
   claim table.check_drift(fresh) is :over_cap(_)
-    or (table.check_drift(fresh) is :suits)
-      == (table.total_error(fresh) * designed.count <= 2 * designed.squared_error * fresh.total)
+    or (table.check_drift(fresh) is :error_grew(_))
+      == (table.total_error(fresh) * designed.count > 2 * designed.squared_error * fresh.total)
 }
 
 pub proof fn saved_table_loads_as_the_same_table(table: Table) {

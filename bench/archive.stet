@@ -108,10 +108,12 @@ fn run_round(sources: [List<u16>], channels: [Channel], edit watch: Stopwatch) -
     watch.lap(:read_at)
     fresh = sources[channel.source][channel.start + channel.size..]
     for batch in 0..batch_count {
-      checksum += match table.check_drift(Histogram.of(fresh.chunk(batch, batch_size))) {
+      histogram = Histogram.of(fresh.chunk(batch, batch_size))
+      checksum += match table.check_drift(histogram, compare: false) {
         :suits => 0
         :over_cap(worst) => worst
         :error_grew(mean) => mean.to_int_clamped(0, 1 << 32)
+        :could_be_better(_) => panic("nothing was compared")
       }
     }
 

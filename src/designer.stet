@@ -24,10 +24,25 @@ pub DesignError is Shown {
 }
 
 pub fn design(sample: Histogram, bits: Bits, constraints: Constraints) -> Table fails DesignError {
+  if sample.total == 0 { fail :empty_sample }
+  design_from(sample.tally(), bits, constraints, proof_only(sample))
+}
+
+// For a caller that has tallied the sample already, which can be most of a small design's work.
+pub fn design_from(
+  tally: Tally,
+  bits: Bits,
+  constraints: Constraints,
+  sample: ProofOnly<Histogram>,
+) -> Table fails DesignError {
+  proved require sample.total > 0
+    and tally.is_of(sample)
+    and every count in tally.counts { count > 0 }
+
   spec reserved = constraints.reserved
   spec cap = constraints.cap
 
-  claim (fails :empty_sample) == (sample.total == 0)
+  claim never (fails :empty_sample)
   claim if succeeds {
     result.bits == bits
       and result.max_error == cap?.max_error
@@ -46,9 +61,7 @@ pub fn design(sample: Histogram, bits: Bits, constraints: Constraints) -> Table 
       and are_enough_levels(sample, reserved, cap, needed)
   }
 
-  if sample.total == 0 { fail :empty_sample }
-  tally = sample.tally()
-  points = points_of(tally, constraints.reserved, constraints.cap, proof_only(sample))
+  points = points_of(tally, constraints.reserved, constraints.cap, sample)
   spec given = points
   ranges = Ranges.new(points)
   best = divide(ranges, 1 << bits)
@@ -70,7 +83,7 @@ pub fn design(sample: Histogram, bits: Bits, constraints: Constraints) -> Table 
     codebook,
     1 << bits,
   )
-  fit = measure(codebook, tally, proof_only(sample))
+  fit = measure(codebook, tally, sample)
   Table.new(bits, codebook, constraints.cap?.max_error, fit, constraints)
 }
 

@@ -3,7 +3,7 @@
 import ./codebook { Codebook }
 import ./constraints { Constraints }
 import ./designer { meets_constraints }
-import ./division { floats_were_exact }
+import ./division { floats_were_exact, floats_were_wrong }
 import ./drift { Drift }
 import ./histogram {
   Count, Histogram, Tally, tally_has_the_sum, tally_has_the_total, values_have_the_sum,
@@ -137,22 +137,42 @@ pub fn Table.fit(self, histogram: Histogram) -> Fit {
 
 // Says whether fresh data still suits the table. It doesn't if a value misses the cap, or if its
 // mean squared error is more than `tolerance_percent` above the design sample's. The default lets
-// that double, which is about what half a bit is worth.
-pub fn Table.check_drift(self, fresh: Histogram, tolerance_percent: u32 = 100) -> Drift {
+// that double, which is about what half a bit is worth. Nor does it if a new design would have less
+// than a sixteenth of the error. Finding that out takes a design, which `compare: false` leaves
+// out.
+pub fn Table.check_drift(
+  self,
+  fresh: Histogram,
+  tolerance_percent: u32 = 100,
+  compare: Bool = true,
+) -> Drift {
   spec misses_cap = @max_error is some(cap)
     and any value: u16 { fresh.count(value) > 0 and @codebook.error(value) > cap }
   spec squared_error = @codebook.total_error(fresh)
   spec has_grown = 100 * squared_error * @sample_fit.count
     > (100 + tolerance_percent) * @sample_fit.squared_error * fresh.total
-  spec is_compared = fresh.total >= 1000
+  spec is_compared = compare
+    and not (misses_cap or has_grown)
+    and fresh.total >= 1000
     and fresh.total >= 30 * min(1 << @bits, fresh.different_values())
     and squared_error > fresh.total
 
-  claim never panics
+  // It can only panic as `design` can, and not at all with `compare: false`.
+  claim never panics except [floats_were_wrong]
+  claim before floats_were_wrong() { compare and not floats_were_exact() }
   claim (result is :over_cap(_)) == misses_cap
-  claim (result is :suits) == not (misses_cap or has_grown)
+  claim (result is :error_grew(_)) == (has_grown and not misses_cap)
   claim if result is :over_cap(worst) { worst == @fit(fresh).worst_error }
   claim if result is :error_grew(mean) { identical(mean, @fit(fresh).mean_squared_error()) }
+  claim if is_compared and @constraints is some(known) {
+    designer.design(fresh, @bits, known) returns redesigned
+      and (result is :could_be_better(_)) == (squared_error > 16 * redesigned.total_error(fresh))
+      and if result is :could_be_better(mean) {
+        identical(mean, redesigned.sample_fit.mean_squared_error())
+      }
+  } else {
+    (result is :suits) == not (misses_cap or has_grown)
+  }
 
   // Data is never passed when the same bits could store it far better.
   // - That the pass in floats is exact is only tested.
@@ -168,7 +188,18 @@ pub fn Table.check_drift(self, fresh: Histogram, tolerance_percent: u32 = 100) -
     }
   }
 
-  drift.judge(@sample_fit, @fit(fresh), @max_error, tolerance_percent)
+  fit = @fit(fresh)
+  verdict = drift.judge(@sample_fit, fit, @max_error, tolerance_percent)
+  if verdict is not :suits or not compare { return verdict }
+  constraints = @constraints else return :suits
+  if not drift.is_worth_comparing(fit) { return :suits }
+  tally = fresh.tally()
+  if not drift.fills_the_levels(tally, fit.count, @bits) { return :suits }
+  redesigned = designer.design_from(tally, @bits, constraints, proof_only(fresh)) catch _ {
+    panic("this table meets the constraints for the fresh data, so a design can")
+  }
+
+  drift.compare(fit, redesigned.sample_fit)
 }
 
 internal fn measure(codebook: Codebook, tally: Tally, sample: ProofOnly<Histogram>) -> Fit {

@@ -1,4 +1,5 @@
-import compand { Cap, Histogram, design }
+import codec
+import compand { Cap, Histogram, Span, Table, design }
 import random
 
 fn waits(seed: Int, mean: F64) -> Histogram {
@@ -100,4 +101,90 @@ test "data that all comes back as one number doesn't suit" {
   expect table.round(96) == 128 and table.round(159) == 128
   expect table.fit(shrunk).mean_squared_error() == 341.5
   expect "{table.check_drift(shrunk)}" == "a new table would cut the mean squared error to 1.50"
+  expect table.check_drift(shrunk) == :could_be_better(1.5)
+  expect table.check_drift(shrunk, compare: false) is :suits
+}
+
+fn counted(counts: [(u16, Size)]) -> Histogram {
+  var histogram = Histogram.new()
+  for (value, count) in counts { histogram.add_count(value, count) }
+  histogram
+}
+
+// Its levels are 100 and 1,000, and its mean squared error is 100.
+fn two_clusters(reserved: [u16] = [], cap: Cap? = none) -> Table {
+  design(counted([(90, 1000), (110, 1000), (990, 1000), (1010, 1000)]), 1, reserved, cap)
+}
+
+fn low_cluster() -> Histogram { counted([(90, 500), (110, 500)]) }
+
+test "a comparison needs 1,000 values, whatever the tolerance" {
+  tolerance = each(0, 100, u32.max_value())
+  expect two_clusters().check_drift(low_cluster(), tolerance) == :could_be_better(0.0)
+  expect two_clusters().check_drift(counted([(90, 499), (110, 500)]), tolerance) is :suits
+}
+
+test "a missed cap or an error that grew comes before a better table" {
+  fresh = counted([(130, 1000)])
+  expect two_clusters().check_drift(fresh) == :error_grew(900.0)
+  expect two_clusters(cap: Cap { max_error: 10 }).check_drift(fresh) == :over_cap(30)
+}
+
+test "the new design has the table's constraints, also after saving and loading" {
+  is_saved = each(false, true)
+  spanned = Cap { max_error: 10, covering: Span { low: 990, high: 1010 } }
+  tables = [
+    two_clusters([1000]),
+    two_clusters(cap: spanned),
+    two_clusters(cap: Cap { max_error: 10 }),
+  ]
+  drifts = tables.map(table => {
+    (if is_saved { Table.from_bytes(table.to_bytes()) } else { table }).check_drift(low_cluster())
+  })
+
+  expect drifts == [:suits, :suits, :could_be_better(0.0)]
+}
+
+test "the error has to be more than 16 times the new design's" {
+  table = two_clusters()
+  expect table.check_drift(counted([(96, 400), (98, 400), (104, 300)])) is :suits
+  expect table.check_drift(counted([(96, 400), (98, 400), (104, 301)]))
+    == :could_be_better(800.0 / 1101.0)
+
+  // A float can't hold these errors exactly.
+  many = 1 << 35
+  var heavy = counted([(96, 400 * many), (98, 400 * many), (104, 300 * many)])
+  expect table.check_drift(heavy) is :suits
+  heavy.add([104])
+  expect table.check_drift(heavy) is :could_be_better(_)
+}
+
+test "a mean squared error of 1 isn't worth cutting" {
+  var fresh = counted([(99, 500), (101, 500)])
+  expect two_clusters().check_drift(fresh) is :suits
+  fresh.add([102])
+  expect two_clusters().check_drift(fresh) == :could_be_better(1.0 / 1001.0)
+  expect "{two_clusters().check_drift(fresh)}"
+    == "a new table would cut the mean squared error to 0.000999000999000999"
+}
+
+test "a comparison needs 30 values for each code, or for each different value" {
+  table =
+    design(Histogram.of(List.filled_by(128, i => u16(1000 * (i / 2) + 50 + 100 * (i % 2)))), 6)
+  forty = List.filled_by(40, i => u16(80 + i)).repeat(30)
+  expect table.check_drift(Histogram.of(forty)) == :could_be_better(0.0)
+  expect table.check_drift(Histogram.of(forty[1..])) is :suits
+
+  eighty = List.filled_by(80, i => u16(60 + i)).repeat(24)
+  expect table.check_drift(Histogram.of(eighty)) == :could_be_better(0.2)
+  expect table.check_drift(Histogram.of(eighty[1..])) is :suits
+}
+
+test "a version 1 table is never compared" {
+  hex = "434d504401010a0002000000ffffffffa00f000000000000801a06000000000000000000000000006400e80326b34253"
+  saved = codec.from_hex(hex) else panic("it's hex")
+  table = Table.from_bytes(saved)
+  expect table.levels() == [100, 1000] and table.to_bytes() == saved
+  expect table.check_drift(low_cluster()) is :suits
+  expect table.check_drift(counted([(130, 1000)])) == :error_grew(900.0)
 }

@@ -15,7 +15,7 @@ data Case {
 fn Case.draw(edit rng: random.Rng) -> Case {
   bits = rng.between(1, 8)
   width = 1 << rng.between(bits + 1, 16)
-  sample = List.filled_by(8 << bits, _ => u16(rng.below(width)))
+  sample = List.filled_by(32 << bits, _ => u16(rng.below(width)))
   reserved = List.filled_by(rng.below(min(bits, 4)), _ => u16(rng.below(width)))
   span = Span { low: u16(rng.below(width / 2)), high: u16(width - 1 - rng.below(width / 2)) }
   max_error = u16(min((width << rng.below(3)) >> bits, 65_535))
@@ -66,9 +66,15 @@ test "data suits just when it hasn't got worse, and no new design is far better"
   for _ in 0..100 {
     case = Case.draw(edit rng)
     table = case.table_for(case.sample)
-    drift = table.check_drift(Histogram.of(case.fresh), case.tolerance_percent)
+    (fresh, tolerance) = (Histogram.of(case.fresh), case.tolerance_percent)
+    drift = table.check_drift(fresh, tolerance)
     better_mean = case.better_mean(table)
     expect (drift is :suits) == (not case.has_worsened(table) and better_mean is none)
+    expect (if drift is :could_be_better(mean) { mean } else { none }) == better_mean
+    expect Table.from_bytes(table.to_bytes()).check_drift(fresh, tolerance) == drift
+    expect table.check_drift(fresh, tolerance, compare: false)
+      == if better_mean is none { drift } else { :suits }
+    expect table.check_drift(Histogram.of(case.sample), tolerance) is :suits
     suited += Int(drift is :suits)
     bettered += Int(better_mean is not none)
   }
