@@ -55,6 +55,7 @@ demo/main.stet is a fuller example. Build and run it with `stet run demo/main.st
 **Designing** (compand.stet):
 - Each reserved value comes back exactly, and each value that the cap covers comes back within it.
 - A request is refused only if its sample is empty, or no table of that width could meet its constraints. The number of levels in `:too_few_bits` is enough for a table to meet them, and no fewer would be.
+- The order and repeats of the reserved values make no difference to the table.
 - Every call ends.
 - *If the pass in floats gave exact answers,* then no table of that width has less squared error under the same constraints, and the call doesn't panic. That condition is only tested. The rest of the design is proved, including the pass in integers that takes over for a heavy sample.
 
@@ -66,19 +67,23 @@ demo/main.stet is a fuller example. Build and run it with `stet run demo/main.st
 - `pack_into` and `unpack_into` give the same answers, whatever their buffers held.
 
 **Saving** (proved.stet, src/portable.stet):
-- A saved table has the layout under Formats, and loads as the same table.
-- `from_bytes` accepts only that layout, with the right checksum, and no bytes can make it panic. It says `:not_a_table` just when they don't begin with `CMPD`, `:unknown_version` just when another version follows that, and `:damaged` for the rest that it refuses.
+- A saved table has the layout under Formats, and loads as the same table, with the same answers about drift.
+- `from_bytes` accepts only that layout, in version 1 or 2, with the right checksum and with levels that meet the constraints saved with them. No bytes can make it panic. It says `:not_a_table` just when they don't begin with `CMPD`, `:unknown_version` just when another version follows that, and `:damaged` for the rest that it refuses.
 - A saved table with any one byte changed is refused. Wider damage is left to the checksum, which misses about one random change in 2^32.
 
-**Counting and drift** (src/histogram.stet, src/tables.stet):
+**Counting and drift** (proved.stet, src/histogram.stet, src/tables.stet):
 - A histogram's counts and total are exact, however it's built. It refuses only what would take it past 2^46 values, and then stays as it was. Two are equal just when their counts are.
 - A fit has the data's exact size, squared error and worst error.
-- The drift check says `:over_cap` just when a fresh value misses the cap, and `:suits` just when none does and the mean squared error is within the tolerance, which by default lets it double. The number in its answer is that of the fresh data's fit.
+- The drift check says `:over_cap` just when a fresh value misses the cap, and `:error_grew` just when none does and the mean squared error is beyond the tolerance, which by default lets it double. The number in either is that of the fresh data's fit.
+- Otherwise it says `:could_be_better` just when the four conditions above hold, and never with `compare: false` or for a version 1 table. Designing for the fresh data under the same constraints then succeeds, and has just the error that it gave.
+- A table's own design sample always suits it.
+- Every check ends, and one with `compare: false` can't panic.
+- *If the pass in floats gave exact answers,* then no check panics. And where data that's compared meets conditions 1 to 3 and suits, no table of that width has under a sixteenth of the squared error under the same constraints.
 
 The lemmas are in src/proofs/. For why the design has the least error, start with prices.stet there.
 
 ## What's checked on every call
-`design` checks that the cuts from each pass divide the sample into ranges that can meet the constraints, and that the passes' errors are consistent with their prices. It's proved that either check can fail only after a wrong answer from the pass in floats, and `design` then panics. They wouldn't notice every division that's allowed but isn't the best.
+`design` checks that the cuts from each pass divide the sample into ranges that can meet the constraints, and that the passes' errors are consistent with their prices. It's proved that either check can fail only after a wrong answer from the pass in floats, and `design` then panics, as does a drift check that compares. They wouldn't notice every division that's allowed but isn't the best.
 
 ## What's only tested
 - **That the pass in floats is exact** (src/sweep.stet). It's compared with the proved pass in integers, cut for cut: on random samples and their thinned copies, on all 65,536 values, where a total is too large to be exact, and on both sides of its limits on size, variance and price. Whole designs are also compared with every division, every table, the textbook dynamic program, a formula and their mirror image.

@@ -69,8 +69,9 @@ pub fn design(sample: Histogram, bits: Bits, reserved: [u16] = [], cap: Cap? = n
   claim terminates
   claim before floats_were_wrong() { not floats_were_exact() }
 
-  proof designer.constraints_give_allowed_errors(sample, reserved, cap)
-  designer.design(sample, bits, Constraints.new(reserved, cap))
+  wanted = Constraints.new(reserved, cap)
+  proof designer.constraints_give_allowed_errors(sample, reserved, wanted)
+  designer.design(sample, bits, wanted)
 }
 
 // Shifts a signed value into the unsigned range, which keeps order and distances.

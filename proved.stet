@@ -1,8 +1,10 @@
 // Laws that hold of every table. This file is only here for its proofs.
-import ./compand { Cap, Histogram, Table }
+import ./compand { Bits, Cap, Drift, Histogram, Table, design }
+import ./src/constraints
 import ./src/designer { meets_constraints }
 import ./src/packing
 import ./src/portable
+import ./src/tables
 
 pub proof fn larger_input_never_decodes_smaller(table: Table, smaller: u16, larger: u16) {
   require smaller <= larger
@@ -100,9 +102,66 @@ pub proof fn packed_reserved_value_comes_back_exactly(
 
 pub proof fn error_may_double_by_default(table: Table, fresh: Histogram) {
   spec designed = table.sample_fit
-  claim table.check_drift(fresh) is :over_cap(_)
-    or (table.check_drift(fresh) is :error_grew(_))
-      == (table.total_error(fresh) * designed.count > 2 * designed.squared_error * fresh.total)
+  spec is_within =
+    table.total_error(fresh) * designed.count <= 2 * designed.squared_error * fresh.total
+  claim if table.check_drift(fresh, compare: false) returns drift {
+    drift is :over_cap(_) or (drift is :suits) == is_within
+  }
+
+  claim if table.check_drift(fresh) returns drift {
+    drift is :over_cap(_) or (drift is :error_grew(_)) == not is_within
+  }
+}
+
+pub fn check_without_comparing(table: Table, fresh: Histogram, tolerance_percent: u32) -> Drift {
+  claim never panics
+  claim terminates
+  claim result is not :could_be_better(_)
+
+  table.check_drift(fresh, tolerance_percent, compare: false)
+}
+
+pub proof fn design_sample_suits_its_table(
+  sample: Histogram,
+  bits: Bits,
+  reserved: [u16],
+  cap: Cap?,
+  tolerance_percent: u32,
+  compare: Bool,
+) {
+  claim if design(sample, bits, reserved, cap) returns table {
+    table.check_drift(sample, tolerance_percent, compare) is :suits
+  }
+}
+
+pub proof fn new_design_has_the_error_that_was_told(
+  sample: Histogram,
+  bits: Bits,
+  reserved: [u16],
+  cap: Cap?,
+  fresh: Histogram,
+  tolerance_percent: u32,
+) {
+  claim if design(sample, bits, reserved, cap) returns table
+      and table.check_drift(fresh, tolerance_percent) is :could_be_better(mean) {
+    identical(design(fresh, bits, reserved, cap).sample_fit.mean_squared_error(), mean)
+  }
+}
+
+pub proof fn order_and_repeats_make_no_difference(
+  sample: Histogram,
+  bits: Bits,
+  reserved: [u16],
+  others: [u16],
+  cap: Cap?,
+) {
+  require every value: u16 { reserved.has(value) == others.has(value) }
+
+  claim if design(sample, bits, reserved, cap) returns table {
+    identical(design(sample, bits, others, cap), table)
+  }
+
+  constraints.members_decide(reserved, others, cap)
 }
 
 pub proof fn saved_table_loads_as_the_same_table(table: Table) {
@@ -126,4 +185,21 @@ pub proof fn equal_tables_work_alike(a: Table, b: Table, value: u16) {
 
   claim a.bits == b.bits and a.max_error == b.max_error and a.sample_fit == b.sample_fit
   claim a.levels() == b.levels() and a.encode(value) == b.encode(value)
+}
+
+pub proof fn equal_tables_say_the_same_about_drift(
+  a: Table,
+  b: Table,
+  fresh: Histogram,
+  tolerance_percent: u32,
+  compare: Bool,
+) {
+  require a == b
+
+  claim if a.check_drift(fresh, tolerance_percent, compare) returns first
+      and b.check_drift(fresh, tolerance_percent, compare) returns second {
+    identical(first, second)
+  }
+
+  tables.equal_tables_fit_alike(a, b, fresh)
 }

@@ -23,6 +23,18 @@ pub fn Constraints.new(reserved: [u16], cap: Cap?) -> Constraints {
   Constraints { reserved: rising, cap }
 }
 
+pub proof fn members_decide(a: [u16], b: [u16], cap: Cap?) {
+  require every value: u16 { a.has(value) == b.has(value) }
+
+  claim identical(Constraints.new(a, cap), Constraints.new(b, cap))
+
+  same_members_sorted(
+    Constraints.new(a, cap).reserved,
+    Constraints.new(b, cap).reserved,
+    (x, y) => x < y,
+  )
+}
+
 // This leaves out the cap on a sample's own values, so it holds whatever the sample is.
 pub spec fn Constraints.hold_for(self, codebook: Codebook) -> Bool {
   (every value in @reserved { codebook.error(value) == 0 })
@@ -53,8 +65,13 @@ fn covers(codebook: Codebook, span: Span, max_error: u16) -> Bool {
 
   levels = codebook.levels
   for code in codebook.encode(span.low)..codebook.encode(span.high) {
+    spec middle = u16((Int(levels[code]) + levels[code + 1]) / 2)
+    prove span.low <= middle <= span.high
+    prove codebook.error(middle) == (levels[code + 1] - levels[code]) / 2
     if (levels[code + 1] - levels[code]) / 2 > max_error { return false }
   }
 
+  prove codebook.error(span.low) == (Int(codebook.round(span.low)) - span.low).abs()
+  prove codebook.error(span.high) == (Int(codebook.round(span.high)) - span.high).abs()
   [span.low, span.high].all(end => (Int(codebook.round(end)) - end).abs() <= max_error)
 }

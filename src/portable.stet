@@ -1,7 +1,7 @@
 // Writes a table as bytes that any program can read, and reads it back. README.md has the layout.
 
 import crc
-import ./codebook { Codebook }
+import ./codebook { Codebook, rising_values_are_few, same_levels_round_alike }
 import ./constraints { Cap, Constraints, Span }
 import ./histogram { max_total }
 import ./packing { Bits }
@@ -87,6 +87,7 @@ fn save_constraints(constraints: Constraints) -> List<u8> {
   claim never panics
   claim has_constraints(constraints, result)
 
+  proof rising_values_are_few(constraints.reserved)
   (low, high) = constraints.cap?.covering.map(span => (span.low, span.high)) else no_span
   var section = List<u8>()
   section.put_le32(u32(constraints.reserved.size))
@@ -126,6 +127,17 @@ pub fn load(bytes: [u8]) -> Table fails LoadError {
   }
 
   constraints = load_constraints(bytes[levels_end..end], max_error) else fail :damaged
+  prove every table: Table {
+    if is_saved_as(table, bytes) { constraints.hold_for(codebook) }
+  } by {
+    if is_saved_as(table, bytes) {
+      prove table.constraints == constraints
+      prove table.codebook.levels == codebook.levels
+      prove constraints.hold_for(table.codebook)
+      same_levels_round_alike(table.codebook, codebook)
+    }
+  }
+
   if not constraints.are_met_by(codebook) { fail :damaged }
   Table.new(bits, codebook, max_error, fit, constraints)
 }

@@ -1,12 +1,13 @@
 // A finished table, and how well it fits a sample.
 
-import ./codebook { Codebook }
+import ./codebook { Codebook, same_levels_round_alike }
 import ./constraints { Constraints }
 import ./designer { meets_constraints }
 import ./division { floats_were_exact, floats_were_wrong }
 import ./drift { Drift }
 import ./histogram {
-  Count, Histogram, Tally, tally_has_the_sum, tally_has_the_total, values_have_the_sum,
+  Count, Histogram, Tally, tally_has_the_different_values, tally_has_the_sum, tally_has_the_total,
+  values_have_the_sum,
 }
 import ./packing { Bits, batch_size }
 import ./portable { LoadError }
@@ -135,6 +136,16 @@ pub fn Table.fit(self, histogram: Histogram) -> Fit {
   Fit { count: histogram.total, squared_error, worst_error }
 }
 
+pub proof fn equal_tables_fit_alike(a: Table, b: Table, sample: Histogram) {
+  require a == b
+
+  claim a.total_error(sample) == b.total_error(sample)
+  claim a.fit(sample) == b.fit(sample)
+  claim every value: u16 { a.codebook.error(value) == b.codebook.error(value) }
+
+  same_levels_round_alike(a.codebook, b.codebook)
+}
+
 // Says whether fresh data still suits the table. It doesn't if a value misses the cap, or if its
 // mean squared error is more than `tolerance_percent` above the design sample's. The default lets
 // that double, which is about what half a bit is worth. Nor does it if a new design would have less
@@ -160,6 +171,7 @@ pub fn Table.check_drift(
   // It can only panic as `design` can, and not at all with `compare: false`.
   claim never panics except [floats_were_wrong]
   claim before floats_were_wrong() { compare and not floats_were_exact() }
+  claim terminates
   claim (result is :over_cap(_)) == misses_cap
   claim (result is :error_grew(_)) == (has_grown and not misses_cap)
   claim if result is :over_cap(worst) { worst == @fit(fresh).worst_error }
@@ -194,7 +206,9 @@ pub fn Table.check_drift(
   constraints = @constraints else return :suits
   if not drift.is_worth_comparing(fit) { return :suits }
   tally = fresh.tally()
+  proof tally_has_the_different_values(tally, fresh)
   if not drift.fills_the_levels(tally, fit.count, @bits) { return :suits }
+  proof designer.constraints_give_allowed_errors(fresh, constraints.reserved, constraints)
   redesigned = designer.design_from(tally, @bits, constraints, proof_only(fresh)) catch _ {
     panic("this table meets the constraints for the fresh data, so a design can")
   }

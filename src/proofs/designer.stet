@@ -304,8 +304,15 @@ proof fn division_gives_a_table(
   prove meets(table.codebook, sample, reserved, cap) and table.levels().size == cuts.size - 1
 }
 
-pub proof fn constraints_give_allowed_errors(sample: Histogram, reserved: [u16], cap: Cap?) {
+pub proof fn constraints_give_allowed_errors(
+  sample: Histogram,
+  reserved: [u16],
+  constraints: Constraints,
+) {
+  require every value: u16 { constraints.reserved.has(value) == reserved.has(value) }
+
   claim every table: Table {
-    meets_constraints(table, sample, reserved, cap) == meets(table.codebook, sample, reserved, cap)
+    meets_constraints(table, sample, reserved, constraints.cap)
+      == meets(table.codebook, sample, constraints.reserved, constraints.cap)
   }
 }

@@ -111,6 +111,32 @@ pub proof fn tally_has_the_total(tally: Tally, sample: Histogram) {
   if sample.counts.is_empty() { values_have_the_sum(sample.listed, sample, _ => 1) }
 }
 
+pub proof fn tally_has_the_different_values(tally: Tally, sample: Histogram) {
+  require tally.is_of(sample), every count in tally.counts { count > 0 }
+
+  claim tally.values.size == sample.different_values()
+
+  tally_has_the_values_below(tally, sample, tally.values.size, value_count)
+}
+
+proof fn tally_has_the_values_below(tally: Tally, sample: Histogram, at: Int, end: Int) {
+  require tally.is_of(sample), every count in tally.counts { count > 0 }
+  require 0 <= at <= tally.values.size, 0 <= end <= value_count
+  require every i, value in tally.values { (value < end) == (i < at) }
+  decreases end
+
+  claim at == range_list(0, end).count(value => sample.count(u16.wrap(value)) > 0)
+
+  if at > 0 and tally.values[at - 1] == end - 1 {
+    tally_has_the_values_below(tally, sample, at - 1, end - 1)
+  } else {
+    if end > 0 {
+      prove sample.count(u16(end - 1)) == 0
+      tally_has_the_values_below(tally, sample, at, end - 1)
+    }
+  }
+}
+
 proof fn counts_decide_the_tally(a: Tally, first: Histogram, b: Tally, second: Histogram) {
   require a.is_of(first), every count in a.counts { count > 0 }
   require b.is_of(second), every count in b.counts { count > 0 }
