@@ -21,7 +21,28 @@ fn check_even_sample(weight: Int) {
     table = design(sample, bits)
     if table.sample_fit.squared_error != expected { panic("the even sample, at {bits} bits") }
     if Table.from_bytes(table.to_bytes()) != table { panic("saving a table of {bits} bits") }
+    if table.check_drift(sample) is not :suits { panic("its own sample, at {bits} bits") }
   }
+}
+
+// The fullest batch there can be has shrunk to a sixteenth of the range, under a cap on all of it.
+fn check_shrunk_sample() {
+  sample = Histogram.of(List.filled_by(1 << 16, value => u16(value)))
+  shrunk =
+    histogram_of(List.filled_by(1 << 12, value => Entry { value: u16(value), count: 1 << 34 }))
+  for bits in 4..=13 {
+    cap = Cap { max_error: u16(200_000 >> bits), covering: Span { low: 0, high: 65_535 } }
+    table = Table.from_bytes(design(sample, bits, [65_535], cap).to_bytes())
+    mean = design(shrunk, bits, [65_535], cap).sample_fit.mean_squared_error()
+    if table.check_drift(shrunk) != :could_be_better(mean) { panic("shrunk data, at {bits} bits") }
+  }
+}
+
+fn check_largest_saved_table() {
+  everything = List.filled_by(1 << 16, value => u16(65_535 - value))
+  cap = Cap { max_error: 0, covering: Span { low: 0, high: 65_535 } }
+  table = design(Histogram.of([0]), 16, everything, cap)
+  if Table.from_bytes(table.to_bytes()) != table { panic("saving with every value reserved") }
 }
 
 // The search runs from left to right, so a mirrored sample takes it another way to the same error.
@@ -107,4 +128,7 @@ fn main() {
   for weight in [36, 12] {
     for cap in [u16(65_535), 5000, 300] { check_against_textbook(cap, weight) }
   }
+
+  check_shrunk_sample()
+  check_largest_saved_table()
 }
