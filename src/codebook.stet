@@ -221,12 +221,6 @@ pub spec fn Codebook.total_error(self, sample: Histogram) -> Int {
   sample.sum(value => @squared_error(value))
 }
 
-pub proof fn same_levels_round_alike(a: Codebook, b: Codebook) {
-  require a.levels == b.levels
-
-  claim every value: u16 { a.round(value) == b.round(value) }
-}
-
 pub spec fn rises(levels: [u16]) -> Bool {
   every j in 0..levels.size {
     every i in 0..j { levels[i] < levels[j] }

@@ -1,7 +1,7 @@
 // Writes a table as bytes that any program can read, and reads it back. README.md has the layout.
 
 import crc
-import ./codebook { Codebook, rising_values_are_few, same_levels_round_alike }
+import ./codebook { Codebook, rising_values_are_few }
 import ./constraints { Cap, Constraints, Span }
 import ./histogram { max_total }
 import ./packing { Bits }
@@ -130,12 +130,7 @@ pub fn load(bytes: [u8]) -> Table fails LoadError {
   prove every table: Table {
     if is_saved_as(table, bytes) { constraints.hold_for(codebook) }
   } by {
-    if is_saved_as(table, bytes) {
-      prove table.constraints == constraints
-      prove table.codebook.levels == codebook.levels
-      prove constraints.hold_for(table.codebook)
-      same_levels_round_alike(table.codebook, codebook)
-    }
+    if is_saved_as(table, bytes) { prove table.codebook.levels == codebook.levels }
   }
 
   if not constraints.are_met_by(codebook) { fail :damaged }

@@ -1,6 +1,6 @@
 // A finished table, and how well it fits a sample.
 
-import ./codebook { Codebook, same_levels_round_alike }
+import ./codebook { Codebook }
 import ./constraints { Constraints }
 import ./designer { meets_constraints }
 import ./division { floats_were_exact, floats_were_wrong }
@@ -142,8 +142,6 @@ pub proof fn equal_tables_fit_alike(a: Table, b: Table, sample: Histogram) {
   claim a.total_error(sample) == b.total_error(sample)
   claim a.fit(sample) == b.fit(sample)
   claim every value: u16 { a.codebook.error(value) == b.codebook.error(value) }
-
-  same_levels_round_alike(a.codebook, b.codebook)
 }
 
 // Says whether fresh data still suits the table. It doesn't if a value misses the cap, or if its

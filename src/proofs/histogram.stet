@@ -130,10 +130,7 @@ proof fn tally_has_the_values_below(tally: Tally, sample: Histogram, at: Int, en
   if at > 0 and tally.values[at - 1] == end - 1 {
     tally_has_the_values_below(tally, sample, at - 1, end - 1)
   } else {
-    if end > 0 {
-      prove sample.count(u16(end - 1)) == 0
-      tally_has_the_values_below(tally, sample, at, end - 1)
-    }
+    if end > 0 { tally_has_the_values_below(tally, sample, at, end - 1) }
   }
 }
 
