@@ -146,9 +146,10 @@ pub proof fn equal_tables_fit_alike(a: Table, b: Table, sample: Histogram) {
 
 // Says whether fresh data still suits the table. It doesn't if a value misses the cap, or if its
 // mean squared error is more than `tolerance_percent` above the design sample's. The default lets
-// that double, which is about what half a bit is worth. Nor does it if a new design would have less
-// than a sixteenth of the error. Finding that out takes a design, which `compare: false` leaves
-// out.
+// that double, which is about what half a bit is worth.
+//
+// Otherwise a large enough batch is compared with a new design under the same constraints, as
+// README.md says. That takes as long as the design does, and `compare: false` leaves it out.
 pub fn Table.check_drift(
   self,
   fresh: Histogram,
@@ -184,7 +185,7 @@ pub fn Table.check_drift(
     (result is :suits) == not (misses_cap or has_grown)
   }
 
-  // Data is never passed when the same bits could store it far better.
+  // Data that's compared never suits when the same bits could store it far better.
   // - That the pass in floats is exact is only tested.
   claim if result is :suits
       and is_compared
