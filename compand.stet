@@ -2,7 +2,7 @@
 
 pub module
 
-import ./src/constraints { Constraints }
+import ./src/constraints
 import ./src/designer { meets_constraints }
 import ./src/division { floats_were_exact, floats_were_wrong }
 import ./src/drift
@@ -17,6 +17,7 @@ pub type Count = histogram.Count
 
 pub type Cap = constraints.Cap
 pub type Span = constraints.Span
+pub type Constraints = constraints.Constraints
 pub type DesignError = designer.DesignError
 
 pub type Table = tables.Table

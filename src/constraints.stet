@@ -36,7 +36,7 @@ pub proof fn members_decide(a: [u16], b: [u16], cap: Cap?) {
 }
 
 // This leaves out the cap on a sample's own values, so it holds whatever the sample is.
-pub spec fn Constraints.hold_for(self, codebook: Codebook) -> Bool {
+internal spec fn Constraints.hold_for(self, codebook: Codebook) -> Bool {
   (every value in @reserved { codebook.error(value) == 0 })
     and if @cap is some(cap) and cap.covering is some(span) {
       every value: u16 {
@@ -45,7 +45,7 @@ pub spec fn Constraints.hold_for(self, codebook: Codebook) -> Bool {
     }
 }
 
-pub fn Constraints.are_met_by(self, codebook: Codebook) -> Bool {
+internal fn Constraints.are_met_by(self, codebook: Codebook) -> Bool {
   claim never panics
   claim result == @hold_for(codebook)
 

@@ -22,8 +22,9 @@ pub type Table {
   // How it does on the sample that it was designed for.
   pub readonly sample_fit: Fit,
 
-  // All that it was designed under. A table that was saved as version 1 doesn't know that.
-  internal readonly constraints: Constraints?,
+  // Its reserved values, and its cap with any span. A table that was saved as version 1 doesn't
+  // know them, and has none here.
+  pub readonly constraints: Constraints?,
 } where codebook.levels.size <= 1 << bits
   // `from_bytes` refuses anything else.
   claim @sample_fit.count > 0 and @sample_fit.is_possible()

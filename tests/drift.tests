@@ -185,6 +185,7 @@ test "a version 1 table is never compared" {
   saved = codec.from_hex(hex) else panic("it's hex")
   table = Table.from_bytes(saved)
   expect table.levels() == [100, 1000] and table.to_bytes() == saved
+  expect table.constraints is none
   expect table.check_drift(low_cluster()) is :suits
   expect table.check_drift(counted([(130, 1000)])) == :error_grew(900.0)
 }

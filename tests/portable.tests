@@ -56,6 +56,19 @@ test "a version 1 table still loads, and saves as the same bytes" {
   expect table.to_bytes() == saved and as_version_1(example()) == saved
 }
 
+test "a table tells its constraints, unless it was saved as version 1" {
+  sample = Histogram.of([u16(99), 101, 999, 1001].repeat(1000))
+  cap = Cap { max_error: 10, covering: Span { low: 995, high: 1005 } }
+  table = Table.from_bytes(design(sample, 1, [1000, 100, 1000], cap).to_bytes())
+  known: compand.Constraints = try table.constraints
+  expect known.reserved == [100, 1000] and known.cap == cap
+  expect design(sample, table.bits, known.reserved, known.cap) == table
+
+  free = try design(sample, 1).constraints
+  expect free.reserved.is_empty() and free.cap is none
+  expect Table.from_bytes(as_version_1(table)).constraints is none
+}
+
 test "a saved table loads as the same table" (
   values: List<u16>,
   bits: Bits,
