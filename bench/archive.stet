@@ -114,6 +114,7 @@ fn run_round(sources: [List<u16>], channels: [Channel], edit watch: Stopwatch) -
         :over_cap(worst) => worst
         :error_grew(mean) => mean.to_int_clamped(0, 1 << 32)
         :could_be_better(_) => panic("nothing was compared")
+        :too_many_outliers(_) => panic("the data wasn't judged as a block")
       }
     }
 

@@ -6,7 +6,13 @@ import ./tables { Fit }
 
 // `over_cap` has the fresh data's worst error, and `error_grew` its mean squared error.
 // `could_be_better` has the mean squared error that a new design gives it.
-pub type Drift = suits | over_cap(u16) | error_grew(F64) | could_be_better(F64)
+// `too_many_outliers` has their number, and is only for data that's judged as a block.
+pub type Drift =
+  | suits
+  | over_cap(u16)
+  | error_grew(F64)
+  | could_be_better(F64)
+  | too_many_outliers(Count)
 
 pub Drift is Shown {
   fn text(self) -> Text {
@@ -15,6 +21,7 @@ pub Drift is Shown {
       :over_cap(worst) => "a value is off by {worst}, which is over the cap"
       :error_grew(mean) => "the mean squared error has grown to {shown(mean)}"
       :could_be_better(mean) => "a new table would cut the mean squared error to {shown(mean)}"
+      :too_many_outliers(count) => "over 1% of the values are outliers: {count}"
     }
   }
 }
@@ -23,6 +30,9 @@ pub Drift is Shown {
 fn shown(mean: F64) -> Text {
   if mean < 1.0 { mean.without_exponent() } else { mean.to_fixed(2) }
 }
+
+// Whether more than 1% of the values are outliers.
+pub fn are_too_many(outlier_count: Count, total: Count) -> Bool { 100 * outlier_count > total }
 
 pub fn judge(designed: Fit, fresh: Fit, max_error: u16?, tolerance_percent: u32) -> Drift {
   proved require designed.is_possible() and 0 <= fresh.squared_error <= 1 << 78

@@ -9,6 +9,7 @@ import ./histogram {
   Count, Histogram, Tally, tally_has_the_different_values, tally_has_the_sum, tally_has_the_total,
   values_have_the_sum,
 }
+import ./outliers
 import ./packing { Bits, batch_size }
 import ./portable { LoadError }
 
@@ -89,6 +90,9 @@ pub fn Table.decode(self, code: u16) -> u16? { @codebook.decode(code) }
 // Returns what a value comes back as, once it's been encoded and decoded.
 pub fn Table.round(self, value: u16) -> u16 { @codebook.round(value) }
 
+// The limit that a block has if it isn't given one.
+internal fn Table.default_limit(self) -> u16 { @max_error else u16.max_value() }
+
 // The squared error from rounding the whole sample.
 pub spec fn Table.total_error(self, sample: Histogram) -> Int { @codebook.total_error(sample) }
 
@@ -151,19 +155,32 @@ pub proof fn equal_tables_fit_alike(a: Table, b: Table, sample: Histogram) {
 //
 // Otherwise a large enough batch is compared with a new design under the same constraints, as
 // README.md says. That takes as long as the design does, and `compare: false` leaves it out.
+//
+// With `as_block`, the data is judged as a block with the default limit would store it. Up to 1% of
+// its values may then miss the cap, and those count as having no error.
 pub fn Table.check_drift(
   self,
   fresh: Histogram,
   tolerance_percent: u32 = 100,
   compare: Bool = true,
+  as_block: Bool = false,
 ) -> Drift {
-  spec misses_cap = @max_error is some(cap)
+  spec limit = @max_error else 65_535
+  spec outlier_total = outliers.count_in(@codebook, limit, fresh)
+  spec has_too_many = as_block and 100 * outlier_total > fresh.total
+  spec misses_cap = not as_block
+    and @max_error is some(cap)
     and any value: u16 { fresh.count(value) > 0 and @codebook.error(value) > cap }
-  spec squared_error = @codebook.total_error(fresh)
+  spec squared_error = if as_block {
+    outliers.total_error(@codebook, limit, fresh)
+  } else {
+    @codebook.total_error(fresh)
+  }
+
   spec has_grown = 100 * squared_error * @sample_fit.count
     > (100 + tolerance_percent) * @sample_fit.squared_error * fresh.total
   spec is_compared = compare
-    and not (misses_cap or has_grown)
+    and not (has_too_many or misses_cap or has_grown)
     and fresh.total >= 1000
     and fresh.total >= 30 * min(1 << @bits, fresh.different_values())
     and squared_error > fresh.total
@@ -172,18 +189,33 @@ pub fn Table.check_drift(
   claim never panics except [floats_were_wrong]
   claim before floats_were_wrong() { compare and not floats_were_exact() }
   claim terminates
+  claim (result is :too_many_outliers(_)) == has_too_many
   claim (result is :over_cap(_)) == misses_cap
-  claim (result is :error_grew(_)) == (has_grown and not misses_cap)
+  claim (result is :error_grew(_)) == (has_grown and not (has_too_many or misses_cap))
+  claim if result is :too_many_outliers(count) { count == outlier_total }
   claim if result is :over_cap(worst) { worst == @fit(fresh).worst_error }
-  claim if result is :error_grew(mean) { identical(mean, @fit(fresh).mean_squared_error()) }
-  claim if is_compared and @constraints is some(known) {
-    designer.design(fresh, @bits, known) returns redesigned
-      and (result is :could_be_better(_)) == (squared_error > 16 * redesigned.total_error(fresh))
+  claim if result is :error_grew(mean) {
+    if as_block {
+      identical(mean, outliers.measure(@codebook, limit, fresh).0.mean_squared_error())
+    } else {
+      identical(mean, @fit(fresh).mean_squared_error())
+    }
+  }
+
+  // Only outliers can have the new design refused.
+  claim if is_compared and not as_block and @constraints is some(known) {
+    designer.design(fresh, @bits, known) returns _
+  }
+
+  claim if is_compared
+      and @constraints is some(known)
+      and designer.design(fresh, @bits, known) returns redesigned {
+    (result is :could_be_better(_)) == (squared_error > 16 * redesigned.total_error(fresh))
       and if result is :could_be_better(mean) {
         identical(mean, redesigned.sample_fit.mean_squared_error())
       }
   } else {
-    (result is :suits) == not (misses_cap or has_grown)
+    (result is :suits) == not (has_too_many or misses_cap or has_grown)
   }
 
   // Data that's compared never suits when the same bits could store it far better.
@@ -200,7 +232,13 @@ pub fn Table.check_drift(
     }
   }
 
-  fit = @fit(fresh)
+  (fit, outlier_count) = if as_block {
+    outliers.measure(@codebook, @default_limit(), fresh)
+  } else {
+    (@fit(fresh), 0)
+  }
+
+  if drift.are_too_many(outlier_count, fit.count) { return :too_many_outliers(outlier_count) }
   verdict = drift.judge(@sample_fit, fit, @max_error, tolerance_percent)
   if verdict is not :suits or not compare { return verdict }
   constraints = @constraints else return :suits
@@ -210,6 +248,8 @@ pub fn Table.check_drift(
   if not drift.fills_the_levels(tally, fit.count, @bits) { return :suits }
   proof designer.constraints_give_allowed_errors(fresh, constraints.reserved, constraints)
   redesigned = designer.design_from(tally, @bits, constraints, proof_only(fresh)) catch _ {
+    // The outliers may need more levels than there are.
+    if as_block { return :suits }
     panic("this table meets the constraints for the fresh data, so a design can")
   }
 
@@ -247,7 +287,7 @@ spec fn is_worst(codebook: Codebook, values: [u16], worst: u16) -> Bool {
 }
 
 // Sets each error to the distance from its value to the nearest level, and returns the worst.
-simd fn find_errors(codebook: Codebook, values: [u16], edit errors: [u16]) -> u16 {
+internal simd fn find_errors(codebook: Codebook, values: [u16], edit errors: [u16]) -> u16 {
   require errors.size == values.size
 
   claim never panics

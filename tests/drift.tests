@@ -189,3 +189,47 @@ test "a version 1 table is never compared" {
   expect table.check_drift(low_cluster()) is :suits
   expect table.check_drift(counted([(130, 1000)])) == :error_grew(900.0)
 }
+
+fn capped_clusters() -> Table { two_clusters(cap: Cap { max_error: 10 }) }
+
+test "as a block, up to 1% of the values may be outliers, however many there are" {
+  scale = each(1, 1 << 32)
+  table = capped_clusters()
+  var fresh = counted([u16(90), 110, 990, 1010].map(value => (value, 2475 * scale)))
+  fresh.add_count(5000, 100 * scale)
+  expect design(fresh, 1, cap: Cap { max_error: 10 }) fails :too_few_bits(_)
+  expect table.check_drift(fresh, as_block: true) is :suits
+  expect table.check_drift(fresh) == :over_cap(4000)
+
+  fresh.add([5000])
+  drift = table.check_drift(fresh, as_block: true)
+  expect drift == :too_many_outliers(100 * scale + 1)
+  expect "{drift}" == "over 1% of the values are outliers: {100 * scale + 1}"
+  expect table.check_drift(fresh) == :over_cap(4000)
+}
+
+test "as a block, no data suits, and one outlier alone doesn't" {
+  expect capped_clusters().check_drift(Histogram.new(), as_block: true) is :suits
+  expect capped_clusters().check_drift(Histogram.of([110]), as_block: true) is :suits
+  expect capped_clusters().check_drift(Histogram.of([111]), as_block: true) == :too_many_outliers(1)
+}
+
+test "as a block, a table with no cap has no outliers" {
+  expect two_clusters().check_drift(Histogram.of([65_535]), as_block: true)
+    == :error_grew(64_535.0 * 64_535.0)
+}
+
+test "as a block, the new design is for the outliers too" {
+  table = capped_clusters()
+  near = counted([(90, 500), (110, 500), (111, 1)])
+  expect table.check_drift(near, as_block: true) == :could_be_better(1.0 / 1001.0)
+  expect table.check_drift(near, compare: false, as_block: true) is :suits
+  expect table.check_drift(counted([(90, 500), (110, 500), (5000, 1)]), as_block: true) is :suits
+}
+
+test "as a block, an outlier counts as a value with no error" {
+  sample = counted([(99, 1000), (101, 1000), (999, 1000), (1001, 1000)])
+  cap = Cap { max_error: 10, covering: Span { low: 995, high: 1005 } }
+  table = design(sample, 1, [1000, 100, 1000], cap)
+  expect table.check_drift(counted([(110, 199), (5000, 1)]), as_block: true) == :error_grew(99.5)
+}

@@ -1,5 +1,5 @@
 // Checks the drift check against the rule's own words, on data that has shrunk by any amount.
-import compand { Bits, Cap, Histogram, Span, Table, design }
+import compand { Bits, Cap, Drift, Histogram, Span, Table, design }
 import random
 
 data Case {
@@ -80,4 +80,42 @@ test "data suits just when it hasn't got worse, and no new design is far better"
   }
 
   expect suited >= 10 and bettered >= 10
+}
+
+fn Case.drift_as_block(self, table: Table) -> Drift {
+  size = @fresh.size
+  small = errors(table, @fresh).filter(error => error <= (@cap?.max_error else 65_535))
+  if 100 * (size - small.size) > size { return :too_many_outliers(size - small.size) }
+  error = i128(small.sum(each => each * each))
+  if 100 * error * @sample.size
+      > (100 + i128(@tolerance_percent)) * squared_error(table, @sample) * size {
+    return :error_grew(F64(error) / F64(size))
+  }
+
+  if size < 1000 or (size < 30 << @bits and size < 30 * Set.of(@fresh).size) { return :suits }
+  redesigned = @table_for(@fresh) catch :too_few_bits(_) { return :suits }
+  least = squared_error(redesigned, @fresh)
+  if error > size and error > 16 * least {
+    :could_be_better(F64(least) / F64(size))
+  } else {
+    :suits
+  }
+}
+
+test "as a block, data with a few wild values gets the answer that the rules give" {
+  var rng = random.new(each(0..4)), answers = List<Drift>()
+  for _ in 0..100 {
+    var case = Case.draw(edit rng)
+    for i in 0..rng.below(case.fresh.size / 60 + 1) { case.fresh[i] = u16.wrap(rng.next()) }
+    table = case.table_for(case.sample)
+    tolerance = case.tolerance_percent
+    drift = table.check_drift(Histogram.of(case.fresh), tolerance, as_block: true)
+    expect drift == case.drift_as_block(table)
+    expect table.check_drift(Histogram.of(case.sample), tolerance, as_block: true) is :suits
+    answers.push(drift)
+  }
+
+  expect answers.has(:suits) and answers.any(drift => drift is :too_many_outliers(_))
+  expect answers.any(drift => drift is :error_grew(_))
+  expect answers.any(drift => drift is :could_be_better(_))
 }
