@@ -126,6 +126,29 @@ pub fn unpack(codebook: Codebook, bits: Bits, packed: [u8], edit values: [u16]) 
   none
 }
 
+// Fills `values` with the levels of the codes from `start` on. Returns false if one has no level.
+pub fn unpack_run(
+  codebook: Codebook,
+  bits: Bits,
+  packed: [u8],
+  start: Size,
+  edit values: [u16],
+) -> Bool {
+  require (start + values.size) * bits <= 8 * packed.size
+
+  // Every eighth code starts on a byte, and the rest can go in bulk from there.
+  aligned = start.round_up(8)
+  for i in 0..min(aligned - start, values.size) {
+    values[i] = codebook.decode(code_at(packed, bits, start + i)) else return false
+  }
+
+  if values.size <= aligned - start { return true }
+  edit rest = values[aligned - start..]
+  first_byte = aligned / 8 * bits
+  end_byte = first_byte + packed_size(rest.size, bits)
+  unpack(codebook, bits, packed[first_byte..end_byte], edit rest) is none
+}
+
 simd fn find_unused(codes: [u16], level_count: Int) -> Int? {
   claim result == codes.find_where(code => code >= level_count)
 
