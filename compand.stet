@@ -2,6 +2,7 @@
 
 pub module
 
+import ./src/blocks
 import ./src/constraints
 import ./src/designer { meets_constraints }
 import ./src/division { floats_were_exact, floats_were_wrong }
@@ -26,6 +27,8 @@ pub type Fit = tables.Fit
 pub type UnpackError = tables.UnpackError
 pub type Drift = drift.Drift
 pub type LoadError = portable.LoadError
+
+pub type BlockFull = blocks.BlockFull
 
 // Returns the table of at most 2^bits levels that rounds the sample with the least squared error,
 // of those that keep each reserved value exact and stay within the cap.

@@ -1,12 +1,35 @@
 // A value that's further than a limit from its nearest level is an outlier. A block keeps those
 // exactly, and rounds the rest.
 
+import cpu/simd512
 import ./codebook { Codebook }
 import ./histogram { Count, Histogram }
+import ./packing { batch_size }
 import ./tables { Fit, find_errors }
 
 pub spec fn is_outlier(codebook: Codebook, limit: u16, value: u16) -> Bool {
   codebook.error(value) > limit
+}
+
+pub inline fn distance(a: u16, b: u16) -> u16 { max(a, b) - min(a, b) }
+
+// Sets each of `kept` to what its value comes back as, and returns how many are outliers.
+pub simd fn keep_all(codebook: Codebook, limit: u16, values: [u16], edit kept: [u16]) -> u16 {
+  require kept.size == values.size, values.size <= batch_size
+
+  simd512.enable()
+  codebook.encode_all(values, edit kept)
+  codebook.decode_all(edit kept)
+  var outlier_count: u16 = 0
+
+  // The count can't wrap, since a batch is smaller than that.
+  for i, value in values {
+    is_far = distance(value, kept[i]) > limit
+    outlier_count +%= if is_far { 1 } else { 0 }
+    kept[i] = if is_far { value } else { kept[i] }
+  }
+
+  outlier_count
 }
 
 pub spec fn count_in(codebook: Codebook, limit: u16, sample: Histogram) -> Int {

@@ -1,5 +1,6 @@
 // A finished table, and how well it fits a sample.
 
+import ./blocks { BlockFull }
 import ./codebook { Codebook }
 import ./constraints { Constraints }
 import ./designer { meets_constraints }
@@ -419,4 +420,10 @@ pub fn Table.value_at(self, packed: [u8], index: Size) -> u16 fails UnpackError 
 
   if (index + 1) * @bits > packed.size * 8 { fail :wrong_size }
   @decode(packing.code_at(packed, @bits, index)) else fail :unused_code(index)
+}
+
+// Returns portable bytes from which no value comes back further off than the limit. That defaults
+// to the table's cap, or to 65,535 if it has none.
+pub fn Table.pack_block(self, values: [u16], limit: u16? = none) -> List<u8> fails BlockFull {
+  blocks.pack(self, limit else @default_limit(), values)
 }

@@ -1,0 +1,69 @@
+// A slow and obvious version of blocks, written from README.md's words, and some data to try.
+import compand { Bits, Cap, Histogram, Table, design }
+import crc
+import random
+
+// Its levels are 100 and 1,000.
+pub fn clusters(cap: Cap? = Cap { max_error: 10 }) -> Table {
+  design(Histogram.of([u16(90), 110, 990, 1010].repeat(1000)), 1, cap: cap)
+}
+
+pub const scattered: List<u16> = [90, 110, 111, 89, 550, 989, 990, 1010, 1011, 0, 65_535]
+
+pub data Case { table: Table, limit: u16, values: List<u16> }
+
+// The table often has unused codes, and any share of the values may be far from its levels.
+pub fn Case.draw(edit rng: random.Rng, bits: Bits, count: Size) -> Case {
+  sample = List.filled_by(rng.between(1, min(2 << bits, 600)), _ => u16.wrap(rng.next()))
+  table = design(Histogram.of(sample), bits)
+  limit = [0, 1, rng.below(50), rng.below(1 << rng.below(16)), 65_535][rng.below(5)]
+  wild_share = [0.0, 0.01, 0.1, 0.3, 1.0][rng.below(5)]
+  values = List.filled_by(count, _ => {
+    level = Int(table.levels()[rng.below(table.levels().size)])
+    error = if rng.chance(wild_share) {
+      limit + (1 << rng.below(12))
+    } else {
+      rng.between(0, limit)
+    }
+
+    u16((if rng.chance(0.5) { level + error } else { level - error }).clamp(0, 65_535))
+  })
+
+  Case { table, limit: u16(limit), values }
+}
+
+pub fn Case.is_outlier(self, value: u16) -> Bool {
+  (Int(@table.round(value)) - value).abs() > @limit
+}
+
+pub fn Case.outlier_count(self) -> Int { @values.count(value => @is_outlier(value)) }
+
+pub fn Case.decoded(self) -> List<u16> {
+  @values.map(value => if @is_outlier(value) { value } else { @table.round(value) })
+}
+
+pub fn with_checksum(take bytes: List<u8>) -> List<u8> {
+  bytes.put_le32(crc.crc32(0, bytes))
+  bytes
+}
+
+pub fn Case.plain_block(self) -> List<u8> {
+  var levels = List<u8>(), coded = @table.pack(@values), raw = List<u8>()
+  for level in @table.levels() { levels.put_le16(level) }
+  for value in @decoded() { raw.put_le16(value) }
+  for index, value in @values {
+    if @is_outlier(value) { coded.put_le32(u32(index)) }
+  }
+
+  for value in @values {
+    if @is_outlier(value) { coded.put_le16(value) }
+  }
+
+  var header = copy "CMPB".bytes
+  header.extend([1, u8(@table.bits)])
+  header.put_le16(@limit)
+  header.put_le32(u32(@values.size))
+  header.put_le32(u32(@outlier_count()))
+  header.put_le64(crc.crc64(0, levels))
+  with_checksum(header + if coded.size < raw.size { coded } else { raw })
+}
