@@ -28,7 +28,9 @@ pub type UnpackError = tables.UnpackError
 pub type Drift = drift.Drift
 pub type LoadError = portable.LoadError
 
+pub type Block = blocks.Block
 pub type BlockFull = blocks.BlockFull
+pub type OpenError = blocks.OpenError
 
 // Returns the table of at most 2^bits levels that rounds the sample with the least squared error,
 // of those that keep each reserved value exact and stay within the cap.

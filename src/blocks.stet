@@ -2,7 +2,7 @@
 // coded or raw, whichever is smaller. README.md has the layout.
 
 import crc
-import ./coded_body
+import ./coded_body { CodedBody }
 import ./packing { Bits }
 import ./raw_body
 import ./tables { Table }
@@ -24,6 +24,21 @@ fn Header.store(self, edit bytes: [u8]) {
   bytes.store_le32(8, @count)
   bytes.store_le32(12, @outlier_count)
   bytes.store_le64(16, @fingerprint)
+}
+
+fn Header.load(bytes: [u8]) -> Header? {
+  if bytes.size < header_size { return none }
+  Header {
+    bits: try Bits.of(bytes[5]),
+    limit: bytes.load_le16(6),
+    count: bytes.load_le32(8),
+    outlier_count: bytes.load_le32(12),
+    fingerprint: bytes.load_le64(16),
+  }
+}
+
+fn Header.body_size(self) -> Int {
+  min(coded_body.size(@count, @bits, @outlier_count), raw_body.size(@count))
 }
 
 // Tables are told apart by just their levels, so that their caps and versions don't matter.
@@ -62,4 +77,65 @@ pub fn pack(table: Table, limit: u16, values: [u16]) -> List<u8> fails BlockFull
   header.store(edit bytes[..header_size])
   bytes.put_le32(crc.crc32(0, bytes))
   bytes
+}
+
+pub type OpenError = not_a_block | unknown_version(u8) | damaged | wrong_table
+
+pub OpenError is Shown {
+  fn text(self) -> Text {
+    match self {
+      :not_a_block => "this isn't a companded block"
+      :unknown_version(found) => "the block's format is version {found}, and not {version}"
+      :damaged => "the block is damaged or incomplete"
+      :wrong_table => "the block was packed with a different table"
+    }
+  }
+}
+
+// A block that has been checked. It borrows its bytes and its table.
+pub type Block {
+  pub readonly count: Size,
+  pub readonly limit: u16,
+  pub readonly outlier_count: Size,
+  table: read Table,
+  body: Body,
+}
+
+type Body = coded(CodedBody) | raw([u8])
+
+pub fn open(table: Table, bytes: [u8]) -> Block fails OpenError {
+  if not bytes.starts_with(magic) { fail :not_a_block }
+  if bytes.get(4) is some(found) and found != version { fail :unknown_version(found) }
+  header = Header.load(bytes) else fail :damaged
+  end = bytes.size - checksum_size
+  if end != header_size + header.body_size() { fail :damaged }
+  if bytes.load_le32(end) != crc.crc32(0, bytes[..end]) { fail :damaged }
+  if header.bits != table.bits or header.fingerprint != fingerprint_of(table.levels()) {
+    fail :wrong_table
+  }
+
+  // A checksum doesn't show that the writer was right.
+  body = open_body(table, header, bytes[header_size..end]) else fail :damaged
+  Block {
+    count: header.count,
+    limit: header.limit,
+    outlier_count: header.outlier_count,
+    table,
+    body,
+  }
+}
+
+// Returns none unless packing could have written these bytes after this header.
+fn open_body(table: Table, header: Header, bytes: [u8]) -> Body? {
+  from bytes
+  require header.bits == table.bits, bytes.size == header.body_size()
+
+  Header { bits, limit, count, outlier_count, .. } = header
+  if coded_body.is_smaller(count, bits, outlier_count) {
+    body = CodedBody.of(bytes, outlier_count)
+    if body.is_valid(table, limit, count) { :coded(body) } else { none }
+  } else {
+    found = raw_body.count_outliers(table.codebook, limit, bytes)
+    if found == Int(outlier_count) { :raw(bytes) } else { none }
+  }
 }

@@ -61,3 +61,46 @@ simd fn add_outliers(
     if distance(values[start + i], levels[i]) > limit { indexes.push(u32(start + i)) }
   }
 }
+
+pub type CodedBody { codes: [u8], indexes: [u8], values: [u8], outlier_count: Size }
+  where indexes.size == 4 * outlier_count and values.size == 2 * outlier_count
+
+pub fn CodedBody.of(bytes: [u8], outlier_count: Size) -> CodedBody {
+  require outlier_size * outlier_count <= bytes.size
+
+  codes_end = bytes.size - outlier_size * outlier_count
+  indexes_end = codes_end + 4 * outlier_count
+  CodedBody {
+    codes: bytes[..codes_end],
+    indexes: bytes[codes_end..indexes_end],
+    values: bytes[indexes_end..],
+    outlier_count,
+  }
+}
+
+fn CodedBody.index(self, outlier: Int) -> u32 {
+  require 0 <= outlier < @outlier_count
+
+  @indexes.load_le32(4 * outlier)
+}
+
+fn CodedBody.value(self, outlier: Int) -> u16 {
+  require 0 <= outlier < @outlier_count
+
+  @values.load_le16(2 * outlier)
+}
+
+// Whether packing `count` values could have written this.
+pub fn CodedBody.is_valid(self, table: Table, limit: u16, count: u32) -> Bool {
+  require @codes.size == table.packed_size(count)
+
+  if not packing.is_valid(table.codebook, table.bits, @codes, count) { return false }
+  for outlier in 0..@outlier_count {
+    (index, value) = (@index(outlier), @value(outlier))
+    if index >= count or (outlier > 0 and index <= @index(outlier - 1)) { return false }
+    if packing.code_at(@codes, table.bits, index) != table.encode(value) { return false }
+    if distance(value, table.round(value)) <= limit { return false }
+  }
+
+  true
+}

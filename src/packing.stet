@@ -149,6 +149,22 @@ pub fn unpack_run(
   unpack(codebook, bits, packed[first_byte..end_byte], edit rest) is none
 }
 
+// Whether `pack` could have written this, so that each code has a level and the padding is zeros.
+pub fn is_valid(codebook: Codebook, bits: Bits, packed: [u8], count: Size) -> Bool {
+  require packed.size == packed_size(count, bits)
+
+  used = count * bits % 8
+  if used > 0 and packed[packed.size - 1] >> used != 0 { return false }
+  if codebook.levels.size == 1 << bits { return true }
+  var batch = [u16(0); batch_size]
+  for at in 0..count by batch_size {
+    edit levels = batch[..min(batch_size, count - at)]
+    if not unpack_run(codebook, bits, packed, at, edit levels) { return false }
+  }
+
+  true
+}
+
 simd fn find_unused(codes: [u16], level_count: Int) -> Int? {
   claim result == codes.find_where(code => code >= level_count)
 

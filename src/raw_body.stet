@@ -21,3 +21,25 @@ pub simd fn store(codebook: Codebook, limit: u16, values: [u16], edit body: [u8]
 
   outlier_count
 }
+
+// Returns none if a value is neither a level nor an outlier, since `store` would have rounded it.
+pub fn count_outliers(codebook: Codebook, limit: u16, body: [u8]) -> Int? {
+  count = body.size / 2
+  var stored = [u16(0); batch_size], kept = [u16(0); batch_size], outlier_count = 0, at = 0
+  while at < count {
+    length = min(batch_size, count - at)
+    load(body, at, edit stored[..length])
+    outlier_count += outliers.keep_all(codebook, limit, stored[..length], edit kept[..length])
+    if kept[..length] != stored[..length] { return none }
+    at += length
+  }
+
+  outlier_count
+}
+
+// Fills `values` with those from `start` on.
+pub simd fn load(body: [u8], start: Size, edit values: [u16]) {
+  require 2 * (start + values.size) <= body.size
+
+  for i in 0..values.size { values[i] = body.load_le16(2 * (start + i)) }
+}

@@ -1,6 +1,6 @@
 // A finished table, and how well it fits a sample.
 
-import ./blocks { BlockFull }
+import ./blocks { Block, BlockFull, OpenError }
 import ./codebook { Codebook }
 import ./constraints { Constraints }
 import ./designer { meets_constraints }
@@ -427,3 +427,6 @@ pub fn Table.value_at(self, packed: [u8], index: Size) -> u16 fails UnpackError 
 pub fn Table.pack_block(self, values: [u16], limit: u16? = none) -> List<u8> fails BlockFull {
   blocks.pack(self, limit else @default_limit(), values)
 }
+
+// Checks all of a block, which any table with the same width and levels may have packed.
+pub fn Table.open_block(self, bytes: [u8]) -> Block fails OpenError { blocks.open(self, bytes) }
