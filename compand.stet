@@ -12,6 +12,8 @@ import ./src/packing
 import ./src/portable
 import ./src/tables
 
+pub type OutOfRange = blocks.OutOfRange
+
 pub type Histogram = histogram.Histogram
 pub type HistogramFull = histogram.HistogramFull
 pub type Count = histogram.Count

@@ -139,3 +139,48 @@ fn open_body(table: Table, header: Header, bytes: [u8]) -> Body? {
     if found == Int(outlier_count) { :raw(bytes) } else { none }
   }
 }
+
+pub data OutOfRange {}
+
+pub OutOfRange is Shown {
+  fn text(self) -> Text { "the block doesn't have all the values that were asked for" }
+}
+
+pub fn Block.read_all(self) -> List<u16> {
+  var values = List.filled(@count, u16(0))
+  @load(0, edit values)
+  values
+}
+
+// Returns `count` values, from index `start` on.
+pub fn Block.read_run(self, start: Int, count: Int) -> List<u16> fails OutOfRange {
+  if not @has_run(start, count) { fail OutOfRange {} }
+  var values = List.filled(count, u16(0))
+  @load(start, edit values)
+  values
+}
+
+// Like `read_run`, but fills a buffer of the caller's. A refusal leaves that as it was.
+pub fn Block.read_into(self, start: Int, edit values: [u16]) fails OutOfRange {
+  if not @has_run(start, values.size) { fail OutOfRange {} }
+  @load(start, edit values)
+}
+
+pub fn Block.value_at(self, index: Int) -> u16 fails OutOfRange {
+  var values = [u16(0)]
+  @read_into(index, edit values)
+  values[0]
+}
+
+fn Block.has_run(self, start: Int, count: Int) -> Bool {
+  0 <= start <= @count and 0 <= count <= @count - start
+}
+
+fn Block.load(self, start: Size, edit values: [u16]) {
+  require start + values.size <= @count
+
+  match @body {
+    :coded(body) => body.load(@table, start, edit values)
+    :raw(body) => raw_body.load(body, start, edit values)
+  }
+}

@@ -104,3 +104,27 @@ pub fn CodedBody.is_valid(self, table: Table, limit: u16, count: u32) -> Bool {
 
   true
 }
+
+// Fills `values` with those from `start` on.
+pub fn CodedBody.load(self, table: Table, start: Size, edit values: [u16]) {
+  if not packing.unpack_run(table.codebook, table.bits, @codes, start, edit values) {
+    panic("each code was checked when the block was opened")
+  }
+
+  for outlier in @outliers_before(start)..@outlier_count {
+    at = @index(outlier) - start
+    if at >= values.size { return }
+    values[at] = @value(outlier)
+  }
+}
+
+// A binary search keeps a short read quick, however many outliers there are.
+fn CodedBody.outliers_before(self, index: Size) -> Int {
+  var low = 0, high: Int = @outlier_count
+  while low < high {
+    middle = (low + high) / 2
+    if @index(middle) < index { low = middle + 1 } else { high = middle }
+  }
+
+  low
+}

@@ -1,0 +1,119 @@
+import codec
+import compand { Bits, Histogram, OutOfRange, Table, design }
+import random
+import ./plain_blocks { Case, clusters, scattered, with_checksum }
+
+const within_ten: List<u16> = [100, 100, 111, 89, 550, 989, 1000, 1000, 1011, 0, 65_535]
+
+// Returns what the values come back as, the block's limit and its number of outliers.
+fn round_trip(table: Table, values: [u16], limit: u16? = none) -> (List<u16>, u16, Int) {
+  block = table.open_block(table.pack_block(values, limit))
+  expect block.count == values.size
+  (block.read_all(), block.limit, block.outlier_count)
+}
+
+test "outliers come back exactly, and the rest are rounded" {
+  expect round_trip(clusters(), scattered) == (within_ten, 10, 7)
+  expect clusters().pack_block(within_ten) == clusters().pack_block(scattered)
+  expect round_trip(clusters(), []) == ([], 10, 0)
+}
+
+test "a value just at the limit isn't an outlier" {
+  var expected: List<u16> = [100, 100, 100, 100, 100, 1000, 1000, 1000, 1000, 100, 1000]
+  expect round_trip(clusters(none), scattered) == (expected, 65_535, 0)
+  expected[10] = 65_535
+  expect round_trip(clusters(), scattered, 450) == (expected, 450, 1)
+  expected[4] = 550
+  expect round_trip(clusters(), scattered, 449) == (expected, 449, 2)
+  expect round_trip(clusters(), scattered, 0) == (scattered, 0, 11)
+}
+
+test "among many outliers, a value is still rounded" {
+  expect round_trip(clusters(), [u16(90), 5000].repeat(50_000))
+    == ([u16(100), 5000].repeat(50_000), 10, 50_000)
+}
+
+test "any table with the same width and levels reads a block" {
+  hex = "434d504401010a0002000000ffffffffa00f000000000000801a06000000000000000000000000006400e80326b34253"
+  bytes = clusters().pack_block(scattered)
+  for table in [Table.from_bytes(try codec.from_hex(hex)), clusters(none)] {
+    block = table.open_block(bytes)
+    expect block.read_all() == within_ten and block.limit == 10
+  }
+}
+
+test "a read is refused just if it goes outside the block" {
+  table = clusters()
+  block = table.open_block(table.pack_block(scattered))
+  expect block.value_at(4) == 550
+  expect block.read_run(5, 3) == [989, 1000, 1000] and block.read_run(11, 0).is_empty()
+  for index in [11, -1, Int.max_value()] { expect block.value_at(index) fails OutOfRange {} }
+  for (start, count) in [
+    (10, 2),
+    (12, 0),
+    (-1, 1),
+    (1, -1),
+    (1, Int.max_value()),
+    (Int.min_value(), 0),
+  ] {
+    expect block.read_run(start, count) fails OutOfRange {}
+  }
+
+  var buffer = [u16(7), 7]
+  expect block.read_into(10, edit buffer) fails OutOfRange {}
+  expect buffer == [7, 7]
+}
+
+test "any part of a block reads as the plain version says" {
+  bits = each(1..=16)
+  var rng = random.new(bits)
+  for count in [1, 9, 40, 64, 200, 1025, 2151].repeat(2) {
+    case = Case.draw(edit rng, bits, count)
+    block = case.table.open_block(case.plain_block())
+    expected = case.decoded()
+    expect block.read_all() == expected
+    for _ in 0..20 {
+      start = rng.below(count)
+      var run = List.filled(min(rng.below(2 << rng.below(11)), count - start), u16(7))
+      block.read_into(start, edit run)
+      expect run == expected[start..start + run.size] and block.read_run(start, run.size) == run
+      expect block.value_at(start) == expected[start]
+    }
+  }
+}
+
+test "a block keeps its limit, its order and its reserved values" (
+  sample: List<u16>,
+  fresh: List<u16>,
+  reserved: [u16; 2],
+  bits: Bits,
+  limit: u16,
+) {
+  table = design(Histogram.of(sample + [1000]), bits, reserved)
+  values = (sample + fresh + reserved).sorted()
+  bytes = table.pack_block(values, limit)
+  decoded = table.open_block(bytes).read_all()
+  expect decoded.is_sorted() and table.pack_block(decoded, limit) == bytes
+  for i, value in values {
+    expect (Int(decoded[i]) - value).abs() <= if reserved.has(value) { 0 } else { limit }
+  }
+}
+
+test "a forgery that opens is just what its values pack as" {
+  bits = each(1, 3, 8, 13, 16)
+  var rng = random.new(bits), opened = 0
+  for _ in 0..6 {
+    case = Case.draw(edit rng, bits, rng.between(1, 30))
+    saved = case.plain_block()
+    for bit in 0..8 * (saved.size - 4) {
+      var changed = copy saved[..saved.size - 4]
+      changed[bit / 8] ^= u8(1) << (bit % 8)
+      bytes = with_checksum(changed)
+      block = case.table.open_block(bytes) catch _ { continue }
+      expect case.table.pack_block(block.read_all(), block.limit) == bytes
+      opened += 1
+    }
+  }
+
+  expect opened > 0
+}
