@@ -113,12 +113,17 @@ pub proof fn error_may_double_by_default(table: Table, fresh: Histogram) {
   }
 }
 
-pub fn check_without_comparing(table: Table, fresh: Histogram, tolerance_percent: u32) -> Drift {
+pub fn check_without_comparing(
+  table: Table,
+  fresh: Histogram,
+  tolerance_percent: u32,
+  as_block: Bool,
+) -> Drift {
   claim never panics
   claim terminates
   claim result is not :could_be_better(_)
 
-  table.check_drift(fresh, tolerance_percent, compare: false)
+  table.check_drift(fresh, tolerance_percent, compare: false, as_block: as_block)
 }
 
 pub proof fn design_sample_suits_its_table(
@@ -128,9 +133,14 @@ pub proof fn design_sample_suits_its_table(
   cap: Cap?,
   tolerance_percent: u32,
   compare: Bool,
+  as_block: Bool,
 ) {
   claim if design(sample, bits, reserved, cap) returns table {
-    table.check_drift(sample, tolerance_percent, compare) is :suits
+    table.check_drift(sample, tolerance_percent, compare, as_block) is :suits
+  }
+
+  if design(sample, bits, reserved, cap) returns table {
+    tables.design_sample_has_no_outliers(table, sample, reserved, cap)
   }
 }
 
@@ -141,9 +151,11 @@ pub proof fn new_design_has_the_error_that_was_told(
   cap: Cap?,
   fresh: Histogram,
   tolerance_percent: u32,
+  as_block: Bool,
 ) {
   claim if design(sample, bits, reserved, cap) returns table
-      and table.check_drift(fresh, tolerance_percent) is :could_be_better(mean) {
+      and table.check_drift(fresh, tolerance_percent, as_block: as_block)
+        is :could_be_better(mean) {
     identical(design(fresh, bits, reserved, cap).sample_fit.mean_squared_error(), mean)
   }
 }
@@ -193,11 +205,12 @@ pub proof fn equal_tables_say_the_same_about_drift(
   fresh: Histogram,
   tolerance_percent: u32,
   compare: Bool,
+  as_block: Bool,
 ) {
   require a == b
 
-  claim if a.check_drift(fresh, tolerance_percent, compare) returns first
-      and b.check_drift(fresh, tolerance_percent, compare) returns second {
+  claim if a.check_drift(fresh, tolerance_percent, compare, as_block) returns first
+      and b.check_drift(fresh, tolerance_percent, compare, as_block) returns second {
     identical(first, second)
   }
 

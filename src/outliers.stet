@@ -3,7 +3,7 @@
 
 import cpu/simd512
 import ./codebook { Codebook }
-import ./histogram { Count, Histogram }
+import ./histogram { Count, Histogram, tally_has_the_sum, tally_has_the_total }
 import ./packing { batch_size }
 import ./tables { Fit, find_errors }
 
@@ -47,11 +47,25 @@ spec fn squared_error(codebook: Codebook, limit: u16, value: u16) -> Int {
 
 // Returns the errors from keeping a sample in a block, and how many outliers it has.
 pub fn measure(codebook: Codebook, limit: u16, sample: Histogram) -> (Fit, Count) {
+  claim never panics
+  claim result.1 == count_in(codebook, limit, sample)
+  claim result.0.count == sample.total and result.0.worst_error <= limit
+  claim result.0.squared_error == total_error(codebook, limit, sample)
+  claim 0 <= result.0.squared_error <= 1 << 78
+
   tally = sample.tally()
+  proof tally_has_the_total(tally, sample)
+  proof tally_has_the_sum(tally, sample, value => Int(is_outlier(codebook, limit, value)))
+  proof tally_has_the_sum(tally, sample, value => squared_error(codebook, limit, value))
   var errors = List.filled(tally.values.size, u16(0))
   _ = find_errors(codebook, tally.values, edit errors)
   var outlier_count = 0, total = i128(0), worst_error: u16 = 0
   for i, error in errors {
+    invariant outlier_count == tally.sum_before(i, value => Int(is_outlier(codebook, limit, value)))
+    invariant total == tally.sum_before(i, value => squared_error(codebook, limit, value))
+    invariant 0 <= outlier_count <= tally.counts[..i].sum() and worst_error <= limit
+    invariant 0 <= total <= tally.counts[..i].sum() << 32
+
     if error > limit {
       outlier_count += tally.counts[i]
     } else {

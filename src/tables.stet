@@ -2,7 +2,7 @@
 
 import ./blocks { Block, BlockFull, OpenError }
 import ./codebook { Codebook }
-import ./constraints { Constraints }
+import ./constraints { Cap, Constraints }
 import ./designer { meets_constraints }
 import ./division { floats_were_exact, floats_were_wrong }
 import ./drift { Drift }
@@ -148,6 +148,28 @@ pub proof fn equal_tables_fit_alike(a: Table, b: Table, sample: Histogram) {
   claim a.total_error(sample) == b.total_error(sample)
   claim a.fit(sample) == b.fit(sample)
   claim every value: u16 { a.codebook.error(value) == b.codebook.error(value) }
+  claim every limit: u16 {
+    outliers.count_in(a.codebook, limit, sample) == outliers.count_in(b.codebook, limit, sample)
+      and outliers.total_error(a.codebook, limit, sample)
+        == outliers.total_error(b.codebook, limit, sample)
+  }
+}
+
+pub proof fn design_sample_has_no_outliers(
+  table: Table,
+  sample: Histogram,
+  reserved: [u16],
+  cap: Cap?,
+) {
+  require meets_constraints(table, sample, reserved, cap), table.max_error == cap?.max_error
+
+  spec limit = table.default_limit()
+  claim outliers.count_in(table.codebook, limit, sample) == 0
+  claim outliers.total_error(table.codebook, limit, sample) == table.total_error(sample)
+
+  prove every value: u16 {
+    sample.count(value) == 0 or table.codebook.error(value) <= limit
+  }
 }
 
 // Says whether fresh data still suits the table. It doesn't if a value misses the cap, or if its
