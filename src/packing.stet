@@ -52,6 +52,21 @@ pub spec fn is_packed(codes: [u16], bits: Bits, packed: [u8], end: Int) -> Bool 
   every place in 0..end { bit_at(packed, place) == bit_of_codes(codes, bits, place) }
 }
 
+// Whether each code from `start` up to `end` has a level.
+pub spec fn have_levels(
+  codebook: Codebook,
+  bits: Bits,
+  packed: [u8],
+  start: Size,
+  end: Int,
+) -> Bool {
+  every index in start..end { code_in(packed, bits, index) < codebook.levels.size }
+}
+
+pub spec fn has_zero_padding(packed: [u8], bits: Bits, count: Size) -> Bool {
+  every place in count * bits..8 * packed.size { not bit_at(packed, place) }
+}
+
 // Packs each value's code.
 pub fn pack(codebook: Codebook, bits: Bits, values: [u16], edit packed: [u8]) {
   require packed.size == packed_size(values.size, bits)
@@ -136,6 +151,12 @@ pub fn unpack_run(
 ) -> Bool {
   require (start + values.size) * bits <= 8 * packed.size
 
+  claim never panics
+  claim result == have_levels(codebook, bits, packed, start, start + values.size)
+  claim if result {
+    every i, value in values { codebook.decode(code_in(packed, bits, start + i)) == value }
+  }
+
   // Every eighth code starts on a byte, and the rest can go in bulk from there.
   aligned = start.round_up(8)
   for i in 0..min(aligned - start, values.size) {
@@ -146,6 +167,12 @@ pub fn unpack_run(
   edit rest = values[aligned - start..]
   first_byte = aligned / 8 * bits
   end_byte = first_byte + packed_size(rest.size, bits)
+  prove every index in aligned..aligned + rest.size {
+    code_in(packed, bits, index) == code_in(packed[first_byte..end_byte], bits, index - aligned)
+  } by {
+    slice_has_the_code(packed, bits, aligned, end_byte, index - aligned)
+  }
+
   unpack(codebook, bits, packed[first_byte..end_byte], edit rest) is none
 }
 
@@ -153,11 +180,18 @@ pub fn unpack_run(
 pub fn is_valid(codebook: Codebook, bits: Bits, packed: [u8], count: Size) -> Bool {
   require packed.size == packed_size(count, bits)
 
+  claim never panics
+  claim result
+    == (has_zero_padding(packed, bits, count) and have_levels(codebook, bits, packed, 0, count))
+
+  proof padding_is_in_the_last_byte(packed, bits, count)
   used = count * bits % 8
   if used > 0 and packed[packed.size - 1] >> used != 0 { return false }
   if codebook.levels.size == 1 << bits { return true }
   var batch = [u16(0); batch_size]
   for at in 0..count by batch_size {
+    invariant have_levels(codebook, bits, packed, 0, at)
+
     edit levels = batch[..min(batch_size, count - at)]
     if not unpack_run(codebook, bits, packed, at, edit levels) { return false }
   }
