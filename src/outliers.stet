@@ -11,11 +11,30 @@ pub spec fn is_outlier(codebook: Codebook, limit: u16, value: u16) -> Bool {
   codebook.error(value) > limit
 }
 
+// What a value comes back from a block as.
+pub spec fn kept_as(codebook: Codebook, limit: u16, value: u16) -> u16 {
+  if is_outlier(codebook, limit, value) { value } else { codebook.round(value) }
+}
+
+pub spec fn all_kept_as(codebook: Codebook, limit: u16, values: [u16]) -> [u16] {
+  values.map(value => kept_as(codebook, limit, value))
+}
+
+pub spec fn count_among(codebook: Codebook, limit: u16, values: [u16]) -> Int {
+  claim 0 <= result <= values.size
+
+  values.count(value => is_outlier(codebook, limit, value))
+}
+
 pub inline fn distance(a: u16, b: u16) -> u16 { max(a, b) - min(a, b) }
 
 // Sets each of `kept` to what its value comes back as, and returns how many are outliers.
 pub simd fn keep_all(codebook: Codebook, limit: u16, values: [u16], edit kept: [u16]) -> u16 {
   require kept.size == values.size, values.size <= batch_size
+
+  claim never panics
+  claim result == count_among(codebook, limit, values)
+  claim every i, value in values { kept[i] == kept_as(codebook, limit, value) }
 
   simd512.enable()
   codebook.encode_all(values, edit kept)
@@ -24,6 +43,11 @@ pub simd fn keep_all(codebook: Codebook, limit: u16, values: [u16], edit kept: [
 
   // The count can't wrap, since a batch is smaller than that.
   for i, value in values {
+    invariant outlier_count == count_among(codebook, limit, values[..i])
+    invariant every j, each in values {
+      kept[j] == if j < i { kept_as(codebook, limit, each) } else { codebook.round(each) }
+    }
+
     is_far = distance(value, kept[i]) > limit
     outlier_count +%= if is_far { 1 } else { 0 }
     kept[i] = if is_far { value } else { kept[i] }
@@ -75,4 +99,25 @@ pub fn measure(codebook: Codebook, limit: u16, sample: Histogram) -> (Fit, Count
   }
 
   (Fit { count: sample.total, squared_error: total, worst_error }, outlier_count)
+}
+
+// A value that has come back from a block is stored just as it was the first time.
+pub proof fn keeping_again_changes_nothing(codebook: Codebook, limit: u16, values: [u16]) {
+  spec kept = all_kept_as(codebook, limit, values)
+  claim every i, value in values {
+    codebook.encode(kept[i]) == codebook.encode(value)
+      and is_outlier(codebook, limit, kept[i]) == is_outlier(codebook, limit, value)
+      and kept_as(codebook, limit, kept[i]) == kept[i]
+  }
+
+  claim count_among(codebook, limit, kept) == count_among(codebook, limit, values)
+
+  prove every value: u16 {
+    codebook.encode(codebook.round(value)) == codebook.encode(value)
+  }
+
+  prove every value: u16 {
+    is_outlier(codebook, limit, kept_as(codebook, limit, value))
+      == is_outlier(codebook, limit, value)
+  }
 }

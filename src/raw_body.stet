@@ -2,20 +2,47 @@
 // back as, so one that isn't an outlier is still rounded.
 
 import ./codebook { Codebook }
-import ./outliers
+import ./outliers { all_kept_as, count_among, kept_as }
 import ./packing { batch_size }
 
 pub fn size(count: Size) -> Int { 2 * count }
+
+pub spec fn values_in(body: [u8]) -> [u16] {
+  claim result.size == body.size / 2
+  claim every i, value in result { value == body.load_le16(2 * i) }
+
+  range_list(0, body.size / 2).map(i => body.load_le16(2 * i))
+}
+
+// The layout in README.md.
+pub spec fn holds(codebook: Codebook, limit: u16, values: [u16], body: [u8]) -> Bool {
+  body.size == 2 * values.size
+    and every i, value in values { body.load_le16(2 * i) == kept_as(codebook, limit, value) }
+}
 
 // Returns how many of the values are outliers.
 pub simd fn store(codebook: Codebook, limit: u16, values: [u16], edit body: [u8]) -> Int {
   require body.size == size(values.size)
 
+  claim never panics
+  claim holds(codebook, limit, values, body) and result == count_among(codebook, limit, values)
+
   var batch = [u16(0); batch_size], outlier_count = 0, at = 0
   while at < values.size {
+    invariant 0 <= at <= values.size and outlier_count == count_among(codebook, limit, values[..at])
+    invariant every j in 0..at { body.load_le16(2 * j) == kept_as(codebook, limit, values[j]) }
+
     edit kept = batch[..min(batch_size, values.size - at)]
     outlier_count += outliers.keep_all(codebook, limit, values[at..at + kept.size], edit kept)
-    for i, value in kept { body.store_le16(2 * (at + i), value) }
+    for i, value in kept {
+      invariant every j in 0..at + i {
+        body.load_le16(2 * j) == kept_as(codebook, limit, values[j])
+      }
+
+      body.store_le16(2 * (at + i), value)
+    }
+
+    prove values[..at + kept.size] == values[..at] + values[at..at + kept.size]
     at += kept.size
   }
 
@@ -24,11 +51,23 @@ pub simd fn store(codebook: Codebook, limit: u16, values: [u16], edit body: [u8]
 
 // Returns none if a value is neither a level nor an outlier, since `store` would have rounded it.
 pub fn count_outliers(codebook: Codebook, limit: u16, body: [u8]) -> Int? {
+  require body.size % 2 == 0
+
+  spec values = values_in(body)
+  claim never panics
+  claim (result is not none) == holds(codebook, limit, values, body)
+  claim if result is some(found) { found == count_among(codebook, limit, values) }
+
   count = body.size / 2
   var stored = [u16(0); batch_size], kept = [u16(0); batch_size], outlier_count = 0, at = 0
   while at < count {
+    invariant 0 <= at <= count and outlier_count == count_among(codebook, limit, values[..at])
+    invariant every j in 0..at { values[j] == kept_as(codebook, limit, values[j]) }
+
     length = min(batch_size, count - at)
     load(body, at, edit stored[..length])
+    prove stored[..length] == values[at..at + length]
+    prove values[..at + length] == values[..at] + stored[..length]
     outlier_count += outliers.keep_all(codebook, limit, stored[..length], edit kept[..length])
     if kept[..length] != stored[..length] { return none }
     at += length
@@ -41,5 +80,25 @@ pub fn count_outliers(codebook: Codebook, limit: u16, body: [u8]) -> Int? {
 pub simd fn load(body: [u8], start: Size, edit values: [u16]) {
   require 2 * (start + values.size) <= body.size
 
+  claim never panics
+  claim every i, value in values { value == values_in(body)[start + i] }
+
   for i in 0..values.size { values[i] = body.load_le16(2 * (start + i)) }
+}
+
+pub proof fn values_decide_the_bytes(
+  codebook: Codebook,
+  limit: u16,
+  values: [u16],
+  a: [u8],
+  b: [u8],
+) {
+  require holds(codebook, limit, values, a), holds(codebook, limit, values, b)
+
+  claim a == b
+
+  prove every at in 0..a.size { a[at] == b[at] } by {
+    prove a.load_le16(2 * (at / 2)) == kept_as(codebook, limit, values[at / 2])
+    prove b.load_le16(2 * (at / 2)) == kept_as(codebook, limit, values[at / 2])
+  }
 }
