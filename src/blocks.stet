@@ -3,6 +3,7 @@
 
 import crc
 import ./coded_body { CodedBody }
+import ./outliers { count_among }
 import ./packing { Bits }
 import ./raw_body
 import ./tables { Table }
@@ -11,6 +12,47 @@ const magic = "CMPB"
 const version: u8 = 1
 const header_size = 24
 const checksum_size = 4
+
+// Whether these bytes are the block of these values, laid out as README.md says.
+pub spec fn is_block_of(table: Table, limit: u16, values: [u16], bytes: [u8]) -> Bool {
+  is_intact(bytes)
+    and is_for(table, bytes)
+    and bytes.load_le16(6) == limit
+    and bytes.load_le32(8) == values.size
+    and bytes.load_le32(12) == count_among(table.codebook, limit, values)
+    and is_body_of(table, limit, values, bytes[24..bytes.size - 4])
+}
+
+// All that can be checked without a table: the version, the length and the checksum.
+pub spec fn is_intact(bytes: [u8]) -> Bool {
+  if bytes.size < 28 { return false }
+  (bits, count, outlier_count) = (bytes[5], bytes.load_le32(8), bytes.load_le32(12))
+  bytes[..4] == "CMPB"
+    and bytes[4] == 1
+    and 1 <= bits <= 16
+    and bytes.size == 28 + min((Int(count) * bits).ceil_div(8) + 6 * outlier_count, 2 * count)
+    and bytes.load_le32(bytes.size - 4) == crc.crc32_of(0, bytes[..bytes.size - 4])
+}
+
+pub spec fn is_for(table: Table, bytes: [u8]) -> Bool {
+  bytes.size >= 24
+    and bytes[5] == table.bits
+    and bytes.load_le64(16) == crc.crc64_of(0, bytes_of(table.levels()))
+}
+
+spec fn bytes_of(levels: [u16]) -> [u8] {
+  range_list(0, 2 * levels.size)
+    .map(at => u8.wrap(if at % 2 == 0 { levels[at / 2] } else { levels[at / 2] >> 8 }))
+}
+
+spec fn is_body_of(table: Table, limit: u16, values: [u16], body: [u8]) -> Bool {
+  outlier_count = count_among(table.codebook, limit, values)
+  if (values.size * table.bits).ceil_div(8) + 6 * outlier_count < 2 * values.size {
+    coded_body.holds(table, limit, values, body)
+  } else {
+    raw_body.holds(table.codebook, limit, values, body)
+  }
+}
 
 data Header { bits: Bits, limit: u16, count: u32, outlier_count: u32, fingerprint: u64 }
 
@@ -43,8 +85,17 @@ fn Header.body_size(self) -> Int {
 
 // Tables are told apart by just their levels, so that their caps and versions don't matter.
 fn fingerprint_of(levels: [u16]) -> u64 {
+  claim never panics
+  claim result == crc.crc64_of(0, bytes_of(levels))
+
   var bytes = List<u8>()
   bytes.put_le16s(levels, level => level)
+  prove bytes == bytes_of(levels) by {
+    prove every at, byte in bytes { byte == bytes_of(levels)[at] } by {
+      prove has_le16(bytes, 2 * (at / 2), levels[at / 2])
+    }
+  }
+
   crc.crc64(0, bytes)
 }
 
@@ -57,14 +108,21 @@ pub BlockFull is Shown {
 }
 
 pub fn pack(table: Table, limit: u16, values: [u16]) -> List<u8> fails BlockFull {
+  claim never panics
+  claim fails == (values.size >= 1 << 32)
+  claim if succeeds { is_block_of(table, limit, values, result) }
+
   count = u32.of(values.size) else fail BlockFull {}
   var bytes = List.filled(header_size + table.packed_size(count), u8(0))
   table.pack_into(values, edit bytes[header_size..])
   outlier_count = if coded_body.find_outliers(table, limit, values, bytes[header_size..])
       is some(indexes) {
     bytes.reserve_exact(coded_body.outlier_size * indexes.size + checksum_size)
-    bytes.put_le32s(indexes, index => index)
-    bytes.put_le16s(indexes, index => values[index])
+    spec before = bytes
+    coded_body.append_outliers(values, indexes, edit bytes)
+    proof coded_body.appending_completes_the_body(
+      table, limit, values, indexes, before, bytes, header_size,
+    )
     indexes.size
   } else {
     bytes.reserve_exact(header_size + raw_body.size(count) + checksum_size - bytes.size)
@@ -72,10 +130,14 @@ pub fn pack(table: Table, limit: u16, values: [u16]) -> List<u8> fails BlockFull
     raw_body.store(table.codebook, limit, values, edit bytes[header_size..])
   }
 
+  spec body = bytes[header_size..]
+  prove outlier_count == count_among(table.codebook, limit, values)
+  prove is_body_of(table, limit, values, body)
   fingerprint = fingerprint_of(table.levels())
   header = Header { bits: table.bits, limit, count, outlier_count: u32(outlier_count), fingerprint }
   header.store(edit bytes[..header_size])
   bytes.put_le32(crc.crc32(0, bytes))
+  prove bytes[header_size..bytes.size - checksum_size] == body
   bytes
 }
 

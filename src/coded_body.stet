@@ -1,9 +1,12 @@
 // The body of a block with few outliers. It has every value's code, then the outliers' indexes in
 // rising order, and then their values.
 
+part proofs/coded_body
+
 import masks
 import cpu/simd512
-import ./outliers { distance }
+import ./codebook { Codebook }
+import ./outliers { count_among, distance, is_outlier }
 import ./packing { Bits, batch_size }
 import ./raw_body
 import ./tables { Table }
@@ -19,20 +22,95 @@ pub fn is_smaller(count: u32, bits: Bits, outlier_count: Size) -> Bool {
   size(count, bits, outlier_count) < raw_body.size(count)
 }
 
+// The layout in README.md.
+pub spec fn holds(table: Table, limit: u16, values: [u16], body: [u8]) -> Bool {
+  outlier_count = count_among(table.codebook, limit, values)
+  codes_end = (values.size * table.bits).ceil_div(8)
+  indexes_end = codes_end + 4 * outlier_count
+  body.size == indexes_end + 2 * outlier_count
+    and parts_hold(
+      table,
+      limit,
+      values,
+      body[..codes_end],
+      body[codes_end..indexes_end],
+      body[indexes_end..],
+    )
+}
+
+spec fn parts_hold(
+  table: Table,
+  limit: u16,
+  values: [u16],
+  codes: [u8],
+  indexes: [u8],
+  exact: [u8],
+) -> Bool {
+  listed = indexes_in(indexes)
+  table.packs_as(values, codes)
+    and indexes.size == 4 * listed.size
+    and exact.size == 2 * listed.size
+    and are_listed(table.codebook, limit, values, listed, values.size)
+    and every outlier, index in listed { exact.load_le16(2 * outlier) == values[index] }
+}
+
+spec fn indexes_in(bytes: [u8]) -> [u32] {
+  claim result.size == bytes.size / 4
+  claim every outlier, index in result { index == bytes.load_le32(4 * outlier) }
+
+  range_list(0, bytes.size / 4).map(outlier => bytes.load_le32(4 * outlier))
+}
+
+// Whether these are just the indexes of the outliers before `end`, in rising order.
+pub spec fn are_listed(
+  codebook: Codebook,
+  limit: u16,
+  values: [u16],
+  indexes: [u32],
+  end: Int,
+) -> Bool {
+  0 <= end <= values.size < 1 << 32
+    and rises(indexes)
+    and (every index in indexes { index < end and is_outlier(codebook, limit, values[index]) })
+    and every index in 0..end {
+      if is_outlier(codebook, limit, values[index]) { indexes.has(u32(index)) }
+    }
+}
+
+spec fn rises(indexes: [u32]) -> Bool {
+  every j in 0..indexes.size {
+    every i in 0..j { indexes[i] < indexes[j] }
+  }
+}
+
 // Returns the outliers' indexes, or none as soon as a raw body would be no larger. Unpacking the
 // values' codes is quicker than rounding them again.
 pub fn find_outliers(table: Table, limit: u16, values: [u16], packed: [u8]) -> List<u32>? {
   require values.size < 1 << 32
 
+  proved require table.packs_as(values, packed)
+
+  spec outlier_count = count_among(table.codebook, limit, values)
+  claim never panics
+  claim (result is not none) == is_smaller(u32(values.size), table.bits, outlier_count)
+  claim if result is some(found) {
+    found.size == outlier_count and are_listed(table.codebook, limit, values, found, values.size)
+  }
+
+  proof codes_read_back(table, values, packed, values.size)
   var indexes = List<u32>(), batch = [u16(0); batch_size], at = 0
   while is_smaller(u32(values.size), table.bits, indexes.size) {
+    invariant are_listed(table.codebook, limit, values, indexes, at)
+
+    proof list_has_the_count(table.codebook, limit, values, indexes, at)
     if at == values.size { return indexes }
     edit levels = batch[..min(batch_size, values.size - at)]
     _ = packing.unpack_run(table.codebook, table.bits, packed, at, edit levels)
-    add_outliers(values, at, levels, limit, edit indexes)
+    add_outliers(values, at, levels, limit, edit indexes, proof_only(table.codebook))
     at += levels.size
   }
 
+  proof list_has_the_count(table.codebook, limit, values, indexes, at)
   none
 }
 
@@ -43,23 +121,53 @@ simd fn add_outliers(
   levels: [u16],
   limit: u16,
   edit indexes: List<u32>,
+  codebook: ProofOnly<Codebook>,
 ) {
   require start + levels.size <= values.size < 1 << 32
 
+  proved require are_listed(codebook, limit, values, indexes, start)
+  proved require every i, level in levels { level == codebook.round(values[start + i]) }
+
+  claim never panics
+  claim are_listed(codebook, limit, values, indexes, start + levels.size)
+
   simd512.enable()
   for row in 0..levels.size / 64 {
+    invariant are_listed(codebook, limit, values, indexes, start + 64 * row)
+
     first = start + 64 * row
     (exact, rounded) = (values[first..][..64], levels.chunk(row, 64))
     var mask = masks.bitmask_x64(k => distance(exact[k], rounded[k]) > limit)
+    spec var done = 0
     while mask != 0 {
+      invariant 0 <= done <= 64 and are_listed(codebook, limit, values, indexes, first + done)
+      invariant every k in 0..64 {
+        has_bit(mask, k) == (k >= done and is_outlier(codebook, limit, values[first + k]))
+      }
+
+      spec done = masks.first_set_bit(mask) + 1
       indexes.push(u32(first + masks.first_set_bit(mask)))
       mask = masks.clear_first_set_bit(mask)
     }
   }
 
   for i in levels.size / 64 * 64..levels.size {
+    invariant are_listed(codebook, limit, values, indexes, start + i)
+
     if distance(values[start + i], levels[i]) > limit { indexes.push(u32(start + i)) }
   }
+}
+
+// Adds what follows the codes.
+pub fn append_outliers(values: [u16], indexes: [u32], edit bytes: List<u8>) {
+  proved require every index in indexes { index < values.size }
+
+  claim never panics
+  claim has_appended(values, indexes, old bytes, bytes)
+
+  bytes.put_le32s(indexes, index => index)
+  prove every outlier, index in indexes { bytes.load_le32(old bytes.size + 4 * outlier) == index }
+  bytes.put_le16s(indexes, index => values[index])
 }
 
 pub type CodedBody { codes: [u8], indexes: [u8], values: [u8], outlier_count: Size }

@@ -447,6 +447,11 @@ pub fn Table.value_at(self, packed: [u8], index: Size) -> u16 fails UnpackError 
 // Returns portable bytes from which no value comes back further off than the limit. That defaults
 // to the table's cap, or to 65,535 if it has none.
 pub fn Table.pack_block(self, values: [u16], limit: u16? = none) -> List<u8> fails BlockFull {
+  spec chosen = limit else @max_error else 65_535
+  claim never panics
+  claim fails == (values.size > 4_294_967_295)
+  claim if succeeds { blocks.is_block_of(self, chosen, values, result) }
+
   blocks.pack(self, limit else @default_limit(), values)
 }
 

@@ -1,0 +1,70 @@
+part of coded_body
+
+proof fn codes_read_back(table: Table, values: [u16], packed: [u8], count: Size) {
+  require values.size == count, packed.size == table.packed_size(count)
+
+  claim table.packs_as(values, packed)
+    == (packing.has_zero_padding(packed, table.bits, count) and every i, value in values {
+      packing.code_in(packed, table.bits, i) == table.encode(value)
+    })
+
+  packing.reading_back_shows_the_packing(
+    values.map(value => table.encode(value)),
+    table.bits,
+    packed,
+    count,
+  )
+}
+
+proof fn list_has_the_count(
+  codebook: Codebook,
+  limit: u16,
+  values: [u16],
+  indexes: [u32],
+  end: Int,
+) {
+  require are_listed(codebook, limit, values, indexes, end)
+  decreases end
+
+  claim indexes.size == count_among(codebook, limit, values[..end])
+
+  if end > 0 {
+    if is_outlier(codebook, limit, values[end - 1]) {
+      prove indexes.has(u32(end - 1))
+      prove indexes[indexes.size - 1] == end - 1
+      list_has_the_count(codebook, limit, values, indexes[..indexes.size - 1], end - 1)
+    } else {
+      list_has_the_count(codebook, limit, values, indexes, end - 1)
+    }
+  }
+}
+
+pub spec fn has_appended(values: [u16], indexes: [u32], before: [u8], after: [u8]) -> Bool {
+  after.size == before.size + 6 * indexes.size
+    and after[..before.size] == before
+    and every outlier, index in indexes {
+      after.load_le32(before.size + 4 * outlier) == index
+        and values.get(index) == after.load_le16(before.size + 4 * indexes.size + 2 * outlier)
+    }
+}
+
+pub proof fn appending_completes_the_body(
+  table: Table,
+  limit: u16,
+  values: [u16],
+  indexes: [u32],
+  before: [u8],
+  after: [u8],
+  start: Size,
+) {
+  require start <= before.size, table.packs_as(values, before[start..])
+  require are_listed(table.codebook, limit, values, indexes, values.size)
+  require has_appended(values, indexes, before, after)
+
+  claim holds(table, limit, values, after[start..])
+
+  list_has_the_count(table.codebook, limit, values, indexes, values.size)
+  spec codes_end = before.size - start
+  prove after[start..][..codes_end] == before[start..]
+  prove indexes_in(after[start..][codes_end..codes_end + 4 * indexes.size]) == indexes
+}
