@@ -3,7 +3,7 @@
 
 import crc
 import ./coded_body { CodedBody }
-import ./outliers { count_among }
+import ./outliers { all_kept_as, count_among }
 import ./packing { Bits }
 import ./raw_body
 import ./tables { Table }
@@ -162,10 +162,44 @@ pub type Block {
   table: read Table,
   body: Body,
 }
+  claim @body.can_load(@table, @count)
+
+// All that the block holds, which each read gives a part of.
+pub spec fn Block.values(self) -> [u16] {
+  claim result.size == @count
+
+  @body.values(@table, @count)
+}
 
 type Body = coded(CodedBody) | raw([u8])
 
+spec fn Body.can_load(self, table: Table, count: Size) -> Bool {
+  match self {
+    :coded(body) => body.can_load(table, count)
+    :raw(body) => body.size == 2 * count
+  }
+}
+
+spec fn Body.values(self, table: Table, count: Size) -> [u16] {
+  match self {
+    :coded(body) => body.decoded(table, count)
+    :raw(body) => raw_body.values_in(body)
+  }
+}
+
 pub fn open(table: Table, bytes: [u8]) -> Block fails OpenError {
+  claim never panics
+  claim if succeeds {
+    is_block_of(table, result.limit, result.values(), bytes)
+      and result.outlier_count == bytes.load_le32(12)
+  }
+
+  claim every values: List<u16> {
+    if is_block_of(table, bytes.le16(6) else 0, values, bytes) {
+      succeeds and result.values() == all_kept_as(table.codebook, result.limit, values)
+    }
+  }
+
   if not bytes.starts_with(magic) { fail :not_a_block }
   if bytes.get(4) is some(found) and found != version { fail :unknown_version(found) }
   header = Header.load(bytes) else fail :damaged
@@ -187,16 +221,57 @@ pub fn open(table: Table, bytes: [u8]) -> Block fails OpenError {
   }
 }
 
+// Whether these values pack as this header and body.
+spec fn fits(table: Table, header: Header, values: [u16], body: [u8]) -> Bool {
+  values.size == header.count
+    and count_among(table.codebook, header.limit, values) == header.outlier_count
+    and is_body_of(table, header.limit, values, body)
+}
+
 // Returns none unless packing could have written these bytes after this header.
 fn open_body(table: Table, header: Header, bytes: [u8]) -> Body? {
   from bytes
   require header.bits == table.bits, bytes.size == header.body_size()
 
+  claim never panics
+  claim if result is some(body) {
+    body.can_load(table, header.count)
+      and fits(table, header, body.values(table, header.count), bytes)
+  }
+
+  claim every values: List<u16> {
+    if fits(table, header, values, bytes) {
+      result is some(body)
+        and body.values(table, header.count) == all_kept_as(table.codebook, header.limit, values)
+    }
+  }
+
   Header { bits, limit, count, outlier_count, .. } = header
   if coded_body.is_smaller(count, bits, outlier_count) {
     body = CodedBody.of(bytes, outlier_count)
-    if body.is_valid(table, limit, count) { :coded(body) } else { none }
+    prove every values: List<u16> {
+      if fits(table, header, values, bytes) {
+        body.is_sound(table, limit, count)
+          and body.decoded(table, count) == all_kept_as(table.codebook, limit, values)
+      }
+    } by {
+      coded_body.packed_body_is_sound(body, table, limit, values, count, bytes)
+    }
+
+    if not body.is_valid(table, limit, count) { return none }
+    proof coded_body.sound_body_holds_its_values(body, table, limit, count, bytes, outlier_count)
+    :coded(body)
   } else {
+    prove every values: List<u16> {
+      if fits(table, header, values, bytes) {
+        fits(table, header, raw_body.values_in(bytes), bytes)
+          and raw_body.values_in(bytes) == all_kept_as(table.codebook, limit, values)
+      }
+    } by {
+      prove raw_body.values_in(bytes) == all_kept_as(table.codebook, limit, values)
+      outliers.keeping_again_changes_nothing(table.codebook, limit, values)
+    }
+
     found = raw_body.count_outliers(table.codebook, limit, bytes)
     if found == Int(outlier_count) { :raw(bytes) } else { none }
   }
@@ -209,6 +284,9 @@ pub OutOfRange is Shown {
 }
 
 pub fn Block.read_all(self) -> List<u16> {
+  claim never panics
+  claim result == @values()
+
   var values = List.filled(@count, u16(0))
   @load(0, edit values)
   values
@@ -216,6 +294,10 @@ pub fn Block.read_all(self) -> List<u16> {
 
 // Returns `count` values, from index `start` on.
 pub fn Block.read_run(self, start: Int, count: Int) -> List<u16> fails OutOfRange {
+  claim never panics
+  claim succeeds == (0 <= start <= start + count <= @count)
+  claim if succeeds { result == @values()[start..start + count] }
+
   if not @has_run(start, count) { fail OutOfRange {} }
   var values = List.filled(count, u16(0))
   @load(start, edit values)
@@ -224,11 +306,23 @@ pub fn Block.read_run(self, start: Int, count: Int) -> List<u16> fails OutOfRang
 
 // Like `read_run`, but fills a buffer of the caller's. A refusal leaves that as it was.
 pub fn Block.read_into(self, start: Int, edit values: [u16]) fails OutOfRange {
+  claim never panics
+  claim succeeds == (0 <= start and start + values.size <= @count)
+  claim if succeeds {
+    values == @values()[start..start + values.size]
+  } else {
+    values == old values
+  }
+
   if not @has_run(start, values.size) { fail OutOfRange {} }
   @load(start, edit values)
 }
 
 pub fn Block.value_at(self, index: Int) -> u16 fails OutOfRange {
+  claim never panics
+  claim succeeds == (0 <= index < @count)
+  claim if succeeds { result == @values()[index] }
+
   var values = [u16(0)]
   @read_into(index, edit values)
   values[0]
@@ -240,6 +334,9 @@ fn Block.has_run(self, start: Int, count: Int) -> Bool {
 
 fn Block.load(self, start: Size, edit values: [u16]) {
   require start + values.size <= @count
+
+  claim never panics
+  claim values == @values()[start..start + values.size]
 
   match @body {
     :coded(body) => body.load(@table, start, edit values)

@@ -6,7 +6,7 @@ part proofs/coded_body
 import masks
 import cpu/simd512
 import ./codebook { Codebook }
-import ./outliers { count_among, distance, is_outlier }
+import ./outliers { all_kept_as, count_among, distance, is_outlier }
 import ./packing { Bits, batch_size }
 import ./raw_body
 import ./tables { Table }
@@ -173,8 +173,20 @@ pub fn append_outliers(values: [u16], indexes: [u32], edit bytes: List<u8>) {
 pub type CodedBody { codes: [u8], indexes: [u8], values: [u8], outlier_count: Size }
   where indexes.size == 4 * outlier_count and values.size == 2 * outlier_count
 
+pub spec fn CodedBody.is_of(self, bytes: [u8], outlier_count: Int) -> Bool {
+  codes_end = bytes.size - 6 * outlier_count
+  indexes_end = codes_end + 4 * outlier_count
+  @outlier_count == outlier_count
+    and codes_end >= 0
+    and @codes == bytes[..codes_end]
+    and @indexes == bytes[codes_end..indexes_end]
+    and @values == bytes[indexes_end..]
+}
+
 pub fn CodedBody.of(bytes: [u8], outlier_count: Size) -> CodedBody {
   require outlier_size * outlier_count <= bytes.size
+
+  claim result.is_of(bytes, outlier_count)
 
   codes_end = bytes.size - outlier_size * outlier_count
   indexes_end = codes_end + 4 * outlier_count
@@ -198,13 +210,54 @@ fn CodedBody.value(self, outlier: Int) -> u16 {
   @values.load_le16(2 * outlier)
 }
 
+pub spec fn CodedBody.decoded(self, table: Table, count: Size) -> [u16] {
+  claim result.size == count
+  claim every index, value in result { value == @decoded_at(table, index) }
+
+  range_list(0, count).map(index => @decoded_at(table, index))
+}
+
+spec fn CodedBody.decoded_at(self, table: Table, index: Int) -> u16 {
+  require index >= 0
+
+  if indexes_in(@indexes).find_where(listed => listed == index) is some(outlier) {
+    @value(outlier)
+  } else {
+    table.level_at(@codes, index) else 0
+  }
+}
+
+pub spec fn CodedBody.is_sound(self, table: Table, limit: u16, count: Size) -> Bool {
+  @codes.size == table.packed_size(count)
+    and packing.has_zero_padding(@codes, table.bits, count)
+    and packing.have_levels(table.codebook, table.bits, @codes, 0, count)
+    and rises(indexes_in(@indexes))
+    and every outlier, index in indexes_in(@indexes) {
+      index < count
+        and packing.code_in(@codes, table.bits, index) == table.encode(@value(outlier))
+        and is_outlier(table.codebook, limit, @value(outlier))
+    }
+}
+
 // Whether packing `count` values could have written this.
 pub fn CodedBody.is_valid(self, table: Table, limit: u16, count: u32) -> Bool {
   require @codes.size == table.packed_size(count)
 
+  claim never panics
+  claim result == @is_sound(table, limit, count)
+
+  spec listed = indexes_in(@indexes)
   if not packing.is_valid(table.codebook, table.bits, @codes, count) { return false }
   for outlier in 0..@outlier_count {
+    invariant rises(listed[..outlier])
+    invariant every done in 0..outlier {
+      listed[done] < count
+        and packing.code_in(@codes, table.bits, listed[done]) == table.encode(@value(done))
+        and is_outlier(table.codebook, limit, @value(done))
+    }
+
     (index, value) = (@index(outlier), @value(outlier))
+    prove index == listed[outlier] and if outlier > 0 { @index(outlier - 1) == listed[outlier - 1] }
     if index >= count or (outlier > 0 and index <= @index(outlier - 1)) { return false }
     if packing.code_at(@codes, table.bits, index) != table.encode(value) { return false }
     if distance(value, table.round(value)) <= limit { return false }
@@ -213,13 +266,34 @@ pub fn CodedBody.is_valid(self, table: Table, limit: u16, count: u32) -> Bool {
   true
 }
 
+pub spec fn CodedBody.can_load(self, table: Table, end: Int) -> Bool {
+  end * table.bits <= 8 * @codes.size
+    and packing.have_levels(table.codebook, table.bits, @codes, 0, end)
+    and rises(indexes_in(@indexes))
+}
+
 // Fills `values` with those from `start` on.
 pub fn CodedBody.load(self, table: Table, start: Size, edit values: [u16]) {
+  proved require @can_load(table, start + values.size)
+
+  claim never panics
+  claim every i, value in values { value == @decoded_at(table, start + i) }
+
+  spec listed = indexes_in(@indexes)
   if not packing.unpack_run(table.codebook, table.bits, @codes, start, edit values) {
     panic("each code was checked when the block was opened")
   }
 
   for outlier in @outliers_before(start)..@outlier_count {
+    invariant every i, value in values {
+      if outlier < listed.size and listed[outlier] <= start + i {
+        table.level_at(@codes, start + i) == value
+      } else {
+        value == @decoded_at(table, start + i)
+      }
+    }
+
+    prove @index(outlier) == listed[outlier]
     at = @index(outlier) - start
     if at >= values.size { return }
     values[at] = @value(outlier)
@@ -228,9 +302,21 @@ pub fn CodedBody.load(self, table: Table, start: Size, edit values: [u16]) {
 
 // A binary search keeps a short read quick, however many outliers there are.
 fn CodedBody.outliers_before(self, index: Size) -> Int {
+  proved require rises(indexes_in(@indexes))
+
+  claim never panics
+  claim 0 <= result <= @outlier_count
+  claim every outlier, listed in indexes_in(@indexes) { (outlier < result) == (listed < index) }
+
   var low = 0, high: Int = @outlier_count
   while low < high {
+    invariant 0 <= low <= high <= @outlier_count
+    invariant every outlier, listed in indexes_in(@indexes) {
+      if listed < index { outlier < high } else { outlier >= low }
+    }
+
     middle = (low + high) / 2
+    prove @index(middle) == indexes_in(@indexes)[middle]
     if @index(middle) < index { low = middle + 1 } else { high = middle }
   }
 

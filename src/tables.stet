@@ -456,4 +456,23 @@ pub fn Table.pack_block(self, values: [u16], limit: u16? = none) -> List<u8> fai
 }
 
 // Checks all of a block, which any table with the same width and levels may have packed.
-pub fn Table.open_block(self, bytes: [u8]) -> Block fails OpenError { blocks.open(self, bytes) }
+pub fn Table.open_block(self, bytes: [u8]) -> Block fails OpenError {
+  claim never panics
+
+  // It accepts just what packing could have written.
+  claim if succeeds {
+    blocks.is_block_of(self, result.limit, result.values(), bytes)
+  }
+
+  claim every values: List<u16> {
+    if blocks.is_block_of(self, bytes.le16(6) else 0, values, bytes) { succeeds }
+  }
+
+  claim (fails :not_a_block) == not bytes.starts_with("CMPB")
+  claim (fails :unknown_version(_))
+    == (bytes.starts_with("CMPB") and bytes.size > 4 and bytes[4] != 1)
+  claim if fails :unknown_version(found) { bytes.get(4) == found }
+  claim (fails :wrong_table) == (blocks.is_intact(bytes) and not blocks.is_for(self, bytes))
+
+  blocks.open(self, bytes)
+}

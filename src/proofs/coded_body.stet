@@ -68,3 +68,55 @@ pub proof fn appending_completes_the_body(
   prove after[start..][..codes_end] == before[start..]
   prove indexes_in(after[start..][codes_end..codes_end + 4 * indexes.size]) == indexes
 }
+
+// What opening accepts is what its own values pack as.
+pub proof fn sound_body_holds_its_values(
+  body: CodedBody,
+  table: Table,
+  limit: u16,
+  count: u32,
+  bytes: [u8],
+  outlier_count: Int,
+) {
+  require body.is_of(bytes, outlier_count), body.is_sound(table, limit, count)
+
+  spec values = body.decoded(table, count)
+  claim count_among(table.codebook, limit, values) == outlier_count
+  claim holds(table, limit, values, bytes)
+
+  spec listed = indexes_in(body.indexes)
+  prove every outlier, index in listed { values[index] == body.value(outlier) }
+  prove every index, value in values {
+    packing.code_in(body.codes, table.bits, index) == table.encode(value)
+      and (listed.has(u32(index)) or table.round(value) == value)
+  } by {
+    cases listed.has(u32(index))
+  }
+
+  codes_read_back(table, values, body.codes, count)
+  list_has_the_count(table.codebook, limit, values, listed, count)
+  prove parts_hold(table, limit, values, body.codes, body.indexes, body.values)
+}
+
+// What packing writes is accepted, and reads back.
+pub proof fn packed_body_is_sound(
+  body: CodedBody,
+  table: Table,
+  limit: u16,
+  values: [u16],
+  count: u32,
+  bytes: [u8],
+) {
+  require values.size == count, holds(table, limit, values, bytes)
+  require body.is_of(bytes, count_among(table.codebook, limit, values))
+
+  claim body.is_sound(table, limit, count)
+  claim body.decoded(table, count) == all_kept_as(table.codebook, limit, values)
+
+  prove parts_hold(table, limit, values, body.codes, body.indexes, body.values)
+
+  codes_read_back(table, values, body.codes, count)
+  prove every index, value in values {
+    body.decoded_at(table, index) == outliers.kept_as(table.codebook, limit, value)
+  }
+}
