@@ -1,5 +1,6 @@
 // Laws that hold of every table. This file is only here for its proofs.
 import ./compand { Bits, Cap, Drift, Histogram, Table, design }
+import ./src/blocks
 import ./src/constraints
 import ./src/designer { meets_constraints }
 import ./src/packing
@@ -215,4 +216,126 @@ pub proof fn equal_tables_say_the_same_about_drift(
   }
 
   tables.equal_tables_fit_alike(a, b, fresh)
+}
+
+spec fn is_outlier(table: Table, value: u16, limit: u16) -> Bool {
+  (Int(table.round(value)) - value).abs() > limit
+}
+
+pub proof fn packed_block_opens_and_reads_back(table: Table, values: List<u16>, limit: u16) {
+  require values.size < 1 << 32
+
+  spec block = table.open_block(table.pack_block(values, limit))
+  claim block.count == values.size and block.limit == limit
+  claim block.outlier_count == values.count(value => is_outlier(table, value, limit))
+  claim every i, value in values {
+    block.values()[i] == if is_outlier(table, value, limit) { value } else { table.round(value) }
+  }
+}
+
+pub proof fn block_keeps_each_value_within_its_limit(table: Table, values: List<u16>, limit: u16) {
+  require values.size < 1 << 32
+
+  spec decoded = table.open_block(table.pack_block(values, limit)).read_all()
+  claim every i, value in values { (Int(decoded[i]) - value).abs() <= limit }
+
+  packed_block_opens_and_reads_back(table, values, limit)
+}
+
+pub proof fn block_keeps_reserved_values(
+  table: Table,
+  sample: Histogram,
+  reserved: [u16],
+  cap: Cap?,
+  values: List<u16>,
+  limit: u16,
+) {
+  require values.size < 1 << 32, meets_constraints(table, sample, reserved, cap)
+
+  spec decoded = table.open_block(table.pack_block(values, limit)).read_all()
+  claim every i, value in values {
+    if reserved.has(value) { decoded[i] == value }
+  }
+
+  packed_block_opens_and_reads_back(table, values, limit)
+}
+
+pub proof fn block_keeps_the_order(table: Table, values: List<u16>, limit: u16, i: Size, j: Size) {
+  require values.size < 1 << 32, i < values.size, j < values.size, values[i] <= values[j]
+
+  spec decoded = table.open_block(table.pack_block(values, limit)).read_all()
+  claim decoded[i] <= decoded[j]
+
+  packed_block_opens_and_reads_back(table, values, limit)
+  value_comes_back_as_its_nearest_level(table, values[i])
+  value_comes_back_as_its_nearest_level(table, values[j])
+}
+
+// Another program may have written these bytes.
+pub proof fn block_that_opens_is_what_its_values_pack_as(table: Table, bytes: [u8]) {
+  claim if table.open_block(bytes) returns block {
+    table.pack_block(block.read_all(), block.limit) == bytes
+  }
+
+  if table.open_block(bytes) returns block {
+    blocks.values_decide_the_bytes(
+      table,
+      block.limit,
+      block.values(),
+      bytes,
+      table.pack_block(block.read_all(), block.limit),
+    )
+  }
+}
+
+pub proof fn decoded_values_pack_to_the_same_block(table: Table, values: List<u16>, limit: u16) {
+  require values.size < 1 << 32
+
+  spec bytes = table.pack_block(values, limit)
+  claim table.pack_block(table.open_block(bytes).read_all(), limit) == bytes
+
+  packed_block_opens_and_reads_back(table, values, limit)
+  block_that_opens_is_what_its_values_pack_as(table, bytes)
+}
+
+pub proof fn same_levels_read_the_same(a: Table, b: Table, values: List<u16>, limit: u16) {
+  require values.size < 1 << 32, a.bits == b.bits, a.levels() == b.levels()
+
+  spec bytes = a.pack_block(values, limit)
+  claim b.open_block(bytes).read_all() == a.open_block(bytes).read_all()
+
+  blocks.levels_decide_the_block(a, b, limit, values, bytes)
+}
+
+pub proof fn block_is_small(table: Table, values: [u16], limit: u16) {
+  require values.size < 1 << 32
+
+  spec outlier_count = values.count(value => is_outlier(table, value, limit))
+  claim table.pack_block(values, limit).size
+    == 28 + min(table.pack(values).size + 6 * outlier_count, 2 * values.size)
+}
+
+pub fn changed_block_is_refused(
+  table: Table,
+  other: Table,
+  values: [u16],
+  limit: u16,
+  at: Size,
+  byte: u8,
+) -> Bool {
+  claim if succeeds { result }
+
+  var bytes = table.pack_block(values, limit)
+  if at >= bytes.size or bytes[at] == byte { return true }
+  proof blocks.changed_byte_is_noticed(bytes, at, byte)
+  bytes[at] = byte
+  _ = other.open_block(bytes) catch problem { return problem is not :wrong_table }
+  false
+}
+
+// So a block that has been cut short or added to is refused.
+pub proof fn no_block_starts_with_another(a: Table, b: Table, bytes: [u8], size: Size) {
+  require size < bytes.size
+
+  claim not (a.open_block(bytes) returns _ and b.open_block(bytes[..size]) returns _)
 }

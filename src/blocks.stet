@@ -1,6 +1,8 @@
 // A block holds any values within an error limit, with their count and a checksum. Its body is
 // coded or raw, whichever is smaller. README.md has the layout.
 
+part proofs/blocks
+
 import crc
 import ./coded_body { CodedBody }
 import ./outliers { all_kept_as, count_among }
@@ -285,6 +287,7 @@ pub OutOfRange is Shown {
 
 pub fn Block.read_all(self) -> List<u16> {
   claim never panics
+  claim terminates
   claim result == @values()
 
   var values = List.filled(@count, u16(0))
@@ -295,6 +298,7 @@ pub fn Block.read_all(self) -> List<u16> {
 // Returns `count` values, from index `start` on.
 pub fn Block.read_run(self, start: Int, count: Int) -> List<u16> fails OutOfRange {
   claim never panics
+  claim terminates
   claim succeeds == (0 <= start <= start + count <= @count)
   claim if succeeds { result == @values()[start..start + count] }
 
@@ -307,6 +311,7 @@ pub fn Block.read_run(self, start: Int, count: Int) -> List<u16> fails OutOfRang
 // Like `read_run`, but fills a buffer of the caller's. A refusal leaves that as it was.
 pub fn Block.read_into(self, start: Int, edit values: [u16]) fails OutOfRange {
   claim never panics
+  claim terminates
   claim succeeds == (0 <= start and start + values.size <= @count)
   claim if succeeds {
     values == @values()[start..start + values.size]
@@ -320,6 +325,7 @@ pub fn Block.read_into(self, start: Int, edit values: [u16]) fails OutOfRange {
 
 pub fn Block.value_at(self, index: Int) -> u16 fails OutOfRange {
   claim never panics
+  claim terminates
   claim succeeds == (0 <= index < @count)
   claim if succeeds { result == @values()[index] }
 

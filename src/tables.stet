@@ -449,6 +449,7 @@ pub fn Table.value_at(self, packed: [u8], index: Size) -> u16 fails UnpackError 
 pub fn Table.pack_block(self, values: [u16], limit: u16? = none) -> List<u8> fails BlockFull {
   spec chosen = limit else @max_error else 65_535
   claim never panics
+  claim terminates
   claim fails == (values.size > 4_294_967_295)
   claim if succeeds { blocks.is_block_of(self, chosen, values, result) }
 
@@ -458,6 +459,7 @@ pub fn Table.pack_block(self, values: [u16], limit: u16? = none) -> List<u8> fai
 // Checks all of a block, which any table with the same width and levels may have packed.
 pub fn Table.open_block(self, bytes: [u8]) -> Block fails OpenError {
   claim never panics
+  claim terminates
 
   // It accepts just what packing could have written.
   claim if succeeds {

@@ -120,3 +120,30 @@ pub proof fn packed_body_is_sound(
     body.decoded_at(table, index) == outliers.kept_as(table.codebook, limit, value)
   }
 }
+
+pub proof fn values_decide_the_bytes(table: Table, limit: u16, values: [u16], a: [u8], b: [u8]) {
+  require holds(table, limit, values, a), holds(table, limit, values, b)
+
+  claim a == b
+
+  spec codes_end = (values.size * table.bits).ceil_div(8)
+  spec indexes_end = codes_end + 4 * count_among(table.codebook, limit, values)
+  packing.codes_decide_the_bytes(
+    values.map(value => table.encode(value)),
+    table.bits,
+    a[..codes_end],
+    b[..codes_end],
+  )
+
+  spec (first, second) = (a[codes_end..indexes_end], b[codes_end..indexes_end])
+  same_members_sorted(indexes_in(first), indexes_in(second), (x, y) => x < y)
+  prove every at, byte in first { byte == second[at] } by {
+    prove first.load_le32(4 * (at / 4)) == indexes_in(first)[at / 4]
+    prove second.load_le32(4 * (at / 4)) == indexes_in(second)[at / 4]
+  }
+
+  prove every at, byte in a[indexes_end..] { byte == b[indexes_end..][at] } by {
+    prove a[indexes_end..].load_le16(2 * (at / 2)) == values[indexes_in(first)[at / 2]]
+    prove b[indexes_end..].load_le16(2 * (at / 2)) == values[indexes_in(second)[at / 2]]
+  }
+}

@@ -1,0 +1,45 @@
+part of blocks
+
+pub proof fn values_decide_the_bytes(table: Table, limit: u16, values: [u16], a: [u8], b: [u8]) {
+  require is_block_of(table, limit, values, a), is_block_of(table, limit, values, b)
+
+  claim a == b
+
+  spec end = a.size - checksum_size
+  prove a.size == b.size
+  spec (first, second) = (a[header_size..end], b[header_size..end])
+  if first.size < 2 * values.size {
+    coded_body.values_decide_the_bytes(table, limit, values, first, second)
+  } else {
+    raw_body.values_decide_the_bytes(table.codebook, limit, values, first, second)
+  }
+
+  prove a[..header_size] == b[..header_size]
+  prove a[..end] == b[..end]
+}
+
+pub proof fn levels_decide_the_block(a: Table, b: Table, limit: u16, values: [u16], bytes: [u8]) {
+  require a.bits == b.bits, a.levels() == b.levels(), is_block_of(a, limit, values, bytes)
+
+  claim every value: u16 {
+    a.encode(value) == b.encode(value) and a.round(value) == b.round(value)
+  }
+
+  claim is_block_of(b, limit, values, bytes)
+
+  prove every value: u16 {
+    a.encode(value) == b.encode(value) and a.round(value) == b.round(value)
+  }
+
+  prove count_among(a.codebook, limit, values) == count_among(b.codebook, limit, values)
+  prove values.map(value => a.encode(value)) == values.map(value => b.encode(value))
+}
+
+pub proof fn changed_byte_is_noticed(bytes: [u8], at: Int, byte: u8) {
+  require is_intact(bytes), 0 <= at < bytes.size, byte != bytes[at]
+
+  claim not is_intact(bytes.with_item_at(at, byte))
+
+  spec end = bytes.size - checksum_size
+  if at < end { crc.crc32_shows_change(0, bytes[..end], at, byte) }
+}
