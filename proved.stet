@@ -294,7 +294,6 @@ pub proof fn decoded_values_pack_to_the_same_block(table: Table, values: List<u1
   spec bytes = table.pack_block(values, limit)
   claim table.pack_block(table.open_block(bytes).read_all(), limit) == bytes
 
-  packed_block_opens_and_reads_back(table, values, limit)
   block_that_opens_is_what_its_values_pack_as(table, bytes)
 }
 

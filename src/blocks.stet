@@ -92,12 +92,7 @@ fn fingerprint_of(levels: [u16]) -> u64 {
 
   var bytes = List<u8>()
   bytes.put_le16s(levels, level => level)
-  prove bytes == bytes_of(levels) by {
-    prove every at, byte in bytes { byte == bytes_of(levels)[at] } by {
-      prove has_le16(bytes, 2 * (at / 2), levels[at / 2])
-    }
-  }
-
+  prove bytes == bytes_of(levels)
   crc.crc64(0, bytes)
 }
 
@@ -133,13 +128,11 @@ pub fn pack(table: Table, limit: u16, values: [u16]) -> List<u8> fails BlockFull
   }
 
   spec body = bytes[header_size..]
-  prove outlier_count == count_among(table.codebook, limit, values)
   prove is_body_of(table, limit, values, body)
   fingerprint = fingerprint_of(table.levels())
   header = Header { bits: table.bits, limit, count, outlier_count: u32(outlier_count), fingerprint }
   header.store(edit bytes[..header_size])
   bytes.put_le32(crc.crc32(0, bytes))
-  prove bytes[header_size..bytes.size - checksum_size] == body
   bytes
 }
 
@@ -270,7 +263,6 @@ fn open_body(table: Table, header: Header, bytes: [u8]) -> Body? {
           and raw_body.values_in(bytes) == all_kept_as(table.codebook, limit, values)
       }
     } by {
-      prove raw_body.values_in(bytes) == all_kept_as(table.codebook, limit, values)
       outliers.keeping_again_changes_nothing(table.codebook, limit, values)
     }
 

@@ -166,7 +166,6 @@ pub fn append_outliers(values: [u16], indexes: [u32], edit bytes: List<u8>) {
   claim has_appended(values, indexes, old bytes, bytes)
 
   bytes.put_le32s(indexes, index => index)
-  prove every outlier, index in indexes { bytes.load_le32(old bytes.size + 4 * outlier) == index }
   bytes.put_le16s(indexes, index => values[index])
 }
 
@@ -257,7 +256,6 @@ pub fn CodedBody.is_valid(self, table: Table, limit: u16, count: u32) -> Bool {
     }
 
     (index, value) = (@index(outlier), @value(outlier))
-    prove index == listed[outlier] and if outlier > 0 { @index(outlier - 1) == listed[outlier - 1] }
     if index >= count or (outlier > 0 and index <= @index(outlier - 1)) { return false }
     if packing.code_at(@codes, table.bits, index) != table.encode(value) { return false }
     if distance(value, table.round(value)) <= limit { return false }
@@ -293,7 +291,6 @@ pub fn CodedBody.load(self, table: Table, start: Size, edit values: [u16]) {
       }
     }
 
-    prove @index(outlier) == listed[outlier]
     at = @index(outlier) - start
     if at >= values.size { return }
     values[at] = @value(outlier)
@@ -310,13 +307,7 @@ fn CodedBody.outliers_before(self, index: Size) -> Int {
 
   var low = 0, high: Int = @outlier_count
   while low < high {
-    invariant 0 <= low <= high <= @outlier_count
-    invariant every outlier, listed in indexes_in(@indexes) {
-      if listed < index { outlier < high } else { outlier >= low }
-    }
-
     middle = (low + high) / 2
-    prove @index(middle) == indexes_in(@indexes)[middle]
     if @index(middle) < index { low = middle + 1 } else { high = middle }
   }
 

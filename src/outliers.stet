@@ -44,9 +44,6 @@ pub simd fn keep_all(codebook: Codebook, limit: u16, values: [u16], edit kept: [
   // The count can't wrap, since a batch is smaller than that.
   for i, value in values {
     invariant outlier_count == count_among(codebook, limit, values[..i])
-    invariant every j, each in values {
-      kept[j] == if j < i { kept_as(codebook, limit, each) } else { codebook.round(each) }
-    }
 
     is_far = distance(value, kept[i]) > limit
     outlier_count +%= if is_far { 1 } else { 0 }
@@ -111,10 +108,6 @@ pub proof fn keeping_again_changes_nothing(codebook: Codebook, limit: u16, value
   }
 
   claim count_among(codebook, limit, kept) == count_among(codebook, limit, values)
-
-  prove every value: u16 {
-    codebook.encode(codebook.round(value)) == codebook.encode(value)
-  }
 
   prove every value: u16 {
     is_outlier(codebook, limit, kept_as(codebook, limit, value))

@@ -30,7 +30,6 @@ pub simd fn store(codebook: Codebook, limit: u16, values: [u16], edit body: [u8]
   var batch = [u16(0); batch_size], outlier_count = 0, at = 0
   while at < values.size {
     invariant 0 <= at <= values.size and outlier_count == count_among(codebook, limit, values[..at])
-    invariant every j in 0..at { body.load_le16(2 * j) == kept_as(codebook, limit, values[j]) }
 
     edit kept = batch[..min(batch_size, values.size - at)]
     outlier_count += outliers.keep_all(codebook, limit, values[at..at + kept.size], edit kept)
@@ -42,7 +41,6 @@ pub simd fn store(codebook: Codebook, limit: u16, values: [u16], edit body: [u8]
       body.store_le16(2 * (at + i), value)
     }
 
-    prove values[..at + kept.size] == values[..at] + values[at..at + kept.size]
     at += kept.size
   }
 
@@ -66,7 +64,6 @@ pub fn count_outliers(codebook: Codebook, limit: u16, body: [u8]) -> Int? {
 
     length = min(batch_size, count - at)
     load(body, at, edit stored[..length])
-    prove stored[..length] == values[at..at + length]
     prove values[..at + length] == values[..at] + stored[..length]
     outlier_count += outliers.keep_all(codebook, limit, stored[..length], edit kept[..length])
     if kept[..length] != stored[..length] { return none }
@@ -96,9 +93,4 @@ pub proof fn values_decide_the_bytes(
   require holds(codebook, limit, values, a), holds(codebook, limit, values, b)
 
   claim a == b
-
-  prove every at in 0..a.size { a[at] == b[at] } by {
-    prove a.load_le16(2 * (at / 2)) == kept_as(codebook, limit, values[at / 2])
-    prove b.load_le16(2 * (at / 2)) == kept_as(codebook, limit, values[at / 2])
-  }
 }

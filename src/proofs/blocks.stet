@@ -6,16 +6,12 @@ pub proof fn values_decide_the_bytes(table: Table, limit: u16, values: [u16], a:
   claim a == b
 
   spec end = a.size - checksum_size
-  prove a.size == b.size
   spec (first, second) = (a[header_size..end], b[header_size..end])
   if first.size < 2 * values.size {
     coded_body.values_decide_the_bytes(table, limit, values, first, second)
   } else {
     raw_body.values_decide_the_bytes(table.codebook, limit, values, first, second)
   }
-
-  prove a[..header_size] == b[..header_size]
-  prove a[..end] == b[..end]
 }
 
 pub proof fn levels_decide_the_block(a: Table, b: Table, limit: u16, values: [u16], bytes: [u8]) {

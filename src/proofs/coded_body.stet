@@ -30,8 +30,6 @@ proof fn list_has_the_count(
 
   if end > 0 {
     if is_outlier(codebook, limit, values[end - 1]) {
-      prove indexes.has(u32(end - 1))
-      prove indexes[indexes.size - 1] == end - 1
       list_has_the_count(codebook, limit, values, indexes[..indexes.size - 1], end - 1)
     } else {
       list_has_the_count(codebook, limit, values, indexes, end - 1)
@@ -64,9 +62,6 @@ pub proof fn appending_completes_the_body(
   claim holds(table, limit, values, after[start..])
 
   list_has_the_count(table.codebook, limit, values, indexes, values.size)
-  spec codes_end = before.size - start
-  prove after[start..][..codes_end] == before[start..]
-  prove indexes_in(after[start..][codes_end..codes_end + 4 * indexes.size]) == indexes
 }
 
 // What opening accepts is what its own values pack as.
@@ -137,11 +132,14 @@ pub proof fn values_decide_the_bytes(table: Table, limit: u16, values: [u16], a:
 
   spec (first, second) = (a[codes_end..indexes_end], b[codes_end..indexes_end])
   same_members_sorted(indexes_in(first), indexes_in(second), (x, y) => x < y)
+
+  // Each byte is part of an index that the two share.
   prove every at, byte in first { byte == second[at] } by {
     prove first.load_le32(4 * (at / 4)) == indexes_in(first)[at / 4]
     prove second.load_le32(4 * (at / 4)) == indexes_in(second)[at / 4]
   }
 
+  // Each of the rest is part of the value at such an index.
   prove every at, byte in a[indexes_end..] { byte == b[indexes_end..][at] } by {
     prove a[indexes_end..].load_le16(2 * (at / 2)) == values[indexes_in(first)[at / 2]]
     prove b[indexes_end..].load_le16(2 * (at / 2)) == values[indexes_in(second)[at / 2]]

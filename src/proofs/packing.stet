@@ -160,15 +160,8 @@ proof fn padding_is_in_the_last_byte(packed: [u8], bits: Bits, count: Size) {
 
   if used > 0 {
     spec last = packed.size - 1
-    high_bits_are_clear(packed[last], used)
     prove every bit in used..8 { has_bit(packed[last], bit) == bit_at(packed, 8 * last + bit) }
   }
-}
-
-proof fn high_bits_are_clear(byte: u8, used: Int) {
-  require 0 <= used < 8
-
-  claim (byte >> used == 0) == every bit in 0..8 { bit < used or not has_bit(byte, bit) } by bits
 }
 
 // Data is what some codes pack as just when they read back from it, and its padding is zeros.
@@ -179,15 +172,6 @@ pub proof fn reading_back_shows_the_packing(codes: [u16], bits: Bits, packed: [u
   spec reads_back = has_zero_padding(packed, bits, count)
     and every i, code in codes { code_in(packed, bits, i) == code }
   claim is_packed(codes, bits, packed, 8 * packed.size) == reads_back
-
-  prove every place in count * bits..8 * packed.size { not bit_of_codes(codes, bits, place) }
-  if reads_back {
-    prove every place in 0..count * bits {
-      bit_at(packed, place) == bit_of_codes(codes, bits, place)
-    } by {
-      bits_of_code(packed, bits, place / bits)
-    }
-  }
 
   if is_packed(codes, bits, packed, 8 * packed.size) {
     prove every i, code in codes { code_in(packed, bits, i) == code } by {
