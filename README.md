@@ -1,5 +1,5 @@
 # compand
-A Stet package that stores lopsided sixteen-bit data in 1 to 16 bits for each value. It counts a sample, places the rounding levels where they give the least squared error, and returns a table that packs and unpacks in bulk, saves as portable bytes, and says when fresh data has drifted.
+A Stet package that stores lopsided sixteen-bit data in 1 to 16 bits for each value. It counts a sample, places the rounding levels where they give the least squared error, and returns a table that packs and unpacks in bulk, saves as portable bytes, and says when fresh data has drifted. A table also packs blocks, which hold any data within an error limit.
 
 Add it with `stet add PATH/TO/THIS/FOLDER local/compand`.
 
@@ -32,12 +32,14 @@ demo/main.stet is a fuller example. Build and run it with `stet run demo/main.st
 | `table.pack_into(values, edit packed)`, `table.unpack_into(packed, edit values)` | Do the same in your own buffers. `packed` has to be exactly `table.packed_size(count)` bytes, so slice a longer one. Otherwise `pack_into` panics, and `unpack_into` fails with `:wrong_size`. |
 | `table.value_at(packed, index)` | Decodes one value of packed data. Keep the index below your count, since padding reads as a code. |
 | `table.encode(value)`, `table.decode(code)`, `table.round(value)` | Convert one value. `table.levels()` lists what the codes stand for. |
+| `table.pack_block(values, limit: none)`, `table.open_block(bytes)` | Pack values within an error limit, and check such bytes so that they can be read. See Blocks. |
+| `table.constraints` | Has the table's `reserved` values, in rising order, and its `cap` with any span. It's none for a version 1 table, whose constraints aren't known. |
 | `table.to_bytes()`, `Table.from_bytes(bytes)` | Save and load a table, with its reserved values, cap and span. |
 | `table.fit(histogram)`, `table.sample_fit` | Give the count, squared error and worst error of any data, or of the design sample. |
-| `table.check_drift(fresh, tolerance_percent: 100, compare: true)` | Returns `:over_cap(worst)` if a value misses the cap, `:error_grew(mean)` if the mean squared error is more than that much above the design sample's, `:could_be_better(mean)` if a new design would do far better, and otherwise `:suits`. |
+| `table.check_drift(fresh, tolerance_percent: 100, compare: true, as_block: false)` | Returns `:over_cap(worst)` if a value misses the cap, `:error_grew(mean)` if the mean squared error is more than that much above the design sample's, `:could_be_better(mean)` if a new design would do far better, and otherwise `:suits`. With `as_block`, `:too_many_outliers(count)` takes the place of `:over_cap`. |
 | `from_signed(value)`, `to_signed(value)` | Convert i16 data such as audio, as in `audio.map(compand.from_signed)`. |
 
-**A cap covers the values in the sample.** Fresh data with a long tail will usually have a value that misses it, however large the sample was, and the drift check then says `:over_cap`. To cover others too, name a span: `Cap { max_error: 500, covering: Span { low: 0, high: 4095 } }`.
+**A cap covers the values in the sample.** Fresh data with a long tail will usually have a value that misses it, however large the sample was, and the drift check then says `:over_cap`. To cover others too, pack blocks, or name a span: `Cap { max_error: 500, covering: Span { low: 0, high: 4095 } }`.
 
 **Design from a large sample,** with a few thousand values for each level, or tens of thousands if its tail is very long. A table fits a small sample's accidents, so it does worse on more data from the same source, and the drift check will say so.
 
@@ -50,6 +52,43 @@ demo/main.stet is a fuller example. Build and run it with `stet run demo/main.st
 **A smaller batch is never judged this way,** even if it all comes back as one number, so `merge` small batches first. The tolerance has no bearing on the comparison. A table that was saved as version 1 is never compared, since its constraints aren't known.
 
 **Comparing costs up to one design for each check.** For 10,000 values at 2 to 8 bits, that takes a check from about 5 microseconds to between 0.1 and 0.3 ms, or up to 2 ms if the cap's span has all 65,536 values. Speed has the times for the largest samples. `compare: false` leaves the comparison out.
+
+## Blocks
+A block is portable bytes that hold up to 2^32 − 1 values, with their count and a checksum. No value comes back further off than its **limit**, which can be anything from 0 to 65,535. It defaults to the table's cap, or to 65,535 if there's none. A value that's further than the limit from its nearest level is an **outlier**, and comes back exactly. Every other value comes back as its nearest level.
+
+With the table above:
+
+```stet
+bytes = table.pack_block([5, 700, 95])
+block = table.open_block(bytes)
+Console.print("{block.read_all()}, {block.outlier_count} outlier")  // [4, 700, 92], 1 outlier
+```
+
+A block takes 28 bytes, plus the smaller of its packed size with 6 bytes for each outlier, and 2 bytes for each value.
+
+| Call | What it does |
+|-|-|
+| `table.pack_block(values, limit: none)` | Returns the bytes. It fails with `BlockFull` if there are too many values. |
+| `table.open_block(bytes)` | Checks the whole block, and returns a `Block`, which borrows the bytes and the table. Any table with the same width and levels will do. |
+| `block.count`, `block.limit`, `block.outlier_count` | Describe the block. |
+| `block.read_all()` | Returns every value. |
+| `block.value_at(index)`, `block.read_run(start, count)`, `block.read_into(start, edit values)` | Read one value, a run, or a run that fills your own buffer. They fail with `OutOfRange` if that isn't all within the block. |
+
+`open_block` fails with the first of these that applies:
+1. `:not_a_block`, if the bytes don't begin with `CMPB`.
+2. `:unknown_version(found)`.
+3. `:damaged`, if the length or the checksum is wrong.
+4. `:wrong_table`.
+5. `:damaged`, for anything else that packing couldn't have written.
+
+**Tables are told apart by their widths and a 64-bit checksum of their levels.** Another width is always noticed, and other levels are missed about once in 2^64. The block's own checksum notices any one changed byte, and misses wider damage about once in 2^32. Those odds are for accidents, since anyone can forge a checksum.
+
+**To check drift for data that you keep in blocks, pass `as_block: true`.** That judges it as a block with the default limit would store it:
+1. If more than 1% of the values are outliers, the answer is `:too_many_outliers(count)`. It's never `:over_cap`.
+2. Otherwise the rules for `:error_grew` and `:could_be_better` apply, and each outlier counts as a value with no error under this table.
+3. The new design is for all of the data, outliers included. If it would be refused, there's no better table to report.
+
+To act on `:could_be_better`, take `known` from `table.constraints`, and call `design(fresh, table.bits, known.reserved, known.cap)`. After `:too_many_outliers`, that design may need more bits.
 
 ## What's proved
 **Designing** (compand.stet):
@@ -71,14 +110,25 @@ demo/main.stet is a fuller example. Build and run it with `stet run demo/main.st
 - `from_bytes` accepts only that layout, in version 1 or 2, with the right checksum and with levels that meet the constraints saved with them. No bytes can make it panic. It says `:not_a_table` just when they don't begin with `CMPD`, `:unknown_version` just when another version follows that, and `:damaged` for the rest that it refuses.
 - A saved table with any one byte changed is refused. Wider damage is left to the checksum, which misses about one random change in 2^32.
 
-**Counting and drift** (proved.stet, src/histogram.stet, src/tables.stet):
+**Blocks,** for every table, limit and length (proved.stet, src/tables.stet, src/blocks.stet):
+- Packing refuses only more than 2^32 − 1 values. A block has the size above, and the layout under Formats.
+- It opens with its table, and tells the right count, limit and number of outliers. It reads the same with any table of the same width and levels.
+- An outlier comes back exactly, and any other value as its nearest level. So none is further off than the limit, reserved values come back exactly, and a larger input never decodes to a smaller output.
+- Packing the decoded values with the same table and limit gives the same bytes. That holds of any bytes that open, so opening accepts only what packing could have written.
+- A refusal gives the first reason that applies, where `:wrong_table` means another width or another checksum of the levels.
+- A block that's been cut short or added to, or has any one byte changed, is refused. Wider damage is left to the checksum.
+- Any part of a block reads as that part of the whole. A read is refused just when it goes outside the block, and then leaves your buffer as it was.
+- Packing, opening and reading always end, and can't panic.
+
+**Counting and drift** (proved.stet, src/histogram.stet, src/tables.stet, src/outliers.stet):
 - A histogram's counts and total are exact, however it's built. It refuses only what would take it past 2^46 values, and then stays as it was. Two are equal just when their counts are.
 - A fit has the data's exact size, squared error and worst error.
-- The drift check says `:over_cap` just when a fresh value misses the cap, and `:error_grew` just when none does and the mean squared error is beyond the tolerance, which by default lets it double. The number in either is that of the fresh data's fit.
+- Without `as_block`, the drift check says `:over_cap` just when a fresh value misses the cap, and `:error_grew` just when none does and the mean squared error is beyond the tolerance, which by default lets it double. The number in either is that of the fresh data's fit.
 - Otherwise it says `:could_be_better` just when the four conditions above hold, and never with `compare: false` or for a version 1 table. Designing for the fresh data under the same constraints then succeeds, and has just the error that it gave.
-- A table's own design sample always suits it.
+- With `as_block`, it follows the three rules under Blocks, and gives the exact number of outliers. A new design that it reports succeeds too, with just the error that it gave.
+- A table's own design sample always suits it, with or without `as_block`.
 - Every check ends, and one with `compare: false` can't panic.
-- *If the pass in floats gave exact answers,* then no check panics. And where data that's compared meets conditions 1 to 3 and suits, no table of that width has under a sixteenth of the squared error under the same constraints.
+- *If the pass in floats gave exact answers,* then no check panics. And where data that's compared meets the comparison's conditions 1 to 3 and suits, no table of that width has under a sixteenth of the squared error under the same constraints.
 
 The lemmas are in src/proofs/. For why the design has the least error, start with prices.stet there.
 
@@ -88,7 +138,8 @@ The lemmas are in src/proofs/. For why the design has the least error, start wit
 ## What's only tested
 - **That the pass in floats is exact** (src/sweep.stet). It's compared with the proved pass in integers, cut for cut: on random samples and their thinned copies, on all 65,536 values, where a total is too large to be exact, and on both sides of its limits on size, variance and price. Whole designs are also compared with every division, every table, the textbook dynamic program, a formula and their mirror image.
 - That guessing prices doesn't change which of several equally good tables is chosen.
-- A fit's mean squared error as a float, and how the drift check prints it.
+- A fit's mean squared error as a float, and how the drift check prints its answers.
+- That a short read stays quick in a huge block (test/large_blocks.stet). slow/largest_block.stet tries 2^32 − 1 values, and is run by hand, since it needs about 18 GB.
 
 ## Speed
 The design is exact. It takes a few passes over the sample's different values, however many levels there are (src/division.stet). A pass uses vectors of floats while those hold its totals exactly, and otherwise 128-bit integers, which are several times slower. The change comes when the sample's size times its variance nears 2^52, or its size passes 2^34.
@@ -104,7 +155,26 @@ These times are for one core of a recent EPYC, with AVX-512. The package starts 
 | Up to 256 | 4 to 5 | 18 to 22 | 1.5 to 3 | 2 to 8 |
 | More | 3 | 3.5 | 1.6 | 3 |
 
-Build either one as in `stet build bench/main.stet -o tmp/bench`.
+bench/blocks.stet was timed on one core of a slower and noisy Xeon, with AVX-512, so it has rows for bare packed data to compare with. These are billions of values a second, in blocks of a million:
+
+| Bits | Outliers | Pack | Open | Read | Pack, AVX2 | Read, AVX2 |
+|-|-|-|-|-|-|-|
+| 4 | Bare | 4.0 | | 10 | 1.9 | 6.2 |
+| 4 | 0.02% | 2.4 | 150 | 10 | 1.2 | 6.0 |
+| 4 | 5% | 1.2 | 6.2 | 5.7 | 0.8 | 4.5 |
+| 4 | 50% | 0.9 | 2.6 | 6.2 | 0.6 | 5.4 |
+| 8 | Bare | 2.4 | | 8.2 | 0.7 | 1.2 |
+| 8 | 0.02% | 1.6 | 75 | 7.9 | 0.4 | 1.2 |
+| 8 | 5% | 1.0 | 5.9 | 5.0 | 0.4 | 1.1 |
+| 8 | 50% | 0.8 | 1.7 | 6.2 | 0.2 | 5.8 |
+| 12 | Bare | 1.7 | | 2.9 | 1.2 | 2.3 |
+| 12 | 0.02% | 0.9 | 40 | 3.0 | 0.7 | 2.4 |
+| 12 | 5% | 0.6 | 5.7 | 2.4 | 0.5 | 1.9 |
+| 12 | 50% | 0.6 | 1.0 | 6.1 | 0.5 | 5.8 |
+
+If a table has unused codes, opening has to look for them, which adds about the time of a read. A short read finds its outliers by a binary search: 16 values from a random place among 100 million, with 10 million outliers, take about 1 microsecond. Packing and opening each take the checksum of the levels, which is about 9 microseconds if there are 65,536. With `as_block`, a drift check of 10,000 values takes about 15 microseconds more.
+
+Build any of them as in `stet build bench/main.stet -o tmp/bench`.
 
 A table takes about 17 KB, and 2 bytes for each level and each reserved value. A histogram of up to 32,768 values just keeps them, so `count(value)` has to look through them all, in up to about 0.7 microseconds. A larger histogram, or one that's been given an `add_count`, has a count for every value, in 512 KB.
 
@@ -133,3 +203,27 @@ A saved table's numbers are unsigned and little-endian.
 Bytes are `:damaged` if a reserved value isn't a level, if a value in the span misses the cap, or if there's a span and no cap.
 
 Version 1 has a 1 at offset 4, and its checksum straight after the levels. Such a table still loads, and saves as the same bytes.
+
+A block's numbers are unsigned and little-endian too.
+
+| Offset | Bytes | Field |
+|-|-|-|
+| 0 | 4 | `CMPB` |
+| 4 | 1 | The format's version, 1 |
+| 5 | 1 | The bits in a code, from 1 to 16 |
+| 6 | 2 | The limit |
+| 8 | 4 | The number of values, n |
+| 12 | 4 | The number of outliers, k |
+| 16 | 8 | The CRC-64, as in xz, of the table's levels, in rising order and 2 bytes each |
+| 24 | b | The body |
+| 24 + b | 4 | The CRC-32, as in zlib, of all that's before it |
+
+Packed data of n values takes p bytes, which is n × bits / 8, rounded up. If p + 6k is less than 2n, the body is *coded*:
+
+| Offset in the body | Bytes | Field |
+|-|-|-|
+| 0 | p | All the values as packed data, where an outlier has its nearest level's code too |
+| p | 4k | The outliers' indexes, from 0 and in rising order |
+| p + 4k | 2k | The outliers' values, in the same order |
+
+Otherwise the body is *raw*: 2n bytes, with what each value comes back as. So each is a level or an outlier.
