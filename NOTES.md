@@ -1,7 +1,7 @@
 # Notes
 
 ## Open questions
-None.
+- **Should a block's order cover its marker?** The marker's ticket says that other values come back as they do without one. With the levels 100 and 1,000, no cap and the marker 9,999, [9999, 10000] would then read as [9999, 1000], which breaks the order in rule 10 and SPEC.md. The ticket doesn't name that rule, so it's kept: there 10,000 is an outlier too, and comes back exactly. That costs up to 6 bytes for each such reading, and never happens with the marker 0 or 65,535. If the marker may be out of order, those readings could be rounded instead.
 
 ## Rules that must always hold
 1. No other division of my sample into as many consecutive ranges has less squared error under the same constraints.
@@ -13,8 +13,10 @@ None.
 7. A table's own design sample always suits it.
 8. When I'm told that a new table would do better, designing one under the same constraints succeeds, and has just the error that I was told.
 9. No value comes back from a block further off than its limit, whatever the data.
-10. In a block, reserved values come back exactly, a larger input never decodes to a smaller output, and packing the decoded values with the same table and limit gives the same bytes.
+10. In a block, reserved values come back exactly, a larger input never decodes to a smaller output, and packing the decoded values with the same table, limit and marker gives the same bytes.
 11. A block that I packed always opens with its table, any part of it reads as that part of the whole, and a damaged one is refused.
+12. The marker comes back exactly from every block that was packed with it.
+13. No other value comes back as the marker, unless the marker is a level.
 
 ## Other rules
 - Values are unsigned, and widths run from 1 to 16.
@@ -30,4 +32,6 @@ None.
 - The drift check holds every fresh value to the cap, even one that the cap didn't cover. With `as_block`, a value that misses it is an outlier instead, and up to 1% may be. Outliers still count toward a batch's size and its different values.
 - `:could_be_better` prints as "a new table would cut the mean squared error to 1.50". There and in `:error_grew`, a mean has two places, or is given in full if it's below 1.
 - `:too_many_outliers` prints as "over 1% of the values are outliers: 101".
+- A reading that would round to the other side of the marker is an outlier, but only in a block where some value is the marker.
+- A block with a marker is version 2, so a version 1 block whose version is changed to 2 is damaged, and not of an unknown version.
 - A block whose width isn't from 1 to 16 has no right length, so it's damaged, and not for another table.
