@@ -5,7 +5,7 @@ part proofs/blocks
 
 import crc
 import ./coded_body { CodedBody }
-import ./outliers { all_kept_as, count_among }
+import ./outliers { Leeway, all_kept_as, count_among }
 import ./packing { Bits }
 import ./raw_body
 import ./tables { Table }
@@ -17,12 +17,13 @@ const checksum_size = 4
 
 // Whether these bytes are the block of these values, laid out as README.md says.
 pub spec fn is_block_of(table: Table, limit: u16, values: [u16], bytes: [u8]) -> Bool {
+  leeway = Leeway { limit }
   is_intact(bytes)
     and is_for(table, bytes)
     and bytes.load_le16(6) == limit
     and bytes.load_le32(8) == values.size
-    and bytes.load_le32(12) == count_among(table.codebook, limit, values)
-    and is_body_of(table, limit, values, bytes[24..bytes.size - 4])
+    and bytes.load_le32(12) == count_among(table.codebook, leeway, values)
+    and is_body_of(table, leeway, values, bytes[24..bytes.size - 4])
 }
 
 // All that can be checked without a table: the version, the length and the checksum.
@@ -47,12 +48,12 @@ spec fn bytes_of(levels: [u16]) -> [u8] {
     .map(at => u8.wrap(if at % 2 == 0 { levels[at / 2] } else { levels[at / 2] >> 8 }))
 }
 
-spec fn is_body_of(table: Table, limit: u16, values: [u16], body: [u8]) -> Bool {
-  outlier_count = count_among(table.codebook, limit, values)
+spec fn is_body_of(table: Table, leeway: Leeway, values: [u16], body: [u8]) -> Bool {
+  outlier_count = count_among(table.codebook, leeway, values)
   if (values.size * table.bits).ceil_div(8) + 6 * outlier_count < 2 * values.size {
-    coded_body.holds(table, limit, values, body)
+    coded_body.holds(table, leeway, values, body)
   } else {
-    raw_body.holds(table.codebook, limit, values, body)
+    raw_body.holds(table.codebook, leeway, values, body)
   }
 }
 
@@ -110,25 +111,26 @@ pub fn pack(table: Table, limit: u16, values: [u16]) -> List<u8> fails BlockFull
   claim if succeeds { is_block_of(table, limit, values, result) }
 
   count = u32.of(values.size) else fail BlockFull {}
+  leeway = Leeway { limit }
   var bytes = List.filled(header_size + table.packed_size(count), u8(0))
   table.pack_into(values, edit bytes[header_size..])
-  outlier_count = if coded_body.find_outliers(table, limit, values, bytes[header_size..])
+  outlier_count = if coded_body.find_outliers(table, leeway, values, bytes[header_size..])
       is some(indexes) {
     bytes.reserve_exact(coded_body.outlier_size * indexes.size + checksum_size)
     spec before = bytes
     coded_body.append_outliers(values, indexes, edit bytes)
     proof coded_body.appending_completes_the_body(
-      table, limit, values, indexes, before, bytes, header_size,
+      table, leeway, values, indexes, before, bytes, header_size,
     )
     indexes.size
   } else {
     bytes.reserve_exact(header_size + raw_body.size(count) + checksum_size - bytes.size)
     bytes.grow_to(header_size + raw_body.size(count), 0)
-    raw_body.store(table.codebook, limit, values, edit bytes[header_size..])
+    raw_body.store(table.codebook, leeway, values, edit bytes[header_size..])
   }
 
   spec body = bytes[header_size..]
-  prove is_body_of(table, limit, values, body)
+  prove is_body_of(table, leeway, values, body)
   fingerprint = fingerprint_of(table.levels())
   header = Header { bits: table.bits, limit, count, outlier_count: u32(outlier_count), fingerprint }
   header.store(edit bytes[..header_size])
@@ -191,7 +193,8 @@ pub fn open(table: Table, bytes: [u8]) -> Block fails OpenError {
 
   claim every values: List<u16> {
     if is_block_of(table, bytes.le16(6) else 0, values, bytes) {
-      succeeds and result.values() == all_kept_as(table.codebook, result.limit, values)
+      succeeds
+        and result.values() == all_kept_as(table.codebook, Leeway { limit: result.limit }, values)
     }
   }
 
@@ -206,7 +209,8 @@ pub fn open(table: Table, bytes: [u8]) -> Block fails OpenError {
   }
 
   // A checksum doesn't show that the writer was right.
-  body = open_body(table, header, bytes[header_size..end]) else fail :damaged
+  leeway = Leeway { limit: header.limit }
+  body = open_body(table, header, leeway, bytes[header_size..end]) else fail :damaged
   Block {
     count: header.count,
     limit: header.limit,
@@ -217,56 +221,56 @@ pub fn open(table: Table, bytes: [u8]) -> Block fails OpenError {
 }
 
 // Whether these values pack as this header and body.
-spec fn fits(table: Table, header: Header, values: [u16], body: [u8]) -> Bool {
+spec fn fits(table: Table, header: Header, leeway: Leeway, values: [u16], body: [u8]) -> Bool {
   values.size == header.count
-    and count_among(table.codebook, header.limit, values) == header.outlier_count
-    and is_body_of(table, header.limit, values, body)
+    and count_among(table.codebook, leeway, values) == header.outlier_count
+    and is_body_of(table, leeway, values, body)
 }
 
 // Returns none unless packing could have written these bytes after this header.
-fn open_body(table: Table, header: Header, bytes: [u8]) -> Body? {
+fn open_body(table: Table, header: Header, leeway: Leeway, bytes: [u8]) -> Body? {
   from bytes
   require header.bits == table.bits, bytes.size == header.body_size()
 
   claim never panics
   claim if result is some(body) {
     body.can_load(table, header.count)
-      and fits(table, header, body.values(table, header.count), bytes)
+      and fits(table, header, leeway, body.values(table, header.count), bytes)
   }
 
   claim every values: List<u16> {
-    if fits(table, header, values, bytes) {
+    if fits(table, header, leeway, values, bytes) {
       result is some(body)
-        and body.values(table, header.count) == all_kept_as(table.codebook, header.limit, values)
+        and body.values(table, header.count) == all_kept_as(table.codebook, leeway, values)
     }
   }
 
-  Header { bits, limit, count, outlier_count, .. } = header
+  Header { bits, count, outlier_count, .. } = header
   if coded_body.is_smaller(count, bits, outlier_count) {
     body = CodedBody.of(bytes, outlier_count)
     prove every values: List<u16> {
-      if fits(table, header, values, bytes) {
-        body.is_sound(table, limit, count)
-          and body.decoded(table, count) == all_kept_as(table.codebook, limit, values)
+      if fits(table, header, leeway, values, bytes) {
+        body.is_sound(table, leeway, count)
+          and body.decoded(table, count) == all_kept_as(table.codebook, leeway, values)
       }
     } by {
-      coded_body.packed_body_is_sound(body, table, limit, values, count, bytes)
+      coded_body.packed_body_is_sound(body, table, leeway, values, count, bytes)
     }
 
-    if not body.is_valid(table, limit, count) { return none }
-    proof coded_body.sound_body_holds_its_values(body, table, limit, count, bytes, outlier_count)
+    if not body.is_valid(table, leeway, count) { return none }
+    proof coded_body.sound_body_holds_its_values(body, table, leeway, count, bytes, outlier_count)
     :coded(body)
   } else {
     prove every values: List<u16> {
-      if fits(table, header, values, bytes) {
-        fits(table, header, raw_body.values_in(bytes), bytes)
-          and raw_body.values_in(bytes) == all_kept_as(table.codebook, limit, values)
+      if fits(table, header, leeway, values, bytes) {
+        fits(table, header, leeway, raw_body.values_in(bytes), bytes)
+          and raw_body.values_in(bytes) == all_kept_as(table.codebook, leeway, values)
       }
     } by {
-      outliers.keeping_again_changes_nothing(table.codebook, limit, values)
+      outliers.keeping_again_changes_nothing(table.codebook, leeway, values)
     }
 
-    found = raw_body.count_outliers(table.codebook, limit, bytes)
+    found = raw_body.count_outliers(table.codebook, leeway, bytes)
     if found == Int(outlier_count) { :raw(bytes) } else { none }
   }
 }

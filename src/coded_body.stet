@@ -6,7 +6,7 @@ part proofs/coded_body
 import masks
 import cpu/simd512
 import ./codebook { Codebook }
-import ./outliers { all_kept_as, count_among, distance, is_outlier }
+import ./outliers { Leeway, all_kept_as, count_among, is_outlier }
 import ./packing { Bits, batch_size }
 import ./raw_body
 import ./tables { Table }
@@ -23,14 +23,14 @@ pub fn is_smaller(count: u32, bits: Bits, outlier_count: Size) -> Bool {
 }
 
 // The layout in README.md.
-pub spec fn holds(table: Table, limit: u16, values: [u16], body: [u8]) -> Bool {
-  outlier_count = count_among(table.codebook, limit, values)
+pub spec fn holds(table: Table, leeway: Leeway, values: [u16], body: [u8]) -> Bool {
+  outlier_count = count_among(table.codebook, leeway, values)
   codes_end = (values.size * table.bits).ceil_div(8)
   indexes_end = codes_end + 4 * outlier_count
   body.size == indexes_end + 2 * outlier_count
     and parts_hold(
       table,
-      limit,
+      leeway,
       values,
       body[..codes_end],
       body[codes_end..indexes_end],
@@ -40,7 +40,7 @@ pub spec fn holds(table: Table, limit: u16, values: [u16], body: [u8]) -> Bool {
 
 spec fn parts_hold(
   table: Table,
-  limit: u16,
+  leeway: Leeway,
   values: [u16],
   codes: [u8],
   indexes: [u8],
@@ -50,7 +50,7 @@ spec fn parts_hold(
   table.packs_as(values, codes)
     and indexes.size == 4 * listed.size
     and exact.size == 2 * listed.size
-    and are_listed(table.codebook, limit, values, listed, values.size)
+    and are_listed(table.codebook, leeway, values, listed, values.size)
     and every outlier, index in listed { exact.load_le16(2 * outlier) == values[index] }
 }
 
@@ -64,16 +64,16 @@ spec fn indexes_in(bytes: [u8]) -> [u32] {
 // Whether these are just the indexes of the outliers before `end`, in rising order.
 pub spec fn are_listed(
   codebook: Codebook,
-  limit: u16,
+  leeway: Leeway,
   values: [u16],
   indexes: [u32],
   end: Int,
 ) -> Bool {
   0 <= end <= values.size < 1 << 32
     and rises(indexes)
-    and (every index in indexes { index < end and is_outlier(codebook, limit, values[index]) })
+    and (every index in indexes { index < end and is_outlier(codebook, leeway, values[index]) })
     and every index in 0..end {
-      if is_outlier(codebook, limit, values[index]) { indexes.has(u32(index)) }
+      if is_outlier(codebook, leeway, values[index]) { indexes.has(u32(index)) }
     }
 }
 
@@ -85,32 +85,32 @@ spec fn rises(indexes: [u32]) -> Bool {
 
 // Returns the outliers' indexes, or none as soon as a raw body would be no larger. Unpacking the
 // values' codes is quicker than rounding them again.
-pub fn find_outliers(table: Table, limit: u16, values: [u16], packed: [u8]) -> List<u32>? {
+pub fn find_outliers(table: Table, leeway: Leeway, values: [u16], packed: [u8]) -> List<u32>? {
   require values.size < 1 << 32
 
   proved require table.packs_as(values, packed)
 
-  spec outlier_count = count_among(table.codebook, limit, values)
+  spec outlier_count = count_among(table.codebook, leeway, values)
   claim never panics
   claim (result is not none) == is_smaller(u32(values.size), table.bits, outlier_count)
   claim if result is some(found) {
-    found.size == outlier_count and are_listed(table.codebook, limit, values, found, values.size)
+    found.size == outlier_count and are_listed(table.codebook, leeway, values, found, values.size)
   }
 
   proof codes_read_back(table, values, packed, values.size)
   var indexes = List<u32>(), batch = [u16(0); batch_size], at = 0
   while is_smaller(u32(values.size), table.bits, indexes.size) {
-    invariant are_listed(table.codebook, limit, values, indexes, at)
+    invariant are_listed(table.codebook, leeway, values, indexes, at)
 
-    proof list_has_the_count(table.codebook, limit, values, indexes, at)
+    proof list_has_the_count(table.codebook, leeway, values, indexes, at)
     if at == values.size { return indexes }
     edit levels = batch[..min(batch_size, values.size - at)]
     _ = packing.unpack_run(table.codebook, table.bits, packed, at, edit levels)
-    add_outliers(values, at, levels, limit, edit indexes, proof_only(table.codebook))
+    add_outliers(values, at, levels, leeway, edit indexes, proof_only(table.codebook))
     at += levels.size
   }
 
-  proof list_has_the_count(table.codebook, limit, values, indexes, at)
+  proof list_has_the_count(table.codebook, leeway, values, indexes, at)
   none
 }
 
@@ -119,30 +119,30 @@ simd fn add_outliers(
   values: [u16],
   start: Size,
   levels: [u16],
-  limit: u16,
+  leeway: Leeway,
   edit indexes: List<u32>,
   codebook: ProofOnly<Codebook>,
 ) {
   require start + levels.size <= values.size < 1 << 32
 
-  proved require are_listed(codebook, limit, values, indexes, start)
+  proved require are_listed(codebook, leeway, values, indexes, start)
   proved require every i, level in levels { level == codebook.round(values[start + i]) }
 
   claim never panics
-  claim are_listed(codebook, limit, values, indexes, start + levels.size)
+  claim are_listed(codebook, leeway, values, indexes, start + levels.size)
 
   simd512.enable()
   for row in 0..levels.size / 64 {
-    invariant are_listed(codebook, limit, values, indexes, start + 64 * row)
+    invariant are_listed(codebook, leeway, values, indexes, start + 64 * row)
 
     first = start + 64 * row
     (exact, rounded) = (values[first..][..64], levels.chunk(row, 64))
-    var mask = masks.bitmask_x64(k => distance(exact[k], rounded[k]) > limit)
+    var mask = masks.bitmask_x64(k => leeway.forbids(exact[k], rounded[k]))
     spec var done = 0
     while mask != 0 {
-      invariant 0 <= done <= 64 and are_listed(codebook, limit, values, indexes, first + done)
+      invariant 0 <= done <= 64 and are_listed(codebook, leeway, values, indexes, first + done)
       invariant every k in 0..64 {
-        has_bit(mask, k) == (k >= done and is_outlier(codebook, limit, values[first + k]))
+        has_bit(mask, k) == (k >= done and is_outlier(codebook, leeway, values[first + k]))
       }
 
       spec done = masks.first_set_bit(mask) + 1
@@ -152,9 +152,9 @@ simd fn add_outliers(
   }
 
   for i in levels.size / 64 * 64..levels.size {
-    invariant are_listed(codebook, limit, values, indexes, start + i)
+    invariant are_listed(codebook, leeway, values, indexes, start + i)
 
-    if distance(values[start + i], levels[i]) > limit { indexes.push(u32(start + i)) }
+    if leeway.forbids(values[start + i], levels[i]) { indexes.push(u32(start + i)) }
   }
 }
 
@@ -226,7 +226,7 @@ spec fn CodedBody.decoded_at(self, table: Table, index: Int) -> u16 {
   }
 }
 
-pub spec fn CodedBody.is_sound(self, table: Table, limit: u16, count: Size) -> Bool {
+pub spec fn CodedBody.is_sound(self, table: Table, leeway: Leeway, count: Size) -> Bool {
   @codes.size == table.packed_size(count)
     and packing.has_zero_padding(@codes, table.bits, count)
     and packing.have_levels(table.codebook, table.bits, @codes, 0, count)
@@ -234,16 +234,16 @@ pub spec fn CodedBody.is_sound(self, table: Table, limit: u16, count: Size) -> B
     and every outlier, index in indexes_in(@indexes) {
       index < count
         and packing.code_in(@codes, table.bits, index) == table.encode(@value(outlier))
-        and is_outlier(table.codebook, limit, @value(outlier))
+        and is_outlier(table.codebook, leeway, @value(outlier))
     }
 }
 
 // Whether packing `count` values could have written this.
-pub fn CodedBody.is_valid(self, table: Table, limit: u16, count: u32) -> Bool {
+pub fn CodedBody.is_valid(self, table: Table, leeway: Leeway, count: u32) -> Bool {
   require @codes.size == table.packed_size(count)
 
   claim never panics
-  claim result == @is_sound(table, limit, count)
+  claim result == @is_sound(table, leeway, count)
 
   spec listed = indexes_in(@indexes)
   if not packing.is_valid(table.codebook, table.bits, @codes, count) { return false }
@@ -252,13 +252,13 @@ pub fn CodedBody.is_valid(self, table: Table, limit: u16, count: u32) -> Bool {
     invariant every done in 0..outlier {
       listed[done] < count
         and packing.code_in(@codes, table.bits, listed[done]) == table.encode(@value(done))
-        and is_outlier(table.codebook, limit, @value(done))
+        and is_outlier(table.codebook, leeway, @value(done))
     }
 
     (index, value) = (@index(outlier), @value(outlier))
     if index >= count or (outlier > 0 and index <= @index(outlier - 1)) { return false }
     if packing.code_at(@codes, table.bits, index) != table.encode(value) { return false }
-    if distance(value, table.round(value)) <= limit { return false }
+    if not leeway.forbids(value, table.round(value)) { return false }
   }
 
   true

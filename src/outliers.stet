@@ -7,34 +7,43 @@ import ./histogram { Count, Histogram, tally_has_the_sum, tally_has_the_total }
 import ./packing { batch_size }
 import ./tables { Fit, find_errors }
 
-pub spec fn is_outlier(codebook: Codebook, limit: u16, value: u16) -> Bool {
-  codebook.error(value) > limit
+// How far a block may move a value by rounding it.
+pub data Leeway { limit: u16 }
+
+pub inline fn Leeway.forbids(self, value: u16, level: u16) -> Bool {
+  distance(value, level) > @limit
 }
+
+pub spec fn is_outlier(codebook: Codebook, leeway: Leeway, value: u16) -> Bool {
+  is_far(codebook, leeway.limit, value)
+}
+
+spec fn is_far(codebook: Codebook, limit: u16, value: u16) -> Bool { codebook.error(value) > limit }
 
 // What a value comes back from a block as.
-pub spec fn kept_as(codebook: Codebook, limit: u16, value: u16) -> u16 {
-  if is_outlier(codebook, limit, value) { value } else { codebook.round(value) }
+pub spec fn kept_as(codebook: Codebook, leeway: Leeway, value: u16) -> u16 {
+  if is_outlier(codebook, leeway, value) { value } else { codebook.round(value) }
 }
 
-pub spec fn all_kept_as(codebook: Codebook, limit: u16, values: [u16]) -> [u16] {
-  values.map(value => kept_as(codebook, limit, value))
+pub spec fn all_kept_as(codebook: Codebook, leeway: Leeway, values: [u16]) -> [u16] {
+  values.map(value => kept_as(codebook, leeway, value))
 }
 
-pub spec fn count_among(codebook: Codebook, limit: u16, values: [u16]) -> Int {
+pub spec fn count_among(codebook: Codebook, leeway: Leeway, values: [u16]) -> Int {
   claim 0 <= result <= values.size
 
-  values.count(value => is_outlier(codebook, limit, value))
+  values.count(value => is_outlier(codebook, leeway, value))
 }
 
-pub inline fn distance(a: u16, b: u16) -> u16 { max(a, b) - min(a, b) }
+inline fn distance(a: u16, b: u16) -> u16 { max(a, b) - min(a, b) }
 
 // Sets each of `kept` to what its value comes back as, and returns how many are outliers.
-pub simd fn keep_all(codebook: Codebook, limit: u16, values: [u16], edit kept: [u16]) -> u16 {
+pub simd fn keep_all(codebook: Codebook, leeway: Leeway, values: [u16], edit kept: [u16]) -> u16 {
   require kept.size == values.size, values.size <= batch_size
 
   claim never panics
-  claim result == count_among(codebook, limit, values)
-  claim every i, value in values { kept[i] == kept_as(codebook, limit, value) }
+  claim result == count_among(codebook, leeway, values)
+  claim every i, value in values { kept[i] == kept_as(codebook, leeway, value) }
 
   simd512.enable()
   codebook.encode_all(values, edit kept)
@@ -43,18 +52,18 @@ pub simd fn keep_all(codebook: Codebook, limit: u16, values: [u16], edit kept: [
 
   // The count can't wrap, since a batch is smaller than that.
   for i, value in values {
-    invariant outlier_count == count_among(codebook, limit, values[..i])
+    invariant outlier_count == count_among(codebook, leeway, values[..i])
 
-    is_far = distance(value, kept[i]) > limit
-    outlier_count +%= if is_far { 1 } else { 0 }
-    kept[i] = if is_far { value } else { kept[i] }
+    is_exact = leeway.forbids(value, kept[i])
+    outlier_count +%= if is_exact { 1 } else { 0 }
+    kept[i] = if is_exact { value } else { kept[i] }
   }
 
   outlier_count
 }
 
 pub spec fn count_in(codebook: Codebook, limit: u16, sample: Histogram) -> Int {
-  sample.sum(value => Int(is_outlier(codebook, limit, value)))
+  sample.sum(value => Int(is_far(codebook, limit, value)))
 }
 
 // The squared error from keeping the whole sample in a block.
@@ -63,7 +72,7 @@ pub spec fn total_error(codebook: Codebook, limit: u16, sample: Histogram) -> In
 }
 
 spec fn squared_error(codebook: Codebook, limit: u16, value: u16) -> Int {
-  if is_outlier(codebook, limit, value) { 0 } else { codebook.squared_error(value) }
+  if is_far(codebook, limit, value) { 0 } else { codebook.squared_error(value) }
 }
 
 // Returns the errors from keeping a sample in a block, and how many outliers it has.
@@ -76,13 +85,13 @@ pub fn measure(codebook: Codebook, limit: u16, sample: Histogram) -> (Fit, Count
 
   tally = sample.tally()
   proof tally_has_the_total(tally, sample)
-  proof tally_has_the_sum(tally, sample, value => Int(is_outlier(codebook, limit, value)))
+  proof tally_has_the_sum(tally, sample, value => Int(is_far(codebook, limit, value)))
   proof tally_has_the_sum(tally, sample, value => squared_error(codebook, limit, value))
   var errors = List.filled(tally.values.size, u16(0))
   _ = find_errors(codebook, tally.values, edit errors)
   var outlier_count = 0, total = i128(0), worst_error: u16 = 0
   for i, error in errors {
-    invariant outlier_count == tally.sum_before(i, value => Int(is_outlier(codebook, limit, value)))
+    invariant outlier_count == tally.sum_before(i, value => Int(is_far(codebook, limit, value)))
     invariant total == tally.sum_before(i, value => squared_error(codebook, limit, value))
     invariant 0 <= outlier_count <= tally.counts[..i].sum() and worst_error <= limit
     invariant 0 <= total <= tally.counts[..i].sum() << 32
@@ -99,18 +108,18 @@ pub fn measure(codebook: Codebook, limit: u16, sample: Histogram) -> (Fit, Count
 }
 
 // A value that has come back from a block is stored just as it was the first time.
-pub proof fn keeping_again_changes_nothing(codebook: Codebook, limit: u16, values: [u16]) {
-  spec kept = all_kept_as(codebook, limit, values)
+pub proof fn keeping_again_changes_nothing(codebook: Codebook, leeway: Leeway, values: [u16]) {
+  spec kept = all_kept_as(codebook, leeway, values)
   claim every i, value in values {
     codebook.encode(kept[i]) == codebook.encode(value)
-      and is_outlier(codebook, limit, kept[i]) == is_outlier(codebook, limit, value)
-      and kept_as(codebook, limit, kept[i]) == kept[i]
+      and is_outlier(codebook, leeway, kept[i]) == is_outlier(codebook, leeway, value)
+      and kept_as(codebook, leeway, kept[i]) == kept[i]
   }
 
-  claim count_among(codebook, limit, kept) == count_among(codebook, limit, values)
+  claim count_among(codebook, leeway, kept) == count_among(codebook, leeway, values)
 
   prove every value: u16 {
-    is_outlier(codebook, limit, kept_as(codebook, limit, value))
-      == is_outlier(codebook, limit, value)
+    is_outlier(codebook, leeway, kept_as(codebook, leeway, value))
+      == is_outlier(codebook, leeway, value)
   }
 }

@@ -2,7 +2,7 @@
 // back as, so one that isn't an outlier is still rounded.
 
 import ./codebook { Codebook }
-import ./outliers { all_kept_as, count_among, kept_as }
+import ./outliers { Leeway, all_kept_as, count_among, kept_as }
 import ./packing { batch_size }
 
 pub fn size(count: Size) -> Int { 2 * count }
@@ -15,27 +15,28 @@ pub spec fn values_in(body: [u8]) -> [u16] {
 }
 
 // The layout in README.md.
-pub spec fn holds(codebook: Codebook, limit: u16, values: [u16], body: [u8]) -> Bool {
+pub spec fn holds(codebook: Codebook, leeway: Leeway, values: [u16], body: [u8]) -> Bool {
   body.size == 2 * values.size
-    and every i, value in values { body.load_le16(2 * i) == kept_as(codebook, limit, value) }
+    and every i, value in values { body.load_le16(2 * i) == kept_as(codebook, leeway, value) }
 }
 
 // Returns how many of the values are outliers.
-pub simd fn store(codebook: Codebook, limit: u16, values: [u16], edit body: [u8]) -> Int {
+pub simd fn store(codebook: Codebook, leeway: Leeway, values: [u16], edit body: [u8]) -> Int {
   require body.size == size(values.size)
 
   claim never panics
-  claim holds(codebook, limit, values, body) and result == count_among(codebook, limit, values)
+  claim holds(codebook, leeway, values, body) and result == count_among(codebook, leeway, values)
 
   var batch = [u16(0); batch_size], outlier_count = 0, at = 0
   while at < values.size {
-    invariant 0 <= at <= values.size and outlier_count == count_among(codebook, limit, values[..at])
+    invariant 0 <= at <= values.size
+      and outlier_count == count_among(codebook, leeway, values[..at])
 
     edit kept = batch[..min(batch_size, values.size - at)]
-    outlier_count += outliers.keep_all(codebook, limit, values[at..at + kept.size], edit kept)
+    outlier_count += outliers.keep_all(codebook, leeway, values[at..at + kept.size], edit kept)
     for i, value in kept {
       invariant every j in 0..at + i {
-        body.load_le16(2 * j) == kept_as(codebook, limit, values[j])
+        body.load_le16(2 * j) == kept_as(codebook, leeway, values[j])
       }
 
       body.store_le16(2 * (at + i), value)
@@ -48,24 +49,24 @@ pub simd fn store(codebook: Codebook, limit: u16, values: [u16], edit body: [u8]
 }
 
 // Returns none if a value is neither a level nor an outlier, since `store` would have rounded it.
-pub fn count_outliers(codebook: Codebook, limit: u16, body: [u8]) -> Int? {
+pub fn count_outliers(codebook: Codebook, leeway: Leeway, body: [u8]) -> Int? {
   require body.size % 2 == 0
 
   spec values = values_in(body)
   claim never panics
-  claim (result is not none) == holds(codebook, limit, values, body)
-  claim if result is some(found) { found == count_among(codebook, limit, values) }
+  claim (result is not none) == holds(codebook, leeway, values, body)
+  claim if result is some(found) { found == count_among(codebook, leeway, values) }
 
   count = body.size / 2
   var stored = [u16(0); batch_size], kept = [u16(0); batch_size], outlier_count = 0, at = 0
   while at < count {
-    invariant 0 <= at <= count and outlier_count == count_among(codebook, limit, values[..at])
-    invariant every j in 0..at { values[j] == kept_as(codebook, limit, values[j]) }
+    invariant 0 <= at <= count and outlier_count == count_among(codebook, leeway, values[..at])
+    invariant every j in 0..at { values[j] == kept_as(codebook, leeway, values[j]) }
 
     length = min(batch_size, count - at)
     load(body, at, edit stored[..length])
     prove values[..at + length] == values[..at] + stored[..length]
-    outlier_count += outliers.keep_all(codebook, limit, stored[..length], edit kept[..length])
+    outlier_count += outliers.keep_all(codebook, leeway, stored[..length], edit kept[..length])
     if kept[..length] != stored[..length] { return none }
     at += length
   }
@@ -85,12 +86,12 @@ pub simd fn load(body: [u8], start: Size, edit values: [u16]) {
 
 pub proof fn values_decide_the_bytes(
   codebook: Codebook,
-  limit: u16,
+  leeway: Leeway,
   values: [u16],
   a: [u8],
   b: [u8],
 ) {
-  require holds(codebook, limit, values, a), holds(codebook, limit, values, b)
+  require holds(codebook, leeway, values, a), holds(codebook, leeway, values, b)
 
   claim a == b
 }

@@ -5,12 +5,13 @@ pub proof fn values_decide_the_bytes(table: Table, limit: u16, values: [u16], a:
 
   claim a == b
 
+  spec leeway = Leeway { limit }
   spec end = a.size - checksum_size
   spec (first, second) = (a[header_size..end], b[header_size..end])
   if first.size < 2 * values.size {
-    coded_body.values_decide_the_bytes(table, limit, values, first, second)
+    coded_body.values_decide_the_bytes(table, leeway, values, first, second)
   } else {
-    raw_body.values_decide_the_bytes(table.codebook, limit, values, first, second)
+    raw_body.values_decide_the_bytes(table.codebook, leeway, values, first, second)
   }
 }
 
@@ -27,7 +28,8 @@ pub proof fn levels_decide_the_block(a: Table, b: Table, limit: u16, values: [u1
     a.encode(value) == b.encode(value) and a.round(value) == b.round(value)
   }
 
-  prove count_among(a.codebook, limit, values) == count_among(b.codebook, limit, values)
+  spec leeway = Leeway { limit }
+  prove count_among(a.codebook, leeway, values) == count_among(b.codebook, leeway, values)
   prove values.map(value => a.encode(value)) == values.map(value => b.encode(value))
 }
 

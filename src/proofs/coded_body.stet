@@ -18,21 +18,21 @@ proof fn codes_read_back(table: Table, values: [u16], packed: [u8], count: Size)
 
 proof fn list_has_the_count(
   codebook: Codebook,
-  limit: u16,
+  leeway: Leeway,
   values: [u16],
   indexes: [u32],
   end: Int,
 ) {
-  require are_listed(codebook, limit, values, indexes, end)
+  require are_listed(codebook, leeway, values, indexes, end)
   decreases end
 
-  claim indexes.size == count_among(codebook, limit, values[..end])
+  claim indexes.size == count_among(codebook, leeway, values[..end])
 
   if end > 0 {
-    if is_outlier(codebook, limit, values[end - 1]) {
-      list_has_the_count(codebook, limit, values, indexes[..indexes.size - 1], end - 1)
+    if is_outlier(codebook, leeway, values[end - 1]) {
+      list_has_the_count(codebook, leeway, values, indexes[..indexes.size - 1], end - 1)
     } else {
-      list_has_the_count(codebook, limit, values, indexes, end - 1)
+      list_has_the_count(codebook, leeway, values, indexes, end - 1)
     }
   }
 }
@@ -48,7 +48,7 @@ pub spec fn has_appended(values: [u16], indexes: [u32], before: [u8], after: [u8
 
 pub proof fn appending_completes_the_body(
   table: Table,
-  limit: u16,
+  leeway: Leeway,
   values: [u16],
   indexes: [u32],
   before: [u8],
@@ -56,28 +56,28 @@ pub proof fn appending_completes_the_body(
   start: Size,
 ) {
   require start <= before.size, table.packs_as(values, before[start..])
-  require are_listed(table.codebook, limit, values, indexes, values.size)
+  require are_listed(table.codebook, leeway, values, indexes, values.size)
   require has_appended(values, indexes, before, after)
 
-  claim holds(table, limit, values, after[start..])
+  claim holds(table, leeway, values, after[start..])
 
-  list_has_the_count(table.codebook, limit, values, indexes, values.size)
+  list_has_the_count(table.codebook, leeway, values, indexes, values.size)
 }
 
 // What opening accepts is what its own values pack as.
 pub proof fn sound_body_holds_its_values(
   body: CodedBody,
   table: Table,
-  limit: u16,
+  leeway: Leeway,
   count: u32,
   bytes: [u8],
   outlier_count: Int,
 ) {
-  require body.is_of(bytes, outlier_count), body.is_sound(table, limit, count)
+  require body.is_of(bytes, outlier_count), body.is_sound(table, leeway, count)
 
   spec values = body.decoded(table, count)
-  claim count_among(table.codebook, limit, values) == outlier_count
-  claim holds(table, limit, values, bytes)
+  claim count_among(table.codebook, leeway, values) == outlier_count
+  claim holds(table, leeway, values, bytes)
 
   spec listed = indexes_in(body.indexes)
   prove every outlier, index in listed { values[index] == body.value(outlier) }
@@ -89,40 +89,46 @@ pub proof fn sound_body_holds_its_values(
   }
 
   codes_read_back(table, values, body.codes, count)
-  list_has_the_count(table.codebook, limit, values, listed, count)
-  prove parts_hold(table, limit, values, body.codes, body.indexes, body.values)
+  list_has_the_count(table.codebook, leeway, values, listed, count)
+  prove parts_hold(table, leeway, values, body.codes, body.indexes, body.values)
 }
 
 // What packing writes is accepted, and reads back.
 pub proof fn packed_body_is_sound(
   body: CodedBody,
   table: Table,
-  limit: u16,
+  leeway: Leeway,
   values: [u16],
   count: u32,
   bytes: [u8],
 ) {
-  require values.size == count, holds(table, limit, values, bytes)
-  require body.is_of(bytes, count_among(table.codebook, limit, values))
+  require values.size == count, holds(table, leeway, values, bytes)
+  require body.is_of(bytes, count_among(table.codebook, leeway, values))
 
-  claim body.is_sound(table, limit, count)
-  claim body.decoded(table, count) == all_kept_as(table.codebook, limit, values)
+  claim body.is_sound(table, leeway, count)
+  claim body.decoded(table, count) == all_kept_as(table.codebook, leeway, values)
 
-  prove parts_hold(table, limit, values, body.codes, body.indexes, body.values)
+  prove parts_hold(table, leeway, values, body.codes, body.indexes, body.values)
 
   codes_read_back(table, values, body.codes, count)
   prove every index, value in values {
-    body.decoded_at(table, index) == outliers.kept_as(table.codebook, limit, value)
+    body.decoded_at(table, index) == outliers.kept_as(table.codebook, leeway, value)
   }
 }
 
-pub proof fn values_decide_the_bytes(table: Table, limit: u16, values: [u16], a: [u8], b: [u8]) {
-  require holds(table, limit, values, a), holds(table, limit, values, b)
+pub proof fn values_decide_the_bytes(
+  table: Table,
+  leeway: Leeway,
+  values: [u16],
+  a: [u8],
+  b: [u8],
+) {
+  require holds(table, leeway, values, a), holds(table, leeway, values, b)
 
   claim a == b
 
   spec codes_end = (values.size * table.bits).ceil_div(8)
-  spec indexes_end = codes_end + 4 * count_among(table.codebook, limit, values)
+  spec indexes_end = codes_end + 4 * count_among(table.codebook, leeway, values)
   packing.codes_decide_the_bytes(
     values.map(value => table.encode(value)),
     table.bits,
