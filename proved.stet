@@ -274,16 +274,17 @@ pub proof fn block_keeps_the_order(table: Table, values: List<u16>, limit: u16, 
 // Another program may have written these bytes.
 pub proof fn block_that_opens_is_what_its_values_pack_as(table: Table, bytes: [u8]) {
   claim if table.open_block(bytes) returns block {
-    table.pack_block(block.read_all(), block.limit) == bytes
+    table.pack_block(block.read_all(), block.limit, block.marker) == bytes
   }
 
   if table.open_block(bytes) returns block {
     blocks.values_decide_the_bytes(
       table,
       block.limit,
+      block.marker,
       block.values(),
       bytes,
-      table.pack_block(block.read_all(), block.limit),
+      table.pack_block(block.read_all(), block.limit, block.marker),
     )
   }
 }
@@ -303,7 +304,7 @@ pub proof fn same_levels_read_the_same(a: Table, b: Table, values: List<u16>, li
   spec bytes = a.pack_block(values, limit)
   claim b.open_block(bytes).read_all() == a.open_block(bytes).read_all()
 
-  blocks.levels_decide_the_block(a, b, limit, values, bytes)
+  blocks.levels_decide_the_block(a, b, limit, none, values, bytes)
 }
 
 pub proof fn block_is_small(table: Table, values: [u16], limit: u16) {

@@ -5,35 +5,57 @@ part proofs/blocks
 
 import crc
 import ./coded_body { CodedBody }
-import ./outliers { Leeway, all_kept_as, count_among }
+import ./outliers { Leeway, all_kept_as, count_among, leeway_for }
 import ./packing { Bits }
 import ./raw_body
 import ./tables { Table }
 
 const magic = "CMPB"
-const version: u8 = 1
-const header_size = 24
 const checksum_size = 4
 
+// A block is only version 2 if it has a marker, which is added to the end of the header.
+const plain_version: u8 = 1
+const marked_version: u8 = 2
+
+fn header_size(marker: u16?) -> Int {
+  if marker is none { 24 } else { 26 }
+}
+
 // Whether these bytes are the block of these values, laid out as README.md says.
-pub spec fn is_block_of(table: Table, limit: u16, values: [u16], bytes: [u8]) -> Bool {
-  leeway = Leeway { limit }
+pub spec fn is_block_of(
+  table: Table,
+  limit: u16,
+  marker: u16?,
+  values: [u16],
+  bytes: [u8],
+) -> Bool {
+  leeway = leeway_for(table.codebook, limit, marker, values)
   is_intact(bytes)
     and is_for(table, bytes)
     and bytes.load_le16(6) == limit
     and bytes.load_le32(8) == values.size
     and bytes.load_le32(12) == count_among(table.codebook, leeway, values)
-    and is_body_of(table, leeway, values, bytes[24..bytes.size - 4])
+    and marker_in(bytes) == marker
+    and is_body_of(table, leeway, values, bytes[body_start(bytes)..bytes.size - 4])
+}
+
+pub spec fn marker_in(bytes: [u8]) -> u16? {
+  if bytes.get(4) == 2 { bytes.le16(24) } else { none }
+}
+
+spec fn body_start(bytes: [u8]) -> Int {
+  if bytes.get(4) == 2 { 26 } else { 24 }
 }
 
 // All that can be checked without a table: the version, the length and the checksum.
 pub spec fn is_intact(bytes: [u8]) -> Bool {
   if bytes.size < 28 { return false }
   (bits, count, outlier_count) = (bytes[5], bytes.load_le32(8), bytes.load_le32(12))
+  body_size = min((Int(count) * bits).ceil_div(8) + 6 * outlier_count, 2 * count)
   bytes[..4] == "CMPB"
-    and bytes[4] == 1
+    and 1 <= bytes[4] <= 2
     and 1 <= bits <= 16
-    and bytes.size == 28 + min((Int(count) * bits).ceil_div(8) + 6 * outlier_count, 2 * count)
+    and bytes.size == body_start(bytes) + body_size + 4
     and bytes.load_le32(bytes.size - 4) == crc.crc32_of(0, bytes[..bytes.size - 4])
 }
 
@@ -57,33 +79,53 @@ spec fn is_body_of(table: Table, leeway: Leeway, values: [u16], body: [u8]) -> B
   }
 }
 
-data Header { bits: Bits, limit: u16, count: u32, outlier_count: u32, fingerprint: u64 }
+data Header {
+  bits: Bits,
+  limit: u16,
+  count: u32,
+  outlier_count: u32,
+  fingerprint: u64,
+  marker: u16?,
+}
 
 fn Header.store(self, edit bytes: [u8]) {
-  require bytes.size == header_size
+  require bytes.size == header_size(@marker)
 
   bytes[..4].copy_from(magic)
-  bytes[4] = version
+  bytes[4] = if @marker is none { plain_version } else { marked_version }
   bytes[5] = u8(@bits)
   bytes.store_le16(6, @limit)
   bytes.store_le32(8, @count)
   bytes.store_le32(12, @outlier_count)
   bytes.store_le64(16, @fingerprint)
+  if @marker is some(marker) { bytes.store_le16(24, marker) }
 }
 
 fn Header.load(bytes: [u8]) -> Header? {
-  if bytes.size < header_size { return none }
+  if bytes.size < header_size(none) { return none }
   Header {
     bits: try Bits.of(bytes[5]),
     limit: bytes.load_le16(6),
     count: bytes.load_le32(8),
     outlier_count: bytes.load_le32(12),
     fingerprint: bytes.load_le64(16),
+    marker: if bytes[4] == marked_version { try bytes.le16(24) } else { none },
   }
 }
 
 fn Header.body_size(self) -> Int {
   min(coded_body.size(@count, @bits, @outlier_count), raw_body.size(@count))
+}
+
+// Either kind of body ends with whole values, which include every outlier.
+fn Header.stored_values(self, body: [u8]) -> [u8] {
+  require body.size == @body_size()
+
+  if coded_body.is_smaller(@count, @bits, @outlier_count) {
+    body[body.size - 2 * Int(@outlier_count)..]
+  } else {
+    body
+  }
 }
 
 // Tables are told apart by just their levels, so that their caps and versions don't matter.
@@ -105,35 +147,44 @@ pub BlockFull is Shown {
   }
 }
 
-pub fn pack(table: Table, limit: u16, values: [u16]) -> List<u8> fails BlockFull {
+pub fn pack(table: Table, limit: u16, marker: u16?, values: [u16]) -> List<u8> fails BlockFull {
   claim never panics
   claim fails == (values.size >= 1 << 32)
-  claim if succeeds { is_block_of(table, limit, values, result) }
+  claim if succeeds { is_block_of(table, limit, marker, values, result) }
 
   count = u32.of(values.size) else fail BlockFull {}
-  leeway = Leeway { limit }
-  var bytes = List.filled(header_size + table.packed_size(count), u8(0))
-  table.pack_into(values, edit bytes[header_size..])
-  outlier_count = if coded_body.find_outliers(table, leeway, values, bytes[header_size..])
+  leeway = Leeway.of(table.codebook, limit, marker, value => values.has(value))
+  start = header_size(marker)
+  var bytes = List.filled(start + table.packed_size(count), u8(0))
+  table.pack_into(values, edit bytes[start..])
+  outlier_count = if coded_body.find_outliers(table, leeway, values, bytes[start..])
       is some(indexes) {
     bytes.reserve_exact(coded_body.outlier_size * indexes.size + checksum_size)
     spec before = bytes
     coded_body.append_outliers(values, indexes, edit bytes)
     proof coded_body.appending_completes_the_body(
-      table, leeway, values, indexes, before, bytes, header_size,
+      table, leeway, values, indexes, before, bytes, start,
     )
     indexes.size
   } else {
-    bytes.reserve_exact(header_size + raw_body.size(count) + checksum_size - bytes.size)
-    bytes.grow_to(header_size + raw_body.size(count), 0)
-    raw_body.store(table.codebook, leeway, values, edit bytes[header_size..])
+    bytes.reserve_exact(start + raw_body.size(count) + checksum_size - bytes.size)
+    bytes.grow_to(start + raw_body.size(count), 0)
+    raw_body.store(table.codebook, leeway, values, edit bytes[start..])
   }
 
-  spec body = bytes[header_size..]
+  spec body = bytes[start..]
   prove is_body_of(table, leeway, values, body)
   fingerprint = fingerprint_of(table.levels())
-  header = Header { bits: table.bits, limit, count, outlier_count: u32(outlier_count), fingerprint }
-  header.store(edit bytes[..header_size])
+  header = Header {
+    bits: table.bits,
+    limit,
+    count,
+    outlier_count: u32(outlier_count),
+    fingerprint,
+    marker,
+  }
+
+  header.store(edit bytes[..start])
   bytes.put_le32(crc.crc32(0, bytes))
   bytes
 }
@@ -144,7 +195,7 @@ pub OpenError is Shown {
   fn text(self) -> Text {
     match self {
       :not_a_block => "this isn't a companded block"
-      :unknown_version(found) => "the block's format is version {found}, and not {version}"
+      :unknown_version(found) => "the block's format is version {found}, and not 1 or 2"
       :damaged => "the block is damaged or incomplete"
       :wrong_table => "the block was packed with a different table"
     }
@@ -155,6 +206,7 @@ pub OpenError is Shown {
 pub type Block {
   pub readonly count: Size,
   pub readonly limit: u16,
+  pub readonly marker: u16?,
   pub readonly outlier_count: Size,
   table: read Table,
   body: Body,
@@ -187,33 +239,44 @@ spec fn Body.values(self, table: Table, count: Size) -> [u16] {
 pub fn open(table: Table, bytes: [u8]) -> Block fails OpenError {
   claim never panics
   claim if succeeds {
-    is_block_of(table, result.limit, result.values(), bytes)
+    is_block_of(table, result.limit, result.marker, result.values(), bytes)
       and result.outlier_count == bytes.load_le32(12)
   }
 
   claim every values: List<u16> {
-    if is_block_of(table, bytes.le16(6) else 0, values, bytes) {
+    if is_block_of(table, bytes.le16(6) else 0, marker_in(bytes), values, bytes) {
       succeeds
-        and result.values() == all_kept_as(table.codebook, Leeway { limit: result.limit }, values)
+        and result.values() == all_kept_as(
+          table.codebook,
+          leeway_for(table.codebook, result.limit, result.marker, values),
+          values,
+        )
     }
   }
 
   if not bytes.starts_with(magic) { fail :not_a_block }
-  if bytes.get(4) is some(found) and found != version { fail :unknown_version(found) }
+  if bytes.get(4) is some(found) and found != plain_version and found != marked_version {
+    fail :unknown_version(found)
+  }
+
   header = Header.load(bytes) else fail :damaged
-  end = bytes.size - checksum_size
-  if end != header_size + header.body_size() { fail :damaged }
+  (start, end) = (header_size(header.marker), bytes.size - checksum_size)
+  if end != start + header.body_size() { fail :damaged }
   if bytes.load_le32(end) != crc.crc32(0, bytes[..end]) { fail :damaged }
   if header.bits != table.bits or header.fingerprint != fingerprint_of(table.levels()) {
     fail :wrong_table
   }
 
+  stored = header.stored_values(bytes[start..end])
+  leeway =
+    Leeway.of(table.codebook, header.limit, header.marker, value => raw_body.has(stored, value))
+
   // A checksum doesn't show that the writer was right.
-  leeway = Leeway { limit: header.limit }
-  body = open_body(table, header, leeway, bytes[header_size..end]) else fail :damaged
+  body = open_body(table, header, leeway, bytes[start..end]) else fail :damaged
   Block {
     count: header.count,
     limit: header.limit,
+    marker: header.marker,
     outlier_count: header.outlier_count,
     table,
     body,

@@ -1,5 +1,5 @@
-// A value that's further than a limit from its nearest level is an outlier. A block keeps those
-// exactly, and rounds the rest.
+// A value that's further than a limit from its nearest level is an outlier, and so is one that
+// rounding would move off a marker or across it. A block keeps those exactly, and rounds the rest.
 
 import cpu/simd512
 import ./codebook { Codebook }
@@ -8,14 +8,32 @@ import ./packing { batch_size }
 import ./tables { Fit, find_errors }
 
 // How far a block may move a value by rounding it.
-pub data Leeway { limit: u16 }
+pub data Leeway { limit: u16, marker: u16? }
 
+// A marker only bears on rounding if it's among the values, and isn't a level.
+pub spec fn leeway_for(codebook: Codebook, limit: u16, marker: u16?, values: [u16]) -> Leeway {
+  matters = marker is some(value) and codebook.round(value) != value and values.has(value)
+  Leeway { limit, marker: if matters { marker } else { none } }
+}
+
+pub fn Leeway.of(codebook: Codebook, limit: u16, marker: u16?, has: fn(u16) -> Bool) -> Leeway {
+  if marker is some(value) and codebook.round(value) != value and has(value) {
+    Leeway { limit, marker }
+  } else {
+    Leeway { limit, marker: none }
+  }
+}
+
+// The marker stays where it is, so a value that was rounded across it would be out of order.
 pub inline fn Leeway.forbids(self, value: u16, level: u16) -> Bool {
   distance(value, level) > @limit
+    or (@marker is some(marker) and (level < marker <= value or value <= marker < level))
 }
 
 pub spec fn is_outlier(codebook: Codebook, leeway: Leeway, value: u16) -> Bool {
+  level = codebook.round(value)
   is_far(codebook, leeway.limit, value)
+    or (leeway.marker is some(marker) and (level < marker <= value or value <= marker < level))
 }
 
 spec fn is_far(codebook: Codebook, limit: u16, value: u16) -> Bool { codebook.error(value) > limit }

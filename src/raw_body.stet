@@ -74,6 +74,17 @@ pub fn count_outliers(codebook: Codebook, leeway: Leeway, body: [u8]) -> Int? {
   outlier_count
 }
 
+pub simd fn has(body: [u8], value: u16) -> Bool {
+  claim never panics
+  claim result == values_in(body).has(value)
+
+  for i in 0..body.size / 2 {
+    if body.load_le16(2 * i) == value { return true }
+  }
+
+  false
+}
+
 // Fills `values` with those from `start` on.
 pub simd fn load(body: [u8], start: Size, edit values: [u16]) {
   require 2 * (start + values.size) <= body.size

@@ -445,15 +445,17 @@ pub fn Table.value_at(self, packed: [u8], index: Size) -> u16 fails UnpackError 
 }
 
 // Returns portable bytes from which no value comes back further off than the limit. That defaults
-// to the table's cap, or to 65,535 if it has none.
-pub fn Table.pack_block(self, values: [u16], limit: u16? = none) -> List<u8> fails BlockFull {
+// to the table's cap, or to 65,535 if it has none. A marker, such as the number that stands for a
+// missing reading, comes back exactly. No other value comes back as it, unless it's a level.
+pub fn Table.pack_block(self, values: [u16], limit: u16? = none, marker: u16? = none) -> List<u8>
+    fails BlockFull {
   spec chosen = limit else @max_error else 65_535
   claim never panics
   claim terminates
   claim fails == (values.size > 4_294_967_295)
-  claim if succeeds { blocks.is_block_of(self, chosen, values, result) }
+  claim if succeeds { blocks.is_block_of(self, chosen, marker, values, result) }
 
-  blocks.pack(self, limit else @default_limit(), values)
+  blocks.pack(self, limit else @default_limit(), marker, values)
 }
 
 // Checks all of a block, which any table with the same width and levels may have packed.
@@ -463,16 +465,18 @@ pub fn Table.open_block(self, bytes: [u8]) -> Block fails OpenError {
 
   // It accepts just what packing could have written.
   claim if succeeds {
-    blocks.is_block_of(self, result.limit, result.values(), bytes)
+    blocks.is_block_of(self, result.limit, result.marker, result.values(), bytes)
   }
 
   claim every values: List<u16> {
-    if blocks.is_block_of(self, bytes.le16(6) else 0, values, bytes) { succeeds }
+    if blocks.is_block_of(self, bytes.le16(6) else 0, blocks.marker_in(bytes), values, bytes) {
+      succeeds
+    }
   }
 
   claim (fails :not_a_block) == not bytes.starts_with("CMPB")
   claim (fails :unknown_version(_))
-    == (bytes.starts_with("CMPB") and bytes.size > 4 and bytes[4] != 1)
+    == (bytes.starts_with("CMPB") and bytes.size > 4 and bytes[4] != 1 and bytes[4] != 2)
   claim if fails :unknown_version(found) { bytes.get(4) == found }
   claim (fails :wrong_table) == (blocks.is_intact(bytes) and not blocks.is_for(self, bytes))
 

@@ -54,7 +54,7 @@ test "a block with any one byte changed is refused, for the first reason that ap
         changed[at] ^= u8(change)
         match at {
           0..=3 => { expect table.open_block(changed) fails :not_a_block }
-          4 => {
+          4 if changed[4] is not 1..=2 => {
             expect table.open_block(changed) fails :unknown_version(found) and found == changed[4]
           }
           else => { expect table.open_block(changed) fails :damaged }

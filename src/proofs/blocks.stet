@@ -1,13 +1,20 @@
 part of blocks
 
-pub proof fn values_decide_the_bytes(table: Table, limit: u16, values: [u16], a: [u8], b: [u8]) {
-  require is_block_of(table, limit, values, a), is_block_of(table, limit, values, b)
+pub proof fn values_decide_the_bytes(
+  table: Table,
+  limit: u16,
+  marker: u16?,
+  values: [u16],
+  a: [u8],
+  b: [u8],
+) {
+  require is_block_of(table, limit, marker, values, a), is_block_of(table, limit, marker, values, b)
 
   claim a == b
 
-  spec leeway = Leeway { limit }
-  spec end = a.size - checksum_size
-  spec (first, second) = (a[header_size..end], b[header_size..end])
+  spec leeway = leeway_for(table.codebook, limit, marker, values)
+  spec (start, end) = (header_size(marker), a.size - checksum_size)
+  spec (first, second) = (a[start..end], b[start..end])
   if first.size < 2 * values.size {
     coded_body.values_decide_the_bytes(table, leeway, values, first, second)
   } else {
@@ -15,20 +22,27 @@ pub proof fn values_decide_the_bytes(table: Table, limit: u16, values: [u16], a:
   }
 }
 
-pub proof fn levels_decide_the_block(a: Table, b: Table, limit: u16, values: [u16], bytes: [u8]) {
-  require a.bits == b.bits, a.levels() == b.levels(), is_block_of(a, limit, values, bytes)
+pub proof fn levels_decide_the_block(
+  a: Table,
+  b: Table,
+  limit: u16,
+  marker: u16?,
+  values: [u16],
+  bytes: [u8],
+) {
+  require a.bits == b.bits, a.levels() == b.levels(), is_block_of(a, limit, marker, values, bytes)
 
   claim every value: u16 {
     a.encode(value) == b.encode(value) and a.round(value) == b.round(value)
   }
 
-  claim is_block_of(b, limit, values, bytes)
+  claim is_block_of(b, limit, marker, values, bytes)
 
   prove every value: u16 {
     a.encode(value) == b.encode(value) and a.round(value) == b.round(value)
   }
 
-  spec leeway = Leeway { limit }
+  spec leeway = leeway_for(a.codebook, limit, marker, values)
   prove count_among(a.codebook, leeway, values) == count_among(b.codebook, leeway, values)
   prove values.map(value => a.encode(value)) == values.map(value => b.encode(value))
 }
