@@ -18,15 +18,15 @@ test "the limit defaults to the cap, or to 65,535" {
 
 // The lengths cover whole and partial groups, rows and batches.
 test "every width and length matches the plain version" {
-  bits = each(1..=16)
+  (bits, is_marked) = (each(1..=16), each(false, true))
   var rng = random.new(bits)
   for count in [0, 1, 2, 7, 8, 9, 33, 63, 64, 65, 200, 1023, 1024, 1025, 2048 + 96 + 7].repeat(2) {
-    case = Case.draw(edit rng, bits, count)
-    bytes = case.table.pack_block(case.values, case.limit)
+    case = Case.draw(edit rng, bits, count, is_marked)
+    bytes = case.table.pack_block(case.values, case.limit, case.marker)
     expect bytes == case.plain_block()
     expect bytes.size
       <= 32 + min(case.table.packed_size(count) + 6 * case.outlier_count(), 2 * count)
-    expect case.table.pack_block(case.decoded(), case.limit) == bytes
+    expect case.table.pack_block(case.decoded(), case.limit, case.marker) == bytes
   }
 }
 
@@ -36,6 +36,8 @@ test "any number of outliers matches the plain version" {
   for outlier_count in 0..=60 {
     values = List.filled(60 - outlier_count, u16(90)) + List.filled(outlier_count, u16(5000))
     expect table.pack_block(values, 10) == Case { table, limit: 10, values }.plain_block()
+    expect table.pack_block(values, marker: 5000)
+      == Case { table, limit: 65_535, values, marker: 5000 }.plain_block()
   }
 }
 

@@ -13,27 +13,29 @@ fn other_width() -> Table { design(Histogram.of([100, 1000]), 2) }
 // Under these limits, `scattered` has a raw body and a coded one.
 const limits: List<u16> = [10, 449]
 
-test "a block opens with its count, limit and number of outliers" {
-  bits = each(1..=16)
+const markers: List<u16?> = [none, 65_535]
+
+test "a block opens with its count, limit, marker and number of outliers" {
+  (bits, is_marked) = (each(1..=16), each(false, true))
   var rng = random.new(bits)
   for count in [0, 1, 9, 64, 200, 1024, 2151] {
-    case = Case.draw(edit rng, bits, count)
-    bytes = case.table.pack_block(case.values, case.limit)
+    case = Case.draw(edit rng, bits, count, is_marked)
+    bytes = case.table.pack_block(case.values, case.limit, case.marker)
     block = case.table.open_block(bytes)
-    expect block.count == count and block.limit == case.limit
+    expect block.count == count and block.limit == case.limit and block.marker == case.marker
     expect block.outlier_count == case.outlier_count()
   }
 }
 
 test "a table with other levels or another width is the wrong one" {
-  bytes = clusters().pack_block(each(scattered, []), each(limits))
+  bytes = clusters().pack_block(each(scattered, []), each(limits), each(markers))
   expect other_levels().open_block(bytes) fails :wrong_table
   expect other_width().open_block(bytes) fails :wrong_table
   expect design(Histogram.of([100]), 1).open_block(bytes) fails :wrong_table
 }
 
 test "a block of the wrong length is damaged, whatever the table or the checksum" {
-  bytes = clusters().pack_block(scattered, each(limits))
+  bytes = clusters().pack_block(scattered, each(limits), each(markers))
   for table in [clusters(), other_levels(), other_width()] {
     expect table.open_block(bytes + [0]) fails :damaged
     expect table.open_block(with_checksum(bytes)) fails :damaged
@@ -46,7 +48,12 @@ test "a block of the wrong length is damaged, whatever the table or the checksum
 }
 
 test "a block with any one byte changed is refused, for the first reason that applies" {
-  bytes = clusters().pack_block(scattered, each(limits))
+  bytes = each(
+    clusters().pack_block(scattered, limits[0]),
+    clusters().pack_block(scattered, limits[1]),
+    clusters().pack_block([0, 1, 90, 550, 1451, 0], 450, marker: 0),
+    clusters().pack_block(scattered, 450, marker: 0),
+  )
   for table in [clusters(), other_levels()] {
     for at in 0..bytes.size {
       for change in 1..256 {
@@ -94,8 +101,17 @@ test "what packing wouldn't write is damaged, unless the table is wrong too" {
   }
 }
 
+test "a marker that doesn't account for the outliers is damage" {
+  table = clusters(none)
+  filler = List.filled(each(0, 20), u16(90))
+  marked = table.pack_block([u16(9999), 10_000] + filler, marker: 9999)
+  for marker in [u16(0), 1000, 9998, 10_000] {
+    expect table.open_block(forged(marked, 24, marker.le_bytes())) fails :damaged
+  }
+}
+
 test "a width or a count that doesn't give the length is damage" {
-  bytes = clusters().pack_block(scattered, each(limits))
+  bytes = clusters().pack_block(scattered, each(limits), each(markers))
   expect other_levels().open_block(forged(bytes, 5, [each(0, 17, 255)])) fails :damaged
   expect other_levels().open_block(forged(bytes, 8, [0xff, 0xff, 0xff, 0xff])) fails :damaged
 }

@@ -10,10 +10,10 @@ pub fn clusters(cap: Cap? = Cap { max_error: 10 }) -> Table {
 
 pub const scattered: List<u16> = [90, 110, 111, 89, 550, 989, 990, 1010, 1011, 0, 65_535]
 
-pub data Case { table: Table, limit: u16, values: List<u16> }
+pub data Case { table: Table, limit: u16, values: List<u16>, marker: u16? = none }
 
 // The table often has unused codes, and any share of the values may be far from its levels.
-pub fn Case.draw(edit rng: random.Rng, bits: Bits, count: Size) -> Case {
+fn Case.draw_unmarked(edit rng: random.Rng, bits: Bits, count: Size) -> Case {
   sample = List.filled_by(rng.between(1, min(2 << bits, 600)), _ => u16.wrap(rng.next()))
   table = design(Histogram.of(sample), bits)
   limit = [0, 1, rng.below(50), rng.below(1 << rng.below(16)), 65_535][rng.below(5)]
@@ -32,14 +32,40 @@ pub fn Case.draw(edit rng: random.Rng, bits: Bits, count: Size) -> Case {
   Case { table, limit: u16(limit), values }
 }
 
-pub fn Case.is_outlier(self, value: u16) -> Bool {
-  (Int(@table.round(value)) - value).abs() > @limit
+// The marker may be at either end, a level or among the readings, and any share of the values.
+pub fn Case.draw(edit rng: random.Rng, bits: Bits, count: Size, is_marked: Bool) -> Case {
+  case = Case.draw_unmarked(edit rng, bits, count)
+  if not is_marked { return case }
+  reading = rng.choice(case.values) else 9999
+  marker = [0, 65_535, case.table.round(reading), reading, reading ^ 1][rng.below(5)]
+  share = [0.0, 0.01, 0.1, 0.6][rng.below(4)]
+  Case {
+    ..case,
+    marker,
+    values: case.values.map(value => if rng.chance(share) { marker } else { value }),
+  }
 }
 
-pub fn Case.outlier_count(self) -> Int { @values.count(value => @is_outlier(value)) }
+fn Case.outlier_indexes(self) -> List<Int> {
+  held = @values.first_where(value => value == @marker)
+  var indexes = List<Int>()
+  for index, value in @values {
+    level = Int(@table.round(value))
+    changes_side = held is some(marker)
+      and level != marker
+      and (level - marker).sign() != (Int(value) - marker).sign()
+    if changes_side or (level - value).abs() > @limit { indexes.push(index) }
+  }
+
+  indexes
+}
+
+pub fn Case.outlier_count(self) -> Int { @outlier_indexes().size }
 
 pub fn Case.decoded(self) -> List<u16> {
-  @values.map(value => if @is_outlier(value) { value } else { @table.round(value) })
+  var decoded = @values.map(value => @table.round(value))
+  for index in @outlier_indexes() { decoded[index] = @values[index] }
+  decoded
 }
 
 pub fn with_checksum(take bytes: List<u8>) -> List<u8> {
@@ -51,19 +77,15 @@ pub fn Case.plain_block(self) -> List<u8> {
   var levels = List<u8>(), coded = @table.pack(@values), raw = List<u8>()
   for level in @table.levels() { levels.put_le16(level) }
   for value in @decoded() { raw.put_le16(value) }
-  for index, value in @values {
-    if @is_outlier(value) { coded.put_le32(u32(index)) }
-  }
-
-  for value in @values {
-    if @is_outlier(value) { coded.put_le16(value) }
-  }
+  for index in @outlier_indexes() { coded.put_le32(u32(index)) }
+  for index in @outlier_indexes() { coded.put_le16(@values[index]) }
 
   var header = copy "CMPB".bytes
-  header.extend([1, u8(@table.bits)])
+  header.extend([if @marker is none { 1 } else { 2 }, u8(@table.bits)])
   header.put_le16(@limit)
   header.put_le32(u32(@values.size))
   header.put_le32(u32(@outlier_count()))
   header.put_le64(crc.crc64(0, levels))
+  if @marker is some(marker) { header.put_le16(marker) }
   with_checksum(header + if coded.size < raw.size { coded } else { raw })
 }

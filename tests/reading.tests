@@ -65,10 +65,10 @@ test "a read is refused just if it goes outside the block" {
 }
 
 test "any part of a block reads as the plain version says" {
-  bits = each(1..=16)
+  (bits, is_marked) = (each(1..=16), each(false, true))
   var rng = random.new(bits)
   for count in [1, 9, 40, 64, 200, 1025, 2151].repeat(2) {
-    case = Case.draw(edit rng, bits, count)
+    case = Case.draw(edit rng, bits, count, is_marked)
     block = case.table.open_block(case.plain_block())
     expected = case.decoded()
     expect block.read_all() == expected
@@ -82,35 +82,39 @@ test "any part of a block reads as the plain version says" {
   }
 }
 
-test "a block keeps its limit, its order and its reserved values" (
+test "a block keeps its limit, its order, its marker and its reserved values" (
   sample: List<u16>,
   fresh: List<u16>,
   reserved: [u16; 2],
   bits: Bits,
   limit: u16,
+  marker: u16,
 ) {
   table = design(Histogram.of(sample + [1000]), bits, reserved)
-  values = (sample + fresh + reserved).sorted()
-  bytes = table.pack_block(values, limit)
+  values = (sample + fresh + reserved + List.filled(each(0, 1), marker)).sorted()
+  chosen: u16? = each(none, marker)
+  bytes = table.pack_block(values, limit, chosen)
   decoded = table.open_block(bytes).read_all()
-  expect decoded.is_sorted() and table.pack_block(decoded, limit) == bytes
+  expect decoded.is_sorted() and table.pack_block(decoded, limit, chosen) == bytes
   for i, value in values {
     expect (Int(decoded[i]) - value).abs() <= if reserved.has(value) { 0 } else { limit }
+    if value == chosen { expect decoded[i] == marker }
+    if decoded[i] == chosen { expect value == marker or table.levels().has(marker) }
   }
 }
 
 test "a forgery that opens is just what its values pack as" {
-  bits = each(1, 3, 8, 13, 16)
+  (bits, is_marked) = (each(1, 3, 8, 13, 16), each(false, true))
   var rng = random.new(bits), opened = 0
   for _ in 0..6 {
-    case = Case.draw(edit rng, bits, rng.between(1, 30))
+    case = Case.draw(edit rng, bits, rng.between(1, 30), is_marked)
     saved = case.plain_block()
     for bit in 0..8 * (saved.size - 4) {
       var changed = copy saved[..saved.size - 4]
       changed[bit / 8] ^= u8(1) << (bit % 8)
       bytes = with_checksum(changed)
       block = case.table.open_block(bytes) catch _ { continue }
-      expect case.table.pack_block(block.read_all(), block.limit) == bytes
+      expect case.table.pack_block(block.read_all(), block.limit, block.marker) == bytes
       opened += 1
     }
   }
