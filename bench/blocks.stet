@@ -1,4 +1,4 @@
-// Times blocks with few outliers and with many, beside bare packed data.
+// Times blocks with few outliers and with many, and with a marker, beside bare packed data.
 import compand { Bits, Histogram, Table, design }
 import random
 
@@ -42,19 +42,27 @@ fn time_bulk(bits: Bits) {
   unpacking = rate(() => table.unpack_into(bytes, edit decoded))
   Console.print("{bits} bits, bare: pack {bare_packing}, unpack {unpacking}")
   for percent in [0.02, 1.0, 5.0, 50.0] {
-    values = series(series_size, percent)
-    packing = rate(() => { bytes = table.pack_block(values, limit) })
-    opening = rate(() => {
-      if table.open_block(bytes).count != series_size { panic("the count is wrong") }
-    })
-
-    block = table.open_block(bytes)
-    reading = rate(() => block.read_into(0, edit decoded))
-    if table.pack_block(decoded, limit) != bytes { panic("a value came back wrong") }
-    Console.print(
-      "{"{percent}".pad_start(6)}% outliers: pack {packing}, open {opening}, read {reading}"
-    )
+    time_block(table, series(series_size, percent), none, "{percent}% outliers")
   }
+
+  // This marker is just past the ordinary values, and within the limit of a level.
+  for percent in [0.0, 0.02, 5.0, 50.0] {
+    values = series(series_size, percent).map(value => min(value, 4096))
+    time_block(table, values, 4096, "{percent}%  markers")
+  }
+}
+
+fn time_block(table: Table, values: [u16], marker: u16?, label: Str) {
+  var bytes = List<u8>(), decoded = List.filled(series_size, u16(0))
+  packing = rate(() => { bytes = table.pack_block(values, limit, marker) })
+  opening = rate(() => {
+    if table.open_block(bytes).count != series_size { panic("the count is wrong") }
+  })
+
+  block = table.open_block(bytes)
+  reading = rate(() => block.read_into(0, edit decoded))
+  if table.pack_block(decoded, limit, marker) != bytes { panic("a value came back wrong") }
+  Console.print("{label.pad_start(16)}: pack {packing}, open {opening}, read {reading}")
 }
 
 fn time_short_reads() {

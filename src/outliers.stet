@@ -66,6 +66,30 @@ pub simd fn keep_all(codebook: Codebook, leeway: Leeway, values: [u16], edit kep
   simd512.enable()
   codebook.encode_all(values, edit kept)
   codebook.decode_all(edit kept)
+
+  // Each side gets its own copy of the loop, with no test for a marker to stop it using vectors.
+  if leeway.marker is some(marker) {
+    restore_outliers(Leeway { ..leeway, marker }, values, edit kept, proof_only(codebook))
+  } else {
+    restore_outliers(Leeway { ..leeway, marker: none }, values, edit kept, proof_only(codebook))
+  }
+}
+
+// `kept` starts with each value's nearest level.
+inline fn restore_outliers(
+  leeway: Leeway,
+  values: [u16],
+  edit kept: [u16],
+  codebook: ProofOnly<Codebook>,
+) -> u16 {
+  require kept.size == values.size, values.size <= batch_size
+
+  proved require every i, value in values { kept[i] == codebook.round(value) }
+
+  claim never panics
+  claim result == count_among(codebook, leeway, values)
+  claim every i, value in values { kept[i] == kept_as(codebook, leeway, value) }
+
   var outlier_count: u16 = 0
 
   // The count can't wrap, since a batch is smaller than that.

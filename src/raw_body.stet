@@ -78,8 +78,12 @@ pub simd fn has(body: [u8], value: u16) -> Bool {
   claim never panics
   claim result == values_in(body).has(value)
 
-  for i in 0..body.size / 2 {
-    if body.load_le16(2 * i) == value { return true }
+  count = body.size / 2
+  var batch = [u16(0); batch_size]
+  for at in 0..count by batch_size {
+    edit stored = batch[..min(batch_size, count - at)]
+    load(body, at, edit stored)
+    if stored.has(value) { return true }
   }
 
   false
