@@ -85,7 +85,7 @@ spec fn rises(indexes: [u32]) -> Bool {
 
 // Returns the outliers' indexes, or none as soon as a raw body would be no larger. Unpacking the
 // values' codes is quicker than rounding them again.
-pub fn find_outliers(table: Table, leeway: Leeway, values: [u16], packed: [u8]) -> List<u32>? {
+pub simd fn find_outliers(table: Table, leeway: Leeway, values: [u16], packed: [u8]) -> List<u32>? {
   require values.size < 1 << 32
 
   proved require table.packs_as(values, packed)
@@ -97,6 +97,7 @@ pub fn find_outliers(table: Table, leeway: Leeway, values: [u16], packed: [u8]) 
     found.size == outlier_count and are_listed(table.codebook, leeway, values, found, values.size)
   }
 
+  simd512.enable()
   proof codes_read_back(table, values, packed, values.size)
   var indexes = List<u32>(), batch = [u16(0); batch_size], at = 0
   while is_smaller(u32(values.size), table.bits, indexes.size) {
@@ -106,7 +107,28 @@ pub fn find_outliers(table: Table, leeway: Leeway, values: [u16], packed: [u8]) 
     if at == values.size { return indexes }
     edit levels = batch[..min(batch_size, values.size - at)]
     _ = packing.unpack_run(table.codebook, table.bits, packed, at, edit levels)
-    add_outliers(values, at, levels, leeway, edit indexes, proof_only(table.codebook))
+
+    // As in `keep_all`, each side gets its own copy of the loop.
+    if leeway.marker is some(marker) {
+      add_outliers(
+        values,
+        at,
+        levels,
+        Leeway { ..leeway, marker },
+        edit indexes,
+        proof_only(table.codebook),
+      )
+    } else {
+      add_outliers(
+        values,
+        at,
+        levels,
+        Leeway { ..leeway, marker: none },
+        edit indexes,
+        proof_only(table.codebook),
+      )
+    }
+
     at += levels.size
   }
 
@@ -115,7 +137,7 @@ pub fn find_outliers(table: Table, leeway: Leeway, values: [u16], packed: [u8]) 
 }
 
 // `levels` has the nearest level to each of some values from `start` on.
-simd fn add_outliers(
+inline fn add_outliers(
   values: [u16],
   start: Size,
   levels: [u16],
@@ -131,7 +153,6 @@ simd fn add_outliers(
   claim never panics
   claim are_listed(codebook, leeway, values, indexes, start + levels.size)
 
-  simd512.enable()
   for row in 0..levels.size / 64 {
     invariant are_listed(codebook, leeway, values, indexes, start + 64 * row)
 
