@@ -218,28 +218,95 @@ pub proof fn equal_tables_say_the_same_about_drift(
   tables.equal_tables_fit_alike(a, b, fresh)
 }
 
-spec fn is_outlier(table: Table, value: u16, limit: u16) -> Bool {
-  (Int(table.round(value)) - value).abs() > limit
+spec fn marker_among(values: [u16], marker: u16?) -> u16? {
+  if marker is some(value) and values.has(value) { marker } else { none }
 }
 
-pub proof fn packed_block_opens_and_reads_back(table: Table, values: List<u16>, limit: u16) {
+// `held` is the block's marker, if any of its values is that.
+spec fn is_outlier(table: Table, value: u16, limit: u16, held: u16?) -> Bool {
+  level = table.round(value)
+  (Int(level) - value).abs() > limit
+    or (value == held and not table.levels().has(value))
+    or (held is some(marker) and min(value, level) < marker < max(value, level))
+}
+
+pub proof fn packed_block_opens_and_reads_back(
+  table: Table,
+  values: List<u16>,
+  limit: u16,
+  marker: u16?,
+) {
   require values.size < 1 << 32
 
-  spec block = table.open_block(table.pack_block(values, limit))
-  claim block.count == values.size and block.limit == limit
-  claim block.outlier_count == values.count(value => is_outlier(table, value, limit))
+  spec held = marker_among(values, marker)
+  spec block = table.open_block(table.pack_block(values, limit, marker))
+  claim block.count == values.size and block.limit == limit and block.marker == marker
+  claim block.outlier_count == values.count(value => is_outlier(table, value, limit, held))
   claim every i, value in values {
-    block.values()[i] == if is_outlier(table, value, limit) { value } else { table.round(value) }
+    block.values()[i]
+      == if is_outlier(table, value, limit, held) { value } else { table.round(value) }
   }
+
+  blocks.packing_finds_these_outliers(
+    table,
+    limit,
+    marker,
+    values,
+    value => is_outlier(table, value, limit, held),
+  )
 }
 
-pub proof fn block_keeps_each_value_within_its_limit(table: Table, values: List<u16>, limit: u16) {
+pub proof fn block_keeps_each_value_within_its_limit(
+  table: Table,
+  values: List<u16>,
+  limit: u16,
+  marker: u16?,
+) {
   require values.size < 1 << 32
 
-  spec decoded = table.open_block(table.pack_block(values, limit)).read_all()
+  spec decoded = table.open_block(table.pack_block(values, limit, marker)).read_all()
   claim every i, value in values { (Int(decoded[i]) - value).abs() <= limit }
 
-  packed_block_opens_and_reads_back(table, values, limit)
+  packed_block_opens_and_reads_back(table, values, limit, marker)
+}
+
+pub proof fn block_tells_its_marker_from_readings(
+  table: Table,
+  values: List<u16>,
+  limit: u16,
+  marker: u16,
+) {
+  require values.size < 1 << 32
+
+  spec decoded = table.open_block(table.pack_block(values, limit, marker)).read_all()
+  claim every i, value in values {
+    if value == marker { decoded[i] == marker }
+  }
+
+  claim every i, value in values {
+    if decoded[i] == marker { value == marker or table.levels().has(marker) }
+  }
+
+  packed_block_opens_and_reads_back(table, values, limit, marker)
+}
+
+// A reading comes back as it would with no marker, unless that would put the block out of order.
+pub proof fn marker_leaves_readings_alone(
+  table: Table,
+  values: List<u16>,
+  limit: u16,
+  marker: u16,
+  i: Size,
+) {
+  require values.size < 1 << 32, i < values.size, values[i] != marker
+
+  spec marked = table.open_block(table.pack_block(values, limit, marker)).read_all()[i]
+  spec plain = table.open_block(table.pack_block(values, limit)).read_all()[i]
+  spec crosses = plain < marker < values[i] or values[i] < marker < plain
+  claim marked == if crosses and values.has(marker) { values[i] } else { plain }
+
+  packed_block_opens_and_reads_back(table, values, limit, marker)
+  packed_block_opens_and_reads_back(table, values, limit, none)
 }
 
 pub proof fn block_keeps_reserved_values(
@@ -249,24 +316,32 @@ pub proof fn block_keeps_reserved_values(
   cap: Cap?,
   values: List<u16>,
   limit: u16,
+  marker: u16?,
 ) {
   require values.size < 1 << 32, meets_constraints(table, sample, reserved, cap)
 
-  spec decoded = table.open_block(table.pack_block(values, limit)).read_all()
+  spec decoded = table.open_block(table.pack_block(values, limit, marker)).read_all()
   claim every i, value in values {
     if reserved.has(value) { decoded[i] == value }
   }
 
-  packed_block_opens_and_reads_back(table, values, limit)
+  packed_block_opens_and_reads_back(table, values, limit, marker)
 }
 
-pub proof fn block_keeps_the_order(table: Table, values: List<u16>, limit: u16, i: Size, j: Size) {
+pub proof fn block_keeps_the_order(
+  table: Table,
+  values: List<u16>,
+  limit: u16,
+  marker: u16?,
+  i: Size,
+  j: Size,
+) {
   require values.size < 1 << 32, i < values.size, j < values.size, values[i] <= values[j]
 
-  spec decoded = table.open_block(table.pack_block(values, limit)).read_all()
+  spec decoded = table.open_block(table.pack_block(values, limit, marker)).read_all()
   claim decoded[i] <= decoded[j]
 
-  packed_block_opens_and_reads_back(table, values, limit)
+  packed_block_opens_and_reads_back(table, values, limit, marker)
   value_comes_back_as_its_nearest_level(table, values[i])
   value_comes_back_as_its_nearest_level(table, values[j])
 }
@@ -289,30 +364,51 @@ pub proof fn block_that_opens_is_what_its_values_pack_as(table: Table, bytes: [u
   }
 }
 
-pub proof fn decoded_values_pack_to_the_same_block(table: Table, values: List<u16>, limit: u16) {
+pub proof fn decoded_values_pack_to_the_same_block(
+  table: Table,
+  values: List<u16>,
+  limit: u16,
+  marker: u16?,
+) {
   require values.size < 1 << 32
 
-  spec bytes = table.pack_block(values, limit)
-  claim table.pack_block(table.open_block(bytes).read_all(), limit) == bytes
+  spec bytes = table.pack_block(values, limit, marker)
+  claim table.pack_block(table.open_block(bytes).read_all(), limit, marker) == bytes
 
   block_that_opens_is_what_its_values_pack_as(table, bytes)
 }
 
-pub proof fn same_levels_read_the_same(a: Table, b: Table, values: List<u16>, limit: u16) {
+pub proof fn same_levels_read_the_same(
+  a: Table,
+  b: Table,
+  values: List<u16>,
+  limit: u16,
+  marker: u16?,
+) {
   require values.size < 1 << 32, a.bits == b.bits, a.levels() == b.levels()
 
-  spec bytes = a.pack_block(values, limit)
+  spec bytes = a.pack_block(values, limit, marker)
   claim b.open_block(bytes).read_all() == a.open_block(bytes).read_all()
 
-  blocks.levels_decide_the_block(a, b, limit, none, values, bytes)
+  blocks.levels_decide_the_block(a, b, limit, marker, values, bytes)
 }
 
-pub proof fn block_is_small(table: Table, values: [u16], limit: u16) {
+pub proof fn block_is_small(table: Table, values: [u16], limit: u16, marker: u16?) {
   require values.size < 1 << 32
 
-  spec outlier_count = values.count(value => is_outlier(table, value, limit))
-  claim table.pack_block(values, limit).size
-    == 28 + min(table.pack(values).size + 6 * outlier_count, 2 * values.size)
+  spec held = marker_among(values, marker)
+  spec overhead = if marker is none { 28 } else { 30 }
+  spec outlier_count = values.count(value => is_outlier(table, value, limit, held))
+  claim table.pack_block(values, limit, marker).size
+    == overhead + min(table.pack(values).size + 6 * outlier_count, 2 * values.size)
+
+  blocks.packing_finds_these_outliers(
+    table,
+    limit,
+    marker,
+    values,
+    value => is_outlier(table, value, limit, held),
+  )
 }
 
 pub fn changed_block_is_refused(
@@ -320,12 +416,13 @@ pub fn changed_block_is_refused(
   other: Table,
   values: [u16],
   limit: u16,
+  marker: u16?,
   at: Size,
   byte: u8,
 ) -> Bool {
   claim if succeeds { result }
 
-  var bytes = table.pack_block(values, limit)
+  var bytes = table.pack_block(values, limit, marker)
   if at >= bytes.size or bytes[at] == byte { return true }
   proof blocks.changed_byte_is_noticed(bytes, at, byte)
   bytes[at] = byte

@@ -271,8 +271,24 @@ pub fn open(table: Table, bytes: [u8]) -> Block fails OpenError {
   leeway =
     Leeway.of(table.codebook, header.limit, header.marker, value => raw_body.has(stored, value))
 
+  prove every values: List<u16> {
+    if is_block_of(table, header.limit, header.marker, values, bytes) {
+      leeway == leeway_for(table.codebook, header.limit, header.marker, values)
+        and fits(table, header, leeway, values, bytes[start..end])
+    }
+  } by {
+    spec packed_with = leeway_for(table.codebook, header.limit, header.marker, values)
+    stored_values_show_the_marker(table, header, packed_with, values, bytes[start..end])
+  }
+
   // A checksum doesn't show that the writer was right.
   body = open_body(table, header, leeway, bytes[start..end]) else fail :damaged
+  spec decoded = body.values(table, header.count)
+  prove leeway == leeway_for(table.codebook, header.limit, header.marker, decoded) by {
+    stored_values_show_the_marker(table, header, leeway, decoded, bytes[start..end])
+    prove decoded == all_kept_as(table.codebook, leeway, decoded)
+  }
+
   Block {
     count: header.count,
     limit: header.limit,

@@ -1,5 +1,46 @@
 part of blocks
 
+// This is how opening can tell whether any of the values was the marker.
+proof fn stored_values_show_the_marker(
+  table: Table,
+  header: Header,
+  leeway: Leeway,
+  values: [u16],
+  body: [u8],
+) {
+  require header.bits == table.bits, body.size == header.body_size()
+  require fits(table, header, leeway, values, body)
+
+  spec stored = raw_body.values_in(header.stored_values(body))
+  claim if header.marker is some(marker) and table.round(marker) != marker {
+    stored.has(marker)
+      == (values.has(marker) and outliers.is_outlier(table.codebook, leeway, marker))
+  }
+
+  if not coded_body.is_smaller(header.count, header.bits, header.outlier_count) {
+    prove stored == all_kept_as(table.codebook, leeway, values)
+  } else if header.marker is some(marker) {
+    coded_body.body_ends_with_the_outliers(table, leeway, values, body, marker)
+  }
+}
+
+// This lets proved.stet say what an outlier is in a caller's terms.
+pub proof fn packing_finds_these_outliers(
+  table: Table,
+  limit: u16,
+  marker: u16?,
+  values: [u16],
+  is_exact: fn(u16) -> Bool,
+) {
+  spec leeway = leeway_for(table.codebook, limit, marker, values)
+
+  require every value: u16 {
+    is_exact(value) == outliers.is_outlier(table.codebook, leeway, value)
+  }
+
+  claim count_among(table.codebook, leeway, values) == values.count(is_exact)
+}
+
 pub proof fn values_decide_the_bytes(
   table: Table,
   limit: u16,
@@ -43,6 +84,11 @@ pub proof fn levels_decide_the_block(
   }
 
   spec leeway = leeway_for(a.codebook, limit, marker, values)
+  prove leeway == leeway_for(b.codebook, limit, marker, values)
+  prove every value: u16 {
+    outliers.is_outlier(a.codebook, leeway, value) == outliers.is_outlier(b.codebook, leeway, value)
+  }
+
   prove count_among(a.codebook, leeway, values) == count_among(b.codebook, leeway, values)
   prove values.map(value => a.encode(value)) == values.map(value => b.encode(value))
 }

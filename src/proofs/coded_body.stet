@@ -116,6 +116,26 @@ pub proof fn packed_body_is_sound(
   }
 }
 
+pub proof fn body_ends_with_the_outliers(
+  table: Table,
+  leeway: Leeway,
+  values: [u16],
+  body: [u8],
+  value: u16,
+) {
+  require holds(table, leeway, values, body)
+
+  spec stored =
+    raw_body.values_in(body[body.size - 2 * count_among(table.codebook, leeway, values)..])
+  claim stored.has(value) == (values.has(value) and is_outlier(table.codebook, leeway, value))
+
+  spec codes_end = (values.size * table.bits).ceil_div(8)
+  spec listed =
+    indexes_in(body[codes_end..codes_end + 4 * count_among(table.codebook, leeway, values)])
+  prove stored.size == listed.size
+    and every outlier, index in listed { stored[outlier] == values[index] }
+}
+
 pub proof fn values_decide_the_bytes(
   table: Table,
   leeway: Leeway,
