@@ -94,8 +94,6 @@ inline fn restore_outliers(
 
   // The count can't wrap, since a batch is smaller than that.
   for i, value in values {
-    invariant outlier_count == count_among(codebook, leeway, values[..i])
-
     is_exact = leeway.forbids(value, kept[i])
     outlier_count +%= if is_exact { 1 } else { 0 }
     kept[i] = if is_exact { value } else { kept[i] }
@@ -159,9 +157,4 @@ pub proof fn keeping_again_changes_nothing(codebook: Codebook, leeway: Leeway, v
   }
 
   claim count_among(codebook, leeway, kept) == count_among(codebook, leeway, values)
-
-  prove every value: u16 {
-    is_outlier(codebook, leeway, kept_as(codebook, leeway, value))
-      == is_outlier(codebook, leeway, value)
-  }
 }

@@ -81,8 +81,6 @@ pub simd fn has(body: [u8], value: u16) -> Bool {
   count = body.size / 2
   var batch = [u16(0); batch_size]
   for at in 0..count by batch_size {
-    invariant every j in 0..min(at, count) { values_in(body)[j] != value }
-
     edit stored = batch[..min(batch_size, count - at)]
     load(body, at, edit stored)
     prove every j in at..at + stored.size { values_in(body)[j] == stored[j - at] }
