@@ -8,8 +8,10 @@ fn value_for(index: Int) -> u16 {
   if index % 1000 == 0 or index == most - 1 { 5000 } else { u16(index % 400) }
 }
 
-fn check(table: Table, values: [u16], limit: u16) {
-  bytes = table.pack_block(values, limit)
+fn check(table: Table, values: [u16], limit: u16, marker: u16?) {
+  // A value above the marker would round across it, to 0.
+  least_outlier = marker else (limit + 1)
+  bytes = table.pack_block(values, limit, marker)
   block = table.open_block(bytes)
   var buffer = List.filled(100_003, u16(0)), outlier_count = 0
   for start in 0..most by 100_003 {
@@ -17,8 +19,10 @@ fn check(table: Table, values: [u16], limit: u16) {
     block.read_into(start, edit run)
     for i, decoded in run {
       value = values[start + i]
-      outlier_count += Int(value > limit)
-      if decoded != (if value > limit { value } else { 0 }) { panic("a value came back wrong") }
+      outlier_count += Int(value >= least_outlier)
+      if decoded != (if value >= least_outlier { value } else { 0 }) {
+        panic("a value came back wrong")
+      }
     }
   }
 
@@ -32,7 +36,11 @@ fn check(table: Table, values: [u16], limit: u16) {
 fn main() {
   table = design(Histogram.of([0, 1000]), 3)
   values = List.filled_by(most + 1, value_for)
-  for limit in [u16(400), 10] { check(table, values[..most], limit) }
+  for limit in [u16(400), 10] {
+    check(table, values[..most], limit, none)
+    check(table, values[..most], limit, limit - 2)
+  }
+
   _ = table.pack_block(values) catch BlockFull(_) { return }
   panic("one value too many was packed")
 }
