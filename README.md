@@ -32,7 +32,7 @@ demo/main.stet is a fuller example. Build and run it with `stet run demo/main.st
 | `table.pack_into(values, edit packed)`, `table.unpack_into(packed, edit values)` | Do the same in your own buffers. `packed` has to be exactly `table.packed_size(count)` bytes, so slice a longer one. Otherwise `pack_into` panics, and `unpack_into` fails with `:wrong_size`. |
 | `table.value_at(packed, index)` | Decodes one value of packed data. Keep the index below your count, since padding reads as a code. |
 | `table.encode(value)`, `table.decode(code)`, `table.round(value)` | Convert one value. `table.levels()` lists what the codes stand for. |
-| `table.pack_block(values, limit: none)`, `table.open_block(bytes)` | Pack values within an error limit, and check such bytes so that they can be read. See Blocks. |
+| `table.pack_block(values, limit: none, marker: none)`, `table.open_block(bytes)` | Pack values within an error limit, and check such bytes so that they can be read. See Blocks. |
 | `table.constraints` | Has the table's `reserved` values, in rising order, and its `cap` with any span. It's none for a version 1 table, whose constraints aren't known. |
 | `table.to_bytes()`, `Table.from_bytes(bytes)` | Save and load a table, with its reserved values, cap and span. |
 | `table.fit(histogram)`, `table.sample_fit` | Give the count, squared error and worst error of any data, or of the design sample. |
@@ -54,7 +54,7 @@ demo/main.stet is a fuller example. Build and run it with `stet run demo/main.st
 **Comparing costs up to one design for each check.** For 10,000 values at 2 to 8 bits, that takes a check from about 5 microseconds to between 0.1 and 0.3 ms, or up to 2 ms if the cap's span has all 65,536 values. Speed has the times for the largest samples. `compare: false` leaves the comparison out.
 
 ## Blocks
-A block is portable bytes that hold up to 2^32 − 1 values, with their count and a checksum. No value comes back further off than its **limit**, which can be anything from 0 to 65,535. It defaults to the table's cap, or to 65,535 if there's none. A value that's further than the limit from its nearest level is an **outlier**, and comes back exactly. Every other value comes back as its nearest level.
+A block is portable bytes that hold up to 2^32 − 1 values, with their count and a checksum. No value comes back further off than its **limit**, which can be anything from 0 to 65,535. It defaults to the table's cap, or to 65,535 if there's none. A value that's further than the limit from its nearest level is an **outlier**, and comes back exactly. A marker can add to the outliers, as below. Every other value comes back as its nearest level.
 
 With the table above:
 
@@ -64,15 +64,19 @@ block = table.open_block(bytes)
 Console.print("{block.read_all()}, {block.outlier_count} outlier")  // [4, 700, 92], 1 outlier
 ```
 
-A block takes 28 bytes, plus the smaller of its packed size with 6 bytes for each outlier, and 2 bytes for each value.
+A block takes 28 bytes, or 30 with a marker, plus the smaller of its packed size with 6 bytes for each outlier, and 2 bytes for each value.
 
 | Call | What it does |
 |-|-|
-| `table.pack_block(values, limit: none)` | Returns the bytes. It fails with `BlockFull` if there are too many values. |
+| `table.pack_block(values, limit: none, marker: none)` | Returns the bytes. It fails with `BlockFull` if there are too many values. |
 | `table.open_block(bytes)` | Checks the whole block, and returns a `Block`, which borrows the bytes and the table. Any table with the same width and levels will do. |
-| `block.count`, `block.limit`, `block.outlier_count` | Describe the block. |
+| `block.count`, `block.limit`, `block.marker`, `block.outlier_count` | Describe the block. `marker` is the one that it was packed with, even if no value was that, or none. |
 | `block.read_all()` | Returns every value. |
 | `block.value_at(index)`, `block.read_run(start, count)`, `block.read_into(start, edit values)` | Read one value, a run, or a run that fills your own buffer. They fail with `OutOfRange` if that isn't all within the block. |
+
+**To keep the number that stands for a missing reading, name it as the block's marker,** as in `table.pack_block(values, marker: 65_535)`. It comes back exactly, whatever the limit, and no other value comes back as it. Each value that's the marker counts once as an outlier. If the marker is one of the table's levels, though, it isn't an outlier, and its neighbors still round to it.
+
+**A block stays in order, marker included.** So where some value is the marker, a reading that would round to the other side of it is an outlier too. With the levels 100 and 1,000, no cap and the marker 9,999, `[9998, 9999, 10000]` reads as `[1000, 9999, 10000]`, with 2 outliers. That never happens with the marker 0 or 65,535. Every other reading comes back as it would with no marker.
 
 `open_block` fails with the first of these that applies:
 1. `:not_a_block`, if the bytes don't begin with `CMPB`.
@@ -83,7 +87,7 @@ A block takes 28 bytes, plus the smaller of its packed size with 6 bytes for eac
 
 **Tables are told apart by their widths and a 64-bit checksum of their levels.** Another width is always noticed, and other levels are missed about once in 2^64. The block's own checksum notices any one changed byte, and misses wider damage about once in 2^32. Those odds are for accidents, since anyone can forge a checksum.
 
-**To check drift for data that you keep in blocks, pass `as_block: true`.** That judges it as a block with the default limit would store it:
+**To check drift for data that you keep in blocks, pass `as_block: true`.** That judges it as a block with the default limit and no marker would store it:
 1. If more than 1% of the values are outliers, the answer is `:too_many_outliers(count)`. It's never `:over_cap`.
 2. Otherwise the rules for `:error_grew` and `:could_be_better` apply, and each outlier counts as a value with no error under this table.
 3. The new design is for all of the data, outliers included. If it would be refused, there's no better table to report.
@@ -110,11 +114,12 @@ To act on `:could_be_better`, take `known` from `table.constraints`, and call `d
 - `from_bytes` accepts only that layout, in version 1 or 2, with the right checksum and with levels that meet the constraints saved with them. No bytes can make it panic. It says `:not_a_table` just when they don't begin with `CMPD`, `:unknown_version` just when another version follows that, and `:damaged` for the rest that it refuses.
 - A saved table with any one byte changed is refused. Wider damage is left to the checksum, which misses about one random change in 2^32.
 
-**Blocks,** for every table, limit and length (proved.stet, src/tables.stet, src/blocks.stet):
+**Blocks,** for every table, limit, marker and length (proved.stet, src/tables.stet, src/blocks.stet):
 - Packing refuses only more than 2^32 − 1 values. A block has the size above, and the layout under Formats.
-- It opens with its table, and tells the right count, limit and number of outliers. It reads the same with any table of the same width and levels.
+- It opens with its table, and tells the right count, limit, marker and number of outliers. It reads the same with any table of the same width and levels.
 - An outlier comes back exactly, and any other value as its nearest level. So none is further off than the limit, reserved values come back exactly, and a larger input never decodes to a smaller output.
-- Packing the decoded values with the same table and limit gives the same bytes. That holds of any bytes that open, so opening accepts only what packing could have written.
+- The marker comes back exactly, and no other value comes back as the marker unless that's a level. Any other value comes back as it would with no marker, or exactly if it would round across a marker that the block holds.
+- Packing the decoded values with the same table, limit and marker gives the same bytes. That holds of any bytes that open, so opening accepts only what packing could have written.
 - A refusal gives the first reason that applies, where `:wrong_table` means another width or another checksum of the levels.
 - A block that's been cut short or added to, or has any one byte changed, is refused. Wider damage is left to the checksum.
 - Any part of a block reads as that part of the whole. A read is refused just when it goes outside the block, and then leaves your buffer as it was.
@@ -172,6 +177,8 @@ bench/blocks.stet was timed on one core of a slower and noisy Xeon, with AVX-512
 | 12 | 5% | 0.6 | 5.7 | 2.4 | 0.5 | 1.9 |
 | 12 | 50% | 0.6 | 1.0 | 6.1 | 0.5 | 5.8 |
 
+Beside a block with as many outliers and no marker, one with a marker packs up to about 15% more slowly, opens up to about 20% more slowly, and reads as quickly.
+
 If a table has unused codes, opening has to look for them, which adds about the time of a read. A short read finds its outliers by a binary search: 16 values from a random place among 100 million, with 10 million outliers, take about 1 microsecond. Packing and opening each take the checksum of the levels, which is about 9 microseconds if there are 65,536. With `as_block`, a drift check of 10,000 values takes about 15 microseconds more.
 
 Build any of them as in `stet build bench/main.stet -o tmp/bench`.
@@ -209,14 +216,15 @@ A block's numbers are unsigned and little-endian too.
 | Offset | Bytes | Field |
 |-|-|-|
 | 0 | 4 | `CMPB` |
-| 4 | 1 | The format's version, 1 |
+| 4 | 1 | The format's version: 1 with no marker, or 2 with one |
 | 5 | 1 | The bits in a code, from 1 to 16 |
 | 6 | 2 | The limit |
 | 8 | 4 | The number of values, n |
 | 12 | 4 | The number of outliers, k |
 | 16 | 8 | The CRC-64, as in xz, of the table's levels, in rising order and 2 bytes each |
-| 24 | b | The body |
-| 24 + b | 4 | The CRC-32, as in zlib, of all that's before it |
+| 24 | m | The marker. m is 2 in version 2, and 0 in version 1 |
+| 24 + m | b | The body |
+| 24 + m + b | 4 | The CRC-32, as in zlib, of all that's before it |
 
 Packed data of n values takes p bytes, which is n × bits / 8, rounded up. If p + 6k is less than 2n, the body is *coded*:
 
@@ -227,3 +235,5 @@ Packed data of n values takes p bytes, which is n × bits / 8, rounded up. If p 
 | p + 4k | 2k | The outliers' values, in the same order |
 
 Otherwise the body is *raw*: 2n bytes, with what each value comes back as. So each is a level or an outlier.
+
+The outliers that a marker adds are counted and stored like any others.
