@@ -95,19 +95,21 @@ A block takes 28 bytes, or 30 with a marker, plus the smaller of its packed size
 To act on `:could_be_better`, take `known` from `table.constraints`, and call `design(fresh, table.bits, known.reserved, known.cap)`. After `:too_many_outliers`, that design may need more bits.
 
 ## What's proved
+One step of a design is only tested. That's the **pass in floats**, which searches for where to divide the sample, and is used for all but very heavy samples (see Speed). A rule that begins *If the pass in floats is right* depends on it. The rest of the design is proved, including the pass in integers that takes over for those samples.
+
 **Designing** (compand.stet):
-- Each reserved value comes back exactly, and each value that the cap covers comes back within it.
+- Each reserved value comes back exactly, and each value in the sample or the cap's span comes back within the cap.
 - A request is refused only if its sample is empty, or no table of that width could meet its constraints. The number of levels in `:too_few_bits` is enough for a table to meet them, and no fewer would be.
 - The order and repeats of the reserved values make no difference to the table.
 - Every call ends.
-- *If the pass in floats gave exact answers,* then no table of that width has less squared error under the same constraints, and the call doesn't panic. That condition is only tested. The rest of the design is proved, including the pass in integers that takes over for a heavy sample.
+- *If the pass in floats is right,* no table of that width has less squared error on the sample under the same constraints, and the call doesn't panic.
 
 **Packing,** for every table, designed or loaded, at every width and length (proved.stet, src/tables.stet):
 - A value comes back as its nearest level, whether by `encode` and `decode`, or by `pack` and then `unpack` or `value_at`.
 - A larger input never decodes to a smaller output.
 - Packing decoded values again gives the same codes, and the same bytes if they came from `pack`.
 - Packed data has the layout under Formats. `unpack` refuses just the wrong size or an unused code, and names the first such code. `value_at` refuses just an unused code or one that's past the last byte, and says which. No data can make either panic.
-- `pack_into` and `unpack_into` give the same answers, whatever their buffers held.
+- `pack_into` and `unpack_into` give the same answers as `pack` and `unpack`, whatever their buffers held. But `pack_into` panics if its buffer is the wrong size, and `unpack_into` may have changed yours before it fails with `:unused_code`.
 
 **Saving** (proved.stet, src/portable.stet):
 - A saved table has the layout under Formats, and loads as the same table, with the same answers about drift.
@@ -117,9 +119,11 @@ To act on `:could_be_better`, take `known` from `table.constraints`, and call `d
 **Blocks,** for every table, limit, marker and length (proved.stet, src/tables.stet, src/blocks.stet):
 - Packing refuses only more than 2^32 − 1 values. A block has the size above, and the layout under Formats.
 - It opens with its table, and tells the right count, limit, marker and number of outliers. It reads the same with any table of the same width and levels.
-- An outlier comes back exactly, and any other value as its nearest level. So none is further off than the limit, reserved values come back exactly, and a larger input never decodes to a smaller output.
-- The marker comes back exactly, and no other value comes back as the marker unless that's a level. Any other value comes back as it would with no marker, or exactly if it would round across a marker that the block holds.
-- Packing the decoded values with the same table, limit and marker gives the same bytes. That holds of any bytes that open, so opening accepts only what packing could have written.
+- An outlier comes back exactly, and any other value as its nearest level. So none is further off than the limit, and reserved values come back exactly.
+- Within one block, a larger input never decodes to a smaller output. Between two blocks it can, if their limits differ or either has a marker.
+- The marker comes back exactly, and no other value comes back as the marker unless that's a level.
+- If some value in the block is the marker, a reading that would round across it comes back exactly. Every other reading comes back as it would with no marker.
+- Packing all of a block's decoded values with the same table, limit and marker gives the same bytes. That holds of any bytes that open, so opening accepts only what packing could have written.
 - A refusal gives the first reason that applies, where `:wrong_table` means another width or another checksum of the levels.
 - A block that's been cut short or added to, or has any one byte changed, is refused. Wider damage is left to the checksum.
 - Any part of a block reads as that part of the whole. A read is refused just when it goes outside the block, and then leaves your buffer as it was.
@@ -128,12 +132,13 @@ To act on `:could_be_better`, take `known` from `table.constraints`, and call `d
 **Counting and drift** (proved.stet, src/histogram.stet, src/tables.stet, src/outliers.stet):
 - A histogram's counts and total are exact, however it's built. It refuses only what would take it past 2^46 values, and then stays as it was. Two are equal just when their counts are.
 - A fit has the data's exact size, squared error and worst error.
-- Without `as_block`, the drift check says `:over_cap` just when a fresh value misses the cap, and `:error_grew` just when none does and the mean squared error is beyond the tolerance, which by default lets it double. The number in either is that of the fresh data's fit.
-- Otherwise it says `:could_be_better` just when the four conditions above hold, and never with `compare: false` or for a version 1 table. Designing for the fresh data under the same constraints then succeeds, and has just the error that it gave.
+- Without `as_block`, the drift check says `:over_cap` just when a fresh value misses the cap, and `:error_grew` just when none does and the mean squared error is beyond the tolerance, which by default lets it double. Each reports the same error as `table.fit(fresh)`.
+- If neither applies, it says `:could_be_better` just when the four conditions under Calls hold, and never with `compare: false` or for a version 1 table. Designing for the fresh data under the same constraints then succeeds, and has just the error that it gave.
 - With `as_block`, it follows the three rules under Blocks, and gives the exact number of outliers. A new design that it reports succeeds too, with just the error that it gave.
 - A table's own design sample always suits it, with or without `as_block`.
 - Every check ends, and one with `compare: false` can't panic.
-- *If the pass in floats gave exact answers,* then no check panics. And where data that's compared meets the comparison's conditions 1 to 3 and suits, no table of that width has under a sixteenth of the squared error under the same constraints.
+- *If the pass in floats is right,* no check panics.
+- *If the pass in floats is right,* `:suits` after a comparison means that no table with the same width and constraints could cut the squared error to under a sixteenth. A batch is compared only if it meets conditions 1 to 3. With `as_block`, outliers add to the other table's error but not to this one's, so a few of them can hide a better table.
 
 The lemmas are in src/proofs/. For why the design has the least error, start with prices.stet there.
 
