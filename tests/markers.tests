@@ -1,5 +1,5 @@
 import codec
-import compand { Table }
+import compand { Histogram, Table, design }
 import ./plain_blocks { clusters }
 
 // Returns what the values come back as, and the block's number of outliers.
@@ -32,8 +32,34 @@ test "a marker that's beyond the limit counts once" {
   expect round_trip(clusters(), [9999, 90, 9998], 9999) == ([9999, 100, 9998], 2)
 }
 
-test "a marker that's a level isn't an outlier, and its neighbors round to it" {
-  expect round_trip(clusters(), [100, 90, 110], 100) == ([100, 100, 100], 0)
+test "a reading doesn't turn into a marker that the design made a level" {
+  sample = List.filled_by(1000, i => u16(100 + i)) + List.filled(20, u16(9999))
+  table = design(Histogram.of(sample), 4)
+  expect round_trip(table, [9999, 6000], none) == ([9999, 9999], 0)
+  expect round_trip(table, [9999, 6000], 9999) == ([9999, 6000], 1)
+  expect round_trip(table, [6000], 9999) == ([6000], 1)
+}
+
+test "a marker that's a level isn't an outlier, but its neighbors are" {
+  expect round_trip(clusters(), [100, 90, 110, 990], 100) == ([100, 90, 110, 1000], 2)
+  expect round_trip(clusters(none), [550, 551], 100) == ([550, 1000], 1)
+}
+
+test "a reading turns into a reserved marker only in bare data" {
+  table = design(Histogram.of([u16(0), 990, 1010].repeat(1000)), 1, reserved: [0])
+  low = List.filled(10_000, u16(0)) + List.filled(20, u16(55))
+  values = low + List.filled(89_980, u16(990))
+  expect table.unpack(table.pack([55]), 1) == [0]
+  expect table.pack_block(values, marker: 0).size == 12_650
+  expect round_trip(table, values, 0) == (low + List.filled(89_980, u16(1000)), 20)
+}
+
+// This was packed from [100, 90, 110].
+test "a stored block whose readings were rounded to its marker reads as it did" {
+  hex = "434d504202010a000300000000000000a209e29dd6108dbf640000ec4009ae"
+  (table, stored) = (clusters(), try codec.from_hex(hex))
+  block = table.open_block(stored)
+  expect block.marker == 100 and block.outlier_count == 0 and block.read_all() == [100, 100, 100]
 }
 
 test "a block tells of a marker that it doesn't hold" {
