@@ -279,13 +279,7 @@ pub proof fn block_tells_its_marker_from_readings(
   require values.size < 1 << 32
 
   spec decoded = table.open_block(table.pack_block(values, limit, marker)).read_all()
-  claim every i, value in values {
-    if value == marker { decoded[i] == marker }
-  }
-
-  claim every i, value in values {
-    if decoded[i] == marker { value == marker or table.levels().has(marker) }
-  }
+  claim every i, value in values { (decoded[i] == marker) == (value == marker) }
 
   packed_block_opens_and_reads_back(table, values, limit, marker)
 }

@@ -92,14 +92,13 @@ test "a block keeps its limit, its order, its marker and its reserved values" (
 ) {
   table = design(Histogram.of(sample + [1000]), bits, reserved)
   values = (sample + fresh + reserved + List.filled(each(0, 1), marker)).sorted()
-  chosen: u16? = each(none, marker)
+  chosen: u16? = each(none, marker, table.round(marker), reserved[0])
   bytes = table.pack_block(values, limit, chosen)
   decoded = table.open_block(bytes).read_all()
   expect decoded.is_sorted() and table.pack_block(decoded, limit, chosen) == bytes
   for i, value in values {
     expect (Int(decoded[i]) - value).abs() <= if reserved.has(value) { 0 } else { limit }
-    if value == chosen { expect decoded[i] == marker }
-    if decoded[i] == chosen { expect value == marker or table.levels().has(marker) }
+    expect (decoded[i] == chosen) == (value == chosen)
   }
 }
 
