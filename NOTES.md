@@ -1,8 +1,5 @@
 # Notes
 
-## Open questions
-- **Should a block's order cover its marker?** The marker's ticket says that other values come back as they do without one. With the levels 100 and 1,000, no cap and the marker 9,999, [9999, 10000] would then read as [9999, 1000], which breaks the order in rule 10 and SPEC.md. The ticket doesn't name that rule, so it's kept: there 10,000 is an outlier too, and comes back exactly. That costs up to 6 bytes for each such reading, and never happens with the marker 0 or 65,535. If the marker may be out of order, those readings could be rounded instead.
-
 ## Rules that must always hold
 1. No other division of my sample into as many consecutive ranges has less squared error under the same constraints.
 2. A value that I reserved comes back exactly.
@@ -13,10 +10,9 @@
 7. A table's own design sample always suits it.
 8. When I'm told that a new table would do better, designing one under the same constraints succeeds, and has just the error that I was told.
 9. No value comes back from a block further off than its limit, whatever the data.
-10. In a block, reserved values come back exactly, a larger input never decodes to a smaller output, and packing the decoded values with the same table, limit and marker gives the same bytes.
+10. In a block, reserved values come back exactly, a larger input never decodes to a smaller output, marker included, and packing the decoded values with the same table, limit and marker gives the same bytes.
 11. A block that I packed always opens with its table, any part of it reads as that part of the whole, and a damaged one is refused.
-12. The marker comes back exactly from every block that was packed with it.
-13. No other value comes back as the marker, unless the marker is a level.
+12. A value comes back from a block as the marker just when it was the marker.
 
 ## Other rules
 - Values are unsigned, and widths run from 1 to 16.

@@ -74,7 +74,7 @@ A block takes 28 bytes, or 30 with a marker, plus the smaller of its packed size
 | `block.read_all()` | Returns every value. |
 | `block.value_at(index)`, `block.read_run(start, count)`, `block.read_into(start, edit values)` | Read one value, a run, or a run that fills your own buffer. They fail with `OutOfRange` if that isn't all within the block. |
 
-**To keep the number that stands for a missing reading, name it as the block's marker,** as in `table.pack_block(values, marker: 65_535)`. It comes back exactly, whatever the limit, and no other value comes back as it. Each value that's the marker counts once as an outlier. If the marker is one of the table's levels, though, it isn't an outlier, and its neighbors still round to it.
+**To keep the number that stands for a missing reading, name it as the block's marker,** as in `table.pack_block(values, marker: 65_535)`. It comes back exactly, whatever the limit, and no other value comes back as it. Each value that's the marker counts once as an outlier, unless the marker is one of the table's levels, as a reserved value is. Then it's the readings whose nearest level is the marker that are outliers, whether or not any value in the block is the marker.
 
 **A block stays in order, marker included.** So where some value is the marker, a reading that would round to the other side of it is an outlier too. With the levels 100 and 1,000, no cap and the marker 9,999, `[9998, 9999, 10000]` reads as `[1000, 9999, 10000]`, with 2 outliers. That never happens with the marker 0 or 65,535. Every other reading comes back as it would with no marker.
 
@@ -121,8 +121,8 @@ One step of a design is only tested. That's the **pass in floats**, which search
 - It opens with its table, and tells the right count, limit, marker and number of outliers. It reads the same with any table of the same width and levels.
 - An outlier comes back exactly, and any other value as its nearest level. So none is further off than the limit, and reserved values come back exactly.
 - Within one block, a larger input never decodes to a smaller output. Between two blocks it can, if their limits differ or either has a marker.
-- The marker comes back exactly, and no other value comes back as the marker unless that's a level.
-- If some value in the block is the marker, a reading that would round across it comes back exactly. Every other reading comes back as it would with no marker.
+- A value comes back as the marker just when it was the marker.
+- A reading that would round to the marker comes back exactly, and so does one that would round across it if some value in the block is the marker. Every other reading comes back as it would with no marker.
 - Packing all of a block's decoded values with the same table, limit and marker gives the same bytes. That holds of any bytes that open, so opening accepts only what packing could have written.
 - A refusal gives the first reason that applies, where `:wrong_table` means another width or another checksum of the levels.
 - A block that's been cut short or added to, or has any one byte changed, is refused. Wider damage is left to the checksum.

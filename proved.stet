@@ -218,16 +218,13 @@ pub proof fn equal_tables_say_the_same_about_drift(
   tables.equal_tables_fit_alike(a, b, fresh)
 }
 
-spec fn marker_among(values: [u16], marker: u16?) -> u16? {
-  if marker is some(value) and values.has(value) { marker } else { none }
-}
-
-// `held` is the block's marker, if any of its values is that.
-spec fn is_outlier(table: Table, value: u16, limit: u16, held: u16?) -> Bool {
+// `is_held` says whether any of the block's values is the marker.
+spec fn is_outlier(table: Table, value: u16, limit: u16, marker: u16?, is_held: Bool) -> Bool {
   level = table.round(value)
   (Int(level) - value).abs() > limit
-    or (value == held and not table.levels().has(value))
-    or (held is some(marker) and min(value, level) < marker < max(value, level))
+    or (value == marker and not table.levels().has(value))
+    or (value != marker and level == marker)
+    or (is_held and marker is some(held) and min(value, level) < held < max(value, level))
 }
 
 pub proof fn packed_block_opens_and_reads_back(
@@ -238,13 +235,14 @@ pub proof fn packed_block_opens_and_reads_back(
 ) {
   require values.size < 1 << 32
 
-  spec held = marker_among(values, marker)
+  spec is_held = marker is some(value) and values.has(value)
   spec block = table.open_block(table.pack_block(values, limit, marker))
   claim block.count == values.size and block.limit == limit and block.marker == marker
-  claim block.outlier_count == values.count(value => is_outlier(table, value, limit, held))
+  claim block.outlier_count
+    == values.count(value => is_outlier(table, value, limit, marker, is_held))
   claim every i, value in values {
     block.values()[i]
-      == if is_outlier(table, value, limit, held) { value } else { table.round(value) }
+      == if is_outlier(table, value, limit, marker, is_held) { value } else { table.round(value) }
   }
 
   blocks.packing_finds_these_outliers(
@@ -252,7 +250,7 @@ pub proof fn packed_block_opens_and_reads_back(
     limit,
     marker,
     values,
-    value => is_outlier(table, value, limit, held),
+    value => is_outlier(table, value, limit, marker, is_held),
   )
 }
 
@@ -284,7 +282,8 @@ pub proof fn block_tells_its_marker_from_readings(
   packed_block_opens_and_reads_back(table, values, limit, marker)
 }
 
-// A reading comes back as it would with no marker, unless that would put the block out of order.
+// A reading comes back as it would with no marker, unless it would then be the marker, or put the
+// block out of order.
 pub proof fn marker_leaves_readings_alone(
   table: Table,
   values: List<u16>,
@@ -297,7 +296,8 @@ pub proof fn marker_leaves_readings_alone(
   spec marked = table.open_block(table.pack_block(values, limit, marker)).read_all()[i]
   spec plain = table.open_block(table.pack_block(values, limit)).read_all()[i]
   spec crosses = plain < marker < values[i] or values[i] < marker < plain
-  claim marked == if crosses and values.has(marker) { values[i] } else { plain }
+  claim marked
+    == if plain == marker or (crosses and values.has(marker)) { values[i] } else { plain }
 
   packed_block_opens_and_reads_back(table, values, limit, marker)
   packed_block_opens_and_reads_back(table, values, limit, none)
@@ -390,9 +390,9 @@ pub proof fn same_levels_read_the_same(
 pub proof fn block_is_small(table: Table, values: [u16], limit: u16, marker: u16?) {
   require values.size < 1 << 32
 
-  spec held = marker_among(values, marker)
+  spec is_held = marker is some(value) and values.has(value)
   spec overhead = if marker is none { 28 } else { 30 }
-  spec outlier_count = values.count(value => is_outlier(table, value, limit, held))
+  spec outlier_count = values.count(value => is_outlier(table, value, limit, marker, is_held))
   claim table.pack_block(values, limit, marker).size
     == overhead + min(table.pack(values).size + 6 * outlier_count, 2 * values.size)
 
@@ -401,7 +401,7 @@ pub proof fn block_is_small(table: Table, values: [u16], limit: u16, marker: u16
     limit,
     marker,
     values,
-    value => is_outlier(table, value, limit, held),
+    value => is_outlier(table, value, limit, marker, is_held),
   )
 }
 

@@ -1,5 +1,6 @@
 // A value that's further than a limit from its nearest level is an outlier, and so is one that
-// rounding would move off a marker or across it. A block keeps those exactly, and rounds the rest.
+// rounding would move onto a marker, off it or across it. A block keeps those exactly, and rounds
+// the rest.
 
 import cpu/simd512
 import ./codebook { Codebook }
@@ -10,14 +11,14 @@ import ./tables { Fit, find_errors }
 // How far a block may move a value by rounding it.
 pub data Leeway { limit: u16, marker: u16? }
 
-// A marker only bears on rounding if it's among the values, and isn't a level.
+// A marker only bears on rounding if the block could give it back: as a level, or as a value.
 pub spec fn leeway_for(codebook: Codebook, limit: u16, marker: u16?, values: [u16]) -> Leeway {
-  matters = marker is some(value) and codebook.round(value) != value and values.has(value)
+  matters = marker is some(value) and (codebook.round(value) == value or values.has(value))
   Leeway { limit, marker: if matters { marker } else { none } }
 }
 
 pub fn Leeway.of(codebook: Codebook, limit: u16, marker: u16?, has: fn(u16) -> Bool) -> Leeway {
-  if marker is some(value) and codebook.round(value) != value and has(value) {
+  if marker is some(value) and (codebook.round(value) == value or has(value)) {
     Leeway { limit, marker }
   } else {
     Leeway { limit, marker: none }
@@ -26,14 +27,15 @@ pub fn Leeway.of(codebook: Codebook, limit: u16, marker: u16?, has: fn(u16) -> B
 
 // The marker stays where it is, so a value that was rounded across it would be out of order.
 pub inline fn Leeway.forbids(self, value: u16, level: u16) -> Bool {
-  distance(value, level) > @limit
-    or (@marker is some(marker) and (level < marker <= value or value <= marker < level))
+  (low, high) = (min(value, level), max(value, level))
+  high - low > @limit or (@marker is some(marker) and low < high and low <= marker <= high)
 }
 
 pub spec fn is_outlier(codebook: Codebook, leeway: Leeway, value: u16) -> Bool {
   level = codebook.round(value)
   is_far(codebook, leeway.limit, value)
-    or (leeway.marker is some(marker) and (level < marker <= value or value <= marker < level))
+    or (leeway.marker is some(marker)
+      and ((value == marker) != (level == marker) or (value < marker) != (level < marker)))
 }
 
 spec fn is_far(codebook: Codebook, limit: u16, value: u16) -> Bool { codebook.error(value) > limit }
@@ -52,8 +54,6 @@ pub spec fn count_among(codebook: Codebook, leeway: Leeway, values: [u16]) -> In
 
   values.count(value => is_outlier(codebook, leeway, value))
 }
-
-inline fn distance(a: u16, b: u16) -> u16 { max(a, b) - min(a, b) }
 
 // Sets each of `kept` to what its value comes back as, and returns how many are outliers.
 pub simd fn keep_all(codebook: Codebook, leeway: Leeway, values: [u16], edit kept: [u16]) -> u16 {

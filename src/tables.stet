@@ -446,7 +446,7 @@ pub fn Table.value_at(self, packed: [u8], index: Size) -> u16 fails UnpackError 
 
 // Returns portable bytes from which no value comes back further off than the limit. That defaults
 // to the table's cap, or to 65,535 if it has none. A marker, such as the number that stands for a
-// missing reading, comes back exactly. No other value comes back as it, unless it's a level.
+// missing reading, comes back exactly, and no other value comes back as it.
 pub fn Table.pack_block(self, values: [u16], limit: u16? = none, marker: u16? = none) -> List<u8>
     fails BlockFull {
   spec chosen = limit else @max_error else 65_535

@@ -11,6 +11,9 @@ fn main() {
 
   // The other outliers would round across this marker.
   check(table, table.pack_block(values, marker: 2000), expected)
+
+  // And they would all round to this one.
+  check(table, table.pack_block(values, marker: 1000), expected)
 }
 
 fn check(table: Table, bytes: [u8], expected: [u16]) {

@@ -1,6 +1,7 @@
 import codec
 import compand { Histogram, Table, design }
-import ./plain_blocks { clusters }
+import random
+import ./plain_blocks { Case, clusters, with_checksum }
 
 // Returns what the values come back as, and the block's number of outliers.
 fn round_trip(table: Table, values: [u16], marker: u16?) -> (List<u16>, Int) {
@@ -60,6 +61,21 @@ test "a stored block whose readings were rounded to its marker reads as it did" 
   (table, stored) = (clusters(), try codec.from_hex(hex))
   block = table.open_block(stored)
   expect block.marker == 100 and block.outlier_count == 0 and block.read_all() == [100, 100, 100]
+}
+
+// Such a marker changed only the header.
+test "such a stored block reads as it did at every width, with either kind of body" {
+  bits = each(1..=16)
+  var rng = random.new(bits)
+  for count in [1, 9, 200, 1025].repeat(2) {
+    case = Case.draw(edit rng, bits, count, is_marked: false)
+    (plain, marker) = (case.plain_block(), case.table.round(case.values[0]))
+    stored =
+      with_checksum(plain[..4] + [2] + plain[5..24] + marker.le_bytes() + plain[24..plain.size - 4])
+    block = case.table.open_block(stored)
+    expect block.marker == marker and block.outlier_count == case.outlier_count()
+    expect block.read_all() == case.decoded()
+  }
 }
 
 test "a block tells of a marker that it doesn't hold" {

@@ -105,9 +105,13 @@ test "a marker that doesn't account for the outliers is damage" {
   table = clusters(none)
   filler = List.filled(each(0, 20), u16(90))
   marked = table.pack_block([u16(9999), 10_000] + filler, marker: 9999)
-  for marker in [u16(0), 1000, 9998, 10_000] {
+  for marker in [u16(0), 100, 9998, 10_000] {
     expect table.open_block(forged(marked, 24, marker.le_bytes())) fails :damaged
   }
+
+  // This one does, since both would round to it.
+  expect forged(marked, 24, u16(1000).le_bytes())
+    == table.pack_block([u16(9999), 10_000] + filler, marker: 1000)
 }
 
 test "a width or a count that doesn't give the length is damage" {

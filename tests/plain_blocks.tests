@@ -54,7 +54,8 @@ fn Case.outlier_indexes(self) -> List<Int> {
     changes_side = held is some(marker)
       and level != marker
       and (level - marker).sign() != (Int(value) - marker).sign()
-    if changes_side or (level - value).abs() > @limit { indexes.push(index) }
+    becomes_marker = value != @marker and @table.round(value) == @marker
+    if changes_side or becomes_marker or (level - value).abs() > @limit { indexes.push(index) }
   }
 
   indexes
