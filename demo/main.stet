@@ -39,6 +39,10 @@ fn main() {
   // Another program needs only `saved`, `packed` and the number of values.
   decoded = Table.from_bytes(saved).unpack(packed, times.size)
   Console.print("  before: {times[..10]}\n  after:  {decoded[..10]}")
+  for (name, code) in [("cache hits", u16(cache_hit)), ("timeouts", u16(timeout))] {
+    (had, has) = (times.count(time => time == code), decoded.count(time => time == code))
+    Console.print("  {had} {name} come back as {has}")
+  }
 
   Console.print("\nAn ordinary day: {table.check_drift(Histogram.of(response_times(2, 300.0)))}")
   Console.print("A slow day: {table.check_drift(Histogram.of(response_times(3, 1200.0)))}")
