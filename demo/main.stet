@@ -17,6 +17,11 @@ fn response_times(day: Int, median: F64) -> List<u16> {
   })
 }
 
+fn table_for(sample: Histogram) -> Table {
+  cap = Cap { max_error: 1500, covering: Span { low: 0, high: slowest } }
+  design(sample, 4, reserved: [cache_hit, timeout], cap: cap)
+}
+
 fn describe(name: Str, table: Table) {
   typical = table.sample_fit.mean_squared_error().sqrt().to_fixed(1)
   Console.print("{name}: RMS error {typical} ms, worst {table.sample_fit.worst_error} ms")
@@ -28,8 +33,7 @@ fn main() {
   sample = Histogram.of(times)
   describe("No constraints", design(sample, 4))
 
-  cap = Cap { max_error: 1500, covering: Span { low: 0, high: slowest } }
-  table = design(sample, 4, reserved: [cache_hit, timeout], cap: cap)
+  table = table_for(sample)
   describe("Reserved and capped", table)
 
   saved = table.to_bytes()
