@@ -19,7 +19,7 @@
 - A cap covers the sample and a named span, and nothing else.
 - The data from `pack` is bare codes. The count is the caller's to keep, and padding is ignored.
 - Levels are whole numbers, and the least error is the least with whole levels.
-- A reserved value takes one level, whether or not it's in the sample, and its neighbors may round to it too.
+- A reserved value takes one level, whether or not it's in the sample.
 - If there are fewer values to keep than codes, each is kept exactly, and the spare codes are unused.
 - Levels that neither the sample nor the cap needs aren't spread over a span, and may be bunched at its low end.
 - The same sample and constraints always give the same table, even where several are equally good.

@@ -41,6 +41,10 @@ demo/main.stet is a fuller example. Build and run it with `stet run demo/main.st
 
 **A cap covers the values in the sample.** Fresh data with a long tail will usually have a value that misses it, however large the sample was, and the drift check then says `:over_cap`. To cover others too, pack blocks, or name a span: `Cap { max_error: 500, covering: Span { low: 0, high: 4095 } }`.
 
+**In bare data, a reserved value's neighbors round to it,** as they do to any level. With the table above, a reading of 1 or 2 comes back as 0. If the value has a meaning of its own, such as a cache hit, prevent that in one of two ways:
+- Reserve the value on each side of it too, as in `reserved: [0, 1]` or `reserved: [9998, 9999, 10_000]`. Each takes a level. The demo does this.
+- Pack blocks, and name it as their marker. Each reading that would have rounded to it then takes up to 6 bytes more. A block with no marker rounds them as bare data does, within its limit.
+
 **Design from a large sample,** with a few thousand values for each level, or tens of thousands if its tail is very long. A table fits a small sample's accidents, so it does worse on more data from the same source, and the drift check will say so.
 
 **The drift check also compares the table with a new design** for the fresh data, at the same width and with the same reserved values, cap and span. That notices data that has shrunk onto a few levels. Where the answer would be `:suits`, it's `:could_be_better(mean)`, with the new design's mean squared error, just when all of these hold:
@@ -107,6 +111,7 @@ One step of a design is only tested. That's the **pass in floats**, which search
 **Packing,** for every table, designed or loaded, at every width and length (proved.stet, src/tables.stet):
 - A value comes back as its nearest level, whether by `encode` and `decode`, or by `pack` and then `unpack` or `value_at`.
 - A larger input never decodes to a smaller output.
+- If a value and those on each side of it are reserved, no other value unpacks as it.
 - Packing decoded values again gives the same codes, and the same bytes if they came from `pack`.
 - Packed data has the layout under Formats. `unpack` refuses just the wrong size or an unused code, and names the first such code. `value_at` refuses just an unused code or one that's past the last byte, and says which. No data can make either panic.
 - `pack_into` and `unpack_into` give the same answers as `pack` and `unpack`, whatever their buffers held. But `pack_into` panics if its buffer is the wrong size, and `unpack_into` may have changed yours before it fails with `:unused_code`.

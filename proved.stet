@@ -101,6 +101,24 @@ pub proof fn packed_reserved_value_comes_back_exactly(
   packed_values_come_back_rounded(table, values)
 }
 
+pub proof fn reserving_its_neighbors_keeps_a_value_apart(
+  table: Table,
+  sample: Histogram,
+  reserved: [u16],
+  cap: Cap?,
+  special: u16,
+  values: [u16],
+) {
+  require meets_constraints(table, sample, reserved, cap), reserved.has(special)
+  require special == 0 or reserved.has(special - 1)
+  require special == 65_535 or reserved.has(special + 1)
+
+  spec decoded = table.unpack(table.pack(values), values.size)
+  claim every i, value in values { (decoded[i] == special) == (value == special) }
+
+  packed_values_come_back_rounded(table, values)
+}
+
 pub proof fn error_may_double_by_default(table: Table, fresh: Histogram) {
   spec designed = table.sample_fit
   spec is_within =

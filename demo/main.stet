@@ -1,5 +1,6 @@
 // Stores a service's response times in four bits each. Most are short and a few are very long. A
-// time of 0 means a cache hit and 65,535 a timeout, so those two have to come back exactly.
+// time of 0 means a cache hit and 65,535 a timeout, so those two have to come back exactly, and no
+// other time may come back as either.
 import compand { Cap, Histogram, Span, Table, design }
 import random
 
@@ -17,9 +18,11 @@ fn response_times(day: Int, median: F64) -> List<u16> {
   })
 }
 
+// Quick responses would round to a cache hit, so the time beside it is reserved too. The cap keeps
+// slow ones from rounding to a timeout.
 fn table_for(sample: Histogram) -> Table {
   cap = Cap { max_error: 1500, covering: Span { low: 0, high: slowest } }
-  design(sample, 4, reserved: [cache_hit, timeout], cap: cap)
+  design(sample, 4, reserved: [cache_hit, cache_hit + 1, timeout], cap: cap)
 }
 
 fn describe(name: Str, table: Table) {
