@@ -37,6 +37,7 @@ demo/main.stet is a fuller example. Build and run it with `stet run demo/main.st
 | `table.to_bytes()`, `Table.from_bytes(bytes)` | Save and load a table, with its reserved values, cap and span. |
 | `table.fit(histogram)`, `table.sample_fit` | Give the count, squared error and worst error of any data, or of the design sample. |
 | `table.check_drift(fresh, tolerance_percent: 100, compare: true, as_block: false)` | Returns `:over_cap(worst)` if a value misses the cap, `:error_grew(mean)` if the mean squared error is more than that much above the design sample's, `:could_be_better(mean)` if a new design would do far better, and otherwise `:suits`. With `as_block`, `:too_many_outliers(count)` takes the place of `:over_cap`. |
+| `table.rounded_part(batch, limit: none, marker: none)` | Returns a histogram of the batch's values that aren't the marker, and are within the limit of their nearest level. The limit defaults as a block's does. |
 | `from_signed(value)`, `to_signed(value)` | Convert i16 data such as audio, as in `audio.map(compand.from_signed)`. |
 
 **A cap covers the values in the sample.** Fresh data with a long tail will usually have a value that misses it, however large the sample was, and the drift check then says `:over_cap`. To cover others too, pack blocks, or name a span: `Cap { max_error: 500, covering: Span { low: 0, high: 4095 } }`.

@@ -134,6 +134,31 @@ pub fn Histogram.count(self, value: u16) -> Count {
   if @counts.is_empty() { occurrences(@listed, value) } else { @counts[value] }
 }
 
+// Returns a histogram of just the values that pass a test.
+internal fn Histogram.filter(self, keeps: pure fn(u16) -> Bool) -> Histogram {
+  claim never panics
+  claim every value: u16 {
+    result.count(value) == if keeps(value) { @count(value) } else { 0 }
+  }
+
+  listed = @listed.filter(value => keeps(value))
+  var counts = List.filled(@counts.size, 0), total = listed.size
+  for value, count in @counts {
+    invariant counts.size == @counts.size
+    invariant total == listed.size + counts.sum() and 0 <= counts.sum() <= @counts[..value].sum()
+    invariant every each, kept in counts {
+      kept == if each < value and keeps(u16(each)) { @counts[each] } else { 0 }
+    }
+
+    if count > 0 and keeps(u16(value)) {
+      counts[value] = count
+      total += count
+    }
+  }
+
+  Histogram { listed, counts, total }
+}
+
 // How many different values there are.
 pub spec fn Histogram.different_values(self) -> Int {
   range_list(0, value_count).count(value => @count(u16.wrap(value)) > 0)

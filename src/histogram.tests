@@ -25,6 +25,14 @@ test "histograms of the same size are equal just if their values are" (a: [u16; 
   expect (first == second) == (a.sorted() == b.sorted())
 }
 
+test "a filter keeps just the values that pass" (values: List<u16>) {
+  var histogram = Histogram.of(values + values)
+  if each(false, true) { histogram.start_counts() }
+  kept = values.filter(value => value % 3 > 0)
+  filtered = histogram.filter(value => value % 3 > 0)
+  expect filtered == Histogram.of(kept + kept) and filtered.total == 2 * kept.size
+}
+
 test "a full histogram refuses more, and stays as it was" {
   var histogram = Histogram.new()
   histogram.add_count(7, max_total)

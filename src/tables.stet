@@ -142,6 +142,26 @@ pub fn Table.fit(self, histogram: Histogram) -> Fit {
   Fit { count: histogram.total, squared_error, worst_error }
 }
 
+// Returns the part of a batch that isn't the marker, and is within the limit of its nearest level.
+// The limit has the same default as a block's.
+pub fn Table.rounded_part(
+  self,
+  batch: Histogram,
+  limit: u16? = none,
+  marker: u16? = none,
+) -> Histogram {
+  spec chosen = limit else @max_error else 65_535
+  claim never panics
+  claim terminates
+  claim every value: u16 {
+    result.count(value)
+      == if value != marker and @codebook.error(value) <= chosen { batch.count(value) } else { 0 }
+  }
+
+  most = limit else @default_limit()
+  batch.filter(value => value != marker and (Int(@round(value)) - value).abs() <= most)
+}
+
 pub proof fn equal_tables_fit_alike(a: Table, b: Table, sample: Histogram) {
   require a == b
 

@@ -233,3 +233,13 @@ test "as a block, an outlier counts as a value with no error" {
   table = design(sample, 1, [1000, 100, 1000], cap)
   expect table.check_drift(counted([(110, 199), (5000, 1)]), as_block: true) == :error_grew(99.5)
 }
+
+test "a rounded part leaves out the marker and what's beyond the limit, in either form" {
+  values: List<u16> = [0, 90, 111, 1000, 65_535]
+  batch = each(Histogram.of(values), counted(values.map(value => (value, 1))))
+  expect two_clusters().rounded_part(batch, 10, marker: 1000) == Histogram.of([90])
+  expect two_clusters().rounded_part(batch, marker: 65_535) == Histogram.of([0, 90, 111, 1000])
+  expect capped_clusters().rounded_part(batch) == Histogram.of([90, 1000])
+  expect capped_clusters().rounded_part(batch, 11) == Histogram.of([90, 111, 1000])
+  expect capped_clusters().rounded_part(batch, 0, marker: 1000) == Histogram.new()
+}
