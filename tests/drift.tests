@@ -219,12 +219,24 @@ test "as a block, a table with no cap has no outliers" {
     == :error_grew(64_535.0 * 64_535.0)
 }
 
-test "as a block, the new design is for the outliers too" {
+test "as a block, the new design leaves the outliers out" {
   table = capped_clusters()
-  near = counted([(90, 500), (110, 500), (111, 1)])
-  expect table.check_drift(near, as_block: true) == :could_be_better(1.0 / 1001.0)
-  expect table.check_drift(near, compare: false, as_block: true) is :suits
-  expect table.check_drift(counted([(90, 500), (110, 500), (5000, 1)]), as_block: true) is :suits
+  fresh = counted([(90, 500), (110, 500), (each(111, 5000), 1)])
+  expect table.check_drift(fresh, as_block: true) == :could_be_better(0.0)
+  expect table.check_drift(fresh, compare: false, as_block: true) is :suits
+}
+
+test "as a block, a few spikes don't hide a flat line" {
+  cap = Cap { max_error: 128 }
+  table = design(evenly(0, 4095, 1), 4, cap: cap)
+  var fresh = evenly(96, 159, 100)
+  expect table.check_drift(fresh, as_block: true) == :could_be_better(1.5)
+  fresh.add(List.filled_by(16, i => u16(5000 + 1000 * i)))
+  expect table.check_drift(fresh, as_block: true) == :could_be_better(1.5)
+
+  rounded = table.rounded_part(fresh)
+  expect rounded == evenly(96, 159, 100)
+  expect design(rounded, 4, cap: cap).sample_fit.mean_squared_error() == 1.5
 }
 
 test "as a block, an outlier counts as a value with no error" {
