@@ -175,7 +175,8 @@ pub proof fn new_design_has_the_error_that_was_told(
   claim if design(sample, bits, reserved, cap) returns table
       and table.check_drift(fresh, tolerance_percent, as_block: as_block)
         is :could_be_better(mean) {
-    identical(design(fresh, bits, reserved, cap).sample_fit.mean_squared_error(), mean)
+    rounded = if as_block { table.rounded_part(fresh) } else { fresh }
+    identical(design(rounded, bits, reserved, cap).sample_fit.mean_squared_error(), mean)
   }
 }
 

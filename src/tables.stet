@@ -220,6 +220,7 @@ pub fn Table.check_drift(
     @codebook.total_error(fresh)
   }
 
+  spec rounded = if as_block { @rounded_part(fresh) } else { fresh }
   spec has_grown = 100 * squared_error * @sample_fit.count
     > (100 + tolerance_percent) * @sample_fit.squared_error * fresh.total
   spec is_compared = compare
@@ -245,15 +246,15 @@ pub fn Table.check_drift(
     }
   }
 
-  // Only outliers can have the new design refused.
-  claim if is_compared and not as_block and @constraints is some(known) {
-    designer.design(fresh, @bits, known) returns _
+  // This table meets the constraints for what it rounds, so the new design is never refused.
+  claim if is_compared and @constraints is some(known) {
+    designer.design(rounded, @bits, known) returns _
   }
 
   claim if is_compared
       and @constraints is some(known)
-      and designer.design(fresh, @bits, known) returns redesigned {
-    (result is :could_be_better(_)) == (squared_error > 16 * redesigned.total_error(fresh))
+      and designer.design(rounded, @bits, known) returns redesigned {
+    (result is :could_be_better(_)) == (squared_error > 16 * redesigned.total_error(rounded))
       and if result is :could_be_better(mean) {
         identical(mean, redesigned.sample_fit.mean_squared_error())
       }
@@ -261,7 +262,7 @@ pub fn Table.check_drift(
     (result is :suits) == not (has_too_many or misses_cap or has_grown)
   }
 
-  // Data that's compared never suits when the same bits could store it far better.
+  // Data that's compared never suits when the same bits could store what's rounded far better.
   // - That the pass in floats is exact is only tested.
   claim if result is :suits
       and is_compared
@@ -269,8 +270,8 @@ pub fn Table.check_drift(
       and @constraints is some(known) {
     every other: Table {
       if other.levels().size <= 1 << @bits
-          and meets_constraints(other, fresh, known.reserved, known.cap) {
-        squared_error <= 16 * other.total_error(fresh)
+          and meets_constraints(other, rounded, known.reserved, known.cap) {
+        squared_error <= 16 * other.total_error(rounded)
       }
     }
   }

@@ -83,20 +83,19 @@ test "data suits just when it hasn't got worse, and no new design is far better"
 }
 
 fn Case.drift_as_block(self, table: Table) -> Drift {
-  size = @fresh.size
-  small = errors(table, @fresh).filter(error => error <= (@cap?.max_error else 65_535))
-  if 100 * (size - small.size) > size { return :too_many_outliers(size - small.size) }
-  error = i128(small.sum(each => each * each))
+  (size, limit) = (@fresh.size, @cap?.max_error else 65_535)
+  rounded = @fresh.filter(value => (Int(table.round(value)) - value).abs() <= limit)
+  if 100 * (size - rounded.size) > size { return :too_many_outliers(size - rounded.size) }
+  error = squared_error(table, rounded)
   if 100 * error * @sample.size
       > (100 + i128(@tolerance_percent)) * squared_error(table, @sample) * size {
     return :error_grew(F64(error) / F64(size))
   }
 
   if size < 1000 or (size < 30 << @bits and size < 30 * Set.of(@fresh).size) { return :suits }
-  redesigned = @table_for(@fresh) catch :too_few_bits(_) { return :suits }
-  least = squared_error(redesigned, @fresh)
+  least = squared_error(@table_for(rounded), rounded)
   if error > size and error > 16 * least {
-    :could_be_better(F64(least) / F64(size))
+    :could_be_better(F64(least) / F64(rounded.size))
   } else {
     :suits
   }
