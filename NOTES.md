@@ -8,7 +8,7 @@
 5. Packing decoded values again gives the same codes.
 6. A table that I saved loads as the same table, with the same answers about drift, and a damaged one is refused.
 7. A table's own design sample always suits it.
-8. When I'm told that a new table would do better, designing one under the same constraints succeeds, and has just the error that I was told.
+8. When I'm told that a new table would do better, designing one under the same constraints succeeds, and has just the error that I was told. For a block, that design is for the rounded part.
 9. No value comes back from a block further off than its limit, whatever the data.
 10. In a block, reserved values come back exactly, a larger input never decodes to a smaller output, marker included, and packing the decoded values with the same table, limit and marker gives the same bytes.
 11. A block that I packed always opens with its table, any part of it reads as that part of the whole, and a damaged one is refused.

@@ -95,9 +95,9 @@ A block takes 28 bytes, or 30 with a marker, plus the smaller of its packed size
 **To check drift for data that you keep in blocks, pass `as_block: true`.** That judges it as a block with the default limit and no marker would store it:
 1. If more than 1% of the values are outliers, the answer is `:too_many_outliers(count)`. It's never `:over_cap`.
 2. Otherwise the rules for `:error_grew` and `:could_be_better` apply, and each outlier counts as a value with no error under this table.
-3. The new design is for all of the data, outliers included. If it would be refused, there's no better table to report.
+3. The new design is for the batch's **rounded part**, which leaves the outliers out. The mean that you're told is that design's, on that part.
 
-To act on `:could_be_better`, take `known` from `table.constraints`, and call `design(fresh, table.bits, known.reserved, known.cap)`. After `:too_many_outliers`, that design may need more bits.
+To act on `:could_be_better`, take `known` from `table.constraints`, and call `design(fresh, table.bits, known.reserved, known.cap)`. For a block, pass `table.rounded_part(fresh)` in place of `fresh`. After `:too_many_outliers`, a design for all of the data may need more bits.
 
 ## What's proved
 One step of a design is only tested. That's the **pass in floats**, which searches for where to divide the sample, and is used for all but very heavy samples (see Speed). A rule that begins *If the pass in floats is right* depends on it. The rest of the design is proved, including the pass in integers that takes over for those samples.
@@ -144,7 +144,7 @@ One step of a design is only tested. That's the **pass in floats**, which search
 - A table's own design sample always suits it, with or without `as_block`.
 - Every check ends, and one with `compare: false` can't panic.
 - *If the pass in floats is right,* no check panics.
-- *If the pass in floats is right,* `:suits` after a comparison means that no table with the same width and constraints could cut the squared error to under a sixteenth. A batch is compared only if it meets conditions 1 to 3. With `as_block`, outliers add to the other table's error but not to this one's, so a few of them can hide a better table.
+- *If the pass in floats is right,* `:suits` after a comparison means that no table with the same width and constraints could cut the squared error to under a sixteenth. A batch is compared only if it meets conditions 1 to 3. For a block, both errors and the constraints are for the rounded part.
 
 The lemmas are in src/proofs/. For why the design has the least error, start with prices.stet there.
 

@@ -200,7 +200,8 @@ pub proof fn design_sample_has_no_outliers(
 // README.md says. That takes as long as the design does, and `compare: false` leaves it out.
 //
 // With `as_block`, the data is judged as a block with the default limit would store it. Up to 1% of
-// its values may then miss the cap, and those count as having no error.
+// its values may then miss the cap, and those count as having no error. The new design is for
+// the rest, which `rounded_part` gives.
 pub fn Table.check_drift(
   self,
   fresh: Histogram,
@@ -291,10 +292,14 @@ pub fn Table.check_drift(
   proof tally_has_the_different_values(tally, fresh)
   if not drift.fills_the_levels(tally, fit.count, @bits) { return :suits }
   proof designer.constraints_give_allowed_errors(fresh, constraints.reserved, constraints)
-  redesigned = designer.design_from(tally, @bits, constraints, proof_only(fresh)) catch _ {
-    // The outliers may need more levels than there are.
-    if as_block { return :suits }
-    panic("this table meets the constraints for the fresh data, so a design can")
+  redesigned = {
+    if as_block {
+      designer.design(@rounded_part(fresh), @bits, constraints)
+    } else {
+      designer.design_from(tally, @bits, constraints, proof_only(fresh))
+    }
+  } catch _ {
+    panic("this table meets the constraints for what it rounds, so a design can")
   }
 
   drift.compare(fit, redesigned.sample_fit)
