@@ -208,20 +208,22 @@ pub fn Table.check_drift(
   tolerance_percent: u32 = 100,
   compare: Bool = true,
   as_block: Bool = false,
+  marker: u16? = none,
 ) -> Drift {
+  spec is_block = as_block or marker is not none
   spec limit = @max_error else 65_535
   spec outlier_total = outliers.count_in(@codebook, limit, fresh)
-  spec has_too_many = as_block and 100 * outlier_total > fresh.total
-  spec misses_cap = not as_block
+  spec has_too_many = is_block and 100 * outlier_total > fresh.total
+  spec misses_cap = not is_block
     and @max_error is some(cap)
     and any value: u16 { fresh.count(value) > 0 and @codebook.error(value) > cap }
-  spec squared_error = if as_block {
+  spec squared_error = if is_block {
     outliers.total_error(@codebook, limit, fresh)
   } else {
     @codebook.total_error(fresh)
   }
 
-  spec rounded = if as_block { @rounded_part(fresh) } else { fresh }
+  spec rounded = if is_block { @rounded_part(fresh) } else { fresh }
   spec has_grown = 100 * squared_error * @sample_fit.count
     > (100 + tolerance_percent) * @sample_fit.squared_error * fresh.total
   spec is_compared = compare
@@ -240,7 +242,7 @@ pub fn Table.check_drift(
   claim if result is :too_many_outliers(count) { count == outlier_total }
   claim if result is :over_cap(worst) { worst == @fit(fresh).worst_error }
   claim if result is :error_grew(mean) {
-    if as_block {
+    if is_block {
       identical(mean, outliers.measure(@codebook, limit, fresh).0.mean_squared_error())
     } else {
       identical(mean, @fit(fresh).mean_squared_error())
@@ -277,7 +279,8 @@ pub fn Table.check_drift(
     }
   }
 
-  (fit, outlier_count) = if as_block {
+  is_for_block = as_block or marker is not none
+  (fit, outlier_count) = if is_for_block {
     outliers.measure(@codebook, @default_limit(), fresh)
   } else {
     (@fit(fresh), 0)
@@ -293,7 +296,7 @@ pub fn Table.check_drift(
   if not drift.fills_the_levels(tally, fit.count, @bits) { return :suits }
   proof designer.constraints_give_allowed_errors(fresh, constraints.reserved, constraints)
   redesigned = {
-    if as_block {
+    if is_for_block {
       designer.design(@rounded_part(fresh), @bits, constraints)
     } else {
       designer.design_from(tally, @bits, constraints, proof_only(fresh))

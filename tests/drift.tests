@@ -255,3 +255,40 @@ test "a rounded part leaves out the marker and what's beyond the limit, in eithe
   expect capped_clusters().rounded_part(batch, 11) == Histogram.of([90, 111, 1000])
   expect capped_clusters().rounded_part(batch, 0, marker: 1000) == Histogram.new()
 }
+
+// Has `count` each of the four values that the tables were designed for, and some others.
+fn clusters_with(count: Size, others: [(u16, Size)]) -> Histogram {
+  counted([u16(90), 110, 990, 1010].map(value => (value, count)) + others)
+}
+
+test "missing readings don't raise an alarm" {
+  table = two_clusters()
+  fresh = clusters_with(1000, [(65_535, 1)])
+  expect "{table.check_drift(fresh, as_block: true)}"
+    == "the mean squared error has grown to 1041031.30"
+  expect table.check_drift(fresh, marker: 65_535) is :suits
+  expect table.check_drift(clusters_with(1000, [(65_535, 4000)]), marker: 65_535) is :suits
+  expect table.check_drift(counted([(65_535, 4000)]), marker: 65_535) is :suits
+}
+
+test "markers don't water down the error, or the share of outliers" {
+  expect two_clusters().check_drift(counted([(130, 1000), (65_535, 9000)]), marker: 65_535)
+    == :error_grew(900.0)
+
+  table = capped_clusters()
+  expect table.check_drift(clusters_with(2475, [(0, 5000), (5000, 100)]), marker: 0) is :suits
+  expect table.check_drift(clusters_with(2475, [(0, 5000), (5000, 101)]), marker: 0)
+    == :too_many_outliers(101)
+}
+
+test "markers don't make a batch large enough to compare" {
+  marker: u16 = each(0, 100, 105)
+  var fresh = counted([(90, 499), (110, 500), (marker, 5000)])
+  expect two_clusters().check_drift(fresh, marker: marker) is :suits
+  fresh.add([90])
+  expect two_clusters().check_drift(fresh, marker: marker) == :could_be_better(0.0)
+}
+
+test "a reading that a block would keep apart from its marker isn't an outlier to the check" {
+  expect capped_clusters().check_drift(clusters_with(1000, []), marker: each(100, 105)) is :suits
+}
