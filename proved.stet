@@ -180,6 +180,45 @@ pub proof fn new_design_has_the_error_that_was_told(
   }
 }
 
+pub proof fn drift_check_takes_its_markers_out(
+  table: Table,
+  fresh: Histogram,
+  readings: Histogram,
+  tolerance_percent: u32,
+  compare: Bool,
+  as_block: Bool,
+  marker: u16,
+) {
+  require every value: u16 {
+    readings.count(value) == if value == marker { 0 } else { fresh.count(value) }
+  }
+
+  claim if table.check_drift(fresh, tolerance_percent, compare, as_block, marker: marker)
+        returns first
+      and table.check_drift(readings, tolerance_percent, compare, as_block: true) returns second {
+    identical(first, second)
+  }
+}
+
+pub proof fn adding_markers_never_changes_the_drift(
+  table: Table,
+  fresh: Histogram,
+  more: Histogram,
+  tolerance_percent: u32,
+  compare: Bool,
+  as_block: Bool,
+  marker: u16,
+) {
+  require every value: u16 { value == marker or more.count(value) == fresh.count(value) }
+
+  claim if table.check_drift(fresh, tolerance_percent, compare, as_block, marker: marker)
+        returns first
+      and table.check_drift(more, tolerance_percent, compare, as_block, marker: marker)
+        returns second {
+    identical(first, second)
+  }
+}
+
 pub proof fn order_and_repeats_make_no_difference(
   sample: Histogram,
   bits: Bits,

@@ -82,6 +82,12 @@ test "data suits just when it hasn't got worse, and no new design is far better"
   expect suited >= 10 and bettered >= 10
 }
 
+fn Case.draw_wild(edit rng: random.Rng) -> Case {
+  var case = Case.draw(edit rng)
+  for i in 0..rng.below(case.fresh.size / 60 + 1) { case.fresh[i] = u16.wrap(rng.next()) }
+  case
+}
+
 fn Case.drift_as_block(self, table: Table) -> Drift {
   (size, limit) = (@fresh.size, @cap?.max_error else 65_535)
   rounded = @fresh.filter(value => (Int(table.round(value)) - value).abs() <= limit)
@@ -104,8 +110,7 @@ fn Case.drift_as_block(self, table: Table) -> Drift {
 test "as a block, data with a few wild values gets the answer that the rules give" {
   var rng = random.new(each(0..4)), answers = List<Drift>()
   for _ in 0..100 {
-    var case = Case.draw(edit rng)
-    for i in 0..rng.below(case.fresh.size / 60 + 1) { case.fresh[i] = u16.wrap(rng.next()) }
+    case = Case.draw_wild(edit rng)
     table = case.table_for(case.sample)
     tolerance = case.tolerance_percent
     drift = table.check_drift(Histogram.of(case.fresh), tolerance, as_block: true)
@@ -114,6 +119,30 @@ test "as a block, data with a few wild values gets the answer that the rules giv
     answers.push(drift)
   }
 
+  expect_every_kind(answers)
+}
+
+// The marker may be at either end, a level or among the readings.
+test "however many markers a batch has, it gets the answer that its readings would" {
+  var rng = random.new(each(4..8)), answers = List<Drift>()
+  for _ in 0..100 {
+    case = Case.draw_wild(edit rng)
+    table = case.table_for(case.sample)
+    reading = rng.choice(case.fresh) else 9999
+    marker = [0, 65_535, table.round(reading), reading, reading ^ 1][rng.below(5)]
+    readings = Case { ..case, fresh: case.fresh.filter(value => value != marker) }
+    expected = readings.drift_as_block(table)
+    var fresh = Histogram.of(case.fresh)
+    expect table.check_drift(fresh, case.tolerance_percent, marker: marker) == expected
+    fresh.add_count(marker, 1 << rng.below(46))
+    expect table.check_drift(fresh, case.tolerance_percent, marker: marker) == expected
+    answers.push(expected)
+  }
+
+  expect_every_kind(answers)
+}
+
+fn expect_every_kind(answers: [Drift]) {
   expect answers.has(:suits) and answers.any(drift => drift is :too_many_outliers(_))
   expect answers.any(drift => drift is :error_grew(_))
   expect answers.any(drift => drift is :could_be_better(_))
