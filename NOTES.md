@@ -7,12 +7,13 @@
 4. A larger input never decodes to a smaller output.
 5. Packing decoded values again gives the same codes.
 6. A table that I saved loads as the same table, with the same answers about drift, and a damaged one is refused.
-7. A table's own design sample always suits it.
+7. A table's own design sample always suits it, when I name no marker.
 8. When I'm told that a new table would do better, designing one under the same constraints succeeds, and has just the error that I was told. For a block, that design is for the rounded part.
 9. No value comes back from a block further off than its limit, whatever the data.
 10. In a block, reserved values come back exactly, a larger input never decodes to a smaller output, marker included, and packing the decoded values with the same table, limit and marker gives the same bytes.
 11. A block that I packed always opens with its table, any part of it reads as that part of the whole, and a damaged one is refused.
 12. A value comes back from a block as the marker just when it was the marker.
+13. Adding markers to a batch never changes the answer of a drift check that names them.
 
 ## Other rules
 - Values are unsigned, and widths run from 1 to 16.

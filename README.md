@@ -36,7 +36,7 @@ demo/main.stet is a fuller example. Build and run it with `stet run demo/main.st
 | `table.constraints` | Has the table's `reserved` values, in rising order, and its `cap` with any span. It's none for a version 1 table, whose constraints aren't known. |
 | `table.to_bytes()`, `Table.from_bytes(bytes)` | Save and load a table, with its reserved values, cap and span. |
 | `table.fit(histogram)`, `table.sample_fit` | Give the count, squared error and worst error of any data, or of the design sample. |
-| `table.check_drift(fresh, tolerance_percent: 100, compare: true, as_block: false)` | Returns `:over_cap(worst)` if a value misses the cap, `:error_grew(mean)` if the mean squared error is more than that much above the design sample's, `:could_be_better(mean)` if a new design would do far better, and otherwise `:suits`. With `as_block`, `:too_many_outliers(count)` takes the place of `:over_cap`. |
+| `table.check_drift(fresh, tolerance_percent: 100, compare: true, as_block: false, marker: none)` | Returns `:over_cap(worst)` if a value misses the cap, `:error_grew(mean)` if the mean squared error is more than that much above the design sample's, `:could_be_better(mean)` if a new design would do far better, and otherwise `:suits`. With `as_block`, `:too_many_outliers(count)` takes the place of `:over_cap`. |
 | `table.rounded_part(batch, limit: none, marker: none)` | Returns a histogram of the batch's values that aren't the marker, and are within the limit of their nearest level. The limit defaults as a block's does. |
 | `from_signed(value)`, `to_signed(value)` | Convert i16 data such as audio, as in `audio.map(compand.from_signed)`. |
 
@@ -81,6 +81,8 @@ A block takes 28 bytes, or 30 with a marker, plus the smaller of its packed size
 
 **To keep the number that stands for a missing reading, name it as the block's marker,** as in `table.pack_block(values, marker: 65_535)`. It comes back exactly, whatever the limit, and no other value comes back as it. Each value that's the marker counts once as an outlier, unless the marker is one of the table's levels, as a reserved value is. Then it's the readings whose nearest level is the marker that are outliers, whether or not any value in the block is the marker.
 
+**Leave markers out of a design's sample,** as in `Histogram.of(values.filter(value => value != 9999))`. A design takes them for readings, so they can pull a level toward them, or take one for themselves.
+
 **A block stays in order, marker included.** So where some value is the marker, a reading that would round to the other side of it is an outlier too. With the levels 100 and 1,000, no cap and the marker 9,999, `[9998, 9999, 10000]` reads as `[1000, 9999, 10000]`, with 2 outliers. That never happens with the marker 0 or 65,535. Every other reading comes back as it would with no marker.
 
 `open_block` fails with the first of these that applies:
@@ -97,7 +99,9 @@ A block takes 28 bytes, or 30 with a marker, plus the smaller of its packed size
 2. Otherwise the rules for `:error_grew` and `:could_be_better` apply, and each outlier counts as a value with no error under this table.
 3. The new design is for the batch's **rounded part**, which leaves the outliers out. The mean that you're told is that design's, on that part.
 
-To act on `:could_be_better`, take `known` from `table.constraints`, and call `design(fresh, table.bits, known.reserved, known.cap)`. For a block, pass `table.rounded_part(fresh)` in place of `fresh`. After `:too_many_outliers`, a design for all of the data may need more bits.
+**If you pack with a marker, name it for the drift check too,** as in `table.check_drift(fresh, marker: 65_535)`. That judges the batch as a block with its markers taken out, so they count toward nothing. The check's outliers are just the readings beyond the limit, and not those that a marker adds to a block.
+
+To act on `:could_be_better`, take `known` from `table.constraints`, and call `design(fresh, table.bits, known.reserved, known.cap)`. For a block, pass `table.rounded_part(fresh, marker: marker)` in place of `fresh`. After `:too_many_outliers`, a design for all of the data may need more bits.
 
 ## What's proved
 One step of a design is only tested. That's the **pass in floats**, which searches for where to divide the sample, and is used for all but very heavy samples (see Speed). A rule that begins *If the pass in floats is right* depends on it. The rest of the design is proved, including the pass in integers that takes over for those samples.

@@ -193,8 +193,13 @@ pub proof fn drift_check_takes_its_markers_out(
     readings.count(value) == if value == marker { 0 } else { fresh.count(value) }
   }
 
-  claim if table.check_drift(fresh, tolerance_percent, compare, as_block, marker: marker)
-        returns first
+  claim if table.check_drift(
+    fresh,
+    tolerance_percent,
+    compare,
+    as_block,
+    marker: marker,
+  ) returns first
       and table.check_drift(readings, tolerance_percent, compare, as_block: true) returns second {
     identical(first, second)
   }
@@ -211,10 +216,20 @@ pub proof fn adding_markers_never_changes_the_drift(
 ) {
   require every value: u16 { value == marker or more.count(value) == fresh.count(value) }
 
-  claim if table.check_drift(fresh, tolerance_percent, compare, as_block, marker: marker)
-        returns first
-      and table.check_drift(more, tolerance_percent, compare, as_block, marker: marker)
-        returns second {
+  claim if table.check_drift(
+    fresh,
+    tolerance_percent,
+    compare,
+    as_block,
+    marker: marker,
+  ) returns first
+      and table.check_drift(
+        more,
+        tolerance_percent,
+        compare,
+        as_block,
+        marker: marker,
+      ) returns second {
     identical(first, second)
   }
 }

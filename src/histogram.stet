@@ -134,6 +134,15 @@ pub fn Histogram.count(self, value: u16) -> Count {
   if @counts.is_empty() { occurrences(@listed, value) } else { @counts[value] }
 }
 
+internal fn Histogram.without(self, unwanted: u16) -> Histogram {
+  claim never panics
+  claim every value: u16 {
+    result.count(value) == if value == unwanted { 0 } else { @count(value) }
+  }
+
+  @filter(value => value != unwanted)
+}
+
 // Returns a histogram of just the values that pass a test.
 internal fn Histogram.filter(self, keeps: pure fn(u16) -> Bool) -> Histogram {
   claim never panics

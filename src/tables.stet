@@ -202,6 +202,8 @@ pub proof fn design_sample_has_no_outliers(
 // With `as_block`, the data is judged as a block with the default limit would store it. Up to 1% of
 // its values may then miss the cap, and those count as having no error. The new design is for
 // the rest, which `rounded_part` gives.
+//
+// Naming a marker judges the data as a block too, with its markers taken out.
 pub fn Table.check_drift(
   self,
   fresh: Histogram,
@@ -211,26 +213,27 @@ pub fn Table.check_drift(
   marker: u16? = none,
 ) -> Drift {
   spec is_block = as_block or marker is not none
+  spec batch = if marker is some(value) { fresh.without(value) } else { fresh }
   spec limit = @max_error else 65_535
-  spec outlier_total = outliers.count_in(@codebook, limit, fresh)
-  spec has_too_many = is_block and 100 * outlier_total > fresh.total
+  spec outlier_total = outliers.count_in(@codebook, limit, batch)
+  spec has_too_many = is_block and 100 * outlier_total > batch.total
   spec misses_cap = not is_block
     and @max_error is some(cap)
-    and any value: u16 { fresh.count(value) > 0 and @codebook.error(value) > cap }
+    and any value: u16 { batch.count(value) > 0 and @codebook.error(value) > cap }
   spec squared_error = if is_block {
-    outliers.total_error(@codebook, limit, fresh)
+    outliers.total_error(@codebook, limit, batch)
   } else {
-    @codebook.total_error(fresh)
+    @codebook.total_error(batch)
   }
 
-  spec rounded = if is_block { @rounded_part(fresh) } else { fresh }
+  spec rounded = if is_block { @rounded_part(fresh, marker: marker) } else { batch }
   spec has_grown = 100 * squared_error * @sample_fit.count
-    > (100 + tolerance_percent) * @sample_fit.squared_error * fresh.total
+    > (100 + tolerance_percent) * @sample_fit.squared_error * batch.total
   spec is_compared = compare
     and not (has_too_many or misses_cap or has_grown)
-    and fresh.total >= 1000
-    and fresh.total >= 30 * min(1 << @bits, fresh.different_values())
-    and squared_error > fresh.total
+    and batch.total >= 1000
+    and batch.total >= 30 * min(1 << @bits, batch.different_values())
+    and squared_error > batch.total
 
   // It can only panic as `design` can, and not at all with `compare: false`.
   claim never panics except [floats_were_wrong]
@@ -240,12 +243,12 @@ pub fn Table.check_drift(
   claim (result is :over_cap(_)) == misses_cap
   claim (result is :error_grew(_)) == (has_grown and not (has_too_many or misses_cap))
   claim if result is :too_many_outliers(count) { count == outlier_total }
-  claim if result is :over_cap(worst) { worst == @fit(fresh).worst_error }
+  claim if result is :over_cap(worst) { worst == @fit(batch).worst_error }
   claim if result is :error_grew(mean) {
     if is_block {
-      identical(mean, outliers.measure(@codebook, limit, fresh).0.mean_squared_error())
+      identical(mean, outliers.measure(@codebook, limit, batch).0.mean_squared_error())
     } else {
-      identical(mean, @fit(fresh).mean_squared_error())
+      identical(mean, @fit(batch).mean_squared_error())
     }
   }
 
@@ -280,10 +283,12 @@ pub fn Table.check_drift(
   }
 
   is_for_block = as_block or marker is not none
+  unmarked = marker.map(value => fresh.without(value))
+  readings = unmarked else fresh
   (fit, outlier_count) = if is_for_block {
-    outliers.measure(@codebook, @default_limit(), fresh)
+    outliers.measure(@codebook, @default_limit(), readings)
   } else {
-    (@fit(fresh), 0)
+    (@fit(readings), 0)
   }
 
   if drift.are_too_many(outlier_count, fit.count) { return :too_many_outliers(outlier_count) }
@@ -291,15 +296,15 @@ pub fn Table.check_drift(
   if verdict is not :suits or not compare { return verdict }
   constraints = @constraints else return :suits
   if not drift.is_worth_comparing(fit) { return :suits }
-  tally = fresh.tally()
-  proof tally_has_the_different_values(tally, fresh)
+  tally = readings.tally()
+  proof tally_has_the_different_values(tally, readings)
   if not drift.fills_the_levels(tally, fit.count, @bits) { return :suits }
-  proof designer.constraints_give_allowed_errors(fresh, constraints.reserved, constraints)
+  proof designer.constraints_give_allowed_errors(readings, constraints.reserved, constraints)
   redesigned = {
     if is_for_block {
-      designer.design(@rounded_part(fresh), @bits, constraints)
+      designer.design(@rounded_part(fresh, marker: marker), @bits, constraints)
     } else {
-      designer.design_from(tally, @bits, constraints, proof_only(fresh))
+      designer.design_from(tally, @bits, constraints, proof_only(readings))
     }
   } catch _ {
     panic("this table meets the constraints for what it rounds, so a design can")
