@@ -210,18 +210,19 @@ pub fn Table.check_drift(
   tolerance_percent: u32 = 100,
   compare: Bool = true,
   as_block: Bool = false,
+  limit: u16? = none,
   marker: u16? = none,
 ) -> Drift {
-  spec is_block = as_block or marker is not none
+  spec is_block = as_block or limit is not none or marker is not none
   spec batch = if marker is some(value) { fresh.without(value) } else { fresh }
-  spec limit = @max_error else 65_535
-  spec outlier_total = outliers.count_in(@codebook, limit, batch)
+  spec chosen = @max_error else 65_535
+  spec outlier_total = outliers.count_in(@codebook, chosen, batch)
   spec has_too_many = is_block and 100 * outlier_total > batch.total
   spec misses_cap = not is_block
     and @max_error is some(cap)
     and any value: u16 { batch.count(value) > 0 and @codebook.error(value) > cap }
   spec squared_error = if is_block {
-    outliers.total_error(@codebook, limit, batch)
+    outliers.total_error(@codebook, chosen, batch)
   } else {
     @codebook.total_error(batch)
   }
@@ -246,7 +247,7 @@ pub fn Table.check_drift(
   claim if result is :over_cap(worst) { worst == @fit(batch).worst_error }
   claim if result is :error_grew(mean) {
     if is_block {
-      identical(mean, outliers.measure(@codebook, limit, batch).0.mean_squared_error())
+      identical(mean, outliers.measure(@codebook, chosen, batch).0.mean_squared_error())
     } else {
       identical(mean, @fit(batch).mean_squared_error())
     }
@@ -282,7 +283,7 @@ pub fn Table.check_drift(
     }
   }
 
-  is_for_block = as_block or marker is not none
+  is_for_block = as_block or limit is not none or marker is not none
   unmarked = marker.map(value => fresh.without(value))
   readings = unmarked else fresh
   (fit, outlier_count) = if is_for_block {

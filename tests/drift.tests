@@ -292,3 +292,22 @@ test "markers don't make a batch large enough to compare" {
 test "a reading that a block would keep apart from its marker isn't an outlier to the check" {
   expect capped_clusters().check_drift(clusters_with(1000, []), marker: each(100, 105)) is :suits
 }
+
+test "the check's outliers are the readings beyond the limit that it's given" {
+  fresh = counted([u16(89), 111, 989, 1011].map(value => (value, 1000)))
+  table = each(two_clusters(), capped_clusters())
+  expect table.check_drift(fresh, limit: 10) == :too_many_outliers(4000)
+  expect table.check_drift(fresh, limit: 11) is :suits
+  expect table.check_drift(clusters_with(1000, []), limit: 9) == :too_many_outliers(4000)
+}
+
+test "under a limit that's above the cap, no value is over the cap" {
+  expect capped_clusters().check_drift(counted([(130, 1000)]), limit: 30) == :error_grew(900.0)
+}
+
+test "there's no better table if what the limit lets through can't meet the cap" {
+  (table, fresh) = (capped_clusters(), counted([(70, 1), (95, 500), (105, 500), (130, 1)]))
+  expect design(table.rounded_part(fresh, 30), 1, cap: Cap { max_error: 10 }) fails :too_few_bits(3)
+  expect table.check_drift(fresh, limit: 30) is :suits
+  expect table.check_drift(fresh, limit: 29) == :could_be_better(0.0)
+}
