@@ -215,7 +215,7 @@ pub fn Table.check_drift(
 ) -> Drift {
   spec is_block = as_block or limit is not none or marker is not none
   spec batch = if marker is some(value) { fresh.without(value) } else { fresh }
-  spec chosen = @max_error else 65_535
+  spec chosen = limit else @max_error else 65_535
   spec outlier_total = outliers.count_in(@codebook, chosen, batch)
   spec has_too_many = is_block and 100 * outlier_total > batch.total
   spec misses_cap = not is_block
@@ -227,7 +227,7 @@ pub fn Table.check_drift(
     @codebook.total_error(batch)
   }
 
-  spec rounded = if is_block { @rounded_part(fresh, marker: marker) } else { batch }
+  spec rounded = if is_block { @rounded_part(fresh, limit, marker) } else { batch }
   spec has_grown = 100 * squared_error * @sample_fit.count
     > (100 + tolerance_percent) * @sample_fit.squared_error * batch.total
   spec is_compared = compare
@@ -253,8 +253,8 @@ pub fn Table.check_drift(
     }
   }
 
-  // This table meets the constraints for what it rounds, so the new design is never refused.
-  claim if is_compared and @constraints is some(known) {
+  // Only a limit that's above the cap can have the new design refused.
+  claim if is_compared and chosen <= (@max_error else 65_535) and @constraints is some(known) {
     designer.design(rounded, @bits, known) returns _
   }
 

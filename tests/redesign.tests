@@ -88,8 +88,8 @@ fn Case.draw_wild(edit rng: random.Rng) -> Case {
   case
 }
 
-fn Case.drift_as_block(self, table: Table) -> Drift {
-  (size, limit) = (@fresh.size, @cap?.max_error else 65_535)
+fn Case.drift_as_block(self, table: Table, named_limit: u16? = none) -> Drift {
+  (size, limit) = (@fresh.size, named_limit else @cap?.max_error else 65_535)
   rounded = @fresh.filter(value => (Int(table.round(value)) - value).abs() <= limit)
   if 100 * (size - rounded.size) > size { return :too_many_outliers(size - rounded.size) }
   error = squared_error(table, rounded)
@@ -99,7 +99,8 @@ fn Case.drift_as_block(self, table: Table) -> Drift {
   }
 
   if size < 1000 or (size < 30 << @bits and size < 30 * Set.of(@fresh).size) { return :suits }
-  least = squared_error(@table_for(rounded), rounded)
+  redesigned = @table_for(rounded) catch :too_few_bits(_) { return :suits }
+  least = squared_error(redesigned, rounded)
   if error > size and error > 16 * least {
     :could_be_better(F64(least) / F64(rounded.size))
   } else {
@@ -137,6 +138,29 @@ test "however many markers a batch has, it gets the answer that its readings wou
     fresh.add_count(marker, 1 << rng.below(46))
     expect table.check_drift(fresh, case.tolerance_percent, marker: marker) == expected
     answers.push(expected)
+  }
+
+  expect_every_kind(answers)
+}
+
+// The limit is often just at some reading's error, and may be on either side of the cap.
+test "under any limit, the check follows the rules, and agrees with the block that's packed" {
+  var rng = random.new(each(8..12)), answers = List<Drift>()
+  for _ in 0..100 {
+    case = Case.draw_wild(edit rng)
+    table = case.table_for(case.sample)
+    error = rng.choice(errors(table, case.fresh)) else 0
+    limit = u16([0, error, min(4 * error, 65_535), rng.below(65_536), 65_535][rng.below(5)])
+    (fresh, tolerance) = (Histogram.of(case.fresh), case.tolerance_percent)
+    drift = table.check_drift(fresh, tolerance, limit: limit)
+    expect drift == case.drift_as_block(table, limit)
+    expect table.check_drift(Histogram.of(case.fresh + [7]), tolerance, limit: limit, marker: 7)
+      == Case { ..case, fresh: case.fresh.filter(value => value != 7) }.drift_as_block(table, limit)
+
+    outlier_count = table.open_block(table.pack_block(case.fresh, limit)).outlier_count
+    expect (drift == :too_many_outliers(outlier_count)) == (100 * outlier_count > fresh.total)
+    expect table.rounded_part(fresh, limit).total == fresh.total - outlier_count
+    answers.push(drift)
   }
 
   expect_every_kind(answers)
