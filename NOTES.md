@@ -7,7 +7,7 @@
 4. A larger input never decodes to a smaller output.
 5. Packing decoded values again gives the same codes.
 6. A table that I saved loads as the same table, with the same answers about drift, and a damaged one is refused.
-7. A table's own design sample always suits it, when I name no marker.
+7. A table's own design sample always suits it, when I name no limit or marker.
 8. When I'm told that a new table would do better, designing one under the same constraints succeeds, and has just the error that I was told. For a block, that design is for the rounded part.
 9. No value comes back from a block further off than its limit, whatever the data.
 10. In a block, reserved values come back exactly, a larger input never decodes to a smaller output, marker included, and packing the decoded values with the same table, limit and marker gives the same bytes.
@@ -26,7 +26,7 @@
 - The same sample and constraints always give the same table, even where several are equally good.
 - Tables are equal only if their reserved values and spans are too, whatever the order and repeats of those values. So one that was saved as version 1 never equals a new design.
 - An empty fresh sample suits any table. If a table kept its sample exactly, any error is drift.
-- The drift check holds every fresh value to the cap, even one that the cap didn't cover. With `as_block`, a value that misses it is an outlier instead, and up to 1% may be. Outliers still count toward a batch's size and its different values.
+- The drift check holds every fresh value to the cap, even one that the cap didn't cover. That's unless the batch is judged as a block, which naming a limit or a marker does even with `as_block: false`.
 - `:could_be_better` prints as "a new table would cut the mean squared error to 1.50". There and in `:error_grew`, a mean has two places, or is given in full if it's below 1.
 - `:too_many_outliers` prints as "over 1% of the values are outliers: 101".
 - A reading that would round to the other side of the marker is an outlier, but only in a block where some value is the marker.

@@ -36,7 +36,7 @@ demo/main.stet is a fuller example. Build and run it with `stet run demo/main.st
 | `table.constraints` | Has the table's `reserved` values, in rising order, and its `cap` with any span. It's none for a version 1 table, whose constraints aren't known. |
 | `table.to_bytes()`, `Table.from_bytes(bytes)` | Save and load a table, with its reserved values, cap and span. |
 | `table.fit(histogram)`, `table.sample_fit` | Give the count, squared error and worst error of any data, or of the design sample. |
-| `table.check_drift(fresh, tolerance_percent: 100, compare: true, as_block: false, marker: none)` | Returns `:over_cap(worst)` if a value misses the cap, `:error_grew(mean)` if the mean squared error is more than that much above the design sample's, `:could_be_better(mean)` if a new design would do far better, and otherwise `:suits`. With `as_block`, `:too_many_outliers(count)` takes the place of `:over_cap`. |
+| `table.check_drift(fresh, tolerance_percent: 100, compare: true, as_block: false, limit: none, marker: none)` | Returns `:over_cap(worst)` if a value misses the cap, `:error_grew(mean)` if the mean squared error is more than that much above the design sample's, `:could_be_better(mean)` if a new design would do far better, and otherwise `:suits`. With `as_block`, a limit or a marker, `:too_many_outliers(count)` takes the place of `:over_cap`. See Blocks. |
 | `table.rounded_part(batch, limit: none, marker: none)` | Returns a histogram of the batch's values that aren't the marker, and are within the limit of their nearest level. The limit defaults as a block's does. |
 | `from_signed(value)`, `to_signed(value)` | Convert i16 data such as audio, as in `audio.map(compand.from_signed)`. |
 
@@ -94,14 +94,13 @@ A block takes 28 bytes, or 30 with a marker, plus the smaller of its packed size
 
 **Tables are told apart by their widths and a 64-bit checksum of their levels.** Another width is always noticed, and other levels are missed about once in 2^64. The block's own checksum notices any one changed byte, and misses wider damage about once in 2^32. Those odds are for accidents, since anyone can forge a checksum.
 
-**To check drift for data that you keep in blocks, pass `as_block: true`.** That judges it as a block with the default limit and no marker would store it:
-1. If more than 1% of the values are outliers, the answer is `:too_many_outliers(count)`. It's never `:over_cap`.
-2. Otherwise the rules for `:error_grew` and `:could_be_better` apply, and each outlier counts as a value with no error under this table.
-3. The new design is for the batch's **rounded part**, which leaves the outliers out. The mean that you're told is that design's, on that part.
+**To check drift for data that you keep in blocks, name the limit and the marker that you pack with,** as in `table.check_drift(fresh, limit: 10, marker: 65_535)`, or pass `as_block: true` if you name neither. Any of the three judges the batch as a block. The limit may be above or below the cap, and defaults as it does for packing.
+1. The markers are taken out first, so they count toward nothing.
+2. The check's outliers are just the readings beyond the limit, and not those that a marker adds to a block. If they're more than 1% of the readings, the answer is `:too_many_outliers(count)`. It's never `:over_cap`.
+3. Otherwise the rules for `:error_grew` and `:could_be_better` apply. Each outlier counts toward the batch's size and its different values, with no error under this table.
+4. The new design is for the batch's **rounded part**, which is the readings within the limit. The mean that you're told is that design's, on that part. If it would be refused, which takes a limit above the cap, there's no better table to report.
 
-**If you pack with a marker, name it for the drift check too,** as in `table.check_drift(fresh, marker: 65_535)`. That judges the batch as a block with its markers taken out, so they count toward nothing. The check's outliers are just the readings beyond the limit, and not those that a marker adds to a block.
-
-To act on `:could_be_better`, take `known` from `table.constraints`, and call `design(fresh, table.bits, known.reserved, known.cap)`. For a block, pass `table.rounded_part(fresh, marker: marker)` in place of `fresh`. After `:too_many_outliers`, a design for all of the data may need more bits.
+To act on `:could_be_better`, take `known` from `table.constraints`, and call `design(fresh, table.bits, known.reserved, known.cap)`. For a block, pass `table.rounded_part(fresh, limit, marker)` in place of `fresh`. After `:too_many_outliers`, a design for all of the readings may need more bits.
 
 ## What's proved
 One step of a design is only tested. That's the **pass in floats**, which searches for where to divide the sample, and is used for all but very heavy samples (see Speed). A rule that begins *If the pass in floats is right* depends on it. The rest of the design is proved, including the pass in integers that takes over for those samples.

@@ -137,12 +137,14 @@ pub fn check_without_comparing(
   fresh: Histogram,
   tolerance_percent: u32,
   as_block: Bool,
+  limit: u16?,
+  marker: u16?,
 ) -> Drift {
   claim never panics
   claim terminates
   claim result is not :could_be_better(_)
 
-  table.check_drift(fresh, tolerance_percent, compare: false, as_block: as_block)
+  table.check_drift(fresh, tolerance_percent, false, as_block, limit, marker)
 }
 
 pub proof fn design_sample_suits_its_table(
@@ -171,11 +173,14 @@ pub proof fn new_design_has_the_error_that_was_told(
   fresh: Histogram,
   tolerance_percent: u32,
   as_block: Bool,
+  limit: u16?,
+  marker: u16?,
 ) {
+  spec is_block = as_block or limit is not none or marker is not none
   claim if design(sample, bits, reserved, cap) returns table
-      and table.check_drift(fresh, tolerance_percent, as_block: as_block)
+      and table.check_drift(fresh, tolerance_percent, true, as_block, limit, marker)
         is :could_be_better(mean) {
-    rounded = if as_block { table.rounded_part(fresh) } else { fresh }
+    rounded = if is_block { table.rounded_part(fresh, limit, marker) } else { fresh }
     identical(design(rounded, bits, reserved, cap).sample_fit.mean_squared_error(), mean)
   }
 }
@@ -187,21 +192,16 @@ pub proof fn drift_check_takes_its_markers_out(
   tolerance_percent: u32,
   compare: Bool,
   as_block: Bool,
+  limit: u16?,
   marker: u16,
 ) {
   require every value: u16 {
     readings.count(value) == if value == marker { 0 } else { fresh.count(value) }
   }
 
-  claim if table.check_drift(
-    fresh,
-    tolerance_percent,
-    compare,
-    as_block,
-    marker: marker,
-  ) returns first
-      and table.check_drift(readings, tolerance_percent, compare, as_block: true) returns second {
-    identical(first, second)
+  claim if table.check_drift(fresh, tolerance_percent, compare, as_block, limit, marker) returns a
+      and table.check_drift(readings, tolerance_percent, compare, true, limit) returns b {
+    identical(a, b)
   }
 }
 
@@ -212,25 +212,14 @@ pub proof fn adding_markers_never_changes_the_drift(
   tolerance_percent: u32,
   compare: Bool,
   as_block: Bool,
+  limit: u16?,
   marker: u16,
 ) {
   require every value: u16 { value == marker or more.count(value) == fresh.count(value) }
 
-  claim if table.check_drift(
-    fresh,
-    tolerance_percent,
-    compare,
-    as_block,
-    marker: marker,
-  ) returns first
-      and table.check_drift(
-        more,
-        tolerance_percent,
-        compare,
-        as_block,
-        marker: marker,
-      ) returns second {
-    identical(first, second)
+  claim if table.check_drift(fresh, tolerance_percent, compare, as_block, limit, marker) returns a
+      and table.check_drift(more, tolerance_percent, compare, as_block, limit, marker) returns b {
+    identical(a, b)
   }
 }
 
@@ -280,11 +269,13 @@ pub proof fn equal_tables_say_the_same_about_drift(
   tolerance_percent: u32,
   compare: Bool,
   as_block: Bool,
+  limit: u16?,
+  marker: u16?,
 ) {
   require a == b
 
-  claim if a.check_drift(fresh, tolerance_percent, compare, as_block) returns first
-      and b.check_drift(fresh, tolerance_percent, compare, as_block) returns second {
+  claim if a.check_drift(fresh, tolerance_percent, compare, as_block, limit, marker) returns first
+      and b.check_drift(fresh, tolerance_percent, compare, as_block, limit, marker) returns second {
     identical(first, second)
   }
 

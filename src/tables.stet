@@ -199,11 +199,9 @@ pub proof fn design_sample_has_no_outliers(
 // Otherwise a large enough batch is compared with a new design under the same constraints, as
 // README.md says. That takes as long as the design does, and `compare: false` leaves it out.
 //
-// With `as_block`, the data is judged as a block with the default limit would store it. Up to 1% of
-// its values may then miss the cap, and those count as having no error. The new design is for
-// the rest, which `rounded_part` gives.
-//
-// Naming a marker judges the data as a block too, with its markers taken out.
+// With `as_block`, a limit or a marker, the data is judged as a block, with any markers taken out.
+// Up to 1% of its values may then be beyond the limit, which defaults as it does for packing, and
+// those count as having no error. The new design is for the rest, which `rounded_part` gives.
 pub fn Table.check_drift(
   self,
   fresh: Histogram,
@@ -287,13 +285,14 @@ pub fn Table.check_drift(
   unmarked = marker.map(value => fresh.without(value))
   readings = unmarked else fresh
   (fit, outlier_count) = if is_for_block {
-    outliers.measure(@codebook, @default_limit(), readings)
+    outliers.measure(@codebook, limit else @default_limit(), readings)
   } else {
     (@fit(readings), 0)
   }
 
   if drift.are_too_many(outlier_count, fit.count) { return :too_many_outliers(outlier_count) }
-  verdict = drift.judge(@sample_fit, fit, @max_error, tolerance_percent)
+  max_error = if is_for_block { none } else { @max_error }
+  verdict = drift.judge(@sample_fit, fit, max_error, tolerance_percent)
   if verdict is not :suits or not compare { return verdict }
   constraints = @constraints else return :suits
   if not drift.is_worth_comparing(fit) { return :suits }
@@ -303,11 +302,13 @@ pub fn Table.check_drift(
   proof designer.constraints_give_allowed_errors(readings, constraints.reserved, constraints)
   redesigned = {
     if is_for_block {
-      designer.design(@rounded_part(fresh, marker: marker), @bits, constraints)
+      designer.design(@rounded_part(fresh, limit, marker), @bits, constraints)
     } else {
       designer.design_from(tally, @bits, constraints, proof_only(readings))
     }
   } catch _ {
+    // A limit above the cap lets through values that may need more levels than there are.
+    if limit is not none { return :suits }
     panic("this table meets the constraints for what it rounds, so a design can")
   }
 
