@@ -141,10 +141,12 @@ One step of a design is only tested. That's the **pass in floats**, which search
 **Counting and drift** (proved.stet, src/histogram.stet, src/tables.stet, src/outliers.stet):
 - A histogram's counts and total are exact, however it's built. It refuses only what would take it past 2^46 values, and then stays as it was. Two are equal just when their counts are.
 - A fit has the data's exact size, squared error and worst error.
-- Without `as_block`, the drift check says `:over_cap` just when a fresh value misses the cap, and `:error_grew` just when none does and the mean squared error is beyond the tolerance, which by default lets it double. Each reports the same error as `table.fit(fresh)`.
+- A rounded part has the batch's count of each value that isn't the marker and is within the limit, and nothing else.
+- With no `as_block`, limit or marker, the drift check says `:over_cap` just when a fresh value misses the cap, and `:error_grew` just when none does and the mean squared error is beyond the tolerance, which by default lets it double. Each reports the same error as `table.fit(fresh)`.
 - If neither applies, it says `:could_be_better` just when the four conditions under Calls hold, and never with `compare: false` or for a version 1 table. Designing for the fresh data under the same constraints then succeeds, and has just the error that it gave.
-- With `as_block`, it follows the three rules under Blocks, and gives the exact number of outliers. A new design that it reports succeeds too, with just the error that it gave.
-- A table's own design sample always suits it, with or without `as_block`.
+- With any of those three, it follows the four rules under Blocks, and gives the exact number of outliers. When it reports a new design, designing for the rounded part succeeds, with just the error that it gave.
+- With a marker, the answer is the one for a block of the batch with its markers taken out, so adding markers never changes it.
+- A table's own design sample always suits it when no limit or marker is named, with or without `as_block`.
 - Every check ends, and one with `compare: false` can't panic.
 - *If the pass in floats is right,* no check panics.
 - *If the pass in floats is right,* `:suits` after a comparison means that no table with the same width and constraints could cut the squared error to under a sixteenth. A batch is compared only if it meets conditions 1 to 3. For a block, both errors and the constraints are for the rounded part.

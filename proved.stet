@@ -162,6 +162,9 @@ pub proof fn design_sample_suits_its_table(
 
   if design(sample, bits, reserved, cap) returns table {
     tables.design_sample_has_no_outliers(table, sample, reserved, cap)
+    if table.constraints is some(known) {
+      designer.counts_decide_the_design(sample, table.rounded_part(sample), bits, known)
+    }
   }
 }
 
@@ -203,6 +206,16 @@ pub proof fn drift_check_takes_its_markers_out(
       and table.check_drift(readings, tolerance_percent, compare, true, limit) returns b {
     identical(a, b)
   }
+
+  tables.same_readings_fit_alike(table, limit, marker, fresh, readings, none)
+  if table.constraints is some(known) {
+    designer.counts_decide_the_design(
+      table.rounded_part(fresh, limit, marker),
+      table.rounded_part(readings, limit),
+      table.bits,
+      known,
+    )
+  }
 }
 
 pub proof fn adding_markers_never_changes_the_drift(
@@ -220,6 +233,16 @@ pub proof fn adding_markers_never_changes_the_drift(
   claim if table.check_drift(fresh, tolerance_percent, compare, as_block, limit, marker) returns a
       and table.check_drift(more, tolerance_percent, compare, as_block, limit, marker) returns b {
     identical(a, b)
+  }
+
+  tables.same_readings_fit_alike(table, limit, marker, fresh, more, marker)
+  if table.constraints is some(known) {
+    designer.counts_decide_the_design(
+      table.rounded_part(fresh, limit, marker),
+      table.rounded_part(more, limit, marker),
+      table.bits,
+      known,
+    )
   }
 }
 
@@ -279,14 +302,22 @@ pub proof fn equal_tables_say_the_same_about_drift(
     identical(first, second)
   }
 
-  tables.equal_tables_fit_alike(a, b, fresh)
+  tables.equal_tables_fit_alike(a, b, fresh, marker)
+  if a.constraints is some(known) {
+    designer.counts_decide_the_design(
+      a.rounded_part(fresh, limit, marker),
+      b.rounded_part(fresh, limit, marker),
+      a.bits,
+      known,
+    )
+  }
 }
 
 // `is_held` says whether any of the block's values is the marker.
 spec fn is_outlier(table: Table, value: u16, limit: u16, marker: u16?, is_held: Bool) -> Bool {
   level = table.round(value)
   (Int(level) - value).abs() > limit
-    or (value == marker and not table.levels().has(value))
+    or (is_held and value == marker and not table.levels().has(value))
     or (value != marker and level == marker)
     or (is_held and marker is some(held) and min(value, level) < held < max(value, level))
 }

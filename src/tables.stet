@@ -162,9 +162,10 @@ pub fn Table.rounded_part(
   batch.filter(value => value != marker and (Int(@round(value)) - value).abs() <= most)
 }
 
-pub proof fn equal_tables_fit_alike(a: Table, b: Table, sample: Histogram) {
+pub proof fn equal_tables_fit_alike(a: Table, b: Table, batch: Histogram, marker: u16?) {
   require a == b
 
+  spec sample = if marker is some(value) { batch.without(value) } else { batch }
   claim a.total_error(sample) == b.total_error(sample)
   claim a.fit(sample) == b.fit(sample)
   claim every value: u16 { a.codebook.error(value) == b.codebook.error(value) }
@@ -173,6 +174,31 @@ pub proof fn equal_tables_fit_alike(a: Table, b: Table, sample: Histogram) {
       and outliers.total_error(a.codebook, limit, sample)
         == outliers.total_error(b.codebook, limit, sample)
   }
+}
+
+// Two batches with the same readings agree on all that a block's drift check goes by.
+pub proof fn same_readings_fit_alike(
+  table: Table,
+  limit: u16?,
+  marker: u16,
+  a: Histogram,
+  b: Histogram,
+  marker_of_b: u16?,
+) {
+  require every value: u16 {
+    (if value == marker { 0 } else { a.count(value) })
+      == if value == marker_of_b { 0 } else { b.count(value) }
+  }
+
+  spec first = a.without(marker)
+  spec second = if marker_of_b is some(value) { b.without(value) } else { b }
+  spec (codebook, chosen) = (table.codebook, limit else table.default_limit())
+  claim first.total == second.total and first.different_values() == second.different_values()
+  claim outliers.count_in(codebook, chosen, first) == outliers.count_in(codebook, chosen, second)
+  claim outliers.total_error(codebook, chosen, first)
+    == outliers.total_error(codebook, chosen, second)
+
+  histogram.counts_decide_the_rest(first, second)
 }
 
 pub proof fn design_sample_has_no_outliers(
@@ -299,7 +325,7 @@ pub fn Table.check_drift(
   tally = readings.tally()
   proof tally_has_the_different_values(tally, readings)
   if not drift.fills_the_levels(tally, fit.count, @bits) { return :suits }
-  proof designer.constraints_give_allowed_errors(readings, constraints.reserved, constraints)
+  proof designer.constraints_give_allowed_errors(rounded, constraints.reserved, constraints)
   redesigned = {
     if is_for_block {
       designer.design(@rounded_part(fresh, limit, marker), @bits, constraints)

@@ -316,3 +316,22 @@ pub proof fn constraints_give_allowed_errors(
       == meets(table.codebook, sample, constraints.reserved, constraints.cap)
   }
 }
+
+pub proof fn counts_decide_the_design(
+  a: Histogram,
+  b: Histogram,
+  bits: Bits,
+  constraints: Constraints,
+) {
+  require every value: u16 { a.count(value) == b.count(value) }
+
+  claim if design(a, bits, constraints) returns table {
+    design(b, bits, constraints) returns other
+      and identical(table, other)
+      and table.total_error(a) == other.total_error(b)
+  }
+
+  claim if design(b, bits, constraints) returns _ { design(a, bits, constraints) returns _ }
+
+  histogram.counts_decide_the_rest(a, b)
+}

@@ -134,6 +134,16 @@ proof fn tally_has_the_values_below(tally: Tally, sample: Histogram, at: Int, en
   }
 }
 
+// A histogram has two forms, which nothing can tell apart.
+pub proof fn counts_decide_the_rest(a: Histogram, b: Histogram) {
+  require every value: u16 { a.count(value) == b.count(value) }
+
+  claim a.total == b.total and identical(a.tally(), b.tally())
+  claim a.different_values() == b.different_values()
+
+  counts_decide_the_tally(a.tally(), a, b.tally(), b)
+}
+
 proof fn counts_decide_the_tally(a: Tally, first: Histogram, b: Tally, second: Histogram) {
   require a.is_of(first), every count in a.counts { count > 0 }
   require b.is_of(second), every count in b.counts { count > 0 }
