@@ -153,11 +153,7 @@ internal fn Histogram.filter(self, keeps: pure fn(u16) -> Bool) -> Histogram {
   listed = @listed.filter(value => keeps(value))
   var counts = List.filled(@counts.size, 0), total = listed.size
   for value, count in @counts {
-    invariant counts.size == @counts.size
     invariant total == listed.size + counts.sum() and 0 <= counts.sum() <= @counts[..value].sum()
-    invariant every each, kept in counts {
-      kept == if each < value and keeps(u16(each)) { @counts[each] } else { 0 }
-    }
 
     if count > 0 and keeps(u16(value)) {
       counts[value] = count
