@@ -9,8 +9,8 @@ fn value_for(index: Int) -> u16 {
 }
 
 fn check(table: Table, values: [u16], limit: u16, marker: u16?) {
-  // A value above the marker would round across it, to 0.
-  least_outlier = marker else (limit + 1)
+  // A value above the marker would round across it or onto it, to 0.
+  least_outlier = max(marker else (limit + 1), 1)
   bytes = table.pack_block(values, limit, marker)
   block = table.open_block(bytes)
   var buffer = List.filled(100_003, u16(0)), outlier_count = 0
@@ -41,6 +41,7 @@ fn main() {
     check(table, values[..most], limit, limit - 2)
   }
 
+  check(table, values[..most], 400, 0)
   _ = table.pack_block(values) catch BlockFull(_) { return }
   panic("one value too many was packed")
 }

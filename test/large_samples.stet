@@ -38,6 +38,25 @@ fn check_shrunk_sample() {
   }
 }
 
+// The fullest batch there can be is half markers, and has every value as a reading or an outlier.
+fn check_shrunk_block() {
+  var batch = histogram_of(List.filled_by(1 << 16, value => {
+    Entry { value: u16(value), count: if value < 1 << 8 { 1 << 37 } else { 1 } }
+  }))
+
+  batch.add_count(65_535, (1 << 46) - batch.total)
+  cap = Cap { max_error: 64 }
+  table = design(Histogram.of(List.filled_by(1 << 14, value => u16(value))), 8, cap: cap)
+  for limit in [u16(32), 64, 2000] {
+    rounded = table.rounded_part(batch, limit, 65_535)
+    if rounded.count(65_535) > 0 or rounded.count(0) != 1 << 37 { panic("the rounded part") }
+    mean = design(rounded, 8, cap: cap).sample_fit.mean_squared_error()
+    if table.check_drift(batch, limit: limit, marker: 65_535) != :could_be_better(mean) {
+      panic("a shrunk block, under a limit of {limit}")
+    }
+  }
+}
+
 fn check_largest_saved_table() {
   everything = List.filled_by(1 << 16, value => u16(65_535 - value))
   cap = Cap { max_error: 0, covering: Span { low: 0, high: 65_535 } }
@@ -130,5 +149,6 @@ fn main() {
   }
 
   check_shrunk_sample()
+  check_shrunk_block()
   check_largest_saved_table()
 }
