@@ -81,9 +81,9 @@ A block takes 28 bytes, or 30 with a marker, plus the smaller of its packed size
 
 **To keep the number that stands for a missing reading, name it as the block's marker,** as in `table.pack_block(values, marker: 65_535)`. It comes back exactly, whatever the limit, and no other value comes back as it. Each value that's the marker counts once as an outlier, unless the marker is one of the table's levels, as a reserved value is. Then it's the readings whose nearest level is the marker that are outliers, whether or not any value in the block is the marker.
 
-**Leave markers out of a design's sample,** as in `Histogram.of(values.filter(value => value != 9999))`. A design takes them for readings, so they can pull a level toward them, or take one for themselves.
+**A block stays in order, marker included.** So where some value is the marker, a reading that would round to the other side of it is an outlier too. With the levels 100 and 1,000, no cap and the marker 9,999, `[9998, 9999, 10000]` reads as `[1000, 9999, 10000]`, with 2 outliers. That never happens with the marker 0 or 65,535. Apart from these and those that would round to the marker, each reading comes back as it would with no marker.
 
-**A block stays in order, marker included.** So where some value is the marker, a reading that would round to the other side of it is an outlier too. With the levels 100 and 1,000, no cap and the marker 9,999, `[9998, 9999, 10000]` reads as `[1000, 9999, 10000]`, with 2 outliers. That never happens with the marker 0 or 65,535. Every other reading comes back as it would with no marker.
+**Leave markers out of a design's sample,** as in `Histogram.of(values.filter(value => value != 9999))`. A design takes them for readings, so they can pull a level toward them, or take one for themselves.
 
 `open_block` fails with the first of these that applies:
 1. `:not_a_block`, if the bytes don't begin with `CMPB`.
@@ -195,7 +195,7 @@ bench/blocks.stet was timed on one core of a slower and noisy Xeon, with AVX-512
 
 Beside a block with as many outliers and no marker, one with a marker packs up to about 15% more slowly, opens up to about 20% more slowly, and reads as quickly.
 
-If a table has unused codes, opening has to look for them, which adds about the time of a read. A short read finds its outliers by a binary search: 16 values from a random place among 100 million, with 10 million outliers, take about 1 microsecond. Packing and opening each take the checksum of the levels, which is about 9 microseconds if there are 65,536. With `as_block`, a drift check of 10,000 values takes about 15 microseconds more.
+If a table has unused codes, opening has to look for them, which adds about the time of a read. A short read finds its outliers by a binary search: 16 values from a random place among 100 million, with 10 million outliers, take about 1 microsecond. Packing and opening each take the checksum of the levels, which is about 9 microseconds if there are 65,536. Judged as a block, a drift check of 10,000 values takes about 20 microseconds more, and finding the rounded part for a comparison adds about 40. Taking the markers out of a histogram that has a count for every value adds up to about 0.2 ms.
 
 Build any of them as in `stet build bench/main.stet -o tmp/bench`.
 
