@@ -2,33 +2,28 @@
 
 ## Rules that must always hold
 1. No other division of my sample into as many consecutive ranges has less squared error under the same constraints.
-2. A value that I reserved comes back exactly.
-3. No value that my cap covers comes back further off than the cap, and I'm refused only if no table could do that.
-4. A larger input never decodes to a smaller output.
-5. Packing decoded values again gives the same codes.
-6. A table that I saved loads as the same table, with the same answers about drift, and a damaged one is refused.
-7. A table's own design sample always suits it, when I name no limit or marker.
-8. When I'm told that a new table would do better, designing one under the same constraints succeeds, and has just the error that I was told. For a block, that design is for the rounded part.
+2. A value that I reserved comes back exactly, from bare data or a block.
+3. No value that my cap covers is further than the cap from its nearest level, and my design is refused for too few bits only if no table could meet its constraints.
+4. A larger input never decodes to a smaller output, in bare data or within one block, marker included.
+5. Packing decoded values again gives the same codes. For a block with the same table, limit and marker, it gives the same bytes.
+6. A table that I saved loads as the same table, with the same answers about drift.
+7. A block that I packed always opens with its table, and any part of it reads as that part of the whole.
+8. A damaged table or block is refused.
 9. No value comes back from a block further off than its limit, whatever the data.
-10. In a block, reserved values come back exactly, a larger input never decodes to a smaller output, marker included, and packing the decoded values with the same table, limit and marker gives the same bytes.
-11. A block that I packed always opens with its table, any part of it reads as that part of the whole, and a damaged one is refused.
-12. A value comes back from a block as the marker just when it was the marker.
+10. A value comes back from a block as the marker just when it was the marker.
+11. A table's own design sample always suits it, when I name no limit or marker.
+12. When I'm told that a new table would do better, designing one under the same constraints succeeds, and has just the error that I was told. For a block, that design is for the rounded part.
 13. Adding markers to a batch never changes the answer of a drift check that names them.
 
 ## Other rules
-- Values are unsigned, and widths run from 1 to 16.
-- A cap covers the sample and a named span, and nothing else.
-- The data from `pack` is bare codes. The count is the caller's to keep, and padding is ignored.
 - Levels are whole numbers, and the least error is the least with whole levels.
 - A reserved value takes one level, whether or not it's in the sample.
 - If there are fewer values to keep than codes, each is kept exactly, and the spare codes are unused.
 - Levels that neither the sample nor the cap needs aren't spread over a span, and may be bunched at its low end.
 - The same sample and constraints always give the same table, even where several are equally good.
 - Tables are equal only if their reserved values and spans are too, whatever the order and repeats of those values. So one that was saved as version 1 never equals a new design.
-- An empty fresh sample suits any table. If a table kept its sample exactly, any error is drift.
-- The drift check holds every fresh value to the cap, even one that the cap didn't cover. That's unless the batch is judged as a block, which naming a limit or a marker does even with `as_block: false`.
+- Unpacking bare data ignores its padding.
+- A block whose width isn't from 1 to 16 has no right length, so it's damaged, and not for another table.
+- An empty batch suits any table. If a table kept its sample exactly, any error is drift.
 - `:could_be_better` prints as "a new table would cut the mean squared error to 1.50". There and in `:error_grew`, a mean has two places, or is given in full if it's below 1.
 - `:too_many_outliers` prints as "over 1% of the values are outliers: 101".
-- A reading that would round to the other side of the marker is an outlier, but only in a block where some value is the marker.
-- A block with a marker is version 2, so a version 1 block whose version is changed to 2 is damaged, and not of an unknown version.
-- A block whose width isn't from 1 to 16 has no right length, so it's damaged, and not for another table.
