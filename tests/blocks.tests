@@ -1,19 +1,21 @@
 import codec
 import compand { Histogram, design }
 import random
-import ./plain_blocks { Case, clusters, scattered }
+import ./helpers { capped_clusters, scattered, two_clusters }
+import ./plain_blocks { Case }
 
 // These bytes were made from the documented layout, by Python's struct, zlib and lzma.
 test "the format doesn't change" {
   coded = "434d5042 01 01 0a00 05000000 01000000 a209e29dd6108dbf 0e 02000000 8813 26a78db1"
   raw = "434d5042 01 01 0a00 02000000 01000000 a209e29dd6108dbf 64008813 fc18e59f"
-  expect codec.hex(clusters().pack_block([90, 990, 5000, 1010, 110])) == coded.replace(" ", "")
-  expect codec.hex(clusters().pack_block([90, 5000])) == raw.replace(" ", "")
+  expect codec.hex(capped_clusters().pack_block([90, 990, 5000, 1010, 110]))
+    == coded.replace(" ", "")
+  expect codec.hex(capped_clusters().pack_block([90, 5000])) == raw.replace(" ", "")
 }
 
 test "the limit defaults to the cap, or to 65,535" {
-  expect clusters().pack_block(scattered) == clusters(none).pack_block(scattered, 10)
-  expect clusters(none).pack_block(scattered) == clusters().pack_block(scattered, 65_535)
+  expect capped_clusters().pack_block(scattered) == two_clusters().pack_block(scattered, 10)
+  expect two_clusters().pack_block(scattered) == capped_clusters().pack_block(scattered, 65_535)
 }
 
 // The lengths cover whole and partial groups, rows and batches.
@@ -43,6 +45,6 @@ test "any number of outliers matches the plain version" {
 
 test "a few outliers take 6 bytes each, and many take no more than the values would" {
   few = List.filled_by(100_000, i => if i % 5000 == 0 { u16(5000) } else { 90 })
-  expect clusters().pack_block(few).size <= 12_652
-  expect clusters().pack_block([u16(90), 5000].repeat(50_000)).size <= 200_032
+  expect capped_clusters().pack_block(few).size <= 12_652
+  expect capped_clusters().pack_block([u16(90), 5000].repeat(50_000)).size <= 200_032
 }

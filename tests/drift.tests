@@ -1,6 +1,6 @@
-import codec
 import compand { Cap, Histogram, Span, Table, design }
 import random
+import ./helpers { capped_clusters, two_clusters, version_1_clusters }
 
 fn waits(seed: Int, mean: F64) -> Histogram {
   var rng = random.new(seed)
@@ -111,11 +111,6 @@ fn counted(counts: [(u16, Size)]) -> Histogram {
   histogram
 }
 
-// Its levels are 100 and 1,000, and its mean squared error is 100.
-fn two_clusters(reserved: [u16] = [], cap: Cap? = none) -> Table {
-  design(counted([(90, 1000), (110, 1000), (990, 1000), (1010, 1000)]), 1, reserved, cap)
-}
-
 fn low_cluster() -> Histogram { counted([(90, 500), (110, 500)]) }
 
 test "a comparison needs 1,000 values, whatever the tolerance" {
@@ -127,17 +122,13 @@ test "a comparison needs 1,000 values, whatever the tolerance" {
 test "a missed cap or an error that grew comes before a better table" {
   fresh = counted([(130, 1000)])
   expect two_clusters().check_drift(fresh) == :error_grew(900.0)
-  expect two_clusters(cap: Cap { max_error: 10 }).check_drift(fresh) == :over_cap(30)
+  expect capped_clusters().check_drift(fresh) == :over_cap(30)
 }
 
 test "the new design has the table's constraints, also after saving and loading" {
   is_saved = each(false, true)
   spanned = Cap { max_error: 10, covering: Span { low: 990, high: 1010 } }
-  tables = [
-    two_clusters([1000]),
-    two_clusters(cap: spanned),
-    two_clusters(cap: Cap { max_error: 10 }),
-  ]
+  tables = [two_clusters([1000]), two_clusters(cap: spanned), capped_clusters()]
   drifts = tables.map(table => {
     (if is_saved { Table.from_bytes(table.to_bytes()) } else { table }).check_drift(low_cluster())
   })
@@ -181,16 +172,13 @@ test "a comparison needs 30 values for each code, or for each different value" {
 }
 
 test "a version 1 table is never compared" {
-  hex = "434d504401010a0002000000ffffffffa00f000000000000801a06000000000000000000000000006400e80326b34253"
-  saved = codec.from_hex(hex) else panic("it's hex")
+  saved = version_1_clusters()
   table = Table.from_bytes(saved)
   expect table.levels() == [100, 1000] and table.to_bytes() == saved
   expect table.constraints is none
   expect table.check_drift(low_cluster()) is :suits
   expect table.check_drift(counted([(130, 1000)])) == :error_grew(900.0)
 }
-
-fn capped_clusters() -> Table { two_clusters(cap: Cap { max_error: 10 }) }
 
 test "as a block, up to 1% of the values may be outliers, however many there are" {
   scale = each(1, 1 << 32)

@@ -1,25 +1,19 @@
 import codec
-import compand { Histogram, Table, design }
+import compand { Histogram, design }
 import random
-import ./plain_blocks { Case, clusters, with_checksum }
-
-// Returns what the values come back as, and the block's number of outliers.
-fn round_trip(table: Table, values: [u16], marker: u16?) -> (List<u16>, Int) {
-  block = table.open_block(table.pack_block(values, marker: marker))
-  expect block.count == values.size and block.marker == marker
-  expect block.limit == (table.max_error else 65_535)
-  (block.read_all(), block.outlier_count)
-}
+import ./helpers { capped_clusters, round_trip, two_clusters, with_checksum }
+import ./plain_blocks { Case }
 
 test "the marker comes back exactly, and its neighbors are still rounded" {
   values: List<u16> = [90, 65_535, 1010, 65_534, 65_535, 0]
-  expect round_trip(clusters(none), values, 65_535) == ([100, 65_535, 1000, 1000, 65_535, 100], 2)
-  expect round_trip(clusters(none), values, none) == ([100, 1000, 1000, 1000, 1000, 100], 0)
+  expect round_trip(two_clusters(), values, marker: 65_535)
+    == ([100, 65_535, 1000, 1000, 65_535, 100], 2)
+  expect round_trip(two_clusters(), values) == ([100, 1000, 1000, 1000, 1000, 100], 0)
 }
 
 test "every way of reading gives the marker" {
-  bytes = clusters().pack_block([0, 1, 90, 550, 1451, 0], 450, marker: 0)
-  for table in [clusters(), clusters(none)] {
+  bytes = capped_clusters().pack_block([0, 1, 90, 550, 1451, 0], 450, marker: 0)
+  for table in [capped_clusters(), two_clusters()] {
     block = table.open_block(bytes)
     expect block.read_all() == [0, 100, 100, 100, 1451, 0] and block.outlier_count == 3
     expect block.value_at(0) == 0 and block.read_run(3, 3) == [100, 1451, 0]
@@ -30,20 +24,21 @@ test "every way of reading gives the marker" {
 }
 
 test "a marker that's beyond the limit counts once" {
-  expect round_trip(clusters(), [9999, 90, 9998], 9999) == ([9999, 100, 9998], 2)
+  expect round_trip(capped_clusters(), [9999, 90, 9998], marker: 9999) == ([9999, 100, 9998], 2)
 }
 
 test "a reading doesn't turn into a marker that the design made a level" {
   sample = List.filled_by(1000, i => u16(100 + i)) + List.filled(20, u16(9999))
   table = design(Histogram.of(sample), 4)
-  expect round_trip(table, [9999, 6000], none) == ([9999, 9999], 0)
-  expect round_trip(table, [9999, 6000], 9999) == ([9999, 6000], 1)
-  expect round_trip(table, [6000], 9999) == ([6000], 1)
+  expect round_trip(table, [9999, 6000]) == ([9999, 9999], 0)
+  expect round_trip(table, [9999, 6000], marker: 9999) == ([9999, 6000], 1)
+  expect round_trip(table, [6000], marker: 9999) == ([6000], 1)
 }
 
 test "a marker that's a level isn't an outlier, but its neighbors are" {
-  expect round_trip(clusters(), [100, 90, 110, 990], 100) == ([100, 90, 110, 1000], 2)
-  expect round_trip(clusters(none), [550, 551], 100) == ([550, 1000], 1)
+  expect round_trip(capped_clusters(), [100, 90, 110, 990], marker: 100)
+    == ([100, 90, 110, 1000], 2)
+  expect round_trip(two_clusters(), [550, 551], marker: 100) == ([550, 1000], 1)
 }
 
 test "a reading turns into a reserved marker only in bare data" {
@@ -52,13 +47,13 @@ test "a reading turns into a reserved marker only in bare data" {
   values = low + List.filled(89_980, u16(990))
   expect table.unpack(table.pack([55]), 1) == [0]
   expect table.pack_block(values, marker: 0).size == 12_650
-  expect round_trip(table, values, 0) == (low + List.filled(89_980, u16(1000)), 20)
+  expect round_trip(table, values, marker: 0) == (low + List.filled(89_980, u16(1000)), 20)
 }
 
 // This was packed from [100, 90, 110].
 test "a stored block whose readings were rounded to its marker reads as it did" {
   hex = "434d504202010a000300000000000000a209e29dd6108dbf640000ec4009ae"
-  (table, stored) = (clusters(), try codec.from_hex(hex))
+  (table, stored) = (capped_clusters(), try codec.from_hex(hex))
   block = table.open_block(stored)
   expect block.marker == 100 and block.outlier_count == 0 and block.read_all() == [100, 100, 100]
 }
@@ -79,30 +74,30 @@ test "such a stored block reads as it did at every width, with either kind of bo
 }
 
 test "a block tells of a marker that it doesn't hold" {
-  expect round_trip(clusters(none), [90, 1010], 0) == ([100, 1000], 0)
-  expect round_trip(clusters(none), [], 0) == ([], 0)
-  expect clusters(none).pack_block([], marker: 0).size <= 32
+  expect round_trip(two_clusters(), [90, 1010], marker: 0) == ([100, 1000], 0)
+  expect round_trip(two_clusters(), [], marker: 0) == ([], 0)
+  expect two_clusters().pack_block([], marker: 0).size <= 32
 }
 
 test "a reading isn't rounded across a marker that the block holds" {
-  table = clusters(none)
-  expect round_trip(table, [9998, 9999, 10_000], 9999) == ([1000, 9999, 10_000], 2)
-  expect round_trip(table, [550, 551, 600, 601], 600) == ([100, 551, 600, 1000], 2)
-  expect round_trip(table, [9998, 10_000], 9999) == ([1000, 1000], 0)
+  table = two_clusters()
+  expect round_trip(table, [9998, 9999, 10_000], marker: 9999) == ([1000, 9999, 10_000], 2)
+  expect round_trip(table, [550, 551, 600, 601], marker: 600) == ([100, 551, 600, 1000], 2)
+  expect round_trip(table, [9998, 10_000], marker: 9999) == ([1000, 1000], 0)
 }
 
 test "a few markers take 6 bytes each, and many take no more than the values would" {
-  table = clusters(none)
+  table = two_clusters()
   few = List.filled_by(100_000, i => if i % 5000 == 0 { u16(65_535) } else { 90 })
   many = [u16(90), 65_535].repeat(50_000)
   expect table.pack_block(few, marker: 65_535).size <= 12_652
   expect table.pack_block(many, marker: 65_535).size <= 200_032
-  expect round_trip(table, many, 65_535) == ([u16(100), 65_535].repeat(50_000), 50_000)
+  expect round_trip(table, many, marker: 65_535) == ([u16(100), 65_535].repeat(50_000), 50_000)
 }
 
 test "a block with no marker has the bytes that it had before there were markers" {
   hex = "434d504201010a000500000001000000a209e29dd6108dbf1c04000000ffffbe88575e"
-  (table, stored) = (clusters(), try codec.from_hex(hex))
+  (table, stored) = (capped_clusters(), try codec.from_hex(hex))
   expect table.pack_block([90, 110, 990, 1010, 65_535]) == stored
   block = table.open_block(stored)
   expect block.marker is none and block.read_all() == [100, 100, 1000, 1000, 65_535]
@@ -112,7 +107,7 @@ test "a block with no marker has the bytes that it had before there were markers
 test "the format with a marker doesn't change" {
   coded = "434d5042 02 01 ffff 05000000 01000000 a209e29dd6108dbf 0f27 0e 02000000 0f27 fd910f2f"
   raw = "434d5042 02 01 ffff 02000000 01000000 a209e29dd6108dbf 0f27 64000f27 691f50d0"
-  table = clusters(none)
+  table = two_clusters()
   expect codec.hex(table.pack_block([90, 990, 9999, 1010, 110], marker: 9999))
     == coded.replace(" ", "")
   expect codec.hex(table.pack_block([90, 9999], marker: 9999)) == raw.replace(" ", "")

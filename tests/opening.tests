@@ -1,11 +1,7 @@
 import compand { Histogram, Table, design }
 import random
-import ./plain_blocks { Case, clusters, scattered, with_checksum }
-
-// Overwrites some of a block, and mends its checksum.
-fn forged(block: [u8], offset: Size, patch: [u8]) -> List<u8> {
-  with_checksum(block[..offset] + patch + block[offset + patch.size..block.size - 4])
-}
+import ./helpers { capped_clusters, forged, scattered, two_clusters, with_checksum }
+import ./plain_blocks { Case }
 
 fn other_levels() -> Table { design(Histogram.of([100, 1001]), 1) }
 fn other_width() -> Table { design(Histogram.of([100, 1000]), 2) }
@@ -28,15 +24,15 @@ test "a block opens with its count, limit, marker and number of outliers" {
 }
 
 test "a table with other levels or another width is the wrong one" {
-  bytes = clusters().pack_block(each(scattered, []), each(limits), each(markers))
+  bytes = capped_clusters().pack_block(each(scattered, []), each(limits), each(markers))
   expect other_levels().open_block(bytes) fails :wrong_table
   expect other_width().open_block(bytes) fails :wrong_table
   expect design(Histogram.of([100]), 1).open_block(bytes) fails :wrong_table
 }
 
 test "a block of the wrong length is damaged, whatever the table or the checksum" {
-  bytes = clusters().pack_block(scattered, each(limits), each(markers))
-  for table in [clusters(), other_levels(), other_width()] {
+  bytes = capped_clusters().pack_block(scattered, each(limits), each(markers))
+  for table in [capped_clusters(), other_levels(), other_width()] {
     expect table.open_block(bytes + [0]) fails :damaged
     expect table.open_block(with_checksum(bytes)) fails :damaged
     for size in 0..4 { expect table.open_block(bytes[..size]) fails :not_a_block }
@@ -49,12 +45,12 @@ test "a block of the wrong length is damaged, whatever the table or the checksum
 
 test "a block with any one byte changed is refused, for the first reason that applies" {
   bytes = each(
-    clusters().pack_block(scattered, limits[0]),
-    clusters().pack_block(scattered, limits[1]),
-    clusters().pack_block([0, 1, 90, 550, 1451, 0], 450, marker: 0),
-    clusters().pack_block(scattered, 450, marker: 0),
+    capped_clusters().pack_block(scattered, limits[0]),
+    capped_clusters().pack_block(scattered, limits[1]),
+    capped_clusters().pack_block([0, 1, 90, 550, 1451, 0], 450, marker: 0),
+    capped_clusters().pack_block(scattered, 450, marker: 0),
   )
-  for table in [clusters(), other_levels()] {
+  for table in [capped_clusters(), other_levels()] {
     for at in 0..bytes.size {
       for change in 1..256 {
         var changed = copy bytes
@@ -72,8 +68,8 @@ test "a block with any one byte changed is refused, for the first reason that ap
 }
 
 test "a table isn't a block, and a block isn't a table" {
-  expect clusters().open_block(clusters().to_bytes()) fails :not_a_block
-  expect Table.from_bytes(clusters().pack_block(scattered)) fails :not_a_table
+  expect capped_clusters().open_block(capped_clusters().to_bytes()) fails :not_a_block
+  expect Table.from_bytes(capped_clusters().pack_block(scattered)) fails :not_a_table
 }
 
 test "what packing wouldn't write is damaged, unless the table is wrong too" {
@@ -97,12 +93,12 @@ test "what packing wouldn't write is damaged, unless the table is wrong too" {
   ]
   for bytes in forgeries {
     expect table.open_block(bytes) fails :damaged
-    expect clusters().open_block(bytes) fails :wrong_table
+    expect capped_clusters().open_block(bytes) fails :wrong_table
   }
 }
 
 test "a marker that doesn't account for the outliers is damage" {
-  table = clusters(none)
+  table = two_clusters()
   filler = List.filled(each(0, 20), u16(90))
   marked = table.pack_block([u16(9999), 10_000] + filler, marker: 9999)
   for marker in [u16(0), 100, 9998, 10_000] {
@@ -115,7 +111,7 @@ test "a marker that doesn't account for the outliers is damage" {
 }
 
 test "a width or a count that doesn't give the length is damage" {
-  bytes = clusters().pack_block(scattered, each(limits), each(markers))
+  bytes = capped_clusters().pack_block(scattered, each(limits), each(markers))
   expect other_levels().open_block(forged(bytes, 5, [each(0, 17, 255)])) fails :damaged
   expect other_levels().open_block(forged(bytes, 8, [0xff, 0xff, 0xff, 0xff])) fails :damaged
 }

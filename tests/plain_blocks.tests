@@ -1,14 +1,8 @@
 // A slow and obvious version of blocks, written from README.md's words, and some data to try.
-import compand { Bits, Cap, Histogram, Table, design }
+import compand { Bits, Histogram, Table, design }
 import crc
 import random
-
-// Its levels are 100 and 1,000.
-pub fn clusters(cap: Cap? = Cap { max_error: 10 }) -> Table {
-  design(Histogram.of([u16(90), 110, 990, 1010].repeat(1000)), 1, cap: cap)
-}
-
-pub const scattered: List<u16> = [90, 110, 111, 89, 550, 989, 990, 1010, 1011, 0, 65_535]
+import ./helpers { with_checksum }
 
 pub data Case { table: Table, limit: u16, values: List<u16>, marker: u16? = none }
 
@@ -67,11 +61,6 @@ pub fn Case.decoded(self) -> List<u16> {
   var decoded = @values.map(value => @table.round(value))
   for index in @outlier_indexes() { decoded[index] = @values[index] }
   decoded
-}
-
-pub fn with_checksum(take bytes: List<u8>) -> List<u8> {
-  bytes.put_le32(crc.crc32(0, bytes))
-  bytes
 }
 
 pub fn Case.plain_block(self) -> List<u8> {

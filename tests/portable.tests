@@ -1,6 +1,5 @@
-import codec
 import compand { Bits, Cap, Histogram, Span, Table, design }
-import crc
+import ./helpers { as_version_1, bytes_of, forged }
 
 fn example() -> Table {
   design(Histogram.of([0, 1, 2, 2, 100, 104]), 1, cap: Cap { max_error: 300 })
@@ -9,25 +8,6 @@ fn example() -> Table {
 fn constrained_example() -> Table {
   cap = Cap { max_error: 300, covering: Span { low: 3, high: 260 } }
   design(Histogram.of([0, 1, 2, 2, 100, 104]), 1, [100, 0], cap)
-}
-
-fn bytes_of(fields: [Str]) -> List<u8> { codec.from_hex(fields.join("")) else panic("it's hex") }
-
-fn with_checksum(take bytes: List<u8>) -> List<u8> {
-  bytes.put_le32(crc.crc32(0, bytes))
-  bytes
-}
-
-// Overwrites some of a saved table, and mends its checksum.
-fn forged(saved: [u8], offset: Size, patch: [u8]) -> List<u8> {
-  with_checksum(saved[..offset] + patch + saved[offset + patch.size..saved.size - 4])
-}
-
-// Version 1 ends at the levels.
-fn as_version_1(table: Table) -> List<u8> {
-  var bytes = copy table.to_bytes()[..40 + 2 * table.levels().size]
-  bytes[4] = 1
-  with_checksum(bytes)
 }
 
 // These bytes were made from the documented layout, by Python's struct and zlib.

@@ -1,49 +1,43 @@
-import codec
 import compand { Bits, Histogram, OutOfRange, Table, design }
 import random
-import ./plain_blocks { Case, clusters, scattered, with_checksum }
+import ./helpers {
+  capped_clusters, round_trip, scattered, two_clusters, version_1_clusters, with_checksum,
+}
+import ./plain_blocks { Case }
 
 const within_ten: List<u16> = [100, 100, 111, 89, 550, 989, 1000, 1000, 1011, 0, 65_535]
 
-// Returns what the values come back as, the block's limit and its number of outliers.
-fn round_trip(table: Table, values: [u16], limit: u16? = none) -> (List<u16>, u16, Int) {
-  block = table.open_block(table.pack_block(values, limit))
-  expect block.count == values.size
-  (block.read_all(), block.limit, block.outlier_count)
-}
-
 test "outliers come back exactly, and the rest are rounded" {
-  expect round_trip(clusters(), scattered) == (within_ten, 10, 7)
-  expect clusters().pack_block(within_ten) == clusters().pack_block(scattered)
-  expect round_trip(clusters(), []) == ([], 10, 0)
+  expect round_trip(capped_clusters(), scattered) == (within_ten, 7)
+  expect capped_clusters().pack_block(within_ten) == capped_clusters().pack_block(scattered)
+  expect round_trip(capped_clusters(), []) == ([], 0)
 }
 
 test "a value just at the limit isn't an outlier" {
   var expected: List<u16> = [100, 100, 100, 100, 100, 1000, 1000, 1000, 1000, 100, 1000]
-  expect round_trip(clusters(none), scattered) == (expected, 65_535, 0)
+  expect round_trip(two_clusters(), scattered) == (expected, 0)
   expected[10] = 65_535
-  expect round_trip(clusters(), scattered, 450) == (expected, 450, 1)
+  expect round_trip(capped_clusters(), scattered, 450) == (expected, 1)
   expected[4] = 550
-  expect round_trip(clusters(), scattered, 449) == (expected, 449, 2)
-  expect round_trip(clusters(), scattered, 0) == (scattered, 0, 11)
+  expect round_trip(capped_clusters(), scattered, 449) == (expected, 2)
+  expect round_trip(capped_clusters(), scattered, 0) == (scattered, 11)
 }
 
 test "among many outliers, a value is still rounded" {
-  expect round_trip(clusters(), [u16(90), 5000].repeat(50_000))
-    == ([u16(100), 5000].repeat(50_000), 10, 50_000)
+  expect round_trip(capped_clusters(), [u16(90), 5000].repeat(50_000))
+    == ([u16(100), 5000].repeat(50_000), 50_000)
 }
 
 test "any table with the same width and levels reads a block" {
-  hex = "434d504401010a0002000000ffffffffa00f000000000000801a06000000000000000000000000006400e80326b34253"
-  bytes = clusters().pack_block(scattered)
-  for table in [Table.from_bytes(try codec.from_hex(hex)), clusters(none)] {
+  bytes = capped_clusters().pack_block(scattered)
+  for table in [Table.from_bytes(version_1_clusters()), two_clusters()] {
     block = table.open_block(bytes)
     expect block.read_all() == within_ten and block.limit == 10
   }
 }
 
 test "a read is refused just if it goes outside the block" {
-  table = clusters()
+  table = capped_clusters()
   block = table.open_block(table.pack_block(scattered))
   expect block.value_at(4) == 550
   expect block.read_run(5, 3) == [989, 1000, 1000] and block.read_run(11, 0).is_empty()
