@@ -2,7 +2,7 @@ import codec
 import compand { Histogram, design }
 import random
 import ./helpers { capped_clusters, scattered, two_clusters }
-import ./plain_blocks { Case }
+import ./plain_blocks { BlockCase }
 
 // These bytes were made from the documented layout, by Python's struct, zlib and lzma.
 test "the format doesn't change" {
@@ -23,7 +23,7 @@ test "every width and length matches the plain version" {
   (bits, is_marked) = (each(1..=16), each(false, true))
   var rng = random.new(bits)
   for count in [0, 1, 2, 7, 8, 9, 33, 63, 64, 65, 200, 1023, 1024, 1025, 2048 + 96 + 7].repeat(2) {
-    case = Case.draw(edit rng, bits, count, is_marked)
+    case = BlockCase.draw(edit rng, bits, count, is_marked)
     bytes = case.table.pack_block(case.values, case.limit, case.marker)
     expect bytes == case.plain_block()
     expect bytes.size
@@ -37,9 +37,9 @@ test "any number of outliers matches the plain version" {
   table = design(Histogram.of([100]), 8)
   for outlier_count in 0..=60 {
     values = List.filled(60 - outlier_count, u16(90)) + List.filled(outlier_count, u16(5000))
-    expect table.pack_block(values, 10) == Case { table, limit: 10, values }.plain_block()
+    expect table.pack_block(values, 10) == BlockCase { table, limit: 10, values }.plain_block()
     expect table.pack_block(values, marker: 5000)
-      == Case { table, limit: 65_535, values, marker: 5000 }.plain_block()
+      == BlockCase { table, limit: 65_535, values, marker: 5000 }.plain_block()
   }
 }
 

@@ -2,7 +2,7 @@ import codec
 import compand { Histogram, design }
 import random
 import ./helpers { capped_clusters, round_trip, two_clusters, with_checksum }
-import ./plain_blocks { Case }
+import ./plain_blocks { BlockCase }
 
 test "the marker comes back exactly, and its neighbors are still rounded" {
   values: List<u16> = [90, 65_535, 1010, 65_534, 65_535, 0]
@@ -63,7 +63,7 @@ test "such a stored block reads as it did at every width, with either kind of bo
   bits = each(1..=16)
   var rng = random.new(bits)
   for count in [1, 9, 200, 1025].repeat(2) {
-    case = Case.draw(edit rng, bits, count, is_marked: false)
+    case = BlockCase.draw(edit rng, bits, count, is_marked: false)
     (plain, marker) = (case.plain_block(), case.table.round(case.values[0]))
     stored =
       with_checksum(plain[..4] + [2] + plain[5..24] + marker.le_bytes() + plain[24..plain.size - 4])

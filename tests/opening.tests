@@ -1,7 +1,7 @@
 import compand { Histogram, Table, design }
 import random
 import ./helpers { capped_clusters, forged, scattered, two_clusters, with_checksum }
-import ./plain_blocks { Case }
+import ./plain_blocks { BlockCase }
 
 fn other_levels() -> Table { design(Histogram.of([100, 1001]), 1) }
 fn other_width() -> Table { design(Histogram.of([100, 1000]), 2) }
@@ -15,7 +15,7 @@ test "a block opens with its count, limit, marker and number of outliers" {
   (bits, is_marked) = (each(1..=16), each(false, true))
   var rng = random.new(bits)
   for count in [0, 1, 9, 64, 200, 1024, 2151] {
-    case = Case.draw(edit rng, bits, count, is_marked)
+    case = BlockCase.draw(edit rng, bits, count, is_marked)
     bytes = case.table.pack_block(case.values, case.limit, case.marker)
     block = case.table.open_block(bytes)
     expect block.count == count and block.limit == case.limit and block.marker == case.marker

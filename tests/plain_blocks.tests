@@ -4,10 +4,10 @@ import crc
 import random
 import ./helpers { with_checksum }
 
-pub data Case { table: Table, limit: u16, values: List<u16>, marker: u16? = none }
+pub data BlockCase { table: Table, limit: u16, values: List<u16>, marker: u16? = none }
 
 // The table often has unused codes, and any share of the values may be far from its levels.
-fn Case.draw_unmarked(edit rng: random.Rng, bits: Bits, count: Size) -> Case {
+fn BlockCase.draw_unmarked(edit rng: random.Rng, bits: Bits, count: Size) -> BlockCase {
   sample = List.filled_by(rng.between(1, min(2 << bits, 600)), _ => u16.wrap(rng.next()))
   table = design(Histogram.of(sample), bits)
   limit = [0, 1, rng.below(50), rng.below(1 << rng.below(16)), 65_535][rng.below(5)]
@@ -23,24 +23,24 @@ fn Case.draw_unmarked(edit rng: random.Rng, bits: Bits, count: Size) -> Case {
     u16((if rng.chance(0.5) { level + error } else { level - error }).clamp(0, 65_535))
   })
 
-  Case { table, limit: u16(limit), values }
+  BlockCase { table, limit: u16(limit), values }
 }
 
 // The marker may be at either end, a level or among the readings, and any share of the values.
-pub fn Case.draw(edit rng: random.Rng, bits: Bits, count: Size, is_marked: Bool) -> Case {
-  case = Case.draw_unmarked(edit rng, bits, count)
+pub fn BlockCase.draw(edit rng: random.Rng, bits: Bits, count: Size, is_marked: Bool) -> BlockCase {
+  case = BlockCase.draw_unmarked(edit rng, bits, count)
   if not is_marked { return case }
   reading = rng.choice(case.values) else 9999
   marker = [0, 65_535, case.table.round(reading), reading, reading ^ 1][rng.below(5)]
   share = [0.0, 0.01, 0.1, 0.6][rng.below(4)]
-  Case {
+  BlockCase {
     ..case,
     marker,
     values: case.values.map(value => if rng.chance(share) { marker } else { value }),
   }
 }
 
-fn Case.outlier_indexes(self) -> List<Int> {
+fn BlockCase.outlier_indexes(self) -> List<Int> {
   held = @values.first_where(value => value == @marker)
   var indexes = List<Int>()
   for index, value in @values {
@@ -55,15 +55,15 @@ fn Case.outlier_indexes(self) -> List<Int> {
   indexes
 }
 
-pub fn Case.outlier_count(self) -> Int { @outlier_indexes().size }
+pub fn BlockCase.outlier_count(self) -> Int { @outlier_indexes().size }
 
-pub fn Case.decoded(self) -> List<u16> {
+pub fn BlockCase.decoded(self) -> List<u16> {
   var decoded = @values.map(value => @table.round(value))
   for index in @outlier_indexes() { decoded[index] = @values[index] }
   decoded
 }
 
-pub fn Case.plain_block(self) -> List<u8> {
+pub fn BlockCase.plain_block(self) -> List<u8> {
   var levels = List<u8>(), coded = @table.pack(@values), raw = List<u8>()
   for level in @table.levels() { levels.put_le16(level) }
   for value in @decoded() { raw.put_le16(value) }

@@ -3,7 +3,7 @@ import random
 import ./helpers {
   capped_clusters, round_trip, scattered, two_clusters, version_1_clusters, with_checksum,
 }
-import ./plain_blocks { Case }
+import ./plain_blocks { BlockCase }
 
 const within_ten: List<u16> = [100, 100, 111, 89, 550, 989, 1000, 1000, 1011, 0, 65_535]
 
@@ -62,7 +62,7 @@ test "any part of a block reads as the plain version says" {
   (bits, is_marked) = (each(1..=16), each(false, true))
   var rng = random.new(bits)
   for count in [1, 9, 40, 64, 200, 1025, 2151].repeat(2) {
-    case = Case.draw(edit rng, bits, count, is_marked)
+    case = BlockCase.draw(edit rng, bits, count, is_marked)
     block = case.table.open_block(case.plain_block())
     expected = case.decoded()
     expect block.read_all() == expected
@@ -100,7 +100,7 @@ test "a forgery that opens is just what its values pack as" {
   (bits, is_marked) = (each(1, 3, 8, 13, 16), each(false, true))
   var rng = random.new(bits), opened = 0
   for _ in 0..6 {
-    case = Case.draw(edit rng, bits, rng.between(1, 30), is_marked)
+    case = BlockCase.draw(edit rng, bits, rng.between(1, 30), is_marked)
     saved = case.plain_block()
     for bit in 0..8 * (saved.size - 4) {
       var changed = copy saved[..saved.size - 4]

@@ -1,8 +1,9 @@
-// Checks the drift check against the rule's own words, on data that has shrunk by any amount.
+// A slow and obvious version of the whole drift check, written from README.md's words, and tests
+// that compare the two on data that has shrunk by any amount.
 import compand { Bits, Cap, Drift, Histogram, Span, Table, design }
 import random
 
-data Case {
+data DriftCase {
   sample: List<u16>,
   bits: Bits,
   reserved: List<u16>,
@@ -12,7 +13,7 @@ data Case {
 }
 
 // The cap is loose enough for any sample, and the batch's size is often at one of the limits.
-fn Case.draw(edit rng: random.Rng) -> Case {
+fn DriftCase.draw(edit rng: random.Rng) -> DriftCase {
   bits = rng.between(1, 8)
   width = 1 << rng.between(bits + 1, 16)
   sample = List.filled_by(32 << bits, _ => u16(rng.below(width)))
@@ -31,10 +32,10 @@ fn Case.draw(edit rng: random.Rng) -> Case {
   limit = [1000, 30 << bits, 30 * Set.of(values).size, rng.below(40_000)][rng.below(4)]
   fresh = List.filled_by(max(limit - rng.below(2), 0), i => values[i % values.size])
   tolerance_percent = [0, 100, u32.max_value()][rng.below(3)]
-  Case { sample, bits, reserved: reserved + reserved, cap, fresh, tolerance_percent }
+  DriftCase { sample, bits, reserved: reserved + reserved, cap, fresh, tolerance_percent }
 }
 
-fn Case.table_for(self, values: [u16]) -> Table {
+fn DriftCase.table_for(self, values: [u16]) -> Table {
   design(Histogram.of(values), @bits, @reserved, @cap)
 }
 
@@ -46,14 +47,14 @@ fn squared_error(table: Table, values: [u16]) -> i128 {
   errors(table, values).sum(error => error * error)
 }
 
-fn Case.has_worsened(self, table: Table) -> Bool {
+fn DriftCase.has_worsened(self, table: Table) -> Bool {
   (@cap is some(cap) and errors(table, @fresh).any(error => error > cap.max_error))
     or 100 * squared_error(table, @fresh) * @sample.size
       > (100 + i128(@tolerance_percent)) * squared_error(table, @sample) * @fresh.size
 }
 
 // Returns the new design's mean squared error, if the rule says to report it.
-fn Case.better_mean(self, table: Table) -> F64? {
+fn DriftCase.better_mean(self, table: Table) -> F64? {
   size = @fresh.size
   if @has_worsened(table) or size < 1000 { return none }
   if size < 30 << @bits and size < 30 * Set.of(@fresh).size { return none }
@@ -64,7 +65,7 @@ fn Case.better_mean(self, table: Table) -> F64? {
 test "data suits just when it hasn't got worse, and no new design is far better" {
   var rng = random.new(each(0..4)), suited = 0, bettered = 0
   for _ in 0..100 {
-    case = Case.draw(edit rng)
+    case = DriftCase.draw(edit rng)
     table = case.table_for(case.sample)
     (fresh, tolerance) = (Histogram.of(case.fresh), case.tolerance_percent)
     drift = table.check_drift(fresh, tolerance)
@@ -82,13 +83,13 @@ test "data suits just when it hasn't got worse, and no new design is far better"
   expect suited >= 10 and bettered >= 10
 }
 
-fn Case.draw_wild(edit rng: random.Rng) -> Case {
-  var case = Case.draw(edit rng)
+fn DriftCase.draw_wild(edit rng: random.Rng) -> DriftCase {
+  var case = DriftCase.draw(edit rng)
   for i in 0..rng.below(case.fresh.size / 60 + 1) { case.fresh[i] = u16.wrap(rng.next()) }
   case
 }
 
-fn Case.drift_as_block(self, table: Table, named_limit: u16? = none) -> Drift {
+fn DriftCase.drift_as_block(self, table: Table, named_limit: u16? = none) -> Drift {
   (size, limit) = (@fresh.size, named_limit else @cap?.max_error else 65_535)
   rounded = @fresh.filter(value => (Int(table.round(value)) - value).abs() <= limit)
   if 100 * (size - rounded.size) > size { return :too_many_outliers(size - rounded.size) }
@@ -111,7 +112,7 @@ fn Case.drift_as_block(self, table: Table, named_limit: u16? = none) -> Drift {
 test "as a block, data with a few wild values gets the answer that the rules give" {
   var rng = random.new(each(0..4)), answers = List<Drift>()
   for _ in 0..100 {
-    case = Case.draw_wild(edit rng)
+    case = DriftCase.draw_wild(edit rng)
     table = case.table_for(case.sample)
     tolerance = case.tolerance_percent
     drift = table.check_drift(Histogram.of(case.fresh), tolerance, as_block: true)
@@ -127,11 +128,11 @@ test "as a block, data with a few wild values gets the answer that the rules giv
 test "however many markers a batch has, it gets the answer that its readings would" {
   var rng = random.new(each(4..8)), answers = List<Drift>()
   for _ in 0..100 {
-    case = Case.draw_wild(edit rng)
+    case = DriftCase.draw_wild(edit rng)
     table = case.table_for(case.sample)
     reading = rng.choice(case.fresh) else 9999
     marker = [0, 65_535, table.round(reading), reading, reading ^ 1][rng.below(5)]
-    readings = Case { ..case, fresh: case.fresh.filter(value => value != marker) }
+    readings = DriftCase { ..case, fresh: case.fresh.filter(value => value != marker) }
     expected = readings.drift_as_block(table)
     var fresh = Histogram.of(case.fresh)
     expect table.check_drift(fresh, case.tolerance_percent, marker: marker) == expected
@@ -147,7 +148,7 @@ test "however many markers a batch has, it gets the answer that its readings wou
 test "under any limit, the check follows the rules, and agrees with the block that's packed" {
   var rng = random.new(each(8..12)), answers = List<Drift>()
   for _ in 0..100 {
-    case = Case.draw_wild(edit rng)
+    case = DriftCase.draw_wild(edit rng)
     table = case.table_for(case.sample)
     error = rng.choice(errors(table, case.fresh)) else 0
     limit = u16([0, error, min(4 * error, 65_535), rng.below(65_536), 65_535][rng.below(5)])
@@ -155,7 +156,9 @@ test "under any limit, the check follows the rules, and agrees with the block th
     drift = table.check_drift(fresh, tolerance, limit: limit)
     expect drift == case.drift_as_block(table, limit)
     expect table.check_drift(Histogram.of(case.fresh + [7]), tolerance, limit: limit, marker: 7)
-      == Case { ..case, fresh: case.fresh.filter(value => value != 7) }.drift_as_block(table, limit)
+      == DriftCase { ..case, fresh: case.fresh.filter(value => value != 7) }.drift_as_block(
+        table, limit,
+      )
 
     outlier_count = table.open_block(table.pack_block(case.fresh, limit)).outlier_count
     expect (drift == :too_many_outliers(outlier_count)) == (100 * outlier_count > fresh.total)
