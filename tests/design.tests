@@ -1,4 +1,5 @@
-import compand { Cap, Fit, Histogram, Span, design }
+import compand { Cap, Fit, Histogram, Span, design, from_signed, to_signed }
+import ./helpers { two_clusters }
 
 test "a table worked by hand" {
   sample = Histogram.of([0, 1, 2, 2, 100, 104])
@@ -31,6 +32,17 @@ test "a sample with few values is kept exactly, and leaves codes unused" {
 
 test "an empty sample is refused" {
   expect design(Histogram.new(), 4, reserved: [0]) fails :empty_sample
+}
+
+test "a refusal says how many levels are needed" {
+  expect two_clusters(cap: Cap { max_error: 9 }) fails problem
+    and "{problem}" == "too few bits: the reserved values and the cap need 4 levels"
+}
+
+test "for signed data, a reserved value has to be converted too" {
+  sample = Histogram.of([i16(-100), 1, 102, 102].map(from_signed))
+  expect design(sample, 1, reserved: [from_signed(0)]).levels().map(to_signed) == [0, 102]
+  expect design(sample, 1, reserved: [0]).levels().map(to_signed) == [-32_768, 26]
 }
 
 // A world of twelve values is small enough to try every possible table in.

@@ -1,6 +1,6 @@
 import compand { Cap, Histogram, Span, Table, design }
 import random
-import ./helpers { capped_clusters, two_clusters, version_1_clusters }
+import ./helpers { as_version_1, capped_clusters, many_clusters, two_clusters, version_1_clusters }
 
 fn waits(seed: Int, mean: F64) -> Histogram {
   var rng = random.new(seed)
@@ -150,6 +150,12 @@ test "the error has to be more than 16 times the new design's" {
   expect table.check_drift(heavy) is :could_be_better(_)
 }
 
+test "at 1 bit, data that all comes back as one number can suit" {
+  table = two_clusters()
+  expect table.round(90) == 100 and table.round(110) == 100
+  expect table.check_drift(evenly(90, 110, 10_000)) is :suits
+}
+
 test "a mean squared error of 1 isn't worth cutting" {
   var fresh = counted([(99, 500), (101, 500)])
   expect two_clusters().check_drift(fresh) is :suits
@@ -160,8 +166,7 @@ test "a mean squared error of 1 isn't worth cutting" {
 }
 
 test "a comparison needs 30 values for each code, or for each different value" {
-  table =
-    design(Histogram.of(List.filled_by(128, i => u16(1000 * (i / 2) + 50 + 100 * (i % 2)))), 6)
+  table = many_clusters()
   forty = List.filled_by(40, i => u16(80 + i)).repeat(30)
   expect table.check_drift(Histogram.of(forty)) == :could_be_better(0.0)
   expect table.check_drift(Histogram.of(forty[1..])) is :suits
@@ -178,6 +183,16 @@ test "a version 1 table is never compared" {
   expect table.constraints is none
   expect table.check_drift(low_cluster()) is :suits
   expect table.check_drift(counted([(130, 1000)])) == :error_grew(900.0)
+}
+
+test "a version 1 table goes by its cap, though it doesn't know its constraints" {
+  table = Table.from_bytes(as_version_1(capped_clusters()))
+  expect table.max_error == 10 and table.constraints is none
+  fresh = counted([(90, 500), (110, 500), (111, 1)])
+  expect table.check_drift(fresh) == :over_cap(11)
+  expect table.rounded_part(fresh) == low_cluster()
+  expect table.check_drift(fresh, marker: 0) is :suits
+  expect capped_clusters().check_drift(fresh, marker: 0) == :could_be_better(0.0)
 }
 
 test "as a block, up to 1% of the values may be outliers, however many there are" {
@@ -275,6 +290,20 @@ test "markers don't make a batch large enough to compare" {
   expect two_clusters().check_drift(fresh, marker: marker) is :suits
   fresh.add([90])
   expect two_clusters().check_drift(fresh, marker: marker) == :could_be_better(0.0)
+}
+
+test "an outlier counts among a batch's different values, and a marker doesn't" {
+  table = many_clusters()
+  var fresh = evenly(80, 119, 30)
+  fresh.add([65_535])
+  expect table.check_drift(fresh, limit: 50, marker: 65_535) == :could_be_better(0.0)
+  expect table.check_drift(fresh, limit: 50) is :suits
+
+  // The 41 different values need 1,230 in all.
+  fresh.add_count(80, 28)
+  expect table.check_drift(fresh, limit: 50) is :suits
+  fresh.add([80])
+  expect table.check_drift(fresh, limit: 50) == :could_be_better(0.0)
 }
 
 test "a reading that a block would keep apart from its marker isn't an outlier to the check" {

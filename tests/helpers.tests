@@ -3,9 +3,11 @@ import codec
 import compand { Cap, Histogram, Table, design }
 import crc
 
+pub fn cluster_sample() -> List<u16> { [u16(90), 110, 990, 1010].repeat(1000) }
+
 // Its levels are 100 and 1,000, and its mean squared error is 100.
 pub fn two_clusters(reserved: [u16] = [], cap: Cap? = none) -> Table {
-  design(Histogram.of([u16(90), 110, 990, 1010].repeat(1000)), 1, reserved, cap)
+  design(Histogram.of(cluster_sample()), 1, reserved, cap)
 }
 
 // It has the same levels, and the tightest cap that they meet.
@@ -19,7 +21,12 @@ pub fn version_1_clusters() -> List<u8> {
   ])
 }
 
-// Seven of these are more than 10 from the clusters' levels.
+// It has 6 bits, and its levels are 100, 1,100 and so on to 63,100. Each value was 50 from one.
+pub fn many_clusters() -> Table {
+  design(Histogram.of(List.filled_by(128, i => u16(1000 * (i / 2) + 50 + 100 * (i % 2)))), 6)
+}
+
+// Seven of these are more than 10 from both 100 and 1,000.
 pub const scattered: List<u16> = [90, 110, 111, 89, 550, 989, 990, 1010, 1011, 0, 65_535]
 
 pub fn bytes_of(fields: [Str]) -> List<u8> {

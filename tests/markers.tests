@@ -1,7 +1,7 @@
 import codec
 import compand { Histogram, design }
 import random
-import ./helpers { capped_clusters, round_trip, two_clusters, with_checksum }
+import ./helpers { capped_clusters, cluster_sample, round_trip, two_clusters, with_checksum }
 import ./plain_blocks { BlockCase }
 
 test "the marker comes back exactly, and its neighbors are still rounded" {
@@ -93,6 +93,25 @@ test "a few markers take 6 bytes each, and many take no more than the values wou
   expect table.pack_block(few, marker: 65_535).size <= 12_652
   expect table.pack_block(many, marker: 65_535).size <= 200_032
   expect round_trip(table, many, marker: 65_535) == ([u16(100), 65_535].repeat(50_000), 50_000)
+}
+
+test "one marker among the readings can make a block as large as its values" {
+  table = two_clusters()
+  var values = List.filled(100_000, u16(10_000))
+  expect table.pack_block(values, marker: 9999).size == 12_530
+  expect round_trip(table, values, marker: 9999) == (List.filled(100_000, u16(1000)), 0)
+
+  values[0] = 9999
+  expect table.pack_block(values, marker: 9999).size == 200_030
+  expect round_trip(table, values, marker: 9999) == (values, 100_000)
+}
+
+test "a marker on a busy level can make a block as large as its values, while they suit" {
+  (table, values) = (two_clusters(), cluster_sample())
+  expect table.pack_block(values).size == 528
+  expect table.pack_block(values, marker: 100).size == 8030
+  expect round_trip(table, values, marker: 100).1 == 2000
+  expect table.check_drift(Histogram.of(values), marker: 100) is :suits
 }
 
 test "a block with no marker has the bytes that it had before there were markers" {

@@ -1,6 +1,6 @@
 import compand { Histogram, Table, design }
 import random
-import ./helpers { capped_clusters, forged, scattered, two_clusters, with_checksum }
+import ./helpers { capped_clusters, forged, many_clusters, scattered, two_clusters, with_checksum }
 import ./plain_blocks { BlockCase }
 
 fn other_levels() -> Table { design(Histogram.of([100, 1001]), 1) }
@@ -28,6 +28,11 @@ test "a table with other levels or another width is the wrong one" {
   expect other_levels().open_block(bytes) fails :wrong_table
   expect other_width().open_block(bytes) fails :wrong_table
   expect design(Histogram.of([100]), 1).open_block(bytes) fails :wrong_table
+}
+
+test "a refusal says that the table is the wrong one" {
+  expect two_clusters().open_block(many_clusters().pack_block(scattered)) fails problem
+    and "{problem}" == "the block was packed with a different table"
 }
 
 test "a block of the wrong length is damaged, whatever the table or the checksum" {

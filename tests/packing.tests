@@ -1,5 +1,6 @@
 import compand { Bits, Histogram, Table, design }
 import random
+import ./helpers { two_clusters }
 
 // Follows the layout one bit at a time.
 fn plain_pack(codes: [u16], bits: Bits) -> List<u8> {
@@ -92,6 +93,8 @@ test "packed data of the wrong size is refused" {
   expect table.unpack([1], 1 << 56) fails :wrong_size
   expect table.unpack_into([1], edit values) fails :wrong_size
   expect table.value_at([1], 2) fails :wrong_size
+  expect two_clusters().unpack([0], 9) fails problem
+    and "{problem}" == "the packed data is the wrong size for the values that were asked for"
 }
 
 test "signed audio keeps its silence and its peaks" {

@@ -1,5 +1,5 @@
 import compand { Bits, Cap, Histogram, Span, Table, design }
-import ./helpers { as_version_1, bytes_of, forged }
+import ./helpers { as_version_1, bytes_of, cluster_sample, forged }
 
 fn example() -> Table {
   design(Histogram.of([0, 1, 2, 2, 100, 104]), 1, cap: Cap { max_error: 300 })
@@ -65,7 +65,7 @@ test "a saved table loads as the same table" (
 }
 
 test "tables with the same levels are equal just when their constraints are" {
-  sample = Histogram.of([u16(90), 110, 990, 1010].repeat(1000))
+  sample = Histogram.of(cluster_sample())
   table = design(sample, 1, reserved: [100, 1000])
   repeated = design(sample, 1, reserved: [1000, 100, 1000])
   expect repeated == table and repeated.to_bytes() == table.to_bytes()

@@ -1,7 +1,8 @@
 import compand { Bits, Histogram, OutOfRange, Table, design }
 import random
 import ./helpers {
-  capped_clusters, round_trip, scattered, two_clusters, version_1_clusters, with_checksum,
+  as_version_1, capped_clusters, round_trip, scattered, two_clusters, version_1_clusters,
+  with_checksum,
 }
 import ./plain_blocks { BlockCase }
 
@@ -34,6 +35,12 @@ test "any table with the same width and levels reads a block" {
     block = table.open_block(bytes)
     expect block.read_all() == within_ten and block.limit == 10
   }
+}
+
+test "a version 1 table's cap is a block's default limit" {
+  table = Table.from_bytes(as_version_1(capped_clusters()))
+  block = table.open_block(table.pack_block([90, 111]))
+  expect block.limit == 10 and block.read_all() == [100, 111] and block.outlier_count == 1
 }
 
 test "a read is refused just if it goes outside the block" {
