@@ -7,6 +7,7 @@ import ./src/constraints
 import ./src/designer { meets_constraints }
 import ./src/division { floats_were_exact, floats_were_wrong }
 import ./src/drift
+import ./src/fits
 import ./src/histogram
 import ./src/packing
 import ./src/portable
@@ -25,7 +26,7 @@ pub type DesignError = designer.DesignError
 
 pub type Table = tables.Table
 pub type Bits = packing.Bits
-pub type Fit = tables.Fit
+pub type Fit = fits.Fit
 pub type UnpackError = tables.UnpackError
 pub type Drift = drift.Drift
 pub type LoadError = portable.LoadError

@@ -5,11 +5,12 @@ part proofs/designer
 import ./codebook { Codebook, rises }
 import ./constraints { Cap, Constraints, Span }
 import ./division { divide, floats_were_exact }
+import ./fits
 import ./histogram { Count, Histogram, Tally, tally_has_the_sum, tally_has_the_total }
 import ./packing { Bits }
 import ./proofs/prices { Rival, cost_of, divides, is_best, is_division }
 import ./ranges { Points, Ranges, best_level_has_the_cost, inner_range_allows_more }
-import ./tables { Table, measure }
+import ./tables { Table }
 
 // `too_few_bits` has the fewest levels that could meet the constraints.
 pub type DesignError = empty_sample | too_few_bits(Int)
@@ -83,7 +84,7 @@ pub fn design_from(
     codebook,
     1 << bits,
   )
-  fit = measure(codebook, tally, sample)
+  fit = fits.measure_tally(codebook, tally, sample)
   Table.new(bits, codebook, constraints.cap?.max_error, fit, constraints)
 }
 

@@ -1,8 +1,8 @@
 // Decides whether a table does as well as it was designed to, and nearly as well as a new one.
 
+import ./fits { Fit }
 import ./histogram { Count, Tally }
 import ./packing { Bits }
-import ./tables { Fit }
 
 // `over_cap` has the fresh data's worst error, and `error_grew` its mean squared error.
 // `could_be_better` has the mean squared error that a new design gives it.

@@ -4,9 +4,9 @@
 
 import cpu/simd512
 import ./codebook { Codebook }
+import ./fits { Fit, find_errors }
 import ./histogram { Count, Histogram, tally_has_the_sum, tally_has_the_total }
 import ./packing { batch_size }
-import ./tables { Fit, find_errors }
 
 // How far a block may move a value by rounding it.
 pub data Leeway { limit: u16, marker: u16? }

@@ -3,9 +3,10 @@
 import crc
 import ./codebook { Codebook, rising_values_are_few }
 import ./constraints { Cap, Constraints, Span }
+import ./fits { Fit }
 import ./histogram { max_total }
 import ./packing { Bits }
-import ./tables { Fit, Table }
+import ./tables { Table }
 
 const magic = "CMPD"
 const header_size = 40

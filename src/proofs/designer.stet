@@ -300,7 +300,7 @@ proof fn division_gives_a_table(
 
   // Only its levels matter here.
   spec table =
-    Table.new(16, codebook, none, tables.Fit { count: 1, squared_error: 0, worst_error: 0 }, none)
+    Table.new(16, codebook, none, fits.Fit { count: 1, squared_error: 0, worst_error: 0 }, none)
   prove meets(table.codebook, sample, reserved, cap) and table.levels().size == cuts.size - 1
 }
 

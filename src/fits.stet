@@ -1,0 +1,119 @@
+// Measures how well a codebook fits a sample.
+
+import ./codebook { Codebook }
+import ./histogram {
+  Count, Histogram, Tally, tally_has_the_sum, tally_has_the_total, values_have_the_sum,
+}
+import ./packing { batch_size }
+
+// The errors from rounding `count` values.
+pub data Fit { count: Count, squared_error: i128, worst_error: u16 }
+
+// Returns 0 if there were no values.
+pub fn Fit.mean_squared_error(self) -> F64 {
+  if @count == 0 { 0.0 } else { F64(@squared_error) / F64(@count) }
+}
+
+// Whether these are the errors from rounding the sample.
+internal spec fn Fit.is_of(self, codebook: Codebook, sample: Histogram) -> Bool {
+  @count == sample.total
+    and @squared_error == codebook.total_error(sample)
+    and (every value: u16 {
+      sample.count(value) == 0 or codebook.error(value) <= @worst_error
+    })
+    and (@worst_error == 0 or any value: u16 {
+      sample.count(value) > 0 and codebook.error(value) == @worst_error
+    })
+}
+
+// One value has the worst error, and the others have no more than that.
+internal spec fn Fit.is_possible(self) -> Bool {
+  @worst_error * @worst_error <= @squared_error <= @worst_error * @worst_error * @count
+}
+
+// A sample that has kept its values is measured from those, which is quicker than tallying them.
+pub fn measure(codebook: Codebook, sample: Histogram) -> Fit {
+  claim never panics
+  claim terminates
+  claim result.is_of(codebook, sample) and 0 <= result.squared_error <= 1 << 78
+
+  values = sample.values() else return measure_tally(codebook, sample.tally(), proof_only(sample))
+  var squared_error = i128(0), worst_error: u16 = 0, batch = [u16(0); batch_size], at = 0
+  while at < values.size {
+    invariant 0 <= at <= values.size and is_worst(codebook, values[..at], worst_error)
+    invariant squared_error == values[..at].sum(value => codebook.squared_error(value))
+    invariant 0 <= squared_error <= at << 32
+
+    some_values = values[at..].first_items(batch_size)
+    edit errors = batch[..some_values.size]
+    worst_error = max(worst_error, find_errors(codebook, some_values, edit errors))
+    prove errors.sum(error => error * error)
+      == some_values.sum(value => codebook.squared_error(value))
+    prove values[..at + some_values.size] == values[..at] + some_values
+    squared_error += sum_of_squares(errors)
+    at += some_values.size
+  }
+
+  proof values_have_the_sum(values, sample, value => codebook.squared_error(value))
+  Fit { count: sample.total, squared_error, worst_error }
+}
+
+pub fn measure_tally(codebook: Codebook, tally: Tally, sample: ProofOnly<Histogram>) -> Fit {
+  proved require tally.is_of(sample) and every count in tally.counts { count > 0 }
+
+  claim never panics
+  claim result.is_of(codebook, sample) and result.is_possible()
+
+  proof tally_has_the_total(tally, sample)
+  proof tally_has_the_sum(tally, sample, value => codebook.squared_error(value))
+  var errors = List.filled(tally.values.size, u16(0))
+  worst_error = find_errors(codebook, tally.values, edit errors)
+  var total = 0, squared_error = i128(0)
+  for i, count in tally.counts {
+    invariant total == tally.counts[..i].sum()
+    invariant squared_error == tally.sum_before(i, value => codebook.squared_error(value))
+    invariant 0 <= squared_error <= worst_error * worst_error * total
+    invariant if errors[..i].has(worst_error) { worst_error * worst_error <= squared_error }
+
+    prove errors[i] * errors[i] <= worst_error * worst_error
+    total += count
+    squared_error += i128(count) * (Int(errors[i]) * errors[i])
+  }
+
+  Fit { count: total, squared_error, worst_error }
+}
+
+spec fn is_worst(codebook: Codebook, values: [u16], worst: u16) -> Bool {
+  (every value in values { codebook.error(value) <= worst })
+    and (worst == 0 or any value in values { codebook.error(value) == worst })
+}
+
+// Sets each error to the distance from its value to the nearest level, and returns the worst.
+pub simd fn find_errors(codebook: Codebook, values: [u16], edit errors: [u16]) -> u16 {
+  require errors.size == values.size
+
+  claim never panics
+  claim is_worst(codebook, values, result)
+  claim every i, value in values { errors[i] == codebook.error(value) }
+
+  codebook.encode_all(values, edit errors)
+  codebook.decode_all(edit errors)
+  var worst: u16 = 0
+  for i, value in values {
+    errors[i] = max(value, errors[i]) - min(value, errors[i])
+    worst = max(worst, errors[i])
+  }
+
+  worst
+}
+
+simd fn sum_of_squares(errors: [u16]) -> Int {
+  require errors.size <= batch_size
+
+  claim never panics
+  claim result == errors.sum(error => error * error) and 0 <= result <= errors.size << 32
+
+  var sum = 0
+  for error in errors { sum += u32(error) * u32(error) }
+  sum
+}
