@@ -5,7 +5,7 @@ part proofs/blocks
 
 import crc
 import ./coded_body { CodedBody }
-import ./outliers { Leeway, all_kept_as, count_among, leeway_for }
+import ./outliers { Leeway, all_kept_as, outliers_among, leeway_for }
 import ./packing { Bits }
 import ./raw_body
 import ./tables { Table }
@@ -34,7 +34,7 @@ pub spec fn is_block_of(
     and is_for(table, bytes)
     and bytes.load_le16(6) == limit
     and bytes.load_le32(8) == values.size
-    and bytes.load_le32(12) == count_among(table.codebook, leeway, values)
+    and bytes.load_le32(12) == outliers_among(table.codebook, leeway, values)
     and marker_in(bytes) == marker
     and is_body_of(table, leeway, values, bytes[body_start(bytes)..bytes.size - 4])
 }
@@ -71,7 +71,7 @@ spec fn bytes_of(levels: [u16]) -> [u8] {
 }
 
 spec fn is_body_of(table: Table, leeway: Leeway, values: [u16], body: [u8]) -> Bool {
-  outlier_count = count_among(table.codebook, leeway, values)
+  outlier_count = outliers_among(table.codebook, leeway, values)
   if (values.size * table.bits).ceil_div(8) + 6 * outlier_count < 2 * values.size {
     coded_body.holds(table, leeway, values, body)
   } else {
@@ -302,7 +302,7 @@ pub fn open(table: Table, bytes: [u8]) -> Block fails OpenError {
 // Whether these values pack as this header and body.
 spec fn fits(table: Table, header: Header, leeway: Leeway, values: [u16], body: [u8]) -> Bool {
   values.size == header.count
-    and count_among(table.codebook, leeway, values) == header.outlier_count
+    and outliers_among(table.codebook, leeway, values) == header.outlier_count
     and is_body_of(table, leeway, values, body)
 }
 

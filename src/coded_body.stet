@@ -6,7 +6,7 @@ part proofs/coded_body
 import masks
 import cpu/simd512
 import ./codebook { Codebook }
-import ./outliers { Leeway, all_kept_as, count_among, is_outlier }
+import ./outliers { Leeway, all_kept_as, outliers_among, is_outlier }
 import ./packing { Bits, batch_size }
 import ./raw_body
 import ./tables { Table }
@@ -24,7 +24,7 @@ pub fn is_smaller(count: u32, bits: Bits, outlier_count: Size) -> Bool {
 
 // The layout in README.md.
 pub spec fn holds(table: Table, leeway: Leeway, values: [u16], body: [u8]) -> Bool {
-  outlier_count = count_among(table.codebook, leeway, values)
+  outlier_count = outliers_among(table.codebook, leeway, values)
   codes_end = (values.size * table.bits).ceil_div(8)
   indexes_end = codes_end + 4 * outlier_count
   body.size == indexes_end + 2 * outlier_count
@@ -90,7 +90,7 @@ pub simd fn find_outliers(table: Table, leeway: Leeway, values: [u16], packed: [
 
   proved require table.packs_as(values, packed)
 
-  spec outlier_count = count_among(table.codebook, leeway, values)
+  spec outlier_count = outliers_among(table.codebook, leeway, values)
   claim never panics
   claim (result is not none) == is_smaller(u32(values.size), table.bits, outlier_count)
   claim if result is some(found) {

@@ -64,23 +64,72 @@ pub fn measure_tally(codebook: Codebook, tally: Tally, sample: ProofOnly<Histogr
   claim never panics
   claim result.is_of(codebook, sample) and result.is_possible()
 
+  measure_within(codebook, u16.max_value(), tally, sample).fit
+}
+
+// The errors from rounding only the values that are within a limit of their nearest level. The fit
+// counts the others too, as values with no error.
+pub data LimitedFit { fit: Fit, beyond_limit: Count }
+
+spec fn is_beyond(codebook: Codebook, limit: u16, value: u16) -> Bool {
+  codebook.error(value) > limit
+}
+
+pub spec fn count_beyond_limit(codebook: Codebook, limit: u16, sample: Histogram) -> Int {
+  sample.sum(value => Int(is_beyond(codebook, limit, value)))
+}
+
+// The squared error of the sample's values that are within the limit.
+pub spec fn error_within_limit(codebook: Codebook, limit: u16, sample: Histogram) -> Int {
+  sample.sum(value => limited_error(codebook, limit, value))
+}
+
+spec fn limited_error(codebook: Codebook, limit: u16, value: u16) -> Int {
+  if is_beyond(codebook, limit, value) { 0 } else { codebook.squared_error(value) }
+}
+
+// It's inline so that `measure_tally`, whose limit no value is beyond, doesn't pay for the test.
+pub inline fn measure_within(
+  codebook: Codebook,
+  limit: u16,
+  tally: Tally,
+  sample: ProofOnly<Histogram>,
+) -> LimitedFit {
+  proved require tally.is_of(sample) and every count in tally.counts { count > 0 }
+
+  claim never panics
+  claim result.beyond_limit == count_beyond_limit(codebook, limit, sample)
+  claim result.fit.count == sample.total and result.fit.worst_error <= limit
+  claim result.fit.squared_error == error_within_limit(codebook, limit, sample)
+  claim result.fit.is_possible() and 0 <= result.fit.squared_error <= 1 << 78
+  claim if limit == 65_535 { result.fit.is_of(codebook, sample) }
+
   proof tally_has_the_total(tally, sample)
-  proof tally_has_the_sum(tally, sample, value => codebook.squared_error(value))
+  proof tally_has_the_sum(tally, sample, value => Int(is_beyond(codebook, limit, value)))
+  proof tally_has_the_sum(tally, sample, value => limited_error(codebook, limit, value))
   var errors = List.filled(tally.values.size, u16(0))
-  worst_error = find_errors(codebook, tally.values, edit errors)
-  var total = 0, squared_error = i128(0)
+  worst_of_all = find_errors(codebook, tally.values, edit errors)
+
+  // Vectors find this more quickly than the loop below could.
+  worst_error = if worst_of_all <= limit { worst_of_all } else { worst_within(errors, limit) }
+  var total = 0, beyond_limit = 0, squared_error = i128(0)
   for i, count in tally.counts {
-    invariant total == tally.counts[..i].sum()
-    invariant squared_error == tally.sum_before(i, value => codebook.squared_error(value))
+    invariant total == tally.counts[..i].sum() and 0 <= beyond_limit <= total
+    invariant beyond_limit == tally.sum_before(i, value => Int(is_beyond(codebook, limit, value)))
+    invariant squared_error == tally.sum_before(i, value => limited_error(codebook, limit, value))
     invariant 0 <= squared_error <= worst_error * worst_error * total
     invariant if errors[..i].has(worst_error) { worst_error * worst_error <= squared_error }
 
-    prove errors[i] * errors[i] <= worst_error * worst_error
     total += count
-    squared_error += i128(count) * (Int(errors[i]) * errors[i])
+    if errors[i] > limit {
+      beyond_limit += count
+    } else {
+      prove errors[i] * errors[i] <= worst_error * worst_error
+      squared_error += i128(count) * (Int(errors[i]) * errors[i])
+    }
   }
 
-  Fit { count: total, squared_error, worst_error }
+  LimitedFit { fit: Fit { count: total, squared_error, worst_error }, beyond_limit }
 }
 
 spec fn is_worst(codebook: Codebook, values: [u16], worst: u16) -> Bool {
@@ -89,7 +138,7 @@ spec fn is_worst(codebook: Codebook, values: [u16], worst: u16) -> Bool {
 }
 
 // Sets each error to the distance from its value to the nearest level, and returns the worst.
-pub simd fn find_errors(codebook: Codebook, values: [u16], edit errors: [u16]) -> u16 {
+simd fn find_errors(codebook: Codebook, values: [u16], edit errors: [u16]) -> u16 {
   require errors.size == values.size
 
   claim never panics
@@ -102,6 +151,19 @@ pub simd fn find_errors(codebook: Codebook, values: [u16], edit errors: [u16]) -
   for i, value in values {
     errors[i] = max(value, errors[i]) - min(value, errors[i])
     worst = max(worst, errors[i])
+  }
+
+  worst
+}
+
+simd fn worst_within(errors: [u16], limit: u16) -> u16 {
+  claim never panics
+  claim result <= limit and (result == 0 or errors.has(result))
+  claim every error in errors { error > limit or error <= result }
+
+  var worst: u16 = 0
+  for error in errors {
+    worst = max(worst, if error > limit { 0 } else { error })
   }
 
   worst

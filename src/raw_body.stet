@@ -2,7 +2,7 @@
 // back as, so one that isn't an outlier is still rounded.
 
 import ./codebook { Codebook }
-import ./outliers { Leeway, all_kept_as, count_among, kept_as }
+import ./outliers { Leeway, all_kept_as, outliers_among, kept_as }
 import ./packing { batch_size }
 
 pub fn size(count: Size) -> Int { 2 * count }
@@ -25,12 +25,12 @@ pub simd fn store(codebook: Codebook, leeway: Leeway, values: [u16], edit body: 
   require body.size == size(values.size)
 
   claim never panics
-  claim holds(codebook, leeway, values, body) and result == count_among(codebook, leeway, values)
+  claim holds(codebook, leeway, values, body) and result == outliers_among(codebook, leeway, values)
 
   var batch = [u16(0); batch_size], outlier_count = 0, at = 0
   while at < values.size {
     invariant 0 <= at <= values.size
-      and outlier_count == count_among(codebook, leeway, values[..at])
+      and outlier_count == outliers_among(codebook, leeway, values[..at])
 
     edit kept = batch[..min(batch_size, values.size - at)]
     outlier_count += outliers.keep_all(codebook, leeway, values[at..at + kept.size], edit kept)
@@ -55,12 +55,12 @@ pub fn count_outliers(codebook: Codebook, leeway: Leeway, body: [u8]) -> Int? {
   spec values = values_in(body)
   claim never panics
   claim (result is not none) == holds(codebook, leeway, values, body)
-  claim if result is some(found) { found == count_among(codebook, leeway, values) }
+  claim if result is some(found) { found == outliers_among(codebook, leeway, values) }
 
   count = body.size / 2
   var stored = [u16(0); batch_size], kept = [u16(0); batch_size], outlier_count = 0, at = 0
   while at < count {
-    invariant 0 <= at <= count and outlier_count == count_among(codebook, leeway, values[..at])
+    invariant 0 <= at <= count and outlier_count == outliers_among(codebook, leeway, values[..at])
     invariant every j in 0..at { values[j] == kept_as(codebook, leeway, values[j]) }
 
     length = min(batch_size, count - at)

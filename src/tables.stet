@@ -6,9 +6,8 @@ import ./constraints { Cap, Constraints }
 import ./designer { meets_constraints }
 import ./division { floats_were_exact, floats_were_wrong }
 import ./drift { Drift }
-import ./fits { Fit }
+import ./fits { Fit, LimitedFit }
 import ./histogram { Histogram, tally_has_the_different_values }
-import ./outliers
 import ./packing { Bits }
 import ./portable { LoadError }
 
@@ -124,9 +123,10 @@ pub proof fn equal_tables_fit_alike(a: Table, b: Table, batch: Histogram, marker
   claim a.fit(sample) == b.fit(sample)
   claim every value: u16 { a.codebook.error(value) == b.codebook.error(value) }
   claim every limit: u16 {
-    outliers.count_in(a.codebook, limit, sample) == outliers.count_in(b.codebook, limit, sample)
-      and outliers.total_error(a.codebook, limit, sample)
-        == outliers.total_error(b.codebook, limit, sample)
+    fits.count_beyond_limit(a.codebook, limit, sample)
+        == fits.count_beyond_limit(b.codebook, limit, sample)
+      and fits.error_within_limit(a.codebook, limit, sample)
+        == fits.error_within_limit(b.codebook, limit, sample)
   }
 }
 
@@ -148,9 +148,10 @@ pub proof fn same_readings_fit_alike(
   spec second = if marker_of_b is some(value) { b.without(value) } else { b }
   spec (codebook, chosen) = (table.codebook, limit else table.default_limit())
   claim first.total == second.total and first.different_values() == second.different_values()
-  claim outliers.count_in(codebook, chosen, first) == outliers.count_in(codebook, chosen, second)
-  claim outliers.total_error(codebook, chosen, first)
-    == outliers.total_error(codebook, chosen, second)
+  claim fits.count_beyond_limit(codebook, chosen, first)
+    == fits.count_beyond_limit(codebook, chosen, second)
+  claim fits.error_within_limit(codebook, chosen, first)
+    == fits.error_within_limit(codebook, chosen, second)
 
   histogram.counts_decide_the_rest(first, second)
 }
@@ -164,8 +165,8 @@ pub proof fn design_sample_has_no_outliers(
   require meets_constraints(table, sample, reserved, cap), table.max_error == cap?.max_error
 
   spec limit = table.default_limit()
-  claim outliers.count_in(table.codebook, limit, sample) == 0
-  claim outliers.total_error(table.codebook, limit, sample) == table.total_error(sample)
+  claim fits.count_beyond_limit(table.codebook, limit, sample) == 0
+  claim fits.error_within_limit(table.codebook, limit, sample) == table.total_error(sample)
 
   prove every value: u16 {
     sample.count(value) == 0 or table.codebook.error(value) <= limit
@@ -194,13 +195,13 @@ pub fn Table.check_drift(
   spec is_block = as_block or limit is not none or marker is not none
   spec batch = if marker is some(value) { fresh.without(value) } else { fresh }
   spec chosen = limit else @max_error else 65_535
-  spec outlier_total = outliers.count_in(@codebook, chosen, batch)
-  spec has_too_many = is_block and 100 * outlier_total > batch.total
+  spec count_beyond = fits.count_beyond_limit(@codebook, chosen, batch)
+  spec has_too_many = is_block and 100 * count_beyond > batch.total
   spec misses_cap = not is_block
     and @max_error is some(cap)
     and any value: u16 { batch.count(value) > 0 and @codebook.error(value) > cap }
   spec squared_error = if is_block {
-    outliers.total_error(@codebook, chosen, batch)
+    fits.error_within_limit(@codebook, chosen, batch)
   } else {
     @codebook.total_error(batch)
   }
@@ -221,11 +222,15 @@ pub fn Table.check_drift(
   claim (result is :too_many_outliers(_)) == has_too_many
   claim (result is :over_cap(_)) == misses_cap
   claim (result is :error_grew(_)) == (has_grown and not (has_too_many or misses_cap))
-  claim if result is :too_many_outliers(count) { count == outlier_total }
+  claim if result is :too_many_outliers(count) { count == count_beyond }
   claim if result is :over_cap(worst) { worst == @fit(batch).worst_error }
   claim if result is :error_grew(mean) {
     if is_block {
-      identical(mean, outliers.measure(@codebook, chosen, batch).0.mean_squared_error())
+      identical(
+        mean,
+        fits.measure_within(@codebook, chosen, batch.tally(), proof_only(batch)).fit
+          .mean_squared_error(),
+      )
     } else {
       identical(mean, @fit(batch).mean_squared_error())
     }
@@ -264,13 +269,18 @@ pub fn Table.check_drift(
   is_for_block = as_block or limit is not none or marker is not none
   unmarked = marker.map(value => fresh.without(value))
   readings = unmarked else fresh
-  (fit, outlier_count) = if is_for_block {
-    outliers.measure(@codebook, limit else @default_limit(), readings)
+  LimitedFit { fit, beyond_limit } = if is_for_block {
+    fits.measure_within(
+      @codebook,
+      limit else @default_limit(),
+      readings.tally(),
+      proof_only(readings),
+    )
   } else {
-    (@fit(readings), 0)
+    LimitedFit { fit: @fit(readings), beyond_limit: 0 }
   }
 
-  if drift.are_too_many(outlier_count, fit.count) { return :too_many_outliers(outlier_count) }
+  if drift.are_too_many(beyond_limit, fit.count) { return :too_many_outliers(beyond_limit) }
   max_error = if is_for_block { none } else { @max_error }
   verdict = drift.judge(@sample_fit, fit, max_error, tolerance_percent)
   if verdict is not :suits or not compare { return verdict }

@@ -38,7 +38,7 @@ pub proof fn packing_finds_these_outliers(
     is_exact(value) == outliers.is_outlier(table.codebook, leeway, value)
   }
 
-  claim count_among(table.codebook, leeway, values) == values.count(is_exact)
+  claim outliers_among(table.codebook, leeway, values) == values.count(is_exact)
 }
 
 pub proof fn values_decide_the_bytes(
@@ -89,7 +89,7 @@ pub proof fn levels_decide_the_block(
     outliers.is_outlier(a.codebook, leeway, value) == outliers.is_outlier(b.codebook, leeway, value)
   }
 
-  prove count_among(a.codebook, leeway, values) == count_among(b.codebook, leeway, values)
+  prove outliers_among(a.codebook, leeway, values) == outliers_among(b.codebook, leeway, values)
   prove values.map(value => a.encode(value)) == values.map(value => b.encode(value))
 }
 

@@ -26,7 +26,7 @@ proof fn list_has_the_count(
   require are_listed(codebook, leeway, values, indexes, end)
   decreases end
 
-  claim indexes.size == count_among(codebook, leeway, values[..end])
+  claim indexes.size == outliers_among(codebook, leeway, values[..end])
 
   if end > 0 {
     if is_outlier(codebook, leeway, values[end - 1]) {
@@ -76,7 +76,7 @@ pub proof fn sound_body_holds_its_values(
   require body.is_of(bytes, outlier_count), body.is_sound(table, leeway, count)
 
   spec values = body.decoded(table, count)
-  claim count_among(table.codebook, leeway, values) == outlier_count
+  claim outliers_among(table.codebook, leeway, values) == outlier_count
   claim holds(table, leeway, values, bytes)
 
   spec listed = indexes_in(body.indexes)
@@ -103,7 +103,7 @@ pub proof fn packed_body_is_sound(
   bytes: [u8],
 ) {
   require values.size == count, holds(table, leeway, values, bytes)
-  require body.is_of(bytes, count_among(table.codebook, leeway, values))
+  require body.is_of(bytes, outliers_among(table.codebook, leeway, values))
 
   claim body.is_sound(table, leeway, count)
   claim body.decoded(table, count) == all_kept_as(table.codebook, leeway, values)
@@ -126,12 +126,12 @@ pub proof fn body_ends_with_the_outliers(
   require holds(table, leeway, values, body)
 
   spec stored =
-    raw_body.values_in(body[body.size - 2 * count_among(table.codebook, leeway, values)..])
+    raw_body.values_in(body[body.size - 2 * outliers_among(table.codebook, leeway, values)..])
   claim stored.has(value) == (values.has(value) and is_outlier(table.codebook, leeway, value))
 
   spec codes_end = (values.size * table.bits).ceil_div(8)
   spec listed =
-    indexes_in(body[codes_end..codes_end + 4 * count_among(table.codebook, leeway, values)])
+    indexes_in(body[codes_end..codes_end + 4 * outliers_among(table.codebook, leeway, values)])
   prove stored.size == listed.size
     and every outlier, index in listed { stored[outlier] == values[index] }
 }
@@ -148,7 +148,7 @@ pub proof fn values_decide_the_bytes(
   claim a == b
 
   spec codes_end = (values.size * table.bits).ceil_div(8)
-  spec indexes_end = codes_end + 4 * count_among(table.codebook, leeway, values)
+  spec indexes_end = codes_end + 4 * outliers_among(table.codebook, leeway, values)
   packing.codes_decide_the_bytes(
     values.map(value => table.encode(value)),
     table.bits,
