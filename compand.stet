@@ -6,7 +6,6 @@ import ./src/blocks
 import ./src/constraints
 import ./src/designer { meets_constraints }
 import ./src/division { floats_were_exact, floats_were_wrong }
-import ./src/drift
 import ./src/fits
 import ./src/histogram
 import ./src/packing
@@ -28,7 +27,7 @@ pub type Table = tables.Table
 pub type Bits = packing.Bits
 pub type Fit = fits.Fit
 pub type UnpackError = tables.UnpackError
-pub type Drift = drift.Drift
+pub type Drift = tables.Drift
 pub type LoadError = portable.LoadError
 
 pub type Block = blocks.Block
