@@ -161,7 +161,7 @@ pub proof fn design_sample_suits_its_table(
   }
 
   if design(sample, bits, reserved, cap) returns table {
-    tables.design_sample_has_no_outliers(table, sample, reserved, cap)
+    tables.design_sample_is_within_the_limit(table, sample, reserved, cap)
     if table.constraints is some(known) {
       designer.counts_decide_the_design(sample, table.rounded_part(sample), bits, known)
     }

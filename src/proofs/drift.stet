@@ -3,10 +3,10 @@ part of tables
 
 import ../constraints { Cap }
 
-pub proof fn equal_tables_fit_alike(a: Table, b: Table, batch: Histogram, marker: u16?) {
+pub proof fn equal_tables_fit_alike(a: Table, b: Table, fresh: Histogram, marker: u16?) {
   require a == b
 
-  spec sample = if marker is some(value) { batch.without(value) } else { batch }
+  spec sample = if marker is some(value) { fresh.without(value) } else { fresh }
   claim a.total_error(sample) == b.total_error(sample)
   claim a.fit(sample) == b.fit(sample)
   claim every value: u16 { a.codebook.error(value) == b.codebook.error(value) }
@@ -44,7 +44,7 @@ pub proof fn same_readings_fit_alike(
   histogram.counts_decide_the_rest(first, second)
 }
 
-pub proof fn design_sample_has_no_outliers(
+pub proof fn design_sample_is_within_the_limit(
   table: Table,
   sample: Histogram,
   reserved: [u16],

@@ -4,7 +4,7 @@ part of tables
 import ../blocks { Block, BlockFull, OpenError }
 
 // The limit that a block has if it isn't given one.
-internal fn Table.default_limit(self) -> u16 { @max_error else u16.max_value() }
+fn Table.default_limit(self) -> u16 { @max_error else u16.max_value() }
 
 // Returns portable bytes from which no value comes back further off than the limit. That defaults
 // to the table's cap, or to 65,535 if it has none. A marker, such as the number that stands for a

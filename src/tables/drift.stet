@@ -73,27 +73,27 @@ pub fn Table.check_drift(
   marker: u16? = none,
 ) -> Drift {
   spec is_block = as_block or limit is not none or marker is not none
-  spec batch = if marker is some(value) { fresh.without(value) } else { fresh }
+  spec readings = if marker is some(value) { fresh.without(value) } else { fresh }
   spec chosen = limit else @max_error else 65_535
-  spec count_beyond = fits.count_beyond_limit(@codebook, chosen, batch)
-  spec has_too_many = is_block and 100 * count_beyond > batch.total
+  spec beyond_limit = fits.count_beyond_limit(@codebook, chosen, readings)
+  spec has_too_many = is_block and 100 * beyond_limit > readings.total
   spec misses_cap = not is_block
     and @max_error is some(cap)
-    and any value: u16 { batch.count(value) > 0 and @codebook.error(value) > cap }
+    and any value: u16 { readings.count(value) > 0 and @codebook.error(value) > cap }
   spec squared_error = if is_block {
-    fits.error_within_limit(@codebook, chosen, batch)
+    fits.error_within_limit(@codebook, chosen, readings)
   } else {
-    @codebook.total_error(batch)
+    @codebook.total_error(readings)
   }
 
-  spec rounded = if is_block { @rounded_part(fresh, limit, marker) } else { batch }
+  spec rounded = if is_block { @rounded_part(fresh, limit, marker) } else { readings }
   spec has_grown = 100 * squared_error * @sample_fit.count
-    > (100 + tolerance_percent) * @sample_fit.squared_error * batch.total
+    > (100 + tolerance_percent) * @sample_fit.squared_error * readings.total
   spec is_compared = compare
     and not (has_too_many or misses_cap or has_grown)
-    and batch.total >= 1000
-    and batch.total >= 30 * min(1 << @bits, batch.different_values())
-    and squared_error > batch.total
+    and readings.total >= 1000
+    and readings.total >= 30 * min(1 << @bits, readings.different_values())
+    and squared_error > readings.total
 
   // It can only panic as `design` can, and not at all with `compare: false`.
   claim never panics except [floats_were_wrong]
@@ -102,17 +102,17 @@ pub fn Table.check_drift(
   claim (result is :too_many_outliers(_)) == has_too_many
   claim (result is :over_cap(_)) == misses_cap
   claim (result is :error_grew(_)) == (has_grown and not (has_too_many or misses_cap))
-  claim if result is :too_many_outliers(count) { count == count_beyond }
-  claim if result is :over_cap(worst) { worst == @fit(batch).worst_error }
+  claim if result is :too_many_outliers(count) { count == beyond_limit }
+  claim if result is :over_cap(worst) { worst == @fit(readings).worst_error }
   claim if result is :error_grew(mean) {
     if is_block {
       identical(
         mean,
-        fits.measure_within(@codebook, chosen, batch.tally(), proof_only(batch)).fit
+        fits.measure_within(@codebook, chosen, readings.tally(), proof_only(readings)).fit
           .mean_squared_error(),
       )
     } else {
-      identical(mean, @fit(batch).mean_squared_error())
+      identical(mean, @fit(readings).mean_squared_error())
     }
   }
 
@@ -146,60 +146,71 @@ pub fn Table.check_drift(
     }
   }
 
-  is_for_block = as_block or limit is not none or marker is not none
-  unmarked = marker.map(value => fresh.without(value))
-  readings = unmarked else fresh
-  LimitedFit { fit, beyond_limit } = if is_for_block {
-    fits.measure_within(
-      @codebook,
-      limit else @default_limit(),
-      readings.tally(),
-      proof_only(readings),
-    )
+  if as_block or limit is not none or marker is not none {
+    @check_as_block(fresh, tolerance_percent, compare, limit, marker)
   } else {
-    LimitedFit { fit: @fit(readings), beyond_limit: 0 }
+    @check_as_bare_data(fresh, tolerance_percent, compare)
   }
+}
 
-  if are_too_many(beyond_limit, fit.count) { return :too_many_outliers(beyond_limit) }
-  max_error = if is_for_block { none } else { @max_error }
-  verdict = judge(@sample_fit, fit, max_error, tolerance_percent)
-  if verdict is not :suits or not compare { return verdict }
+// Bare data rounds every reading, so each one is held to the cap.
+fn Table.check_as_bare_data(
+  self,
+  readings: Histogram,
+  tolerance_percent: u32,
+  compare: Bool,
+) -> Drift {
+  fit = @fit(readings)
+  if @max_error is some(cap) and fit.worst_error > cap { return :over_cap(fit.worst_error) }
+  if has_grown(@sample_fit, fit, tolerance_percent) { return :error_grew(fit.mean_squared_error()) }
+  if not compare or not is_worth_comparing(fit) { return :suits }
   constraints = @constraints else return :suits
-  if not is_worth_comparing(fit) { return :suits }
   tally = readings.tally()
   proof tally_has_the_different_values(tally, readings)
   if not fills_the_levels(tally, fit.count, @bits) { return :suits }
-  proof designer.constraints_give_allowed_errors(rounded, constraints.reserved, constraints)
-  redesigned = {
-    if is_for_block {
-      designer.design(@rounded_part(fresh, limit, marker), @bits, constraints)
-    } else {
-      designer.design_from(tally, @bits, constraints, proof_only(readings))
-    }
-  } catch _ {
-    // A limit above the cap lets through values that may need more levels than there are.
-    if limit is not none { return :suits }
-    panic("this table meets the constraints for what it rounds, so a design can")
+  proof designer.constraints_give_allowed_errors(readings, constraints.reserved, constraints)
+  redesigned = designer.design_from(tally, @bits, constraints, proof_only(readings)) catch _ {
+    panic("this table meets the constraints for these readings, so a design can")
   }
 
   compare_fits(fit, redesigned.sample_fit)
 }
 
-// Whether more than 1% of the values are outliers.
-fn are_too_many(outlier_count: Count, total: Count) -> Bool { 100 * outlier_count > total }
-
-fn judge(designed: Fit, fresh: Fit, max_error: u16?, tolerance_percent: u32) -> Drift {
-  proved require designed.is_possible() and 0 <= fresh.squared_error <= 1 << 78
-
-  claim (result is :over_cap(_)) == (max_error is some(cap) and fresh.worst_error > cap)
-
-  if max_error is some(cap) and fresh.worst_error > cap { return :over_cap(fresh.worst_error) }
-  if has_grown(designed, fresh, tolerance_percent) {
-    return :error_grew(fresh.mean_squared_error())
+// A block keeps the readings that are beyond its limit exactly, so the cap doesn't apply to them.
+fn Table.check_as_block(
+  self,
+  fresh: Histogram,
+  tolerance_percent: u32,
+  compare: Bool,
+  limit: u16?,
+  marker: u16?,
+) -> Drift {
+  // In two steps, so that `fresh` isn't copied when there's no marker.
+  unmarked = marker.map(value => fresh.without(value))
+  readings = unmarked else fresh
+  tally = readings.tally()
+  LimitedFit { fit, beyond_limit } =
+    fits.measure_within(@codebook, limit else @default_limit(), tally, proof_only(readings))
+  if are_too_many(beyond_limit, fit.count) { return :too_many_outliers(beyond_limit) }
+  if has_grown(@sample_fit, fit, tolerance_percent) { return :error_grew(fit.mean_squared_error()) }
+  if not compare or not is_worth_comparing(fit) { return :suits }
+  constraints = @constraints else return :suits
+  proof tally_has_the_different_values(tally, readings)
+  if not fills_the_levels(tally, fit.count, @bits) { return :suits }
+  rounded = @rounded_part(fresh, limit, marker)
+  proof designer.constraints_give_allowed_errors(rounded, constraints.reserved, constraints)
+  prove rounded.total > 0
+  redesigned = designer.design(rounded, @bits, constraints) catch _ {
+    // Only a limit above the cap lets through readings that need more levels than there are.
+    prove limit is some(named) and @max_error is some(cap) and named > cap
+    return :suits
   }
 
-  :suits
+  compare_fits(fit, redesigned.sample_fit)
 }
+
+// Whether more than 1% of the readings are beyond the limit.
+fn are_too_many(beyond_limit: Count, total: Count) -> Bool { 100 * beyond_limit > total }
 
 // Compares the two mean squared errors exactly.
 fn has_grown(designed: Fit, fresh: Fit, tolerance_percent: u32) -> Bool {
@@ -222,17 +233,17 @@ fn has_grown(designed: Fit, fresh: Fit, tolerance_percent: u32) -> Bool {
 }
 
 // A design fits a small batch's accidents, so it would beat a table that's right for the source.
-const min_batch_size = 1000
-const min_values_per_level = 30
+const min_readings = 1000
+const min_readings_per_level = 30
 
 // Whether there's enough data to judge by, and enough error to be worth cutting.
 fn is_worth_comparing(fresh: Fit) -> Bool {
-  fresh.count >= min_batch_size and fresh.squared_error > fresh.count
+  fresh.count >= min_readings and fresh.squared_error > fresh.count
 }
 
 // Whether there's enough data for each level that a new design could give it.
 fn fills_the_levels(fresh: Tally, count: Count, bits: Bits) -> Bool {
-  count >= min_values_per_level * min(1 << bits, fresh.values.size)
+  count >= min_readings_per_level * min(1 << bits, fresh.values.size)
 }
 
 // This is about what two bits are worth.
