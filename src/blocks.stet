@@ -117,17 +117,6 @@ fn Header.body_size(self) -> Int {
   min(coded_body.size(@count, @bits, @outlier_count), raw_body.size(@count))
 }
 
-// Either kind of body ends with whole values, which include every outlier.
-fn Header.stored_values(self, body: [u8]) -> [u8] {
-  require body.size == @body_size()
-
-  if coded_body.is_smaller(@count, @bits, @outlier_count) {
-    body[body.size - 2 * Int(@outlier_count)..]
-  } else {
-    body
-  }
-}
-
 // Tables are told apart by just their levels, so that their caps and versions don't matter.
 fn fingerprint_of(levels: [u16]) -> u64 {
   claim never panics
@@ -222,6 +211,37 @@ pub spec fn Block.values(self) -> [u16] {
 
 type Body = coded(CodedBody) | raw([u8])
 
+spec fn Body.is_of(self, header: Header, bytes: [u8]) -> Bool {
+  is_coded = coded_body.is_smaller(header.count, header.bits, header.outlier_count)
+  bytes.size == header.body_size() and match self {
+    :coded(body) => is_coded and body.is_of(bytes, header.outlier_count)
+    :raw(body) => not is_coded and body == bytes
+  }
+}
+
+// This only finds the body's parts. `is_valid` checks them.
+fn Body.of(header: Header, bytes: [u8]) -> Body {
+  from bytes
+  require bytes.size == header.body_size()
+
+  claim never panics
+  claim result.is_of(header, bytes)
+
+  if coded_body.is_smaller(header.count, header.bits, header.outlier_count) {
+    :coded(CodedBody.of(bytes, header.outlier_count))
+  } else {
+    :raw(bytes)
+  }
+}
+
+// Whether this is one of the values that the body stores in full, as it does every outlier.
+fn Body.stores_in_full(self, value: u16) -> Bool {
+  match self {
+    :coded(body) => body.has_outlier(value)
+    :raw(body) => raw_body.has(body, value)
+  }
+}
+
 spec fn Body.can_load(self, table: Table, count: Size) -> Bool {
   match self {
     :coded(body) => body.can_load(table, count)
@@ -267,9 +287,11 @@ pub fn open(table: Table, bytes: [u8]) -> Block fails OpenError {
     fail :wrong_table
   }
 
-  stored = header.stored_values(bytes[start..end])
+  // The header doesn't say whether any value was the marker. That only matters for a marker that
+  // isn't a level, and such a value would be an outlier, so the body would have it in full.
+  body = Body.of(header, bytes[start..end])
   leeway =
-    Leeway.of(table.codebook, header.limit, header.marker, value => raw_body.has(stored, value))
+    Leeway.of(table.codebook, header.limit, header.marker, value => body.stores_in_full(value))
 
   prove every values: List<u16> {
     if is_block_of(table, header.limit, header.marker, values, bytes) {
@@ -278,14 +300,14 @@ pub fn open(table: Table, bytes: [u8]) -> Block fails OpenError {
     }
   } by {
     spec packed_with = leeway_for(table.codebook, header.limit, header.marker, values)
-    stored_values_show_the_marker(table, header, packed_with, values, bytes[start..end])
+    body_shows_the_marker(body, table, header, packed_with, values, bytes[start..end])
   }
 
   // A checksum doesn't show that the writer was right.
-  body = open_body(table, header, leeway, bytes[start..end]) else fail :damaged
+  if not body.is_valid(table, header, leeway, proof_only(bytes[start..end])) { fail :damaged }
   spec decoded = body.values(table, header.count)
   prove leeway == leeway_for(table.codebook, header.limit, header.marker, decoded) by {
-    stored_values_show_the_marker(table, header, leeway, decoded, bytes[start..end])
+    body_shows_the_marker(body, table, header, leeway, decoded, bytes[start..end])
     prove decoded == all_kept_as(table.codebook, leeway, decoded)
   }
 
@@ -306,51 +328,58 @@ spec fn fits(table: Table, header: Header, leeway: Leeway, values: [u16], body: 
     and is_body_of(table, leeway, values, body)
 }
 
-// Returns none unless packing could have written these bytes after this header.
-fn open_body(table: Table, header: Header, leeway: Leeway, bytes: [u8]) -> Body? {
-  from bytes
-  require header.bits == table.bits, bytes.size == header.body_size()
+// Whether packing could have written this body after this header.
+fn Body.is_valid(
+  self,
+  table: Table,
+  header: Header,
+  leeway: Leeway,
+  bytes: ProofOnly<[u8]>,
+) -> Bool {
+  require header.bits == table.bits
+
+  proved require @is_of(header, bytes)
 
   claim never panics
-  claim if result is some(body) {
-    body.can_load(table, header.count)
-      and fits(table, header, leeway, body.values(table, header.count), bytes)
+  claim if result {
+    @can_load(table, header.count)
+      and fits(table, header, leeway, @values(table, header.count), bytes)
   }
 
   claim every values: List<u16> {
     if fits(table, header, leeway, values, bytes) {
-      result is some(body)
-        and body.values(table, header.count) == all_kept_as(table.codebook, leeway, values)
+      result and @values(table, header.count) == all_kept_as(table.codebook, leeway, values)
     }
   }
 
-  Header { bits, count, outlier_count, .. } = header
-  if coded_body.is_smaller(count, bits, outlier_count) {
-    body = CodedBody.of(bytes, outlier_count)
-    prove every values: List<u16> {
-      if fits(table, header, leeway, values, bytes) {
-        body.is_sound(table, leeway, count)
-          and body.decoded(table, count) == all_kept_as(table.codebook, leeway, values)
+  Header { count, outlier_count, .. } = header
+  match self {
+    :coded(body) => {
+      prove every values: List<u16> {
+        if fits(table, header, leeway, values, bytes) {
+          body.is_sound(table, leeway, count)
+            and body.decoded(table, count) == all_kept_as(table.codebook, leeway, values)
+        }
+      } by {
+        coded_body.packed_body_is_sound(body, table, leeway, values, count, bytes)
       }
-    } by {
-      coded_body.packed_body_is_sound(body, table, leeway, values, count, bytes)
-    }
 
-    if not body.is_valid(table, leeway, count) { return none }
-    proof coded_body.sound_body_holds_its_values(body, table, leeway, count, bytes, outlier_count)
-    :coded(body)
-  } else {
-    prove every values: List<u16> {
-      if fits(table, header, leeway, values, bytes) {
-        fits(table, header, leeway, raw_body.values_in(bytes), bytes)
-          and raw_body.values_in(bytes) == all_kept_as(table.codebook, leeway, values)
+      if not body.is_valid(table, leeway, count) { return false }
+      proof coded_body.sound_body_holds_its_values(body, table, leeway, count, bytes, outlier_count)
+      true
+    }
+    :raw(body) => {
+      prove every values: List<u16> {
+        if fits(table, header, leeway, values, bytes) {
+          fits(table, header, leeway, raw_body.values_in(body), bytes)
+            and raw_body.values_in(body) == all_kept_as(table.codebook, leeway, values)
+        }
+      } by {
+        outliers.keeping_again_changes_nothing(table.codebook, leeway, values)
       }
-    } by {
-      outliers.keeping_again_changes_nothing(table.codebook, leeway, values)
-    }
 
-    found = raw_body.count_outliers(table.codebook, leeway, bytes)
-    if found == Int(outlier_count) { :raw(bytes) } else { none }
+      raw_body.count_outliers(table.codebook, leeway, body) == Int(outlier_count)
+    }
   }
 }
 

@@ -230,6 +230,9 @@ fn CodedBody.value(self, outlier: Int) -> u16 {
   @values.load_le16(2 * outlier)
 }
 
+// The outliers' values are laid out as a raw body's are, so the same search will do.
+pub fn CodedBody.has_outlier(self, value: u16) -> Bool { raw_body.has(@values, value) }
+
 pub spec fn CodedBody.decoded(self, table: Table, count: Size) -> [u16] {
   claim result.size == count
   claim every index, value in result { value == @decoded_at(table, index) }

@@ -1,26 +1,29 @@
 part of blocks
 
 // This is how opening can tell whether any of the values was the marker.
-proof fn stored_values_show_the_marker(
+proof fn body_shows_the_marker(
+  body: Body,
   table: Table,
   header: Header,
   leeway: Leeway,
   values: [u16],
-  body: [u8],
+  bytes: [u8],
 ) {
-  require header.bits == table.bits, body.size == header.body_size()
-  require fits(table, header, leeway, values, body)
+  require header.bits == table.bits, body.is_of(header, bytes)
+  require fits(table, header, leeway, values, bytes)
 
-  spec stored = raw_body.values_in(header.stored_values(body))
   claim if header.marker is some(marker) and table.round(marker) != marker {
-    stored.has(marker)
+    body.stores_in_full(marker)
       == (values.has(marker) and outliers.is_outlier(table.codebook, leeway, marker))
   }
 
-  if not coded_body.is_smaller(header.count, header.bits, header.outlier_count) {
-    prove stored == all_kept_as(table.codebook, leeway, values)
-  } else if header.marker is some(marker) {
-    coded_body.body_ends_with_the_outliers(table, leeway, values, body, marker)
+  match body {
+    :coded(coded) => if header.marker is some(marker) {
+      coded_body.body_has_the_outliers(coded, table, leeway, values, bytes, marker)
+    }
+    :raw(raw) => {
+      prove raw_body.values_in(raw) == all_kept_as(table.codebook, leeway, values)
+    }
   }
 }
 

@@ -116,22 +116,21 @@ pub proof fn packed_body_is_sound(
   }
 }
 
-pub proof fn body_ends_with_the_outliers(
+pub proof fn body_has_the_outliers(
+  body: CodedBody,
   table: Table,
   leeway: Leeway,
   values: [u16],
-  body: [u8],
+  bytes: [u8],
   value: u16,
 ) {
-  require holds(table, leeway, values, body)
+  require holds(table, leeway, values, bytes)
+  require body.is_of(bytes, outliers_among(table.codebook, leeway, values))
 
-  spec stored =
-    raw_body.values_in(body[body.size - 2 * outliers_among(table.codebook, leeway, values)..])
-  claim stored.has(value) == (values.has(value) and is_outlier(table.codebook, leeway, value))
+  claim body.has_outlier(value) == (values.has(value) and is_outlier(table.codebook, leeway, value))
 
-  spec codes_end = (values.size * table.bits).ceil_div(8)
-  spec listed =
-    indexes_in(body[codes_end..codes_end + 4 * outliers_among(table.codebook, leeway, values)])
+  spec (stored, listed) = (raw_body.values_in(body.values), indexes_in(body.indexes))
+  prove parts_hold(table, leeway, values, body.codes, body.indexes, body.values)
   prove stored.size == listed.size
     and every outlier, index in listed { stored[outlier] == values[index] }
 }
