@@ -109,12 +109,12 @@ pub simd fn find_outliers(table: Table, leeway: Leeway, values: [u16], packed: [
     _ = packing.unpack_run(table.codebook, table.bits, packed, at, edit levels)
 
     // As in `keep_all`, each side gets its own copy of the loop.
-    if leeway.marker is some(marker) {
+    if leeway.active_marker is some(marker) {
       add_outliers(
         values,
         at,
         levels,
-        Leeway { ..leeway, marker },
+        Leeway { ..leeway, active_marker: marker },
         edit indexes,
         proof_only(table.codebook),
       )
@@ -123,7 +123,7 @@ pub simd fn find_outliers(table: Table, leeway: Leeway, values: [u16], packed: [
         values,
         at,
         levels,
-        Leeway { ..leeway, marker: none },
+        Leeway { ..leeway, active_marker: none },
         edit indexes,
         proof_only(table.codebook),
       )

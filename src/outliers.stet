@@ -7,32 +7,39 @@ import ./codebook { Codebook }
 import ./packing { batch_size }
 
 // How far a block may move a value by rounding it.
-pub data Leeway { limit: u16, marker: u16? }
+pub data Leeway {
+  limit: u16,
 
-// A marker only bears on rounding if the block could give it back: as a level, or as a value.
-pub spec fn leeway_for(codebook: Codebook, limit: u16, marker: u16?, values: [u16]) -> Leeway {
-  matters = marker is some(value) and (codebook.round(value) == value or values.has(value))
-  Leeway { limit, marker: if matters { marker } else { none } }
+  // The block's marker, but only if the block could give it back: as a level, or as one of its
+  // values. Any other marker can't be mistaken for a reading or be out of order with one, so it
+  // has no bearing on rounding, and this is none.
+  active_marker: u16?,
 }
 
+pub spec fn leeway_for(codebook: Codebook, limit: u16, marker: u16?, values: [u16]) -> Leeway {
+  is_active = marker is some(value) and (codebook.round(value) == value or values.has(value))
+  Leeway { limit, active_marker: if is_active { marker } else { none } }
+}
+
+// `has` says whether a value is among the block's. That takes a search, so it's asked last.
 pub fn Leeway.of(codebook: Codebook, limit: u16, marker: u16?, has: fn(u16) -> Bool) -> Leeway {
   if marker is some(value) and (codebook.round(value) == value or has(value)) {
-    Leeway { limit, marker }
+    Leeway { limit, active_marker: marker }
   } else {
-    Leeway { limit, marker: none }
+    Leeway { limit, active_marker: none }
   }
 }
 
 // The marker stays where it is, so a value that was rounded across it would be out of order.
 pub inline fn Leeway.forbids(self, value: u16, level: u16) -> Bool {
   (low, high) = (min(value, level), max(value, level))
-  high - low > @limit or (@marker is some(marker) and low < high and low <= marker <= high)
+  high - low > @limit or (@active_marker is some(marker) and low < high and low <= marker <= high)
 }
 
 pub spec fn is_outlier(codebook: Codebook, leeway: Leeway, value: u16) -> Bool {
   level = codebook.round(value)
   codebook.error(value) > leeway.limit
-    or (leeway.marker is some(marker)
+    or (leeway.active_marker is some(marker)
       and ((value == marker) != (level == marker) or (value < marker) != (level < marker)))
 }
 
@@ -65,10 +72,20 @@ pub simd fn keep_all(codebook: Codebook, leeway: Leeway, values: [u16], edit kep
   codebook.decode_all(edit kept)
 
   // Each side gets its own copy of the loop, with no test for a marker to stop it using vectors.
-  if leeway.marker is some(marker) {
-    restore_outliers(Leeway { ..leeway, marker }, values, edit kept, proof_only(codebook))
+  if leeway.active_marker is some(marker) {
+    restore_outliers(
+      Leeway { ..leeway, active_marker: marker },
+      values,
+      edit kept,
+      proof_only(codebook),
+    )
   } else {
-    restore_outliers(Leeway { ..leeway, marker: none }, values, edit kept, proof_only(codebook))
+    restore_outliers(
+      Leeway { ..leeway, active_marker: none },
+      values,
+      edit kept,
+      proof_only(codebook),
+    )
   }
 }
 

@@ -13,7 +13,8 @@ pub type Table {
   pub readonly bits: Bits,
   internal readonly codebook: Codebook,
 
-  // The cap that it was designed under, if there was one.
+  // The cap that it was designed under, if there was one. `constraints` has it too, but a version 1
+  // table has a cap without those, so this is the one to go by.
   pub readonly max_error: u16?,
 
   // How it does on the sample that it was designed for.
