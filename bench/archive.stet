@@ -1,5 +1,7 @@
-// Times the whole life of an archive of 1,024 channels, as TICKET.md describes it. Its argument is
-// the number of rounds.
+// Times the whole life of an archive of 1,024 channels. Each is counted, gets a table that's saved,
+// and is packed as bare data, in pieces. Then the tables are loaded, and each channel is unpacked
+// four times, read at scattered places, and has ten fresh batches checked for drift. The program's
+// argument is the number of rounds.
 import compand { Bits, Cap, Histogram, Span, Table, design }
 import crc
 import random
@@ -7,9 +9,9 @@ import random
 const channel_count = 1024
 const long_size = 4_000_000
 const short_size = 20_000
-const block_size = 4096
+const piece_size = 4096
 const batch_count = 10
-const batch_size = 10_000
+const fresh_size = 10_000
 
 type Kind = response_times | audio | sensor
 
@@ -43,7 +45,7 @@ data Channel { source: Int, start: Int, size: Size, bits: Bits, reserved: List<u
 fn Channel.new(number: Int) -> Channel {
   bits = 2 + number % 11
   size = if number % 16 == number / 16 % 16 { long_size } else { short_size }
-  start = number * 7919 % (source_size - size - batch_count * batch_size)
+  start = number * 7919 % (source_size - size - batch_count * fresh_size)
   channel = Channel { source: number % source_count, start, size, bits, reserved: [], cap: none }
   if number % 2 == 0 { return channel }
 
@@ -63,7 +65,7 @@ fn Stopwatch.lap(edit self, step: Step) {
   @last = now
 }
 
-data Stored { table: List<u8>, blocks: List<List<u8>> }
+data Stored { table: List<u8>, pieces: List<List<u8>> }
 
 fn store(channel: Channel, values: [u16], edit watch: Stopwatch) -> Stored {
   sample = Histogram.of(values)
@@ -72,9 +74,9 @@ fn store(channel: Channel, values: [u16], edit watch: Stopwatch) -> Stored {
   watch.lap(:design)
   saved = table.to_bytes()
   watch.lap(:save)
-  blocks = values.chunks(block_size).map(block => table.pack(block))
+  pieces = values.chunks(piece_size).map(piece => table.pack(piece))
   watch.lap(:pack)
-  Stored { table: saved, blocks }
+  Stored { table: saved, pieces }
 }
 
 // Returns a checksum of the answers, by which two builds can be compared.
@@ -90,11 +92,11 @@ fn run_round(sources: [List<u16>], channels: [Channel], edit watch: Stopwatch) -
 
   for number, channel in channels {
     table = tables[number]
-    blocks = archive[number].blocks
+    pieces = archive[number].pieces
     checksum += crc.crc32(u32(number), archive[number].table.last_items(4))
     for _ in 0..4 {
-      for i, block in blocks {
-        values = table.unpack(block, min(block_size, channel.size - i * block_size))
+      for i, piece in pieces {
+        values = table.unpack(piece, min(piece_size, channel.size - i * piece_size))
         checksum += values[i % values.size]
       }
     }
@@ -102,13 +104,13 @@ fn run_round(sources: [List<u16>], channels: [Channel], edit watch: Stopwatch) -
     watch.lap(:unpack)
     for _ in 0..10_000 {
       at = rng.below(channel.size)
-      checksum += table.value_at(blocks[at / block_size], at % block_size)
+      checksum += table.value_at(pieces[at / piece_size], at % piece_size)
     }
 
     watch.lap(:read_at)
     fresh = sources[channel.source][channel.start + channel.size..]
     for batch in 0..batch_count {
-      histogram = Histogram.of(fresh.chunk(batch, batch_size))
+      histogram = Histogram.of(fresh.chunk(batch, fresh_size))
       checksum += match table.check_drift(histogram, compare: false) {
         :suits => 0
         :over_cap(worst) => worst

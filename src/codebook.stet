@@ -4,23 +4,23 @@ import cpu/simd512
 import ./histogram { Histogram, value_count }
 import ./shuffles { Shuffles, row_size }
 
-// The index has an entry for each block of this many values.
-const block_size = 16
-const block_count = value_count / block_size
+// The index has an entry for each bucket of this many values.
+const bucket_size = 16
+const bucket_count = value_count / bucket_size
 
 pub type Codebook {
   pub readonly levels: List<u16>,
 
-  // An entry's high half is the code of the block's first value. Its low half has a bit for each of
-  // the block's values, which is set if the next value has the next code.
+  // An entry's high half is the code of the bucket's first value. Its low half has a bit for each
+  // of the bucket's values, which is set if the next value has the next code.
   index: List<u32>,
 
   // A quicker way to convert in bulk, if there are few enough levels.
   shuffles: Box<Shuffles>?,
-} where index.size == block_count
+} where index.size == bucket_count
   claim rises(@levels)
   claim every value in 0..value_count {
-    is_code_for(@levels, code_in(@index[value / block_size], value % block_size), value)
+    is_code_for(@levels, code_in(@index[value / bucket_size], value % bucket_size), value)
   }
   claim if @shuffles is some(small) { small.is_for(@levels) }
 
@@ -46,32 +46,32 @@ pub fn Codebook.of(levels: [u16]) -> Codebook? {
 fn index_of(levels: [u16]) -> List<u32> {
   proved require levels.size > 0 and rises(levels)
 
-  claim result.size == block_count
+  claim result.size == bucket_count
   claim every value in 0..value_count {
-    is_code_for(levels, code_in(result[value / block_size], value % block_size), value)
+    is_code_for(levels, code_in(result[value / bucket_size], value % bucket_size), value)
   }
 
   var index = steps_of(levels), first_code = 0
   spec steps = index
-  for block in 0..block_count {
-    invariant index.size == block_count and first_code <= block * block_size
+  for bucket in 0..bucket_count {
+    invariant index.size == bucket_count and first_code <= bucket * bucket_size
 
-    // Counting the bits of the blocks before this one has reached its first value's code.
-    invariant is_code_for(levels, first_code, block * block_size)
-    invariant every later in block..block_count { index[later] == steps[later] }
-    invariant every value in 0..block * block_size {
-      is_code_for(levels, code_in(index[value / block_size], value % block_size), value)
+    // Counting the bits of the buckets before this one has reached its first value's code.
+    invariant is_code_for(levels, first_code, bucket * bucket_size)
+    invariant every later in bucket..bucket_count { index[later] == steps[later] }
+    invariant every value in 0..bucket * bucket_size {
+      is_code_for(levels, code_in(index[value / bucket_size], value % bucket_size), value)
     }
 
-    entry = index[block]
-    proof steps_give_codes(levels, steps, block, first_code, block_size)
+    entry = index[bucket]
+    proof steps_give_codes(levels, steps, bucket, first_code, bucket_size)
     proof halves_are_apart(entry, u16(first_code))
-    index[block] = entry | (u32(first_code) << 16)
-    prove every place in 0..block_size {
-      is_code_for(levels, code_in(index[block], place), block * block_size + place)
+    index[bucket] = entry | (u32(first_code) << 16)
+    prove every place in 0..bucket_size {
+      is_code_for(levels, code_in(index[bucket], place), bucket * bucket_size + place)
     }
 
-    first_code += steps_before(entry, block_size)
+    first_code += steps_before(entry, bucket_size)
   }
 
   index
@@ -83,31 +83,31 @@ fn steps_of(levels: [u16]) -> List<u32> {
 
   claim has_steps(result, levels, levels.size - 1)
 
-  var index = List.filled(block_count, u32(0))
+  var index = List.filled(bucket_count, u32(0))
   for code in 0..levels.size - 1 {
     invariant has_steps(index, levels, code)
 
     last = (Int(levels[code]) + levels[code + 1]) / 2
-    index[last / block_size] |= u32(1) << (last % block_size)
+    index[last / bucket_size] |= u32(1) << (last % bucket_size)
   }
 
   index
 }
 
 inline fn code_in(entry: u32, place: Int) -> u16 {
-  require 0 <= place < block_size
+  require 0 <= place < bucket_size
 
   u16.wrap((entry >> 16) + u32(steps_before(entry, place)))
 }
 
 inline fn steps_before(entry: u32, place: Int) -> Int {
-  require 0 <= place <= block_size
+  require 0 <= place <= bucket_size
 
   (entry & ((u32(1) << place) - 1)).count_ones()
 }
 
 pub fn Codebook.encode(self, value: u16) -> u16 {
-  code_in(@index[value / block_size], value % block_size)
+  code_in(@index[value / bucket_size], value % bucket_size)
 }
 
 pub fn Codebook.encode_all(self, values: [u16], edit codes: [u16]) {
@@ -128,26 +128,27 @@ pub fn Codebook.encode_all(self, values: [u16], edit codes: [u16]) {
   if done < values.size { look_up_codes(@index, values[done..], edit codes[done..]) }
 }
 
-const batch_size = 256
+// How many entries `look_up_codes` fetches at a time.
+const fetch_size = 256
 
 // The entries are fetched first, so that vectors can do the rest.
 simd fn look_up_codes(index: [u32], values: [u16], edit codes: [u16]) {
-  require index.size == block_count, codes.size == values.size
+  require index.size == bucket_count, codes.size == values.size
 
   claim never panics
   claim every i, value in values {
-    codes[i] == code_in(index[value / block_size], value % block_size)
+    codes[i] == code_in(index[value / bucket_size], value % bucket_size)
   }
 
   simd512.enable()
-  var entries = [u32(0); batch_size]
-  for at in 0..values.size by batch_size {
-    size = min(batch_size, values.size - at)
+  var entries = [u32(0); fetch_size]
+  for at in 0..values.size by fetch_size {
+    size = min(fetch_size, values.size - at)
     from = values[at..][..size]
     edit to = codes[at..][..size]
-    for line in 0..batch_size by 32 { values.prefetch(at + line + 1024) }
-    for k in 0..size { entries[k] = index[from[k] / block_size] }
-    for k in 0..size { to[k] = code_in(entries[k], from[k] % block_size) }
+    for line in 0..fetch_size by 32 { values.prefetch(at + line + 1024) }
+    for k in 0..size { entries[k] = index[from[k] / bucket_size] }
+    for k in 0..size { to[k] = code_in(entries[k], from[k] % bucket_size) }
   }
 }
 
@@ -244,38 +245,42 @@ pub spec fn is_code_for(levels: [u16], code: Int, value: Int) -> Bool {
 
 // Whether the index has just the bits for the last value of each code below `count`.
 spec fn has_steps(index: [u32], levels: [u16], count: Int) -> Bool {
-  index.size == block_count
+  index.size == bucket_count
     and 0 <= count < levels.size
     and (every entry in index { entry < 1 << 16 })
     and every value in 0..value_count {
-      has_bit(index[value / block_size], value % block_size)
+      has_bit(index[value / bucket_size], value % bucket_size)
         == any code in 0..count { (levels[code] + levels[code + 1]) / 2 == value }
     }
 }
 
-// Within a block, each set bit moves on to the next code just where the next level gets nearer.
-proof fn steps_give_codes(levels: [u16], index: [u32], block: Int, first_code: Int, last: Int) {
+// Within a bucket, each set bit moves on to the next code just where the next level gets nearer.
+proof fn steps_give_codes(levels: [u16], index: [u32], bucket: Int, first_code: Int, last: Int) {
   require rises(levels), has_steps(index, levels, levels.size - 1)
-  require 0 <= block < block_count, 0 <= last <= block_size
-  require is_code_for(levels, first_code, block * block_size)
+  require 0 <= bucket < bucket_count, 0 <= last <= bucket_size
+  require is_code_for(levels, first_code, bucket * bucket_size)
 
   claim every place in 0..=last {
-    is_code_for(levels, first_code + steps_before(index[block], place), block * block_size + place)
+    is_code_for(
+      levels,
+      first_code + steps_before(index[bucket], place),
+      bucket * bucket_size + place,
+    )
   }
 
   if last > 0 {
-    steps_give_codes(levels, index, block, first_code, last - 1)
-    one_more_step(index[block], last - 1)
-    spec value = block * block_size + last - 1
-    spec code = first_code + steps_before(index[block], last - 1)
-    prove has_bit(index[value / block_size], value % block_size)
+    steps_give_codes(levels, index, bucket, first_code, last - 1)
+    one_more_step(index[bucket], last - 1)
+    spec value = bucket * bucket_size + last - 1
+    spec code = first_code + steps_before(index[bucket], last - 1)
+    prove has_bit(index[value / bucket_size], value % bucket_size)
       == (code + 1 < levels.size and (levels[code] + levels[code + 1]) / 2 == value)
-    prove is_code_for(levels, first_code + steps_before(index[block], last), value + 1)
+    prove is_code_for(levels, first_code + steps_before(index[bucket], last), value + 1)
   }
 }
 
 proof fn one_more_step(entry: u32, place: Int) {
-  require 0 <= place < block_size
+  require 0 <= place < bucket_size
 
   claim steps_before(entry, place + 1)
     == steps_before(entry, place) + Int(has_bit(entry, place)) by bits
@@ -284,7 +289,7 @@ proof fn one_more_step(entry: u32, place: Int) {
 proof fn halves_are_apart(steps: u32, code: u16) {
   require steps < 1 << 16
 
-  claim steps_before(steps, block_size) <= block_size by bits
+  claim steps_before(steps, bucket_size) <= bucket_size by bits
   claim (steps | (u32(code) << 16)) >> 16 == code by bits
   claim every place in 0..16 {
     steps_before(steps | (u32(code) << 16), place) == steps_before(steps, place)

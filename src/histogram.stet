@@ -230,45 +230,46 @@ inline fn Tally.of<T: Plain>(all: [T], count_in: fn(T) -> Int) -> Tally {
     if count_in(all[value]) != 0 { result.values.has(u16(value)) }
   }
 
+  // Each word has a bit for each of 64 values, which is set if that value occurs.
   var found = [u64(0); value_count / 64], size = 0
-  for block in 0..found.size {
-    invariant every value in 0..64 * block {
+  for word in 0..found.size {
+    invariant every value in 0..64 * word {
       has_bit(found[value / 64], value % 64) == (count_in(all[value]) != 0)
     }
 
-    invariant size == ones_before(found, block) and 0 <= size <= 64 * block
+    invariant size == ones_before(found, word) and 0 <= size <= 64 * word
 
-    part = all.chunk(block, 64)
-    found[block] = masks.bitmask_x64(k => count_in(part[k]) != 0)
-    size += found[block].count_ones()
+    part = all.chunk(word, 64)
+    found[word] = masks.bitmask_x64(k => count_in(part[k]) != 0)
+    size += found[word].count_ones()
   }
 
   var values = List.filled(size, u16(0)), counts = List<Count>.filled(size, 0), at = 0
-  for block in 0..found.size {
-    invariant at == ones_before(found, block) and values.size == size and counts.size == size
+  for word in 0..found.size {
+    invariant at == ones_before(found, word) and values.size == size and counts.size == size
     invariant 0 <= at <= size and rises(values[..at])
 
-    invariant every value in 0..64 * block {
+    invariant every value in 0..64 * word {
       if count_in(all[value]) != 0 { values[..at].has(u16(value)) }
     }
 
-    proof ones_add_up(found, block)
-    var mask = found[block]
+    proof ones_add_up(found, word)
+    var mask = found[word]
     spec var from = 0
     while mask != 0 {
       invariant 0 <= at <= size and 0 <= from <= 64
-      invariant at + mask.count_ones() == ones_before(found, block + 1)
+      invariant at + mask.count_ones() == ones_before(found, word + 1)
       invariant rises(values[..at])
       invariant every i in 0..at {
-        values[i] < 64 * block + from and counts[i] == count_in(all[values[i]]) and counts[i] > 0
+        values[i] < 64 * word + from and counts[i] == count_in(all[values[i]]) and counts[i] > 0
       }
 
-      invariant every k in 0..64 { has_bit(mask, k) == (k >= from and has_bit(found[block], k)) }
-      invariant every value in 0..64 * block + from {
+      invariant every k in 0..64 { has_bit(mask, k) == (k >= from and has_bit(found[word], k)) }
+      invariant every value in 0..64 * word + from {
         if count_in(all[value]) != 0 { values[..at].has(u16(value)) }
       }
 
-      value = 64 * block + masks.first_set_bit(mask)
+      value = 64 * word + masks.first_set_bit(mask)
       proof clears_one_bit(mask)
       spec from = masks.first_set_bit(mask) + 1
       (values[at], counts[at]) = (u16(value), count_in(all[value]))

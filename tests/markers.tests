@@ -50,16 +50,18 @@ test "a reading turns into a reserved marker only in bare data" {
   expect round_trip(table, values, marker: 0) == (low + List.filled(89_980, u16(1000)), 20)
 }
 
-// This was packed from [100, 90, 110].
-test "a stored block whose readings were rounded to its marker reads as it did" {
+// Users may have stored blocks whose packer rounded readings to a marker that's a level, which
+// `pack_block` doesn't do. This one was packed from [100, 90, 110], with the marker 100.
+test "a stored block whose readings were rounded to its marker reads them as the marker" {
   hex = "434d504202010a000300000000000000a209e29dd6108dbf640000ec4009ae"
   (table, stored) = (capped_clusters(), try codec.from_hex(hex))
   block = table.open_block(stored)
   expect block.marker == 100 and block.outlier_count == 0 and block.read_all() == [100, 100, 100]
 }
 
-// Such a marker changed only the header.
-test "such a stored block reads as it did at every width, with either kind of body" {
+// A block whose readings were rounded to its marker has the same body as one with no marker. So
+// this makes one by giving an unmarked block version 2, and a level as the marker in its header.
+test "a stored block with readings rounded to its marker reads at every width, with either body" {
   bits = each(1..=16)
   var rng = random.new(bits)
   for count in [1, 9, 200, 1025].repeat(2) {
@@ -114,7 +116,7 @@ test "a marker on a busy level can make a block as large as its values, while th
   expect table.check_drift(Histogram.of(values), marker: 100) is :suits
 }
 
-test "a block with no marker has the bytes that it had before there were markers" {
+test "a block with no marker is version 1, and has no room for one in its header" {
   hex = "434d504201010a000500000001000000a209e29dd6108dbf1c04000000ffffbe88575e"
   (table, stored) = (capped_clusters(), try codec.from_hex(hex))
   expect table.pack_block([90, 110, 990, 1010, 65_535]) == stored
