@@ -130,7 +130,6 @@ pub proof fn body_has_the_outliers(
   claim body.has_outlier(value) == (values.has(value) and is_outlier(table.codebook, leeway, value))
 
   spec (stored, listed) = (raw_body.values_in(body.values), indexes_in(body.indexes))
-  prove parts_hold(table, leeway, values, body.codes, body.indexes, body.values)
   prove stored.size == listed.size
     and every outlier, index in listed { stored[outlier] == values[index] }
 }
