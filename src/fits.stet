@@ -1,8 +1,8 @@
 // Measures how well a codebook fits a sample.
 
-import ./codebook { Codebook }
+import ./codebook { Codebook, rising_values_are_few }
 import ./histogram {
-  Count, Histogram, Tally, tally_has_the_sum, tally_has_the_total, values_have_the_sum,
+  Count, Histogram, Tally, tally_has_the_sum, tally_has_the_total, value_count, values_have_the_sum,
 }
 import ./packing { batch_size }
 
@@ -64,6 +64,7 @@ pub fn measure_tally(codebook: Codebook, tally: Tally, sample: ProofOnly<Histogr
   claim never panics
   claim result.is_of(codebook, sample) and result.is_possible()
 
+  proof rising_values_are_few(tally.values)
   measure_within(codebook, u16.max_value(), tally, sample).fit
 }
 
@@ -95,6 +96,8 @@ pub inline fn measure_within(
   tally: Tally,
   sample: ProofOnly<Histogram>,
 ) -> LimitedFit {
+  require tally.values.size <= value_count
+
   proved require tally.is_of(sample) and every count in tally.counts { count > 0 }
 
   claim never panics
@@ -114,7 +117,9 @@ pub inline fn measure_within(
   worst_error = if worst_of_all <= limit { worst_of_all } else { worst_within(errors, limit) }
   var total = 0, beyond_limit = 0, squared_error = i128(0)
   for i, count in tally.counts {
-    invariant total == tally.counts[..i].sum() and 0 <= beyond_limit <= total
+    // With this bound, the counts need no tests for overflow.
+    invariant 0 <= beyond_limit <= total <= i << 46
+    invariant total == tally.counts[..i].sum()
     invariant beyond_limit == tally.sum_before(i, value => Int(is_beyond(codebook, limit, value)))
     invariant squared_error == tally.sum_before(i, value => limited_error(codebook, limit, value))
     invariant 0 <= squared_error <= worst_error * worst_error * total

@@ -4,7 +4,7 @@ part proofs/histogram
 
 import masks
 import cpu/simd512
-import ./codebook { rises }
+import ./codebook { rises, rising_values_are_few }
 
 // How many different sixteen-bit values there are.
 pub const value_count = 1 << 16
@@ -200,6 +200,7 @@ pub spec fn Tally.is_of(self, sample: Histogram) -> Bool {
 internal simd fn Histogram.tally(self) -> Tally {
   claim never panics
   claim result.is_of(self) and every count in result.counts { count > 0 }
+  claim result.values.size <= value_count by { rising_values_are_few(result.values) }
 
   simd512.enable()
   if not @counts.is_empty() { return Tally.of(@counts, count => count) }
