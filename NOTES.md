@@ -3,7 +3,7 @@
 ## Rules that must always hold
 1. No other division of my sample into as many consecutive ranges has less squared error under the same constraints.
 2. A value that I reserved comes back exactly, from bare data or a block.
-3. No value that my cap covers is further than the cap from its nearest level, and my design is refused for too few bits only if no table could meet its constraints.
+3. No value that my cap covers comes back further off than the cap, and I'm refused only if no table could do that.
 4. A larger input never decodes to a smaller output, in bare data or within one block, marker included.
 5. Packing decoded values again gives the same codes. For a block with the same table, limit and marker, it gives the same bytes.
 6. A table that I saved loads as the same table, with the same answers about drift.

@@ -125,7 +125,7 @@ The checksum of a block or a saved table misses damage to several bytes about on
 ## The drift check
 `table.check_drift(fresh, tolerance_percent: 100, compare: true, as_block: false, limit: none, marker: none)` judges a histogram of fresh data, which is called a **batch**.
 
-It judges the batch as bare data by default. If you store blocks, name the limit and the marker that you pack with, or pass `as_block: true` if you name neither. Any one of the three has the batch judged as a block, and then:
+It judges the batch as bare data by default. If you store blocks, name the limit and the marker that you pack with, or pass `as_block: true` if you name neither. Naming either has the batch judged as a block, even with `as_block: false`. For a block:
 - The limit defaults as it does for packing, and may be above or below the cap.
 - The markers are taken out first, so they count toward nothing.
 - A value that's beyond the limit counts toward the batch's size and its different values, but has no error.
